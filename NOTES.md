@@ -1,0 +1,22 @@
+# Notes
+
+## Open questions about the spec
+- **Does being given an address mean waiting for its owner?** We took it that it doesn't, since
+  otherwise no service could ever hold an old address. Mentioning a service brings it into the
+  stack, and only `needs` makes another one wait for it.
+- **Is a service restarted when something that it needs is?** The spec only names those that were
+  given the old address. We restart what needs them too, so that nothing runs without its needs.
+- **When does "during the test" end?** 200 ms after the test exits, so that a death which the test
+  caused just before its own end is seen. A death during the takedown is shown, but doesn't change
+  the result.
+
+## Rules that must always hold
+1. No service starts until everything it needs is ready, and the test doesn't start until every
+   service is.
+2. Only the services that my test needs are started.
+3. My test never runs while a service holds an address that has since changed.
+4. If a service dies during my test, I'm told that the setup failed, whatever the test says.
+5. Services stop in the reverse of the order that they started in, so none loses something that it
+   needs while it's running.
+6. "Ready" is about this launch: an old file, an old log line or one lucky probe doesn't count.
+7. Nothing is left running afterward, however the run ends.
