@@ -1,0 +1,3 @@
+# teststack
+
+Starts the services that an integration test needs, runs the test, and takes them down again.

@@ -1,0 +1,75 @@
+// Checks that a stack file's parts fit together, and picks the services that one test needs.
+import graph
+import ./config { Mistake, Stack }
+
+// `needs` has positions in the plan's list of services.
+pub data Service { name: Text, needs: List<Size>, definition: config.Service }
+
+// Each service comes after all those that it needs.
+pub data Plan { services: List<Service>, test_name: Text, test: config.Test }
+
+// The whole file is checked, so that a mistake doesn't wait for the one test that meets it.
+pub fn for_test(stack: Stack, test_name: Str) -> Plan {
+  check_names(stack)
+  order = dependency_order(stack)
+  test = stack.tests.get(test_name) else {
+    known = if stack.tests.is_empty() { "none" } else { stack.tests.keys().join(", ") }
+    fail Mistake { message: "there's no test named {test_name} (the file has {known})" }
+  }
+
+  picked = pick(stack, test)
+  names = order.filter(name => picked.has(name))
+  var positions = Map<Text, Size>()
+  for position, name in names { positions[name] = position }
+
+  services = names.map(name => {
+    definition = stack.services[name]
+    Service { name, needs: definition.needs.map(need => positions[need]), definition }
+  })
+
+  Plan { services, test_name, test }
+}
+
+fn pick(stack: Stack, test: config.Test) -> Set<Text> {
+  graph.reachable<Text>(test.needs, name => stack.services[name].needs)
+}
+
+fn check_names(stack: Stack) {
+  for name, service in stack.services { check_needs(stack, "service {name}", service.needs) }
+  for name, test in stack.tests { check_needs(stack, "test {name}", test.needs) }
+}
+
+fn check_needs(stack: Stack, owner: Str, needs: [config.Name]) {
+  for need in needs {
+    if not stack.services.has(need) {
+      fail Mistake { message: "{owner} needs {need}, which isn't a service" }
+    }
+  }
+}
+
+fn dependency_order(stack: Stack) -> List<Text> {
+  var edges = List<(Text, Text)>()
+  for name, service in stack.services {
+    for need in service.needs { edges.push((name, need)) }
+  }
+
+  match graph.dependency_order<Text>(stack.services.keys(), edges) {
+    :sorted(names) => names
+    :cycle(names) => {
+      circle = (names + [names[0]]).join(" needs ")
+      fail Mistake { message: "services can't wait for each other: {circle}" }
+    }
+  }
+}
+
+// One line for each service, and then one for the test.
+pub fn Plan.describe(self) -> Text {
+  var text = ""
+  for service in @services {
+    needs = service.definition.needs
+    after = if needs.is_empty() { "" } else { " after {needs.join(", ")}" }
+    text.add("start {service.name}{after}\n")
+  }
+
+  text + "run the test {@test_name}\n"
+}

@@ -1,0 +1,57 @@
+fn planned(source: Str, test_name: Str = "t") -> Text {
+  for_test(config.parse(source), test_name).describe() catch e { e.message }
+}
+
+// Makes a stack file from each service's needs, and the needs of its one test.
+fn stack_file(services: [(Str, Str)], test_needs: Str) -> Text {
+  entries = services.map(((name, needs)) => "\"{name}\": {entry(needs)}")
+  `{"services": {` + entries.join(", ") + `}, "tests": {"t": ` + entry(test_needs) + "}}"
+}
+
+fn entry(needs: Str) -> Text {
+  `{"run": ["x"], "needs": [` + needs.words().map(need => "\"{need}\"").join(", ") + "]}"
+}
+
+test "a service comes after what it needs, and one that isn't needed is left out" {
+  source = stack_file([("api", "db queue"), ("mail", "db"), ("queue", "db"), ("db", "")], "api")
+  expect planned(source)
+    == "start db\nstart queue after db\nstart api after db, queue\nrun the test t\n"
+}
+
+test "a test may need nothing" {
+  expect planned(stack_file([("db", "")], "")) == "run the test t\n"
+}
+
+test "a mistake is reported even in a service that the test doesn't need" {
+  expect planned(stack_file([("a", "b")], "")) == "service a needs b, which isn't a service"
+  expect planned(stack_file([], "db")) == "test t needs db, which isn't a service"
+  expect planned(stack_file([("a", "a")], "")) == "services can't wait for each other: a needs a"
+  expect planned(stack_file([("a", "b"), ("b", "a")], ""))
+    == "services can't wait for each other: a needs b needs a"
+}
+
+test "an unknown test is reported with the known ones" {
+  expect planned(stack_file([], ""), "u") == "there's no test named u (the file has t)"
+}
+
+type Node = Int where 0 <= it < 6
+
+test "the plan has just what the test leads to" (links: List<(Node, Node)>, wanted: List<Node>) {
+  // A link only leads to a higher number, so there's no cycle.
+  edges = links.filter(((from, to)) => from < to)
+  needs = List.filled_by(6, n => edges.filter(e => e.0 == n).map(e => "s{e.1}").join(" "))
+  names = List.filled_by(6, n => "s{n}")
+  services = List.filled_by(6, n => (names[n][..], needs[n][..]))
+  plan = for_test(config.parse(stack_file(services, wanted.map(n => "s{n}").join(" "))), "t")
+
+  var is_needed = List.filled_by(6, n => wanted.any(w => w == n))
+  for n in 0..6 {
+    if edges.any(((from, to)) => to == n and is_needed[from]) { is_needed[n] = true }
+    expect plan.services.count(service => service.name == names[n]) == Int(is_needed[n])
+  }
+
+  for position, service in plan.services {
+    expect service.needs.all(need => need < position)
+    expect service.needs.map(need => plan.services[need].name) == service.definition.needs
+  }
+}
