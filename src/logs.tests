@@ -1,0 +1,46 @@
+fn texts(excerpt: Excerpt) -> List<Text> { excerpt.lines.map(line => line.1) }
+
+fn shown(output: [u8]) -> List<Text> {
+  var tail = Tail.new(9)
+  tail.add(output, 0s)
+  texts(tail.excerpt())
+}
+
+test "a line has the time when it began, and an unfinished one is kept" {
+  var tail = Tail.new(2)
+  tail.add("one\ntw", 1s)
+  tail.add("o\nthree", 2s)
+  expect tail.excerpt() == Excerpt { omitted: 1, lines: [(1s, "two"), (2s, "three")] }
+  expect tail.excerpt(skipped: 2) == Excerpt { omitted: 0, lines: [(2s, "three")] }
+  expect tail.excerpt(skipped: 3) == Excerpt { omitted: 0, lines: [] }
+}
+
+test "lines are made safe to print" {
+  expect shown("\u{1b}[1;32mok\u{1b}[0m\r\n\tat main\n") == ["ok", "    at main"]
+  expect shown("\u{1b}[2Jgone") == ["\u{fffd}[2Jgone"]
+  expect shown([0xff, 'a']) == ["\u{fffd}a"]
+  expect shown("a" + "é".repeat(1000) + "\nb") == ["a" + "é".repeat(999) + "...", "b"]
+}
+
+table Piece | text: Str {
+  a         | "a"
+  b         | "b"
+  newline   | "\n"
+}
+
+fn joined(pieces: [Piece]) -> Text { pieces.map(piece => piece.text).join("") }
+
+test "it doesn't matter where chunks end" (chunks: List<List<Piece>>, wanted: List<Piece>) {
+  needle = "a" + joined(wanted.first_items(3))
+  var tail = Tail.new(3), search = Search.new(needle), whole = ""
+  for pieces in chunks {
+    chunk = joined(pieces)
+    tail.add(chunk, 0s)
+    search.add(chunk)
+    whole.add(chunk)
+    expect search.is_found == whole.contains(needle)
+  }
+
+  lines = whole.lines().map(line => "{line}")
+  expect texts(tail.excerpt()) == lines.last_items(3) and tail.line_count == lines.size
+}
