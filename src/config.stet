@@ -1,5 +1,6 @@
 // The stack file, as its author writes it.
 import json { Json }
+import time
 
 // The file is wrong, and nothing has been started.
 pub data Mistake { message: Text }
@@ -11,9 +12,44 @@ pub type CommandLine = List<Text> where not it.is_empty(), "must name a program"
 
 pub data Stack is Json { services: Map<Name, Service>, tests: Map<Name, Test> }
 
-pub data Service is Json { run: CommandLine, needs: List<Name> = [] }
+// A service is ready once it has passed all the checks in `ready`. `stop_timeout` is its time to
+// exit, between SIGTERM and SIGKILL.
+pub data Service is Json {
+  run: CommandLine,
+  needs: List<Name> = [],
+  ready: Checks,
+  start_timeout: Span = Span { length: 60s },
+  stop_timeout: Span = Span { length: 10s },
+}
 
-pub data Test is Json { run: CommandLine, needs: List<Name> = [] }
+pub type Checks = List<Check> where not it.is_empty(), "must have at least one check"
+
+pub data Check is Json { log: LogText }
+
+pub type LogText = Text where not it.is_empty() and not it.has('\n'), "must be part of one line"
+
+pub data Test is Json {
+  run: CommandLine,
+  needs: List<Name> = [],
+  timeout: Span? = none,
+  stop_timeout: Span = Span { length: 10s },
+}
+
+// A length of time, such as "250ms" or "2m".
+pub data Span { length: Duration }
+
+pub Span is Shown {
+  fn text(self) -> Text { time.format_duration(@length) }
+}
+
+pub Span is FromText {
+  misfit = "must be a time above zero, such as 250ms, 30s or 2m"
+
+  fn read(text: Str) -> Span? {
+    length = try time.parse_duration(text)
+    if length > 0s { Span { length } } else { none }
+  }
+}
 
 fn is_name(text: Str) -> Bool {
   not text.is_empty() and text.bytes.all(b => b.is_letter() or b.is_digit() or b is '-' | '_')

@@ -1,19 +1,31 @@
-// teststack TEST [--file FILE]
+// teststack TEST [--file FILE] [--plan] [--log-lines N]
 import cli
 import io
 import system
 import ./config
 import ./plan { Plan }
+import ./runner
+import ./schedule { Outcome }
 
 // Starts the services that a test needs, runs the test, and takes them down again.
 data Options {
-  test: Text,       // a test in the stack file
-  file: cli.File?,  // the stack file, if it isn't stack.json
+  test: Text,                 // a test in the stack file
+  file: cli.File?,            // the stack file, if it isn't stack.json
+  plan: Bool,                 // print what would be started, and start nothing
+  log_lines: LineCount = 20,  // how many of each relevant log's last lines to show
 }
+
+type LineCount = Size where it >= 1
 
 Options is cli.Cli { test as "TEST", file as "-f --file FILE" }
 
 const usage_exit_code: u8 = 2
+
+table exit_code(outcome: Outcome) -> u8 {
+  :passed       => 0
+  :failed       => 1
+  :setup_failed => 3
+}
 
 fn load_plan(file: Path, test: Str) -> Plan { plan.for_test(config.parse(io.read(file)), test) }
 
@@ -29,6 +41,13 @@ fn main() -> u8 {
     return io.report(usage_exit_code, "teststack: {system.unquoted_line(message)}")
   }
 
-  io.write_stdout(chosen.describe())
-  0
+  if options.plan {
+    Console.print(chosen.describe().trim_end())
+    return 0
+  }
+
+  folder: Path = "{file.parent_folder()}"
+  result = runner.run(chosen, runner.Options { folder, log_lines: options.log_lines })
+  Console.print(result.report.trim_end())
+  exit_code(result.outcome)
 }

@@ -1,18 +1,148 @@
-// These tests run the real main on a simulated machine.
+// These tests run the real main on a simulated machine, where each program plays a script.
+import exec { Script }
+import sim
 import server/scenarios { CommandResult, run_command }
 
+const shop = `
+  {
+    "services": {
+      "api": {"run": ["api"], "needs": ["db", "queue"], "ready": [{"log": "up"}]},
+      "db": {"run": ["db"], "ready": [{"log": "up"}], "start_timeout": "5s", "stop_timeout": "3s"},
+      "queue": {"run": ["queue"], "ready": [{"log": "up"}]},
+      "mail": {"run": ["mail"], "ready": [{"log": "up"}]}
+    },
+    "tests": {"orders": {"run": ["check"], "needs": ["api"], "timeout": "1m"}}
+  }
+  `
+
+with scenarios
+
 fn with_stack(source: Str, scene: fn()) {
+  sim.set_max_delay(0ms)
   scenarios.run(main, autostart: false, files: [("stack.json", source)], scene)
 }
 
-test "the plan is printed" with scenarios {
-  source = `{"services": {"db": {"run": ["db"]}}, "tests": {"t": {"run": ["t"], "needs": ["db"]}}}`
-  with_stack(source, () => {
-    expect run_command("t") == CommandResult { stdout: "start db\nrun the test t\n" }
+fn ready_after(time: Duration) -> Script {
+  Script { steps: [:stdout("loading\n"), :sleep(time), :stdout("up\n"), :sleep(24h)] }
+}
+
+fn with_shop(scene: fn()) {
+  with_stack(shop, () => {
+    Exec.only_scripts = true
+    Exec.register("db", ready_after(2s))
+    Exec.register("queue", ready_after(1s))
+    Exec.register("api", ready_after(1s))
+    Exec.register("check", Script { steps: [:sleep(10s)] })
+    scene()
   })
 }
 
-test "a stack file that's missing or wrong exits with 2" with scenarios {
+fn started() -> Text { Exec.calls.map(words => words[0]).join(" ") }
+
+// The exit code and the report's last line.
+fn verdict(result: CommandResult) -> Text {
+  "{result.exit_code} {result.stdout.lines().last() else result.stderr}"
+}
+
+test "the needed services start side by side, and stop in reverse" {
+  with_shop(() => {
+    expect run_command("orders") == CommandResult {
+      stdout: """
+
+        Timeline
+           0.000s  db      started
+           0.000s  queue   started
+           1.000s  queue   ready after 1.000s
+           2.000s  db      ready after 2.000s
+           2.000s  api     started
+           3.000s  api     ready after 1.000s
+           3.000s  (test)  started
+          13.000s  (test)  exited with code 0
+          13.200s  api     stopped
+          13.200s  queue   stopped
+          13.200s  db      stopped
+
+        PASSED: the test orders exited with code 0
+
+        """,
+    }
+  })
+}
+
+test "--plan starts nothing" {
+  with_shop(() => {
+    expect run_command("orders --plan").stdout
+      == "start db\nstart queue\nstart api after db, queue\nrun the test orders\n"
+    expect started() == ""
+  })
+}
+
+test "a failed test comes with what was logged while it ran" {
+  with_shop(() => {
+    steps: List<exec.ScriptStep> = [:stdout("up\n"), :sleep(5s), :stderr("a\nb\nc\n"), :sleep(1h)]
+    Exec.register("api", Script { steps })
+    Exec.register("check", Script { steps: [:sleep(10s)], code: 7 })
+    result = run_command("orders --log-lines 2")
+    expect verdict(result) == "1 FAILED: the test orders exited with code 7"
+    expect result.stdout.count("Log of") == 1
+    expect result.stdout.contains(
+      "Log of api during the test\n  (1 earlier line not shown)\n   7.000s  b\n   7.000s  c\n"
+    )
+  })
+}
+
+test "a test that runs out of time has failed" {
+  with_shop(() => {
+    Exec.register("check", Script { steps: [:sleep(1h)] })
+    expect verdict(run_command("orders")) == "1 FAILED: the test orders ran out of time"
+  })
+}
+
+test "a death during the test is a setup failure, whatever the test says" {
+  with_shop(() => {
+    // The test runs from 3s to 13s.
+    Exec.register("queue", Script { steps: [:stdout("up\n"), :sleep(each(4s, 13s, 13.1s))] })
+    Exec.register("check", Script { steps: [:sleep(10s)], code: each(0, 1) })
+    result = run_command("orders")
+    expect verdict(result) == "3 SETUP FAILED: queue exited with code 0 during the test"
+    expect result.stdout.contains("Log of queue\n   0.000s  up\n")
+  })
+}
+
+test "nothing that needs a service starts unless it gets ready" {
+  (script, reason) = each(
+    (ready_after(6s), "db wasn't ready within 5s"),
+    (Script { code: 1 }, "db exited with code 1 before it was ready"),
+    (
+      Script { steps: [:stdout("up\n"), :sleep(500ms)] },
+      "db exited with code 0 before the test began",
+    ),
+    (Script { runnable: false }, "db couldn't be started (it isn't a program, and has no #! line)"),
+  )
+  with_shop(() => {
+    Exec.register("db", script)
+    expect verdict(run_command("orders")) == "3 SETUP FAILED: {reason}"
+    expect started() is "db" | "db queue"
+  })
+}
+
+test "a test that can't be started is a setup failure" {
+  with_stack(`{"services": {}, "tests": {"t": {"run": ["missing"]}}}`, () => {
+    Exec.only_scripts = true
+    expect verdict(run_command("t"))
+      == "3 SETUP FAILED: the test t couldn't be started (no such file or folder)"
+  })
+}
+
+test "a service that won't stop is killed, and the test's result stands" {
+  with_shop(() => {
+    Exec.register("db", Script { ..ready_after(2s), ignores_signals: true })
+    result = run_command("orders")
+    expect result.exit_code == 0 and result.stdout.contains("16.201s  db      had to be killed")
+  })
+}
+
+test "a stack file that's missing or wrong exits with 2" {
   with_stack(`{"services": {"db": {"run": []}}, "tests": {}}`, () => {
     expect run_command("t") == CommandResult {
       exit_code: 2,

@@ -4,12 +4,17 @@ fn planned(source: Str, test_name: Str = "t") -> Text {
 
 // Makes a stack file from each service's needs, and the needs of its one test.
 fn stack_file(services: [(Str, Str)], test_needs: Str) -> Text {
-  entries = services.map(((name, needs)) => "\"{name}\": {entry(needs)}")
+  entries =
+    services.map(((name, needs)) => "\"{name}\": {entry(needs, `"ready": [{"log": "up"}], `)}")
   `{"services": {` + entries.join(", ") + `}, "tests": {"t": ` + entry(test_needs) + "}}"
 }
 
-fn entry(needs: Str) -> Text {
-  `{"run": ["x"], "needs": [` + needs.words().map(need => "\"{need}\"").join(", ") + "]}"
+fn entry(needs: Str, more: Str = "") -> Text {
+  `{`
+    + more
+    + `"run": ["x"], "needs": [`
+    + needs.words().map(need => "\"{need}\"").join(", ")
+    + "]}"
 }
 
 test "a service comes after what it needs, and one that isn't needed is left out" {

@@ -5,7 +5,7 @@ pub type Phase = down | starting | ready | stopping
 
 pub type TestPhase = waiting | running | stopping | ended(has_passed: Bool)
 
-pub type Outcome = passed | failed | setup_failed | interrupted
+pub type Outcome = passed | failed | setup_failed
 
 // `wait` means that there's nothing to do until some news arrives.
 pub type Step = launch(Size) | stop(Size) | run_test | stop_test | wait | done(Outcome)

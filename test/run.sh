@@ -1,6 +1,55 @@
 #!/bin/sh
-# Tests the built program, $PROGRAM. It runs in an empty folder.
+# Tests the built program, $PROGRAM, with real processes. It runs in an empty folder.
 set -eu
 
-echo '{"services": {"db": {"run": ["db"]}}, "tests": {"t": {"run": ["t"], "needs": ["db"]}}}' > stack.json
-"$PROGRAM" t | grep -q 'start db'
+# run EXIT_CODE ARGUMENTS...: runs the program, with its output in the file out.
+run() {
+  expected=$1
+  shift
+  code=0
+  "$PROGRAM" "$@" > out 2>&1 || code=$?
+  [ "$code" = "$expected" ] || { echo "$*: exit code $code, not $expected"; cat out; exit 1; }
+}
+
+printed() { grep -qF -- "$1" out || { echo "expected '$1' in:"; cat out; exit 1; }; }
+
+is_gone() { ! kill -0 "$(cat "$1")" 2> /dev/null; }
+
+# Commands run in the stack file's folder.
+mkdir project
+cat > project/service <<'END'
+#!/bin/sh
+trap 'sleep 0.1; echo "$1" >> stopped; exit' TERM
+echo $$ > "$1.pid"
+sleep 300 &
+echo $! > "$1.child.pid"
+echo "$1 is up" >&2
+wait
+END
+chmod +x project/service
+cat > project/stack.json <<'END'
+{
+  "services": {
+    "api": {"run": ["./service", "api"], "needs": ["db"], "ready": [{"log": "is up"}]},
+    "db": {"run": ["./service", "db"], "ready": [{"log": "is up"}]}
+  },
+  "tests": {
+    "passes": {"run": ["echo", "hello from the test"], "needs": ["api"]},
+    "fails": {"run": ["false"], "needs": ["db"]},
+    "kills": {"run": ["sh", "-c", "kill -9 $(cat db.pid)"], "needs": ["api"]}
+  }
+}
+END
+
+run 0 passes -f project/stack.json
+printed 'hello from the test'
+cd project
+[ "$(echo $(cat stopped))" = 'api db' ]
+for file in *.pid; do is_gone "$file"; done
+
+run 1 fails
+
+# The test exits with 0 as soon as it has sent the signal.
+run 3 kills
+printed 'SETUP FAILED: db was killed by SIGKILL during the test'
+for file in *.pid; do is_gone "$file"; done

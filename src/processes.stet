@@ -1,0 +1,45 @@
+// Starts the commands that a stack file names. The file is trusted, as a Makefile is.
+import exec
+import unix
+
+// `folder` is the working folder.
+pub data Invocation { words: List<Text>, folder: Path }
+
+// A service's two streams share a pipe, so that its log is in the order that it was written.
+pub fn start_service(invocation: Invocation) -> exec.StartResult {
+  exec.start(invocation.command(), invocation.options(:pipe, :same_as_output))
+}
+
+pub fn start_test(invocation: Invocation) -> exec.StartResult {
+  exec.start(invocation.command(), invocation.options(:inherit, :inherit))
+}
+
+fn Invocation.command(self) -> Command { exec.any_program(@words[0], @words[1..]) }
+
+fn Invocation.options(self, output: exec.Stdio, error: exec.Stdio) -> exec.Start {
+  // As a tree, the command takes all that it started with it, even if this program is killed.
+  exec.Start { output, error, folder: @folder, group: :tree(0s) }
+}
+
+pub fn could_not_start(result: exec.RunResult) -> Bool {
+  result.status is :not_runnable | :failed(_)
+}
+
+// Completes a sentence that begins with the process's name.
+pub fn describe_end(result: exec.RunResult) -> Text {
+  match result.status {
+    :exited(code) => "exited with code {code}"
+    :killed(number) => "was killed by {signal_name(number)}"
+    :not_runnable => "couldn't be started (it isn't a program, and has no #! line)"
+    :failed(cause) => "couldn't be started ({cause})"
+    :timed_out => "ran out of time"
+    :needs_terminal => "tried to use the terminal"
+    :canceled => if result.stop_result is some(:killed(9)) { "had to be killed" } else { "stopped" }
+    :too_large => panic("no limit is set on a child's output")
+  }
+}
+
+fn signal_name(number: Int) -> Text {
+  kind = unix.SignalKind.of_number(number) else return "signal {number}"
+  "SIG{kind.name.upper_ascii()}"
+}

@@ -1,0 +1,230 @@
+// The event loop. It carries out the schedule's steps, and tells the schedule what comes of them.
+import children
+import exec
+import tasks
+import ./logs
+import ./plan { Plan }
+import ./processes { Invocation }
+import ./report { Report }
+import ./schedule { Outcome, Schedule }
+
+// `folder` is where commands run, and `log_lines` is how much of each log is shown.
+pub data Options { folder: Path, log_lines: Size }
+
+pub data Result { outcome: Outcome, report: Text }
+
+// A test can end before the system reports a death that came first, so its result waits this long.
+const settling_time = 200ms
+
+type Process = service(Size) | test
+
+// One launch of a service. All times are counted from the start of the run.
+type Launch {
+  began: Duration,
+  tail: logs.Tail,
+  searches: List<logs.Search>,
+  lines_before_test: Size = 0,
+}
+
+// `launches` has the services that are up, and `reason` explains the schedule's outcome.
+type Runner {
+  plan: Plan,
+  options: Options,
+  began: MonotonicTime,
+  schedule: Schedule,
+  children: children.Children<Process>,
+  launches: Map<Size, Launch> = Map(),
+  settles_at: Duration? = none,
+  report: Report = Report.new(),
+  reason: Text = "",
+}
+
+pub fn run(take chosen: Plan, options: Options) -> Result {
+  var runner = Runner {
+    schedule: Schedule.new(chosen.services.map(service => service.needs)),
+    plan: chosen,
+    options,
+    began: Clock.monotonic(),
+    children: children.Children<Process>.new(0),
+  }
+
+  outcome = runner.run_to_end()
+  Result { outcome, report: runner.report.render(outcome, runner.reason) }
+}
+
+fn Runner.run_to_end(edit self) -> Outcome {
+  loop {
+    step = @schedule.next()
+    match step {
+      :launch(at) => @launch(at)
+      :stop(at) => @children.stop(:service(at))
+      :run_test => @run_test()
+      :stop_test => @children.stop(:test)
+      :wait => {}
+      :done(outcome) => return outcome
+    }
+
+    // The news is read between any two steps, so that neither acts on a service that has died.
+    @read_news(if step is :wait { @time_to_next_deadline() } else { 0s })
+    @review_starting_services()
+    @review_test_result()
+  }
+}
+
+fn Runner.now(self) -> Duration { Clock.monotonic() - @began }
+
+fn Runner.note(edit self, process: Process, event: Str) {
+  subject = if process is :service(at) { @plan.services[at].name } else { "(test)" }
+  @report.note(@now(), subject, event)
+}
+
+fn Runner.adopt(
+  edit self,
+  process: Process,
+  take started: exec.StartResult,
+  timeout: Duration,
+  grace: Duration,
+) {
+  if started is :started(_) { @note(process, "started") }
+  if not @children.add(process, started, timeout, exec.StopOptions { grace }) {
+    panic("the schedule never starts what's already running")
+  }
+}
+
+fn Runner.launch(edit self, at: Size) {
+  definition = @plan.services[at].definition
+  @launches[at] = Launch {
+    began: @now(),
+    tail: logs.Tail.new(@options.log_lines),
+    searches: definition.ready.map(check => logs.Search.new(check.log)),
+  }
+
+  started = processes.start_service(Invocation { words: definition.run, folder: @options.folder })
+  @adopt(:service(at), started, forever, definition.stop_timeout.length)
+}
+
+fn Runner.run_test(edit self) {
+  for _, edit launch in @launches { launch.lines_before_test = launch.tail.line_count }
+  test = @plan.test
+  started = processes.start_test(Invocation { words: test.run, folder: @options.folder })
+  @adopt(:test, started, test.timeout?.length else forever, test.stop_timeout.length)
+}
+
+fn Runner.is_starting(self, at: Size) -> Bool {
+  @schedule.outcome is none and @schedule.services[at].phase is :starting
+}
+
+fn Runner.start_deadline(self, at: Size) -> Duration {
+  @launches[at].began + @plan.services[at].definition.start_timeout.length
+}
+
+fn Runner.time_to_next_deadline(self) -> Duration {
+  var deadline = @settles_at else forever
+  for at, _ in @launches {
+    if @is_starting(at) { deadline = min(deadline, @start_deadline(at)) }
+  }
+
+  max(deadline - @now(), 0s)
+}
+
+fn Runner.read_news(edit self, patience: Duration) {
+  _ = tasks.race(() => @children.wait(), () => tasks.sleep(patience))
+  while @children.next() is some(event) {
+    match event {
+      :output(:service(at), chunk) => @service_printed(at, chunk)
+      :exited(:service(at), result) => @service_exited(at, result)
+      :exited(:test, result) => @test_exited(result)
+      :output(:test, _) | :error(_, _) | :writable(_) => panic("there's no such pipe")
+    }
+  }
+}
+
+fn Runner.service_printed(edit self, at: Size, chunk: [u8]) {
+  now = @now()
+  edit launch = @launches[at]
+  launch.tail.add(chunk, now)
+  for edit search in launch.searches { search.add(chunk) }
+}
+
+fn Runner.review_starting_services(edit self) {
+  for at in @launches.keys() {
+    if not @is_starting(at) { continue }
+    if @launches[at].searches.all(search => search.is_found) {
+      @schedule.service_ready(at)
+      @note(:service(at), "ready after {report.seconds(@now() - @launches[at].began)}")
+    } else if @now() >= @start_deadline(at) {
+      problem = "wasn't ready within {@plan.services[at].definition.start_timeout}"
+      @note(:service(at), problem)
+      @blame(at, problem)
+      @schedule.fail_setup()
+    }
+  }
+}
+
+// Records that this service is why the setup has failed.
+fn Runner.blame(edit self, at: Size, problem: Str) {
+  name = @plan.services[at].name
+  @reason = "{name} {problem}"
+  @report.attach("Log of {name}", @launches[at].tail.excerpt())
+}
+
+fn Runner.service_exited(edit self, at: Size, result: exec.RunResult) {
+  ending = processes.describe_end(result)
+  @note(:service(at), ending)
+  if @schedule.outcome is none {
+    stage = if processes.could_not_start(result) {
+      ""
+    } else if @is_starting(at) {
+      " before it was ready"
+    } else if @schedule.test is :waiting {
+      " before the test began"
+    } else {
+      " during the test"
+    }
+
+    @blame(at, ending + stage)
+  }
+
+  @schedule.service_exited(at)
+  @launches.swap_remove(at)
+}
+
+fn Runner.test_exited(edit self, result: exec.RunResult) {
+  ending = processes.describe_end(result)
+  @note(:test, ending)
+  if @schedule.outcome is none {
+    @reason = "the test {@plan.test_name} {ending}"
+    @settles_at = @now() + settling_time
+  }
+
+  if processes.could_not_start(result) { @schedule.fail_setup() }
+  @schedule.test_exited(result.status is :exited(0))
+}
+
+fn Runner.review_test_result(edit self) {
+  if @schedule.outcome is not none { @settles_at = none }
+  if @now() < (@settles_at else return) { return }
+
+  // A service's exit is only reported once the rest of its output has been read.
+  if @launches.any((at, _) => @has_ended(at)) {
+    @settles_at = @now() + settling_time
+    return
+  }
+
+  @schedule.accept_test_result()
+  if @schedule.outcome == :failed { @attach_logs_of_test() }
+}
+
+fn Runner.has_ended(self, at: Size) -> Bool {
+  Exec.has_ended(@children.child(:service(at)) else return true)
+}
+
+fn Runner.attach_logs_of_test(edit self) {
+  for at, service in @plan.services {
+    launch = @launches[at]
+    excerpt = launch.tail.excerpt(skipped: launch.lines_before_test)
+    if not excerpt.lines.is_empty() {
+      @report.attach("Log of {service.name} during the test", excerpt)
+    }
+  }
+}
