@@ -1,0 +1,83 @@
+// Text with placeholders, which is how a stack file wires services together:
+//
+//   {{db.sql}}       the address of db's port named sql, such as 127.0.0.1:41234
+//   {{db.sql.port}}  just that port's number
+//   {{db.dir}}       db's scratch folder
+//   {{{{             a literal {{
+
+// One of a service's named ports.
+pub data Endpoint { service: Text, port: Text }
+
+pub type Part = literal(Text) | address(Endpoint) | port(Endpoint) | folder(service: Text)
+
+pub type Template { source: Text, pub readonly parts: List<Part> }
+
+// What placeholders stand for. Each service has a folder of its own name in `scratch`.
+pub data Values { ports: Map<Endpoint, Int>, scratch: Text }
+
+pub Template is Shown {
+  fn text(self) -> Text { @source }
+}
+
+pub Template is FromText {
+  misfit = `has a {{ that doesn't begin {{SERVICE.PORT}}, {{SERVICE.PORT.port}} or {{SERVICE.dir}} (write {{{{ for a literal one)`
+
+  fn read(text: Str) -> Template? { parse(text) }
+}
+
+pub fn parse(source: Str) -> Template? {
+  var parts = List<Part>(), rest = source
+  while rest.cut_text(`{{`) is (before, some(after)) {
+    parts.push(:literal(before))
+    if after.strip_prefix(`{{`) is some(following) {
+      parts.push(:literal(`{{`))
+      rest = following
+    } else {
+      (inside, following) = after.cut_text(`}}`)
+      rest = try following
+      parts.push(try parse_placeholder(inside))
+    }
+  }
+
+  parts.push(:literal(rest))
+  Template { source, parts }
+}
+
+fn parse_placeholder(inside: Str) -> Part? {
+  match inside.trim().split('.').list() {
+    [service, "dir"] => :folder(service)
+    [service, port] => :address(Endpoint { service, port })
+    [service, port, "port"] => :port(Endpoint { service, port })
+    else => none
+  }
+}
+
+pub fn Part.endpoint(self) -> Endpoint? {
+  match self {
+    :address(endpoint) | :port(endpoint) => endpoint
+    :literal(_) | :folder(_) => none
+  }
+}
+
+pub fn Part.service(self) -> Text? {
+  match self {
+    :address(endpoint) | :port(endpoint) => endpoint.service
+    :folder(service) => service
+    :literal(_) => none
+  }
+}
+
+// `values` has to have every port that the template mentions.
+pub fn Template.fill(self, values: Values) -> Text {
+  var text = ""
+  for part in @parts {
+    match part {
+      :literal(literal) => text.add(literal)
+      :address(endpoint) => text.add("127.0.0.1:{values.ports[endpoint]}")
+      :port(endpoint) => text.add_int(values.ports[endpoint])
+      :folder(service) => text.add("{values.scratch}/{service}")
+    }
+  }
+
+  text
+}
