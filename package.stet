@@ -5,4 +5,6 @@ limits src/main.stet
   // A stack file may be in any folder, and may name any program.
   may read anything
   may run anything
-  only src/processes may use exec.any_program
+  may edit $TMPDIR, /tmp
+  may listen on 127.0.0.1:anything
+  only src/processes may use exec.any_program, exec.any_env

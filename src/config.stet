@@ -1,22 +1,32 @@
 // The stack file, as its author writes it.
 import json { Json }
 import time
+import ./template { Template }
 
 // The file is wrong, and nothing has been started.
 pub data Mistake { message: Text }
 
 pub type Name = Text where is_name(it), "must be made of letters, digits, - and _"
 
+pub type PortName = Text where is_name(it) and it != "dir", "must be a name other than dir"
+
+pub type VariableName = Text where is_variable_name(it), "must be a variable's name"
+
+pub type FileName = Text where is_file_name(it), "must be a file's name, without a folder"
+
 // A program and its arguments.
-pub type CommandLine = List<Text> where not it.is_empty(), "must name a program"
+pub type CommandLine = List<Template> where not it.is_empty(), "must name a program"
 
 pub data Stack is Json { services: Map<Name, Service>, tests: Map<Name, Test> }
 
-// A service is ready once it has passed all the checks in `ready`. `stop_timeout` is its time to
-// exit, between SIGTERM and SIGKILL.
+// `files` are written to a service's scratch folder. It's ready once it has passed all the checks
+// in `ready`. `stop_timeout` is its time to exit, between SIGTERM and SIGKILL.
 pub data Service is Json {
   run: CommandLine,
   needs: List<Name> = [],
+  ports: List<PortName> = [],
+  env: Map<VariableName, Template> = Map(),
+  files: Map<FileName, Template> = Map(),
   ready: Checks,
   start_timeout: Span = Span { length: 60s },
   stop_timeout: Span = Span { length: 10s },
@@ -31,6 +41,7 @@ pub type LogText = Text where not it.is_empty() and not it.has('\n'), "must be p
 pub data Test is Json {
   run: CommandLine,
   needs: List<Name> = [],
+  env: Map<VariableName, Template> = Map(),
   timeout: Span? = none,
   stop_timeout: Span = Span { length: 10s },
 }
@@ -54,6 +65,16 @@ pub Span is FromText {
 fn is_name(text: Str) -> Bool {
   not text.is_empty() and text.bytes.all(b => b.is_letter() or b.is_digit() or b is '-' | '_')
 }
+
+fn is_variable_name(text: Str) -> Bool { not (text.is_empty() or text.has('=') or text.has(0)) }
+
+fn is_file_name(text: Str) -> Bool {
+  not (text is "" | "." | ".." or text.has('/') or text.has(0))
+}
+
+pub fn Service.templates(self) -> List<Template> { @run + @env.values() + @files.values() }
+
+pub fn Test.templates(self) -> List<Template> { @run + @env.values() }
 
 pub fn parse(source: [u8]) -> Stack {
   json.decode_strict<Stack>(source) catch e {

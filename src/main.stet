@@ -47,7 +47,10 @@ fn main() -> u8 {
   }
 
   folder: Path = "{file.parent_folder()}"
-  result = runner.run(chosen, runner.Options { folder, log_lines: options.log_lines })
+  result = runner.run(chosen, runner.Options { folder, log_lines: options.log_lines }) catch e {
+    return io.report(exit_code(:setup_failed), "teststack: can't set up the stack: {e}")
+  }
+
   Console.print(result.report.trim_end())
   exit_code(result.outcome)
 }

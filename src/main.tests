@@ -1,7 +1,7 @@
 // These tests run the real main on a simulated machine, where each program plays a script.
 import exec { Script }
 import sim
-import server/scenarios { CommandResult, run_command }
+import server/scenarios { CommandResult, read_file, run_command, start_command }
 
 const shop = `
   {
@@ -151,5 +151,36 @@ test "a stack file that's missing or wrong exits with 2" {
 
     expect run_command("t -f other.json")
       == CommandResult { exit_code: 2, stderr: "teststack: other.json: no such file or folder\n" }
+  })
+}
+
+const wired = `
+  {
+    "services": {
+      "db": {"run": ["db", "{{db.sql.port}}"], "ports": ["sql"], "ready": [{"log": "up"}]},
+      "api": {
+        "run": ["api", "{{api.dir}}/api.conf"],
+        "ports": ["web"],
+        "env": {"DB": "{{db.sql}}"},
+        "files": {"api.conf": "listen {{api.web}}"},
+        "ready": [{"log": "up"}]
+      }
+    },
+    "tests": {"t": {"run": ["check", "{{api.web}}"]}}
+  }
+  `
+
+test "arguments, variables and files are filled in, and the files are removed afterward" {
+  with_stack(wired, () => {
+    for program in ["db", "api"] { Exec.register(program, ready_after(1s)) }
+    Exec.register("check", Script { steps: [:sleep(10s)] })
+    run = start_command("t")
+    scenarios.wait(5s)
+    [[_, db_port], [_, settings_file], [_, api_address]] = copy Exec.calls else panic("three calls")
+    expect Exec.start_settings[1].settings.map(each => "{each.name}={each.value}")
+      == ["DB=127.0.0.1:{db_port}"]
+    expect read_file(settings_file) == "listen {api_address}"
+    expect api_address != "127.0.0.1:{db_port}"
+    expect run.wait_for_exit(1m) == 0 and read_file(settings_file) is none
   })
 }

@@ -1,6 +1,7 @@
 // Checks that a stack file's parts fit together, and picks the services that one test needs.
 import graph
 import ./config { Mistake, Stack }
+import ./template { Endpoint, Template }
 
 // `needs` has positions in the plan's list of services.
 pub data Service { name: Text, needs: List<Size>, definition: config.Service }
@@ -30,19 +31,56 @@ pub fn for_test(stack: Stack, test_name: Str) -> Plan {
   Plan { services, test_name, test }
 }
 
+// An address or a folder is of no use without its service, so a mention brings that in too.
 fn pick(stack: Stack, test: config.Test) -> Set<Text> {
-  graph.reachable<Text>(test.needs, name => stack.services[name].needs)
+  graph.reachable<Text>(test.needs + mentioned_services(test.templates()), name => {
+    service = stack.services[name]
+    service.needs + mentioned_services(service.templates())
+  })
+}
+
+fn mentioned_services(templates: [Template]) -> List<Text> {
+  templates.flat_map(each => each.parts.filter_map(part => part.service()))
+}
+
+fn mentioned_endpoints(templates: [Template]) -> List<Endpoint> {
+  templates.flat_map(each => each.parts.filter_map(part => part.endpoint()))
+}
+
+pub fn Service.own_endpoints(self) -> List<Endpoint> {
+  @definition.ports.map(port => Endpoint { service: @name, port })
 }
 
 fn check_names(stack: Stack) {
-  for name, service in stack.services { check_needs(stack, "service {name}", service.needs) }
-  for name, test in stack.tests { check_needs(stack, "test {name}", test.needs) }
+  for name, service in stack.services {
+    check_references(stack, "service {name}", service.needs, service.templates())
+    if Set.of(service.ports).size < service.ports.size {
+      fail Mistake { message: "service {name} has two ports of the same name" }
+    }
+  }
+
+  for name, test in stack.tests {
+    check_references(stack, "test {name}", test.needs, test.templates())
+  }
 }
 
-fn check_needs(stack: Stack, owner: Str, needs: [config.Name]) {
+fn check_references(stack: Stack, owner: Str, needs: [config.Name], templates: [Template]) {
   for need in needs {
     if not stack.services.has(need) {
       fail Mistake { message: "{owner} needs {need}, which isn't a service" }
+    }
+  }
+
+  for name in mentioned_services(templates) {
+    if not stack.services.has(name) {
+      fail Mistake { message: "{owner} mentions {name}, which isn't a service" }
+    }
+  }
+
+  for endpoint in mentioned_endpoints(templates) {
+    Endpoint { service, port } = endpoint
+    if not stack.services[service].ports.any(name => name == port) {
+      fail Mistake { message: "{owner} mentions {service}.{port}, which isn't a port of {service}" }
     }
   }
 }

@@ -35,6 +35,28 @@ test "a mistake is reported even in a service that the test doesn't need" {
     == "services can't wait for each other: a needs b needs a"
 }
 
+fn with_argument(argument: Str) -> Text {
+  `
+    {"services": {
+      "a": {"run": ["a", "ARGUMENT"], "ports": ["web"], "ready": [{"log": "up"}]},
+      "b": {"run": ["b", "{{a.web}}"], "ports": ["web"], "ready": [{"log": "up"}]}
+    }, "tests": {"t": {"run": ["t"], "env": {"A": "{{a.web}}"}}}}
+    `.replace("ARGUMENT", argument)
+}
+
+test "a mention brings a service in, but nothing waits for it" {
+  expect planned(with_argument("")) == "start a\nrun the test t\n"
+  expect planned(with_argument(each(`{{b.web}}`, `{{b.web.port}}`, `{{b.dir}}`)))
+    == "start a\nstart b\nrun the test t\n"
+}
+
+test "a mention has to name something that exists" {
+  expect planned(with_argument(`{{c.dir}}`)) == "service a mentions c, which isn't a service"
+  expect planned(with_argument(`{{b.sql}}`)) == "service a mentions b.sql, which isn't a port of b"
+  expect planned(with_argument("").replace(`["web"]`, `["web", "web"]`))
+    == "service a has two ports of the same name"
+}
+
 test "an unknown test is reported with the known ones" {
   expect planned(stack_file([], ""), "u") == "there's no test named u (the file has t)"
 }

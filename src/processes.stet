@@ -1,9 +1,25 @@
 // Starts the commands that a stack file names. The file is trusted, as a Makefile is.
 import exec
+import system
 import unix
+import ./config
+import ./template { Template, Values }
 
-// `folder` is the working folder.
-pub data Invocation { words: List<Text>, folder: Path }
+// A command with its settings filled in. `folder` is the working folder.
+pub type Invocation { words: List<Text>, env: List<(Text, Text)>, folder: Path }
+
+pub fn Invocation.new(
+  run: config.CommandLine,
+  env: Map<config.VariableName, Template>,
+  values: Values,
+  folder: Path,
+) -> Invocation {
+  Invocation {
+    words: run.map(word => word.fill(values)),
+    env: env.map((name, value) => ("{name}", value.fill(values))),
+    folder,
+  }
+}
 
 // A service's two streams share a pipe, so that its log is in the order that it was written.
 pub fn start_service(invocation: Invocation) -> exec.StartResult {
@@ -17,8 +33,10 @@ pub fn start_test(invocation: Invocation) -> exec.StartResult {
 fn Invocation.command(self) -> Command { exec.any_program(@words[0], @words[1..]) }
 
 fn Invocation.options(self, output: exec.Stdio, error: exec.Stdio) -> exec.Start {
+  settings = @env.map(((name, value)) => exec.any_env(system.any_setting(name), value))
+
   // As a tree, the command takes all that it started with it, even if this program is killed.
-  exec.Start { output, error, folder: @folder, group: :tree(0s) }
+  exec.Start { output, error, settings, folder: @folder, group: :tree(0s) }
 }
 
 pub fn could_not_start(result: exec.RunResult) -> Bool {

@@ -1,12 +1,16 @@
 // The event loop. It carries out the schedule's steps, and tells the schedule what comes of them.
 import children
 import exec
+import io
 import tasks
 import ./logs
 import ./plan { Plan }
+import ./ports
 import ./processes { Invocation }
 import ./report { Report }
 import ./schedule { Outcome, Schedule }
+import ./scratch { Scratch }
+import ./template { Endpoint, Values }
 
 // `folder` is where commands run, and `log_lines` is how much of each log is shown.
 pub data Options { folder: Path, log_lines: Size }
@@ -31,6 +35,8 @@ type Runner {
   plan: Plan,
   options: Options,
   began: MonotonicTime,
+  scratch: Scratch,
+  ports: Map<Endpoint, Int>,
   schedule: Schedule,
   children: children.Children<Process>,
   launches: Map<Size, Launch> = Map(),
@@ -39,17 +45,30 @@ type Runner {
   reason: Text = "",
 }
 
-pub fn run(take chosen: Plan, options: Options) -> Result {
-  var runner = Runner {
+// Fails only before anything has been started.
+pub fn run(chosen: Plan, options: Options) -> Result {
+  io.with_temp_folder(top => {
+    var runner = Runner.new(chosen, options, top)
+    outcome = runner.run_to_end()
+    Result { outcome, report: runner.report.render(outcome, runner.reason) }
+  })
+}
+
+fn Runner.new(chosen: Plan, options: Options, scratch_folder: Path) -> Runner {
+  var pool = ports.Pool.new(), assigned = Map<Endpoint, Int>()
+  for service in chosen.services {
+    for endpoint in service.own_endpoints() { assigned[endpoint] = pool.next() }
+  }
+
+  Runner {
+    scratch: Scratch.create(scratch_folder, chosen.services.map(service => service.name)),
+    ports: assigned,
     schedule: Schedule.new(chosen.services.map(service => service.needs)),
     plan: chosen,
     options,
     began: Clock.monotonic(),
     children: children.Children<Process>.new(0),
   }
-
-  outcome = runner.run_to_end()
-  Result { outcome, report: runner.report.render(outcome, runner.reason) }
 }
 
 fn Runner.run_to_end(edit self) -> Outcome {
@@ -85,28 +104,48 @@ fn Runner.adopt(
   timeout: Duration,
   grace: Duration,
 ) {
-  if started is :started(_) { @note(process, "started") }
+  if started is :started(_) { @note(process, "started{@describe_ports(process)}") }
   if not @children.add(process, started, timeout, exec.StopOptions { grace }) {
     panic("the schedule never starts what's already running")
   }
 }
 
+fn Runner.describe_ports(self, process: Process) -> Text {
+  :service(at) = process else return ""
+  own = @plan.services[at].own_endpoints().map(endpoint => "{endpoint.port}={@ports[endpoint]}")
+  if own.is_empty() { "" } else { " with {own.join(" ")}" }
+}
+
+fn Runner.values(self) -> Values { Values { ports: @ports, scratch: @scratch.real_path } }
+
 fn Runner.launch(edit self, at: Size) {
-  definition = @plan.services[at].definition
+  plan.Service { name, definition, .. } = @plan.services[at]
+  values = @values()
+  files = definition.files.map((file, contents) => ("{file}", contents.fill(values)))
+  @scratch.prepare(name, files) catch e { return @abandon_launch(at, "{e.unquoted()}") }
+
   @launches[at] = Launch {
     began: @now(),
     tail: logs.Tail.new(@options.log_lines),
     searches: definition.ready.map(check => logs.Search.new(check.log)),
   }
 
-  started = processes.start_service(Invocation { words: definition.run, folder: @options.folder })
-  @adopt(:service(at), started, forever, definition.stop_timeout.length)
+  invocation = Invocation.new(definition.run, definition.env, values, @options.folder)
+  @adopt(:service(at), processes.start_service(invocation), forever, definition.stop_timeout.length)
+}
+
+fn Runner.abandon_launch(edit self, at: Size, cause: Str) {
+  problem = "couldn't be started ({cause})"
+  @note(:service(at), problem)
+  @reason = "{@plan.services[at].name} {problem}"
+  @schedule.fail_setup()
+  @schedule.service_exited(at)
 }
 
 fn Runner.run_test(edit self) {
   for _, edit launch in @launches { launch.lines_before_test = launch.tail.line_count }
   test = @plan.test
-  started = processes.start_test(Invocation { words: test.run, folder: @options.folder })
+  started = processes.start_test(Invocation.new(test.run, test.env, @values(), @options.folder))
   @adopt(:test, started, test.timeout?.length else forever, test.stop_timeout.length)
 }
 
