@@ -5,6 +5,9 @@ limits src/main.stet
   // A stack file may be in any folder, and may name any program.
   may read anything
   may run anything
+  // Only the scratch folders are written. Check can't tell that, and warns.
   may edit $TMPDIR, /tmp
   may listen on 127.0.0.1:anything
+  may connect to 127.0.0.1
   only src/processes may use exec.any_program, exec.any_env
+  only src/probes may use system.any_path

@@ -3,6 +3,7 @@ import exec
 import system
 import unix
 import ./config
+import ./logs
 import ./template { Template, Values }
 
 // A command with its settings filled in. `folder` is the working folder.
@@ -28,6 +29,23 @@ pub fn start_service(invocation: Invocation) -> exec.StartResult {
 
 pub fn start_test(invocation: Invocation) -> exec.StartResult {
   exec.start(invocation.command(), invocation.options(:inherit, :inherit))
+}
+
+// Returns why the command failed, or none if it succeeded.
+pub fn run_probe(invocation: Invocation, timeout: Duration) -> Text? {
+  var tail = logs.Tail.new(1)
+  result = exec.run_streaming(
+    invocation.command(),
+    invocation.options(:pipe, :same_as_output),
+    timeout,
+    on_output: chunk => tail.add(chunk, 0s),
+  ) catch e {
+    e.result
+  }
+
+  if result.status is :exited(0) { return none }
+  said = if tail.excerpt().lines is [(_, line)] { ": {line}" } else { "" }
+  "it {describe_end(result)}{said}"
 }
 
 fn Invocation.command(self) -> Command { exec.any_program(@words[0], @words[1..]) }
