@@ -1,6 +1,8 @@
 // The stack file, as its author writes it.
+import format { Flat }
 import json { Json }
 import time
+import ./progress { Times }
 import ./template { Template }
 
 // The file is wrong, and nothing has been started.
@@ -19,8 +21,8 @@ pub type CommandLine = List<Template> where not it.is_empty(), "must name a prog
 
 pub data Stack is Json { services: Map<Name, Service>, tests: Map<Name, Test> }
 
-// `files` are written to a service's scratch folder. It's ready once it has passed all the checks
-// in `ready`. `stop_timeout` is its time to exit, between SIGTERM and SIGKILL.
+// `files` are written to a service's scratch folder. It's ready once it has passed the checks in
+// `ready`, in order. `stop_timeout` is its time to exit, between SIGTERM and SIGKILL.
 pub data Service is Json {
   run: CommandLine,
   needs: List<Name> = [],
@@ -34,7 +36,26 @@ pub data Service is Json {
 
 pub type Checks = List<Check> where not it.is_empty(), "must have at least one check"
 
-pub data Check is Json { log: LogText }
+pub type Check =
+  | log(LogText)
+  | file(Template)
+  | tcp(TcpProbe)
+  | http(HttpProbe)
+  | command(CommandProbe)
+
+pub data TcpProbe { port: PortName, pace: Flat<Pace> }
+pub data HttpProbe { port: PortName, path: UrlPath = "/", pace: Flat<Pace> }
+pub data CommandProbe { run: CommandLine, pace: Flat<Pace> }
+
+// A probe has to succeed `times` in a row. `every` is the pause after each, and `timeout` is each
+// one's limit.
+pub data Pace {
+  times: Times = 3,
+  every: Span = Span { length: 100ms },
+  timeout: Span = Span { length: 5s },
+}
+
+pub type UrlPath = Text where is_url_path(it), "must begin with /, and be ASCII with no spaces"
 
 pub type LogText = Text where not it.is_empty() and not it.has('\n'), "must be part of one line"
 
@@ -72,7 +93,29 @@ fn is_file_name(text: Str) -> Bool {
   not (text is "" | "." | ".." or text.has('/') or text.has(0))
 }
 
-pub fn Service.templates(self) -> List<Template> { @run + @env.values() + @files.values() }
+fn is_url_path(text: Str) -> Bool {
+  text.starts_with("/") and text.bytes.all(b => b is '!'..='~')
+}
+
+pub fn Service.templates(self) -> List<Template> {
+  @run + @env.values() + @files.values() + @ready.flat_map(check => check.templates())
+}
+
+fn Check.templates(self) -> List<Template> {
+  match self {
+    :file(path) => [path]
+    :command(command) => command.run
+    :log(_) | :tcp(_) | :http(_) => []
+  }
+}
+
+pub fn Check.port(self) -> PortName? {
+  match self {
+    :tcp(tcp) => tcp.port
+    :http(http) => http.port
+    :log(_) | :file(_) | :command(_) => none
+  }
+}
 
 pub fn Test.templates(self) -> List<Template> { @run + @env.values() }
 

@@ -1,7 +1,7 @@
 // These tests run the real main on a simulated machine, where each program plays a script.
 import exec { Script }
 import sim
-import server/scenarios { CommandResult, read_file, run_command, start_command }
+import server/scenarios { CommandResult, read_file, run_command, start_command, write_file }
 
 const shop = `
   {
@@ -52,10 +52,10 @@ test "the needed services start side by side, and stop in reverse" {
         Timeline
            0.000s  db      started
            0.000s  queue   started
-           1.000s  queue   ready after 1.000s
-           2.000s  db      ready after 2.000s
+           1.000s  queue   ready after 1.000s: log line "up"
+           2.000s  db      ready after 2.000s: log line "up"
            2.000s  api     started
-           3.000s  api     ready after 1.000s
+           3.000s  api     ready after 1.000s: log line "up"
            3.000s  (test)  started
           13.000s  (test)  exited with code 0
           13.200s  api     stopped
@@ -111,7 +111,7 @@ test "a death during the test is a setup failure, whatever the test says" {
 
 test "nothing that needs a service starts unless it gets ready" {
   (script, reason) = each(
-    (ready_after(6s), "db wasn't ready within 5s"),
+    (ready_after(6s), `db wasn't ready within 5s (waiting for log line "up")`),
     (Script { code: 1 }, "db exited with code 1 before it was ready"),
     (
       Script { steps: [:stdout("up\n"), :sleep(500ms)] },
@@ -182,5 +182,53 @@ test "arguments, variables and files are filled in, and the files are removed af
     expect read_file(settings_file) == "listen {api_address}"
     expect api_address != "127.0.0.1:{db_port}"
     expect run.wait_for_exit(1m) == 0 and read_file(settings_file) is none
+  })
+}
+
+const probed = `
+  {
+    "services": {
+      "db": {
+        "run": ["db"],
+        "ready": [{"file": "db.pid"}, {"command": {"run": ["ping"], "every": "1s"}}],
+        "start_timeout": "20s"
+      }
+    },
+    "tests": {"t": {"run": ["check"], "needs": ["db"]}}
+  }
+  `
+
+// db.pid is there from an earlier run, and is written again after 5s.
+fn run_probed() -> Text {
+  Exec.register("db", ready_after(0s))
+  Exec.register("check", Script {})
+  write_file("db.pid", "7")
+  run = start_command("t")
+  scenarios.wait(5s)
+  expect started() == "db"
+  write_file("db.pid", "81")
+  _ = run.wait_for_exit(1m)
+  run.stdout()
+}
+
+test "a new file and then three good probes in a row make a service ready" {
+  with_stack(probed, () => {
+    for code in [0, 0, 1] { Exec.register_once("ping", Script { code }) }
+    Exec.register("ping", Script {})
+    expect run_probed().contains("file db.pid, then command ping (3 in a row)")
+    expect started() == "db ping ping ping ping ping ping check"
+  })
+}
+
+test "a service that never answers is reported with its last failure" {
+  (script, why) = each(
+    (Script { steps: [:stderr("no route\n")], code: 2 }, "it exited with code 2: no route"),
+    (Script { steps: [:sleep(1h)] }, "it ran out of time"),
+  )
+  with_stack(probed, () => {
+    Exec.register("ping", script)
+    expect run_probed().ends_with(
+      "db wasn't ready within 20s (waiting for command ping, 0 of 3 in a row, last failure: {why})\n"
+    )
   })
 }

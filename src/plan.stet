@@ -54,13 +54,23 @@ pub fn Service.own_endpoints(self) -> List<Endpoint> {
 fn check_names(stack: Stack) {
   for name, service in stack.services {
     check_references(stack, "service {name}", service.needs, service.templates())
-    if Set.of(service.ports).size < service.ports.size {
-      fail Mistake { message: "service {name} has two ports of the same name" }
-    }
+    check_ports(name, service)
   }
 
   for name, test in stack.tests {
     check_references(stack, "test {name}", test.needs, test.templates())
+  }
+}
+
+fn check_ports(name: Str, service: config.Service) {
+  if Set.of(service.ports).size < service.ports.size {
+    fail Mistake { message: "service {name} has two ports of the same name" }
+  }
+
+  for port in service.ready.filter_map(check => check.port()) {
+    if not service.ports.has(port) {
+      fail Mistake { message: "service {name} probes {port}, which isn't one of its ports" }
+    }
   }
 }
 

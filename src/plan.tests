@@ -55,6 +55,8 @@ test "a mention has to name something that exists" {
   expect planned(with_argument(`{{b.sql}}`)) == "service a mentions b.sql, which isn't a port of b"
   expect planned(with_argument("").replace(`["web"]`, `["web", "web"]`))
     == "service a has two ports of the same name"
+  expect planned(with_argument("").replace(`{"log": "up"}`, `{"tcp": {"port": "sql"}}`))
+    == "service a probes sql, which isn't one of its ports"
 }
 
 test "an unknown test is reported with the known ones" {

@@ -6,7 +6,9 @@ import tasks
 import ./logs
 import ./plan { Plan }
 import ./ports
+import ./probes
 import ./processes { Invocation }
+import ./readiness { Readiness }
 import ./report { Report }
 import ./schedule { Outcome, Schedule }
 import ./scratch { Scratch }
@@ -23,12 +25,7 @@ const settling_time = 200ms
 type Process = service(Size) | test
 
 // One launch of a service. All times are counted from the start of the run.
-type Launch {
-  began: Duration,
-  tail: logs.Tail,
-  searches: List<logs.Search>,
-  lines_before_test: Size = 0,
-}
+type Launch { began: Duration, tail: logs.Tail, readiness: Readiness, lines_before_test: Size = 0 }
 
 // `launches` has the services that are up, and `reason` explains the schedule's outcome.
 type Runner {
@@ -49,7 +46,7 @@ type Runner {
 pub fn run(chosen: Plan, options: Options) -> Result {
   io.with_temp_folder(top => {
     var runner = Runner.new(chosen, options, top)
-    outcome = runner.run_to_end()
+    outcome = probes.with_prober((ask, answers) => runner.run_to_end(ask, answers))
     Result { outcome, report: runner.report.render(outcome, runner.reason) }
   })
 }
@@ -71,7 +68,11 @@ fn Runner.new(chosen: Plan, options: Options, scratch_folder: Path) -> Runner {
   }
 }
 
-fn Runner.run_to_end(edit self) -> Outcome {
+fn Runner.run_to_end(
+  edit self,
+  ask: fn(take probes.Request),
+  answers: concurrent fn() -> List<probes.Answer>,
+) -> Outcome {
   loop {
     step = @schedule.next()
     match step {
@@ -84,8 +85,9 @@ fn Runner.run_to_end(edit self) -> Outcome {
     }
 
     // The news is read between any two steps, so that neither acts on a service that has died.
-    @read_news(if step is :wait { @time_to_next_deadline() } else { 0s })
+    @read_news(if step is :wait { @time_to_next_deadline() } else { 0s }, answers)
     @review_starting_services()
+    @begin_due_probes(ask)
     @review_test_result()
   }
 }
@@ -123,11 +125,14 @@ fn Runner.launch(edit self, at: Size) {
   values = @values()
   files = definition.files.map((file, contents) => ("{file}", contents.fill(values)))
   @scratch.prepare(name, files) catch e { return @abandon_launch(at, "{e.unquoted()}") }
+  checks = Readiness.new(name, definition, values, @options.folder) catch e {
+    return @abandon_launch(at, "{e.unquoted()}")
+  }
 
   @launches[at] = Launch {
     began: @now(),
     tail: logs.Tail.new(@options.log_lines),
-    searches: definition.ready.map(check => logs.Search.new(check.log)),
+    readiness: checks,
   }
 
   invocation = Invocation.new(definition.run, definition.env, values, @options.folder)
@@ -153,21 +158,30 @@ fn Runner.is_starting(self, at: Size) -> Bool {
   @schedule.outcome is none and @schedule.services[at].phase is :starting
 }
 
+fn Runner.starting_services(self) -> List<Size> { @launches.keys().filter(at => @is_starting(at)) }
+
 fn Runner.start_deadline(self, at: Size) -> Duration {
   @launches[at].began + @plan.services[at].definition.start_timeout.length
 }
 
 fn Runner.time_to_next_deadline(self) -> Duration {
   var deadline = @settles_at else forever
-  for at, _ in @launches {
-    if @is_starting(at) { deadline = min(deadline, @start_deadline(at)) }
+  for at, launch in @launches {
+    if not @is_starting(at) { continue }
+    deadline = min(deadline, @start_deadline(at))
+    if launch.readiness.next_probe_time() is some(due) { deadline = min(deadline, due) }
   }
 
   max(deadline - @now(), 0s)
 }
 
-fn Runner.read_news(edit self, patience: Duration) {
-  _ = tasks.race(() => @children.wait(), () => tasks.sleep(patience))
+fn Runner.read_news(
+  edit self,
+  patience: Duration,
+  answers: concurrent fn() -> List<probes.Answer>,
+) {
+  (_, answered, _) = tasks.race(() => @children.wait(), answers, () => tasks.sleep(patience))
+  for answer in answered { @probe_answered(answer) }
   while @children.next() is some(event) {
     match event {
       :output(:service(at), chunk) => @service_printed(at, chunk)
@@ -182,20 +196,37 @@ fn Runner.service_printed(edit self, at: Size, chunk: [u8]) {
   now = @now()
   edit launch = @launches[at]
   launch.tail.add(chunk, now)
-  for edit search in launch.searches { search.add(chunk) }
+  launch.readiness.saw_output(chunk)
+}
+
+fn Runner.begin_due_probes(edit self, ask: fn(take probes.Request)) {
+  now = @now()
+  for at in @starting_services() {
+    (probe, timeout) = @launches[at].readiness.begin_probe(now) else continue
+    ask(probes.Request { service: at, launch: @schedule.services[at].launch, probe, timeout })
+  }
+}
+
+fn Runner.probe_answered(edit self, answer: probes.Answer) {
+  at = answer.service
+  if @is_starting(at) and @schedule.services[at].launch == answer.launch {
+    @launches[at].readiness.probe_ended(answer.result, @now())
+  }
 }
 
 fn Runner.review_starting_services(edit self) {
-  for at in @launches.keys() {
-    if not @is_starting(at) { continue }
-    if @launches[at].searches.all(search => search.is_found) {
+  for at in @starting_services() {
+    launch = @launches[at]
+    if launch.readiness.is_ready() {
+      event = "ready after {report.seconds(@now() - launch.began)}: {launch.readiness.evidence()}"
+      @note(:service(at), event)
       @schedule.service_ready(at)
-      @note(:service(at), "ready after {report.seconds(@now() - @launches[at].began)}")
     } else if @now() >= @start_deadline(at) {
-      problem = "wasn't ready within {@plan.services[at].definition.start_timeout}"
+      limit = @plan.services[at].definition.start_timeout
+      problem = "wasn't ready within {limit} ({launch.readiness.obstacle()})"
       @note(:service(at), problem)
       @blame(at, problem)
-      @schedule.fail_setup()
+      return @schedule.fail_setup()
     }
   }
 }
