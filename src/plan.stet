@@ -47,6 +47,11 @@ fn mentioned_endpoints(templates: [Template]) -> List<Endpoint> {
   templates.flat_map(each => each.parts.filter_map(part => part.endpoint()))
 }
 
+// All the ports that the service's settings and checks depend on.
+pub fn Service.mentions(self) -> List<Endpoint> {
+  @own_endpoints() + mentioned_endpoints(@definition.templates())
+}
+
 pub fn Service.own_endpoints(self) -> List<Endpoint> {
   @definition.ports.map(port => Endpoint { service: @name, port })
 }

@@ -33,7 +33,6 @@ type Runner {
   options: Options,
   began: MonotonicTime,
   scratch: Scratch,
-  ports: Map<Endpoint, Int>,
   schedule: Schedule,
   children: children.Children<Process>,
   launches: Map<Size, Launch> = Map(),
@@ -57,10 +56,11 @@ fn Runner.new(chosen: Plan, options: Options, scratch_folder: Path) -> Runner {
     for endpoint in service.own_endpoints() { assigned[endpoint] = pool.next() }
   }
 
+  services =
+    chosen.services.map(each => schedule.Service { needs: each.needs, mentions: each.mentions() })
   Runner {
     scratch: Scratch.create(scratch_folder, chosen.services.map(service => service.name)),
-    ports: assigned,
-    schedule: Schedule.new(chosen.services.map(service => service.needs)),
+    schedule: Schedule.new(services, assigned),
     plan: chosen,
     options,
     began: Clock.monotonic(),
@@ -114,15 +114,18 @@ fn Runner.adopt(
 
 fn Runner.describe_ports(self, process: Process) -> Text {
   :service(at) = process else return ""
-  own = @plan.services[at].own_endpoints().map(endpoint => "{endpoint.port}={@ports[endpoint]}")
+  own = @plan.services[at].own_endpoints()
+    .map(endpoint => "{endpoint.port}={@schedule.ports[endpoint]}")
   if own.is_empty() { "" } else { " with {own.join(" ")}" }
 }
 
-fn Runner.values(self) -> Values { Values { ports: @ports, scratch: @scratch.real_path } }
+fn Runner.values(self, known: schedule.Ports) -> Values {
+  Values { ports: known, scratch: @scratch.real_path }
+}
 
 fn Runner.launch(edit self, at: Size) {
   plan.Service { name, definition, .. } = @plan.services[at]
-  values = @values()
+  values = @values(@schedule.services[at].given)
   files = definition.files.map((file, contents) => ("{file}", contents.fill(values)))
   @scratch.prepare(name, files) catch e { return @abandon_launch(at, "{e.unquoted()}") }
   checks = Readiness.new(name, definition, values, @options.folder) catch e {
@@ -150,7 +153,9 @@ fn Runner.abandon_launch(edit self, at: Size, cause: Str) {
 fn Runner.run_test(edit self) {
   for _, edit launch in @launches { launch.lines_before_test = launch.tail.line_count }
   test = @plan.test
-  started = processes.start_test(Invocation.new(test.run, test.env, @values(), @options.folder))
+  started = processes.start_test(
+    Invocation.new(test.run, test.env, @values(@schedule.ports), @options.folder)
+  )
   @adopt(:test, started, test.timeout?.length else forever, test.stop_timeout.length)
 }
 

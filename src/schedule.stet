@@ -1,7 +1,11 @@
 // Decides what to start or stop next, and what the run's outcome is. It knows nothing about
 // processes or time, so its rules can be proved. A service is named by its position in the plan.
+import ./template { Endpoint }
 
-pub type Phase = down | starting | ready | stopping
+pub type Ports = Map<Endpoint, Int>
+
+// An `outdated` service is still running, but a port clash means that it has to be restarted.
+pub type Phase = down | starting | ready | outdated | stopping
 
 pub type TestPhase = waiting | running | stopping | ended(has_passed: Bool)
 
@@ -10,12 +14,20 @@ pub type Outcome = passed | failed | setup_failed
 // `wait` means that there's nothing to do until some news arrives.
 pub type Step = launch(Size) | stop(Size) | run_test | stop_test | wait | done(Outcome)
 
-// `launch` counts the launches of all services, up to this one's latest.
-pub data Service { needs: List<Size>, phase: Phase = :down, launch: Size = 0 }
+// `launch` counts the launches of all services, up to this one's latest. `given` has the ports that
+// its `mentions` had then, and its settings are filled in from those alone.
+pub data Service {
+  needs: List<Size>,
+  mentions: List<Endpoint> = [],
+  phase: Phase = :down,
+  launch: Size = 0,
+  given: Ports = Map(),
+}
 
 // The takedown begins once there's an outcome.
 pub type Schedule {
   pub readonly services: List<Service>,
+  pub readonly ports: Ports,
   pub readonly test: TestPhase = :waiting,
   pub readonly outcome: Outcome? = none,
   launches: Size = 0,
@@ -31,10 +43,15 @@ pub type Schedule {
     }
   }
 
-  // Until the takedown, nothing is up without its needs, and that includes the test.
+  // A service that's in use has the current port for every address that it mentions.
+  claim every service in @services {
+    if service.is_in_use() { service.has_current(@ports) }
+  }
+
+  // Until the takedown, nothing is in use without its needs, and that includes the test.
   claim if @outcome is none {
     every service in @services {
-      if service.is_up() {
+      if service.is_in_use() {
         every need in service.needs { @services[need].phase is :ready }
       }
     }
@@ -50,13 +67,19 @@ pub type Schedule {
 
 pub fn Service.is_up(self) -> Bool { @phase is not :down }
 
-// `needs` has a list for each service, of positions before its own.
-pub fn Schedule.new(needs: [List<Size>]) -> Schedule {
-  require every at, list in needs {
-    every need in list { need < at }
+fn Service.is_in_use(self) -> Bool { @phase is :starting | :ready }
+
+fn Service.has_current(self, ports: Ports) -> Bool {
+  @mentions.all(endpoint => @given.get(endpoint) == ports.get(endpoint))
+}
+
+// Each service has to come after those that it needs.
+pub fn Schedule.new(take services: List<Service>, take ports: Ports) -> Schedule {
+  require every at, service in services {
+    service.phase is :down and service.launch == 0 and every need in service.needs { need < at }
   }
 
-  Schedule { services: needs.map(list => Service { needs: list }) }
+  Schedule { services, ports }
 }
 
 // Returns the next thing to do, and counts it as begun.
@@ -74,12 +97,16 @@ pub fn Schedule.next(edit self) -> Step {
       and every service in @services { service.phase is :ready }
   }
 
-  // The newest service stops first, one at a time, and only after the test.
+  // Services stop one at a time, and never under a running test. The takedown stops the newest
+  // first, and before it, only an outdated service is stopped.
   claim if result is :stop(at) {
-    at < @services.size and @test is :waiting | :ended(_) and every service in old @services {
-      service.phase is not :stopping
-        and if service.is_up() { service.launch <= @services[at].launch }
-    }
+    at < @services.size
+      and @test is :waiting | :ended(_)
+      and (@outcome is not none or (old @services)[at].phase is :outdated)
+      and every service in old @services {
+        service.phase is not :stopping
+          and if @outcome is not none and service.is_up() { service.launch <= @services[at].launch }
+      }
   }
 
   // No service is taken away from one that needs it.
@@ -101,10 +128,17 @@ pub fn Schedule.next(edit self) -> Step {
 }
 
 fn Schedule.next_in_setup(edit self) -> Step {
-  proved require @outcome is none
+  proved require @outcome is none and every service in @services { service.phase is not :stopping }
+
+  // Nothing is launched until all that's outdated has gone.
+  if newest(@services, @services.map(service => service.phase is :outdated)) is some(at) {
+    @services[at].phase = :stopping
+    return :stop(at)
+  }
 
   if @services.find_where(service => @can_launch(service)) is some(at) {
     @launches += 1
+    @services[at].given = ports_of(@services[at].mentions, @ports)
     @services[at].phase = :starting
     @services[at].launch = @launches
     return :launch(at)
@@ -116,6 +150,17 @@ fn Schedule.next_in_setup(edit self) -> Step {
   }
 
   :wait
+}
+
+fn ports_of(endpoints: [Endpoint], ports: Ports) -> Ports {
+  claim every endpoint in endpoints { result.get(endpoint) == ports.get(endpoint) }
+
+  var found = Map<Endpoint, Int>()
+  for endpoint in endpoints {
+    if ports.get(endpoint) is some(number) { found[endpoint] = number }
+  }
+
+  found
 }
 
 fn Schedule.can_launch(self, service: Service) -> Bool {
@@ -178,8 +223,63 @@ pub fn Schedule.service_exited(edit self, at: Size) {
   // A death counts even if the test has already passed, for as long as the outcome is open.
   claim if old @outcome is none and old @test is not :waiting { @outcome == :setup_failed }
 
-  if @outcome is none { @outcome = :setup_failed }
+  // An outdated service was to be launched again anyway, and may have died of its old address.
+  if @outcome is none and @services[at].is_in_use() { @outcome = :setup_failed }
   @services[at].phase = :down
+}
+
+// A port of this service's was taken, so it has to be launched again. `moved` has its new ports.
+pub fn Schedule.service_clashed(edit self, at: Size, moved: Ports) {
+  require at < @services.size and @services[at].is_in_use()
+  require @outcome is none and @test is :waiting
+  claim @services.size == (old @services).size and @services[at].phase is :outdated
+  claim every endpoint, number in moved { @ports.get(endpoint) == number }
+
+  // No other service is restarted unless it has an old address or has lost something it needs.
+  claim every other in 0..@services.size {
+    if other != at and @services[other].phase != (old @services)[other].phase {
+      @services[other].phase is :outdated and not is_sound(@services[other], @services, @ports)
+    }
+  }
+
+  for endpoint, number in moved { @ports[endpoint] = number }
+  @services[at].phase = :outdated
+  mark_outdated(edit @services, @ports)
+}
+
+// A service's needs come before it, so one pass reaches all that depend on an outdated one.
+fn mark_outdated(edit services: [Service], ports: Ports) {
+  proved require every at, service in services {
+    every need in service.needs { need < at }
+  }
+
+  claim every at in 0..services.size { is_marked(old services, services, at, ports) }
+
+  for at in 0..services.size {
+    invariant every done in 0..at { is_marked(old services, services, done, ports) }
+    invariant every rest in at..services.size { identical(services[rest], (old services)[rest]) }
+
+    service = services[at]
+    has_needs = service.needs.all(need => services[need].phase is :ready)
+    if service.is_in_use() and not (has_needs and service.has_current(ports)) {
+      services[at].phase = :outdated
+    }
+  }
+}
+
+spec fn is_sound(service: Service, services: [Service], ports: Ports) -> Bool {
+  (every endpoint in service.mentions { service.given.get(endpoint) == ports.get(endpoint) })
+    and every need in service.needs { need < services.size and services[need].phase is :ready }
+}
+
+spec fn is_marked(before: [Service], after: [Service], at: Int, ports: Ports) -> Bool {
+  0 <= at < before.size
+    and before.size == after.size
+    and if before[at].is_in_use() and not is_sound(before[at], after, ports) {
+      identical(after[at], Service { ..before[at], phase: :outdated })
+    } else {
+      identical(after[at], before[at])
+    }
 }
 
 // This leaves the outcome open, since news of a service's death may be just behind the test's.

@@ -3,8 +3,12 @@ const db = 0
 const queue = 1
 const api = 2
 
+fn unwired(needs: [List<Size>]) -> Schedule {
+  Schedule.new(needs.map(list => Service { needs: list }), Map())
+}
+
 fn under_test() -> Schedule {
-  var schedule = Schedule.new([[], [], [db, queue]])
+  var schedule = unwired([[], [], [db, queue]])
   expect schedule.next() == :launch(db) and schedule.next() == :launch(queue)
   schedule.service_ready(queue)
   expect schedule.next() == :wait
@@ -51,10 +55,71 @@ test "a death that's seen just after the test has passed fails the setup" {
 }
 
 test "nothing more is launched once the setup has failed" {
-  var schedule = Schedule.new([[], [0]])
+  var schedule = unwired([[], [0]])
   expect schedule.next() == :launch(0)
   schedule.service_ready(0)
   schedule.fail_setup()
   schedule.expect_stops([0])
   expect schedule.next() == :done(:setup_failed)
+}
+
+fn port_of(service: Int) -> Endpoint { Endpoint { service: "s{service}", port: "p" } }
+
+test "a clash restarts what has the old address and what needs that, and nothing else" {
+  services: List<Service> = [
+    Service { needs: [] },
+    Service { needs: [], mentions: [port_of(0)] },
+    Service { needs: [] },
+    Service { needs: [1, 2] },
+  ]
+  var schedule = Schedule.new(services, Map.of_pairs([(port_of(0), 5000)]))
+  for at in 0..3 { expect schedule.next() == :launch(at) }
+  for at in 1..3 { schedule.service_ready(at) }
+  expect schedule.next() == :launch(3)
+
+  schedule.service_clashed(0, Map.of_pairs([(port_of(0), 5001)]))
+  schedule.service_exited(0)
+  schedule.expect_stops([3, 1])
+  expect schedule.next() == :launch(0) and schedule.next() == :launch(1)
+  expect schedule.services[1].given[port_of(0)] == 5001
+  expect schedule.next() == :wait and schedule.services[2].phase == :ready
+}
+
+type Node = Size where it < 5
+
+// However clashes and readiness are interleaved, the setup never gets stuck.
+test "the test is reached once the clashes end" (
+  needs: List<(Node, Node)>,
+  mentions: List<(Node, Node)>,
+  news: List<(Node, Bool)>,
+) {
+  services = List.filled_by(5, at => Service {
+    needs: needs.filter(((from, to)) => from == at and to < at).map(link => link.1),
+    mentions: mentions.filter(link => link.0 == at).map(link => port_of(link.1)),
+  })
+
+  var schedule = Schedule.new(services, Map.of_pairs(List.filled_by(5, at => (port_of(at), at))))
+  for round, (at, has_clashed) in news {
+    if schedule.next() == :run_test { return }
+    match schedule.services[at].phase {
+      :down => {}
+      :outdated | :stopping => schedule.service_exited(at)
+      :starting if not has_clashed => schedule.service_ready(at)
+      :starting | :ready => if has_clashed {
+        schedule.service_clashed(at, Map.of_pairs([(port_of(at), 100 + round)]))
+      }
+    }
+  }
+
+  // Each service stops at most once more, and is launched at most once more.
+  for _ in 0..12 {
+    for at in 0..5 {
+      if schedule.services[at].phase is :starting { schedule.service_ready(at) }
+      if schedule.services[at].phase is :stopping { schedule.service_exited(at) }
+    }
+
+    if schedule.next() == :run_test { break }
+  }
+
+  expect schedule.test == :running and schedule.outcome is none
 }
