@@ -20,3 +20,12 @@
    needs while it's running.
 6. "Ready" is about this launch: an old file, an old log line or one lucky probe doesn't count.
 7. Nothing is left running afterward, however the run ends.
+
+## Other rules
+- A service without ports never counts as having had a port clash. Nor does one that exits with 0
+  and doesn't complain, even if something is listening on its port.
+- If no port of a clashing service is taken any more, all of its ports move.
+- A port is never given out twice in one run, even after its service has left it.
+- A service that dies while it's waiting to be restarted is just restarted.
+- A mistake anywhere in the stack file is refused, even in a part that the test doesn't use.
+- A log in the report has no colors or control characters, and shows 2,000 bytes of each line.

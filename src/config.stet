@@ -22,7 +22,8 @@ pub type CommandLine = List<Template> where not it.is_empty(), "must name a prog
 pub data Stack is Json { services: Map<Name, Service>, tests: Map<Name, Test> }
 
 // `files` are written to a service's scratch folder. It's ready once it has passed the checks in
-// `ready`, in order. `stop_timeout` is its time to exit, between SIGTERM and SIGKILL.
+// `ready`, in order. `stop_timeout` is its time to exit, between SIGTERM and SIGKILL, and
+// `port_retries` is how often it may be moved to other ports.
 pub data Service is Json {
   run: CommandLine,
   needs: List<Name> = [],
@@ -32,6 +33,7 @@ pub data Service is Json {
   ready: Checks,
   start_timeout: Span = Span { length: 60s },
   stop_timeout: Span = Span { length: 10s },
+  port_retries: Size = 3,
 }
 
 pub type Checks = List<Check> where not it.is_empty(), "must have at least one check"

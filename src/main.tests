@@ -1,5 +1,6 @@
 // These tests run the real main on a simulated machine, where each program plays a script.
 import exec { Script }
+import net
 import sim
 import server/scenarios { CommandResult, read_file, run_command, start_command, write_file }
 
@@ -230,5 +231,145 @@ test "a service that never answers is reported with its last failure" {
     expect run_probed().ends_with(
       "db wasn't ready within 20s (waiting for command ping, 0 of 3 in a row, last failure: {why})\n"
     )
+  })
+}
+
+// `hooks` is given db's address but doesn't wait for it, and `relay` needs `hooks`.
+const clashing = `
+  {
+    "services": {
+      "cache": {"run": ["cache"], "ready": [{"log": "up"}]},
+      "db": {
+        "run": ["db", "{{db.sql.port}}"],
+        "needs": ["cache"],
+        "ports": ["sql"],
+        "ready": [{"log": "up"}]
+      },
+      "hooks": {"run": ["hooks", "{{db.sql.port}}", "{{hooks.dir}}"], "ready": [{"log": "up"}]},
+      "relay": {"run": ["relay"], "needs": ["hooks"], "ready": [{"log": "up"}]}
+    },
+    "tests": {"t": {"run": ["check", "{{db.sql.port}}"], "needs": ["relay"]}}
+  }
+  `
+
+// db is launched after 2s, when all the others are ready.
+fn with_clashing(scene: fn()) {
+  with_stack(clashing, () => {
+    Exec.register("cache", ready_after(2s))
+    for program in ["db", "hooks", "relay"] { Exec.register(program, ready_after(500ms)) }
+    Exec.register("check", Script { steps: [:sleep(10s)] })
+    scene()
+  })
+}
+
+fn calls_of(program: Str) -> List<List<Text>> { Exec.calls.filter(words => words[0] == program) }
+
+fn take_port_of_db() -> net.Conn {
+  number = calls_of("hooks")[0][1].to_int() else panic("it's a port")
+  net.listen("127.0.0.1", net.Port.of(number) else panic("it's a port"))
+}
+
+fn expect_one_new_port() {
+  port = calls_of("check")[0][1]
+  expect calls_of("hooks").map(words => words[1] == port) == [false, true]
+  expect calls_of("db").last()?.get(1) == port
+}
+
+const complaining = Script { steps: [:stderr("bind: Address already in use\n")], code: 1 }
+
+test "a service that says its port is taken is moved, and holders of the address restart" {
+  with_clashing(() => {
+    Exec.register_once("db", complaining)
+    report = run_command("t").stdout
+    [old_port, new_port] = calls_of("db").map(words => words[1]) else panic("two launches")
+    expect report.replace(old_port, "OLD").replace(new_port, "NEW") == """
+
+      Timeline
+         0.000s  cache   started
+         0.000s  hooks   started
+         0.500s  hooks   ready after 0.500s: log line "up"
+         0.500s  relay   started
+         1.000s  relay   ready after 0.500s: log line "up"
+         2.000s  cache   ready after 2.000s: log line "up"
+         2.000s  db      started with sql=OLD
+         2.000s  db      exited with code 1
+         2.000s  db      port clash: moving sql from OLD to NEW
+         2.000s  hooks   will restart, since it was given the old address of db.sql
+         2.000s  relay   will restart, since it needs hooks
+         2.000s  relay   stopped
+         2.000s  hooks   stopped
+         2.000s  db      started with sql=NEW
+         2.000s  hooks   started
+         2.500s  db      ready after 0.500s: log line "up"
+         2.500s  hooks   ready after 0.500s: log line "up"
+         2.500s  relay   started
+         3.000s  relay   ready after 0.500s: log line "up"
+         3.000s  (test)  started
+        13.000s  (test)  exited with code 0
+        13.200s  relay   stopped
+        13.200s  hooks   stopped
+        13.200s  db      stopped
+        13.200s  cache   stopped
+
+      Log of db before its port clash
+         2.000s  bind: Address already in use
+
+      PASSED: the test t exited with code 0
+
+      """
+    expect_one_new_port()
+  })
+}
+
+test "a port that's taken before the launch is never given to its service" {
+  with_clashing(() => {
+    run = start_command("t")
+    scenarios.wait(1s)
+    leftover = calls_of("hooks")[0][2] + "/state"
+    write_file(leftover, "has the old address")
+    stranger = take_port_of_db()
+    scenarios.wait(5s)
+    expect read_file(leftover) is none
+    expect run.wait_for_exit(1m) == 0
+    expect started() == "cache hooks relay db hooks relay check"
+    expect_one_new_port()
+    Net.close(stranger)
+  })
+}
+
+test "a silent failure is a clash only if something else is on the port" {
+  is_taken = each(true, false)
+  with_clashing(() => {
+    Exec.register_once("db", Script { steps: [:sleep(2s)], code: 1 })
+    run = start_command("t")
+    scenarios.wait(3s)
+    stranger = if is_taken { take_port_of_db() } else { net.listen("127.0.0.1", 9) }
+    expect run.wait_for_exit(1m) == if is_taken { 0 } else { 3 }
+    if is_taken { expect_one_new_port() }
+    Net.close(stranger)
+  })
+}
+
+test "a service that complains and then hangs is moved when its time is up" {
+  with_clashing(() => {
+    Exec.register_once("db", Script { steps: [:stdout("Error: EADDRINUSE\n"), :sleep(24h)] })
+    expect run_command("t").exit_code == 0
+    expect_one_new_port()
+  })
+}
+
+test "a service that always clashes is given up on" {
+  with_clashing(() => {
+    Exec.register("db", complaining)
+    expect verdict(run_command("t")) == "3 SETUP FAILED: db gave up after 4 port clashes"
+    expect calls_of("db").size == 4 and calls_of("check").is_empty()
+  })
+}
+
+test "a clash during the test is a death like any other" {
+  with_clashing(() => {
+    steps: List<exec.ScriptStep> = [:stdout("up\n"), :sleep(5s)]
+    Exec.register_once("db", Script { ..complaining, steps: steps + complaining.steps })
+    expect verdict(run_command("t")) == "3 SETUP FAILED: db exited with code 1 during the test"
   })
 }

@@ -1,5 +1,7 @@
-// Finds free TCP ports on the loopback address.
+// Finds free TCP ports on the loopback address, and notices when one has been taken.
 import net
+import tasks
+import ./logs { Search }
 
 // A port is free again as soon as it has been found, so the system could offer it twice.
 pub type Pool { given: Set<Int> = Set() }
@@ -20,3 +22,39 @@ pub fn Pool.next(edit self) -> Int {
     repeats.push(listener)
   }
 }
+
+pub fn as_port(number: Int) -> net.Port {
+  net.Port.of(number) else panic("the system gave this port")
+}
+
+// Any other failure to listen says nothing about the port, and is left for the service to meet.
+pub fn is_taken(number: Int) -> Bool {
+  Net.listen("127.0.0.1", as_port(number)) is :failed(:in_use)
+}
+
+// A port can be taken without this, by the lingering connections of a service that has crashed.
+pub fn has_listener(number: Int) -> Bool {
+  tasks.limit_waits(250ms, () => Net.connect("127.0.0.1", as_port(number))) is :ok(_)
+}
+
+// How glibc, musl, Node and Docker word it, in lower case.
+const complaints: [Str] = [
+  "address already in use",
+  "address in use",
+  "eaddrinuse",
+  "port is already allocated",
+]
+
+// Watches a service's output for a complaint that a port is taken.
+pub type ComplaintSearch { searches: List<Search> }
+
+pub fn ComplaintSearch.new() -> ComplaintSearch {
+  ComplaintSearch { searches: complaints.map(text => Search.new(text)) }
+}
+
+pub fn ComplaintSearch.add(edit self, chunk: [u8]) {
+  lower_case = chunk.lower_ascii()
+  for edit search in @searches { search.add(lower_case) }
+}
+
+pub fn ComplaintSearch.is_found(self) -> Bool { @searches.any(search => search.is_found) }

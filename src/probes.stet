@@ -5,6 +5,7 @@ import queue { Queue }
 import streams
 import system
 import tasks
+import ./ports
 import ./processes { Invocation }
 
 // `before` is what was at a file's path before the launch, which doesn't count.
@@ -75,7 +76,7 @@ fn over_tcp<E: Shown>(
   timeout: Duration,
   converse: fn(net.Conn) -> Result fails E,
 ) -> Result {
-  port = net.Port.of(number) else panic("the system gave this port")
+  port = ports.as_port(number)
   attempt = tasks.within(timeout, () => {
     connection = net.connect_within("127.0.0.1", port, timeout) catch e { return :failure("{e}") }
     converse(connection) catch e { Result.failure("{e}") }

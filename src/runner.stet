@@ -1,4 +1,6 @@
 // The event loop. It carries out the schedule's steps, and tells the schedule what comes of them.
+part runner_clashes
+
 import children
 import exec
 import io
@@ -25,7 +27,13 @@ const settling_time = 200ms
 type Process = service(Size) | test
 
 // One launch of a service. All times are counted from the start of the run.
-type Launch { began: Duration, tail: logs.Tail, readiness: Readiness, lines_before_test: Size = 0 }
+type Launch {
+  began: Duration,
+  tail: logs.Tail,
+  readiness: Readiness,
+  complaint: ports.ComplaintSearch = ports.ComplaintSearch.new(),
+  lines_before_test: Size = 0,
+}
 
 // `launches` has the services that are up, and `reason` explains the schedule's outcome.
 type Runner {
@@ -33,9 +41,11 @@ type Runner {
   options: Options,
   began: MonotonicTime,
   scratch: Scratch,
+  pool: ports.Pool,
   schedule: Schedule,
   children: children.Children<Process>,
   launches: Map<Size, Launch> = Map(),
+  clashes: Map<Size, Int> = Map(),
   settles_at: Duration? = none,
   report: Report = Report.new(),
   reason: Text = "",
@@ -60,6 +70,7 @@ fn Runner.new(chosen: Plan, options: Options, scratch_folder: Path) -> Runner {
     chosen.services.map(each => schedule.Service { needs: each.needs, mentions: each.mentions() })
   Runner {
     scratch: Scratch.create(scratch_folder, chosen.services.map(service => service.name)),
+    pool,
     schedule: Schedule.new(services, assigned),
     plan: chosen,
     options,
@@ -124,6 +135,11 @@ fn Runner.values(self, known: schedule.Ports) -> Values {
 }
 
 fn Runner.launch(edit self, at: Size) {
+  if not @taken_ports(at).is_empty() {
+    @handle_clash(at)
+    return @schedule.service_exited(at)
+  }
+
   plan.Service { name, definition, .. } = @plan.services[at]
   values = @values(@schedule.services[at].given)
   files = definition.files.map((file, contents) => ("{file}", contents.fill(values)))
@@ -143,10 +159,7 @@ fn Runner.launch(edit self, at: Size) {
 }
 
 fn Runner.abandon_launch(edit self, at: Size, cause: Str) {
-  problem = "couldn't be started ({cause})"
-  @note(:service(at), problem)
-  @reason = "{@plan.services[at].name} {problem}"
-  @schedule.fail_setup()
+  @give_up_on(at, "couldn't be started ({cause})")
   @schedule.service_exited(at)
 }
 
@@ -202,6 +215,7 @@ fn Runner.service_printed(edit self, at: Size, chunk: [u8]) {
   edit launch = @launches[at]
   launch.tail.add(chunk, now)
   launch.readiness.saw_output(chunk)
+  if @schedule.test is :waiting { launch.complaint.add(chunk) }
 }
 
 fn Runner.begin_due_probes(edit self, ask: fn(take probes.Request)) {
@@ -220,48 +234,54 @@ fn Runner.probe_answered(edit self, answer: probes.Answer) {
 }
 
 fn Runner.review_starting_services(edit self) {
-  for at in @starting_services() {
+  for at in @launches.keys() {
+    // This is asked each time, since one service's fate can change another's.
+    if not @is_starting(at) { continue }
     launch = @launches[at]
     if launch.readiness.is_ready() {
       event = "ready after {report.seconds(@now() - launch.began)}: {launch.readiness.evidence()}"
       @note(:service(at), event)
       @schedule.service_ready(at)
     } else if @now() >= @start_deadline(at) {
-      limit = @plan.services[at].definition.start_timeout
-      problem = "wasn't ready within {limit} ({launch.readiness.obstacle()})"
-      @note(:service(at), problem)
-      @blame(at, problem)
-      return @schedule.fail_setup()
+      @start_timed_out(at)
     }
   }
+}
+
+fn Runner.start_timed_out(edit self, at: Size) {
+  if @has_complained(at) { return @handle_clash(at) }
+  limit = @plan.services[at].definition.start_timeout
+  @give_up_on(at, "wasn't ready within {limit} ({@launches[at].readiness.obstacle()})")
+}
+
+fn Runner.give_up_on(edit self, at: Size, problem: Str) {
+  @note(:service(at), problem)
+  @blame(at, problem)
+  @schedule.fail_setup()
 }
 
 // Records that this service is why the setup has failed.
 fn Runner.blame(edit self, at: Size, problem: Str) {
   name = @plan.services[at].name
   @reason = "{name} {problem}"
-  @report.attach("Log of {name}", @launches[at].tail.excerpt())
+  if @launches.get(at) is some(launch) { @report.attach("Log of {name}", launch.tail.excerpt()) }
 }
 
 fn Runner.service_exited(edit self, at: Size, result: exec.RunResult) {
   ending = processes.describe_end(result)
   @note(:service(at), ending)
-  if @schedule.outcome is none {
-    stage = if processes.could_not_start(result) {
-      ""
-    } else if @is_starting(at) {
-      " before it was ready"
-    } else if @schedule.test is :waiting {
-      " before the test began"
-    } else {
-      " during the test"
-    }
+  if @has_died_of_clash(at, result) { @handle_clash(at) }
 
-    @blame(at, ending + stage)
-  }
-
+  stage = if processes.could_not_start(result) { "" } else { @describe_stage(at) }
+  was_undecided = @schedule.outcome is none
   @schedule.service_exited(at)
+  if was_undecided and @schedule.outcome is not none { @blame(at, ending + stage) }
   @launches.swap_remove(at)
+}
+
+fn Runner.describe_stage(self, at: Size) -> Text {
+  if @is_starting(at) { return " before it was ready" }
+  if @schedule.test is :waiting { " before the test began" } else { " during the test" }
 }
 
 fn Runner.test_exited(edit self, result: exec.RunResult) {

@@ -67,7 +67,7 @@ pub type Schedule {
 
 pub fn Service.is_up(self) -> Bool { @phase is not :down }
 
-fn Service.is_in_use(self) -> Bool { @phase is :starting | :ready }
+pub fn Service.is_in_use(self) -> Bool { @phase is :starting | :ready }
 
 fn Service.has_current(self, ports: Ports) -> Bool {
   @mentions.all(endpoint => @given.get(endpoint) == ports.get(endpoint))

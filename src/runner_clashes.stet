@@ -1,0 +1,65 @@
+// Recognizes a port clash, and moves the service to other ports.
+part of runner
+
+fn Runner.taken_ports(self, at: Size) -> List<Endpoint> {
+  @plan.services[at].own_endpoints().filter(endpoint => ports.is_taken(@schedule.ports[endpoint]))
+}
+
+fn Runner.has_complained(self, at: Size) -> Bool {
+  @launches[at].complaint.is_found() and not @plan.services[at].definition.ports.is_empty()
+}
+
+// Even a service that seemed ready may die of a clash, if its probes reached the port's other user.
+// But once the test has begun, a death is a failure whatever its cause.
+fn Runner.has_died_of_clash(self, at: Size, result: exec.RunResult) -> Bool {
+  is_setting_up = @schedule.outcome is none and @schedule.test is :waiting
+  if not (is_setting_up and @schedule.services[at].is_in_use()) { return false }
+  if @has_complained(at) { return true }
+
+  // A command that succeeds and leaves a listener, as `docker run -d` does, hasn't met a clash.
+  result.status is not :exited(0)
+    and @taken_ports(at).any(endpoint => ports.has_listener(@schedule.ports[endpoint]))
+}
+
+fn Runner.handle_clash(edit self, at: Size) {
+  @clashes.increment(at)
+  if @clashes[at] > @plan.services[at].definition.port_retries {
+    return @give_up_on(at, "gave up after {@clashes[at].with_noun("port clash", "port clashes")}")
+  }
+
+  moved = @find_new_ports(at) catch e { return @give_up_on(at, "can't get another port ({e})") }
+  moves =
+    moved.map((endpoint, port) => "{endpoint.port} from {@schedule.ports[endpoint]} to {port}")
+  @note(:service(at), "port clash: moving {moves.join(", ")}")
+  if @launches.get(at) is some(launch) {
+    @report.attach("Log of {@plan.services[at].name} before its port clash", launch.tail.excerpt())
+  }
+
+  others = @launches.keys().filter(other => other != at and @schedule.services[other].is_in_use())
+  @schedule.service_clashed(at, moved)
+  for other in others.sorted() {
+    if @schedule.services[other].phase is :outdated {
+      @note(:service(other), "will restart, since {@why_outdated(other, moved)}")
+    }
+  }
+}
+
+// If whatever took a port has already let it go, there's no telling which it was, so they all move.
+fn Runner.find_new_ports(edit self, at: Size) -> schedule.Ports {
+  taken = @taken_ports(at)
+  endpoints = if taken.is_empty() { @plan.services[at].own_endpoints() } else { taken }
+  var moved = Map<Endpoint, Int>()
+  for endpoint in endpoints { moved[endpoint] = @pool.next() }
+  moved
+}
+
+fn Runner.why_outdated(self, at: Size, moved: schedule.Ports) -> Text {
+  service = @schedule.services[at]
+  if service.mentions.first_where(endpoint => moved.has(endpoint)) is some(endpoint) {
+    return "it was given the old address of {endpoint.service}.{endpoint.port}"
+  }
+
+  lost = service.needs.first_where(need => @schedule.services[need].phase is not :ready)
+    else panic("a service is only outdated by an address or a need")
+  "it needs {@plan.services[lost].name}"
+}
