@@ -1,6 +1,7 @@
 // teststack TEST [--file FILE] [--plan] [--log-lines N]
 import cli
 import io
+import sockets
 import system
 import ./config
 import ./plan { Plan }
@@ -25,6 +26,7 @@ table exit_code(outcome: Outcome) -> u8 {
   :passed       => 0
   :failed       => 1
   :setup_failed => 3
+  :interrupted  => 130  // The signal itself takes this one's place.
 }
 
 fn load_plan(file: Path, test: Str) -> Plan { plan.for_test(config.parse(io.read(file)), test) }
@@ -47,10 +49,15 @@ fn main() -> u8 {
   }
 
   folder: Path = "{file.parent_folder()}"
-  result = runner.run(chosen, runner.Options { folder, log_lines: options.log_lines }) catch e {
+  result = sockets.receive_signals([:int, :term, :hup], signals => {
+    runner.run(chosen, runner.Options { folder, log_lines: options.log_lines }, signals)
+  }) catch e {
     return io.report(exit_code(:setup_failed), "teststack: can't set up the stack: {e}")
   }
 
   Console.print(result.report.trim_end())
+
+  // Shells expect a program to end by the signal that it received.
+  if result.signal is some(signal) { Signals.exit_with_signal(signal) }
   exit_code(result.outcome)
 }

@@ -2,6 +2,7 @@
 import exec { Script }
 import net
 import sim
+import unix
 import server/scenarios { CommandResult, read_file, run_command, start_command, write_file }
 
 const shop = `
@@ -371,5 +372,50 @@ test "a clash during the test is a death like any other" {
     steps: List<exec.ScriptStep> = [:stdout("up\n"), :sleep(5s)]
     Exec.register_once("db", Script { ..complaining, steps: steps + complaining.steps })
     expect verdict(run_command("t")) == "3 SETUP FAILED: db exited with code 1 during the test"
+  })
+}
+
+// The subject and event of each line of the timeline, after the one for the signal.
+fn events_after_signal(report: Str) -> List<Text> {
+  (timeline, _) = (report.cut_text("received SIG").1 else "").cut_text("\n\n")
+  timeline.lines()[1..].map(line => line.words().list()[1..].join(" "))
+}
+
+test "a signal stops the test and then the services, in reverse" {
+  signal = each(unix.SignalKind.int, :term, :hup)
+  with_shop(() => {
+    run = start_command("orders")
+    scenarios.wait(5s)
+    run.signal(signal)
+    expect run.wait_for_exit(1s) == Int(signal.exit_code())
+    expect events_after_signal(run.stdout())
+      == ["(test) stopped", "api stopped", "queue stopped", "db stopped"]
+    expect run.stdout().ends_with("INTERRUPTED: received SIG{signal.name.upper_ascii()}\n")
+  })
+}
+
+test "a signal during the setup starts nothing more, and shows what was being waited for" {
+  with_shop(() => {
+    run = start_command("orders")
+    scenarios.wait(1500ms)
+    run.signal(:int)
+    expect run.wait_for_exit(1s) == 130 and started() == "db queue"
+    expect run.stdout().contains("Log of db (waiting for log line \"up\")\n   0.000s  loading\n")
+  })
+}
+
+test "a second Ctrl-C kills what won't stop, but an echo of the first doesn't" {
+  with_shop(() => {
+    Exec.register("api", Script { ..ready_after(1s), ignores_signals: true })
+    run = start_command("orders")
+    scenarios.wait(5s)
+    for pause in [10ms, 2s] {
+      run.signal(:int)
+      scenarios.wait(pause)
+    }
+
+    expect run.exit_code() is none
+    run.signal(:int)
+    expect run.wait_for_exit(1s) == 130
   })
 }

@@ -75,7 +75,7 @@ pub fn describe_end(result: exec.RunResult) -> Text {
   }
 }
 
-fn signal_name(number: Int) -> Text {
+pub fn signal_name(number: Int) -> Text {
   kind = unix.SignalKind.of_number(number) else return "signal {number}"
   "SIG{kind.name.upper_ascii()}"
 }

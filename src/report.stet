@@ -25,6 +25,7 @@ table headline(outcome: Outcome) -> Str {
   :passed       => "PASSED"
   :failed       => "FAILED"
   :setup_failed => "SETUP FAILED"
+  :interrupted  => "INTERRUPTED"
 }
 
 pub fn seconds(time: Duration) -> Text { "{time.ms() / 1000}.{(time.ms() % 1000).zero_pad(3)}s" }

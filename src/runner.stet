@@ -4,7 +4,9 @@ part runner_clashes
 import children
 import exec
 import io
+import sockets { SignalQueue }
 import tasks
+import unix { SignalKind }
 import ./logs
 import ./plan { Plan }
 import ./ports
@@ -19,10 +21,16 @@ import ./template { Endpoint, Values }
 // `folder` is where commands run, and `log_lines` is how much of each log is shown.
 pub data Options { folder: Path, log_lines: Size }
 
-pub data Result { outcome: Outcome, report: Text }
+// `signal` is the first that was received, if any.
+pub data Result { outcome: Outcome, report: Text, signal: SignalKind? }
 
 // A test can end before the system reports a death that came first, so its result waits this long.
 const settling_time = 200ms
+
+// A wrapper such as npm passes on a Ctrl-C that the terminal has already sent. That isn't a second.
+const echo_time = 200ms
+
+data Interruption { signal: SignalKind, time: Duration }
 
 type Process = service(Size) | test
 
@@ -47,16 +55,21 @@ type Runner {
   launches: Map<Size, Launch> = Map(),
   clashes: Map<Size, Int> = Map(),
   settles_at: Duration? = none,
+  interruption: Interruption? = none,
   report: Report = Report.new(),
   reason: Text = "",
 }
 
 // Fails only before anything has been started.
-pub fn run(chosen: Plan, options: Options) -> Result {
+pub fn run(chosen: Plan, options: Options, signals: SignalQueue) -> Result {
   io.with_temp_folder(top => {
     var runner = Runner.new(chosen, options, top)
-    outcome = probes.with_prober((ask, answers) => runner.run_to_end(ask, answers))
-    Result { outcome, report: runner.report.render(outcome, runner.reason) }
+    outcome = probes.with_prober((ask, answers) => runner.run_to_end(ask, answers, signals))
+    Result {
+      outcome,
+      report: runner.report.render(outcome, runner.reason),
+      signal: runner.interruption?.signal,
+    }
   })
 }
 
@@ -83,6 +96,7 @@ fn Runner.run_to_end(
   edit self,
   ask: fn(take probes.Request),
   answers: concurrent fn() -> List<probes.Answer>,
+  signals: SignalQueue,
 ) -> Outcome {
   loop {
     step = @schedule.next()
@@ -96,7 +110,7 @@ fn Runner.run_to_end(
     }
 
     // The news is read between any two steps, so that neither acts on a service that has died.
-    @read_news(if step is :wait { @time_to_next_deadline() } else { 0s }, answers)
+    @read_news(if step is :wait { @time_to_next_deadline() } else { 0s }, answers, signals)
     @review_starting_services()
     @begin_due_probes(ask)
     @review_test_result()
@@ -197,8 +211,10 @@ fn Runner.read_news(
   edit self,
   patience: Duration,
   answers: concurrent fn() -> List<probes.Answer>,
+  signals: SignalQueue,
 ) {
-  (_, answered, _) = tasks.race(() => @children.wait(), answers, () => tasks.sleep(patience))
+  (_, answered, received, _) =
+    tasks.race(() => @children.wait(), answers, () => signals.next(), () => tasks.sleep(patience))
   for answer in answered { @probe_answered(answer) }
   while @children.next() is some(event) {
     match event {
@@ -207,6 +223,43 @@ fn Runner.read_news(
       :exited(:test, result) => @test_exited(result)
       :output(:test, _) | :error(_, _) | :writable(_) => panic("there's no such pipe")
     }
+  }
+
+  if received is some(signal) { @signal_received(signal) }
+}
+
+fn Runner.signal_received(edit self, signal: SignalKind) {
+  event = "received {processes.signal_name(signal.number)}"
+  @report.note(@now(), "(teststack)", event)
+  if @interruption is some(first) {
+    if signal is :int and @now() >= first.time + echo_time { @kill_everything() }
+    return
+  }
+
+  @interruption = Interruption { signal, time: @now() }
+  if @schedule.outcome is none {
+    @reason = event
+    @attach_logs_of_starting_services()
+  }
+
+  @schedule.interrupt()
+}
+
+// Someone who interrupts a slow start wants to know what it was waiting for.
+fn Runner.attach_logs_of_starting_services(edit self) {
+  for at in @starting_services().sorted() {
+    launch = @launches[at]
+    if launch.readiness.is_ready() { continue }
+    title = "Log of {@plan.services[at].name} ({launch.readiness.obstacle()})"
+    @report.attach(title, launch.tail.excerpt())
+  }
+}
+
+fn Runner.kill_everything(edit self) {
+  newest_first = @launches.keys().sorted_by(at => -@schedule.services[at].launch)
+  for process in [Process.test] + newest_first.map(at => Process.service(at)) {
+    // This only fails for a process that has just ended, whose exit is on its way.
+    if @children.child(process) is some(child) { _ = Exec.signal(child, :kill, group: true) }
   }
 }
 

@@ -9,7 +9,7 @@ pub type Phase = down | starting | ready | outdated | stopping
 
 pub type TestPhase = waiting | running | stopping | ended(has_passed: Bool)
 
-pub type Outcome = passed | failed | setup_failed
+pub type Outcome = passed | failed | setup_failed | interrupted
 
 // `wait` means that there's nothing to do until some news arrives.
 pub type Step = launch(Size) | stop(Size) | run_test | stop_test | wait | done(Outcome)
@@ -311,4 +311,10 @@ pub fn Schedule.fail_setup(edit self) {
   claim if old @outcome is none { @outcome == :setup_failed }
 
   if @outcome is none { @outcome = :setup_failed }
+}
+
+pub fn Schedule.interrupt(edit self) {
+  claim if old @outcome is none { @outcome == :interrupted }
+
+  if @outcome is none { @outcome = :interrupted }
 }

@@ -15,6 +15,16 @@ printed() { grep -qF -- "$1" out || { echo "expected '$1' in:"; cat out; exit 1;
 
 is_gone() { ! kill -0 "$(cat "$1")" 2> /dev/null; }
 
+# wait_for COMMAND...: waits up to 20 seconds for the command to succeed.
+wait_for() {
+  for _ in $(seq 200); do
+    if "$@"; then return; fi
+    sleep 0.1
+  done
+  echo "still not true: $*"
+  exit 1
+}
+
 # Commands run in the stack file's folder.
 mkdir project
 cat > project/service <<'END'
@@ -35,6 +45,7 @@ cat > project/stack.json <<'END'
   },
   "tests": {
     "passes": {"run": ["echo", "hello from the test"], "needs": ["api"]},
+    "waits": {"run": ["./service", "test"], "needs": ["api"]},
     "fails": {"run": ["false"], "needs": ["db"]},
     "kills": {"run": ["sh", "-c", "kill -9 $(cat db.pid)"], "needs": ["api"]}
   }
@@ -53,3 +64,20 @@ run 1 fails
 run 3 kills
 printed 'SETUP FAILED: db was killed by SIGKILL during the test'
 for file in *.pid; do is_gone "$file"; done
+
+# However the program ends, it leaves no process behind.
+for signal in TERM KILL; do
+  rm -f ./*.pid stopped
+  TMPDIR=$PWD "$PROGRAM" waits > out 2>&1 &
+  program=$!
+  wait_for test -s test.child.pid
+  kill -$signal $program
+  code=0
+  wait $program || code=$?
+  for file in *.pid; do wait_for is_gone "$file"; done
+  if [ $signal = TERM ]; then
+    [ $code = 143 ]
+    [ "$(echo $(cat stopped))" = 'test api db' ]
+    printed 'INTERRUPTED: received SIGTERM'
+  fi
+done
