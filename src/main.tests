@@ -419,3 +419,18 @@ test "a second Ctrl-C kills what won't stop, but an echo of the first doesn't" {
     expect run.wait_for_exit(1s) == 130
   })
 }
+
+test "whatever is late or fails, the test never gets an address that a service doesn't have" {
+  scenarios.run(main, autostart: false, files: [("stack.json", clashing)], () => {
+    for program in ["cache", "db", "hooks", "relay"] { Exec.register(program, ready_after(5ms)) }
+    Exec.register_once("db", complaining)
+    Exec.register("check", Script {})
+    result = simulate(() => run_command("t"))
+    if result.exit_code == 0 { expect calls_of("check").size == 1 }
+    for words in calls_of("check") {
+      for holder in ["db", "hooks"] { expect calls_of(holder).last()?.get(1) == words[1] }
+    }
+
+    expect not result.stderr.contains("panic")
+  })
+}

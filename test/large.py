@@ -1,0 +1,63 @@
+#!/usr/bin/env python3
+"""Runs the built program, $PROGRAM, on many services, and on a great deal of output."""
+import json
+import os
+import resource
+import subprocess
+
+
+def run(services, test):
+    with open("stack.json", "w") as file:
+        json.dump({"services": services, "tests": {"t": test}}, file)
+    result = subprocess.run([os.environ["PROGRAM"], "t"], capture_output=True, text=True, timeout=240)
+    assert (result.returncode, result.stderr) == (0, ""), result.stdout[-2000:] + result.stderr
+    return [line.split() for line in result.stdout.splitlines() if line.startswith(" ")]
+
+
+def test_many_services(count):
+    """The services form a binary tree, so many start side by side."""
+    services = {
+        f"s{n}": {
+            "run": ["sh", "-c", "echo up; exec sleep 300", "{{s%d.p}}" % (count - 1 - n)],
+            "needs": [f"s{(n - 1) // 2}"] if n else [],
+            "ports": ["p"],
+            "ready": [{"log": "up"}, {"command": {"run": ["true"], "times": 2}}],
+        }
+        for n in range(count)
+    }
+    timeline = run(services, {"run": ["true"], "needs": list(services)})
+
+    up, ready, has_tested = [], set(), False
+    for _, name, event, *_ in timeline:
+        if name in services and event == "started":
+            assert ready.issuperset(services[name]["needs"]), name
+            up.append(name)
+        elif (name, event) == ("(test)", "started"):
+            assert ready == set(services)
+            has_tested = True
+        elif event == "ready":
+            ready.add(name)
+        elif event == "stopped":
+            # Before the test, a real clash with another program may restart any service.
+            assert name == up[-1] or not has_tested
+            up.remove(name)
+            ready.discard(name)
+    assert has_tested and not up
+
+
+def test_flood():
+    """One service never stops printing, and the other's log line ends 200 MB with no newline."""
+    services = {
+        "lines": {"run": ["yes", "a line of the log"], "ready": [{"log": "line"}]},
+        "blob": {
+            "run": ["sh", "-c", "head -c 200000000 /dev/zero; echo up; exec sleep 300"],
+            "ready": [{"log": "up"}],
+            "start_timeout": "3m",
+        },
+    }
+    run(services, {"run": ["true"], "needs": list(services)})
+    assert resource.getrusage(resource.RUSAGE_CHILDREN).ru_maxrss < 100_000  # kilobytes
+
+
+test_flood()
+test_many_services(int(os.environ.get("SERVICES", 200)))
