@@ -6,9 +6,9 @@
   stack, and only `needs` makes another one wait for it.
 - **Is a service restarted when something that it needs is?** The spec only names those that were
   given the old address. We restart what needs them too, so that nothing runs without its needs.
-- **When does "during the test" end?** 200 ms after the test exits, so that a death which the test
-  caused just before its own end is seen. A death during the takedown is shown, but doesn't change
-  the result.
+- **When does "during the test" end?** At the test's `settle_time` after it exits, which is 200 ms
+  by default, so that a death which began just before is seen. A death during the takedown is shown,
+  but doesn't change the result, since the takedown may have caused it.
 
 ## Rules that must always hold
 1. No service starts until everything it needs is ready, and the test doesn't start until every

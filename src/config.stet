@@ -61,11 +61,14 @@ pub type UrlPath = Text where is_url_path(it), "must begin with /, and be ASCII 
 
 pub type LogText = Text where not it.is_empty() and not it.has('\n'), "must be part of one line"
 
+// A test can end before the death of a service that it has just seen fail, so the services are
+// watched for `settle_time` more.
 pub data Test is Json {
   run: CommandLine,
   needs: List<Name> = [],
   env: Map<VariableName, Template> = Map(),
   timeout: Span? = none,
+  settle_time: Span = Span { length: 200ms },
   stop_timeout: Span = Span { length: 10s },
 }
 

@@ -111,6 +111,24 @@ test "a death during the test is a setup failure, whatever the test says" {
   })
 }
 
+test "a service that's slow to die is caught by a longer settle_time" {
+  with_shop(() => {
+    Exec.register("queue", Script { steps: [:stdout("up\n"), :sleep(14s)], code: 1 })
+    write_file("stack.json", shop.replace(`"timeout": "1m"`, `"settle_time": "2s"`))
+    expect verdict(run_command("orders"))
+      == "3 SETUP FAILED: queue exited with code 1 during the test"
+  })
+}
+
+test "a death during the takedown is shown, and the test's result stands" {
+  with_shop(() => {
+    Exec.register("api", Script { ..ready_after(1s), ignores_signals: true })
+    Exec.register("queue", Script { steps: [:stdout("up\n"), :sleep(14s)], code: 1 })
+    result = run_command("orders")
+    expect result.exit_code == 0 and result.stdout.contains("14.000s  queue   exited with code 1")
+  })
+}
+
 test "nothing that needs a service starts unless it gets ready" {
   (script, reason) = each(
     (ready_after(6s), `db wasn't ready within 5s (waiting for log line "up")`),

@@ -70,8 +70,19 @@ pub fn describe_end(result: exec.RunResult) -> Text {
     :failed(cause) => "couldn't be started ({cause})"
     :timed_out => "ran out of time"
     :needs_terminal => "tried to use the terminal"
-    :canceled => if result.stop_result is some(:killed(9)) { "had to be killed" } else { "stopped" }
+    :canceled => describe_stop(result.stop_result)
     :too_large => panic("no limit is set on a child's output")
+  }
+}
+
+// An ending that SIGTERM doesn't explain is spelled out, since the process may have been dying.
+fn describe_stop(result: exec.StopResult?) -> Text {
+  match result {
+    some(:exited(0 | 143) | :killed(15) | :gone) | none => "stopped"
+    some(:exited(code)) => "stopped, with exit code {code}"
+    some(:killed(9)) => "had to be killed"
+    some(:killed(number)) => "stopped, by {signal_name(number)}"
+    some(:timed_out) => "may still be running, though it was killed"
   }
 }
 

@@ -24,9 +24,6 @@ pub data Options { folder: Path, log_lines: Size }
 // `signal` is the first that was received, if any.
 pub data Result { outcome: Outcome, report: Text, signal: SignalKind? }
 
-// A test can end before the system reports a death that came first, so its result waits this long.
-const settling_time = 200ms
-
 // A wrapper such as npm passes on a Ctrl-C that the terminal has already sent. That isn't a second.
 const echo_time = 200ms
 
@@ -342,7 +339,7 @@ fn Runner.test_exited(edit self, result: exec.RunResult) {
   @note(:test, ending)
   if @schedule.outcome is none {
     @reason = "the test {@plan.test_name} {ending}"
-    @settles_at = @now() + settling_time
+    @settles_at = @now() + @plan.test.settle_time.length
   }
 
   if processes.could_not_start(result) { @schedule.fail_setup() }
@@ -355,7 +352,7 @@ fn Runner.review_test_result(edit self) {
 
   // A service's exit is only reported once the rest of its output has been read.
   if @launches.any((at, _) => @has_ended(at)) {
-    @settles_at = @now() + settling_time
+    @settles_at = @now() + @plan.test.settle_time.length
     return
   }
 
