@@ -127,8 +127,11 @@ pub fn Test.templates(self) -> List<Template> { @run + @env.values() }
 pub fn parse(source: [u8]) -> Stack {
   json.decode_strict<Stack>(source) catch e {
     // The error's own text hides the names of services, which the author needs to see.
-    place = if e.path.is_empty() { "" } else { "{e.path}: " }
-    line = if e.offset is some(at) { "line {source[..at].count(b => b == '\n') + 1}: " } else { "" }
-    fail Mistake { message: "{line}{place}{e.reason}" }
+    message = if e.path.is_empty() { "{e.reason}" } else { "{e.path}: {e.reason}" }
+    offset = e.offset else fail Mistake { message }
+    line = "line {source[..offset].count(byte => byte == '\n') + 1}: "
+
+    // The reason for an unknown name already has its line.
+    fail Mistake { message: line + message.replace(line, "") }
   }
 }

@@ -10,7 +10,7 @@ data Line { time: Duration, bytes: List<u8> = [], is_cut: Bool = false }
 
 // `line_count` includes the lines that were dropped. The last line may be unfinished.
 pub type Tail {
-  max_lines: Size,
+  max_lines: Int,
   lines: Deque<Line> = Deque(),
   is_in_line: Bool = false,
   pub readonly line_count: Size = 0,
@@ -19,7 +19,7 @@ pub type Tail {
 // `omitted` counts the lines before these.
 pub data Excerpt { omitted: Int, lines: List<(Duration, Text)> }
 
-pub fn Tail.new(max_lines: Size) -> Tail {
+pub fn Tail.new(max_lines: Int) -> Tail {
   require max_lines > 0
 
   Tail { max_lines }

@@ -16,7 +16,7 @@ data Options {
   log_lines: LineCount = 20,  // how many of each relevant log's last lines to show
 }
 
-type LineCount = Size where it >= 1
+type LineCount = Int where it >= 1
 
 Options is cli.Cli { test as "TEST", file as "-f --file FILE" }
 

@@ -59,6 +59,11 @@ test "a mention has to name something that exists" {
     == "service a probes sql, which isn't one of its ports"
 }
 
+test "a misspelled setting is refused, with its place" {
+  expect planned(with_argument("").replace(`"env"`, `"envs"`))
+    == "line 4: tests.t.envs: envs isn't allowed here. Did you mean env?"
+}
+
 test "an unknown test is reported with the known ones" {
   expect planned(stack_file([], ""), "u") == "there's no test named u (the file has t)"
 }

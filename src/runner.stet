@@ -19,7 +19,7 @@ import ./scratch { Scratch }
 import ./template { Endpoint, Values }
 
 // `folder` is where commands run, and `log_lines` is how much of each log is shown.
-pub data Options { folder: Path, log_lines: Size }
+pub data Options { folder: Path, log_lines: Int }
 
 // `signal` is the first that was received, if any.
 pub data Result { outcome: Outcome, report: Text, signal: SignalKind? }
