@@ -60,6 +60,15 @@ pub type Schedule {
     every service in @services { service.phase is :ready }
   }
 
+  // No need or mention is forgotten, and nor is it that the test has begun.
+  claim every pub method {
+    @services.size == (old @services).size
+      and (old @test is :waiting or @test is not :waiting)
+      and every at, service in old @services {
+        @services[at].needs == service.needs and @services[at].mentions == service.mentions
+      }
+  }
+
   // Nothing that happens later changes the outcome.
   claim every pub method {
     if old @outcome is not none { @outcome == old @outcome }
@@ -95,6 +104,31 @@ pub fn Schedule.next(edit self) -> Step {
     old @test is :waiting
       and @outcome is none
       and every service in @services { service.phase is :ready }
+  }
+
+  // What's begun is recorded, and a step decides nothing and makes nothing ready.
+  claim if result is :run_test { @test is :running }
+  claim if result is :launch(at) {
+    at < @services.size
+      and @services[at].phase is :starting
+      and every service in old @services { service.launch < @services[at].launch }
+  }
+
+  claim @outcome == old @outcome and @services.size == (old @services).size
+  claim every at, service in @services {
+    if service.phase is :ready { (old @services)[at].phase is :ready }
+  }
+
+  // Unless something is stopping, nothing that could start is kept waiting, nor is the takedown.
+  claim if result is :wait and every service in @services { service.phase is not :stopping } {
+    if @outcome is none {
+      (every service in @services {
+        service.phase is not :down
+          or any need in service.needs { @services[need].phase is not :ready }
+      }) and (@test is not :waiting or any service in @services { service.phase is not :ready })
+    } else {
+      @test is :stopping
+    }
   }
 
   // Services stop one at a time, and never under a running test. The takedown stops the newest
