@@ -1,3 +1,114 @@
 # teststack
+Starts the services that an integration test needs, wires their addresses together and waits until
+they're really ready. Then it runs the test, stops the services in reverse order, and prints a
+timeline with the logs that matter. It runs on Linux.
 
-Starts the services that an integration test needs, runs the test, and takes them down again.
+    stet build                                     # writes tmp/main
+    tmp/main orders -f example/stack.json          # passes
+    tmp/main sold-out -f example/stack.json        # fails, and shows what was logged meanwhile
+    tmp/main crash -f example/stack.json           # exits with 0, but the database dies
+    tmp/main orders -f example/stack.json --plan   # only lists what would start
+
+The example needs python3. Its third run prints something like this:
+
+    this test noticed nothing
+
+    Timeline
+       0.000s  db      started with sql=34931
+       0.584s  db      ready after 0.584s: log line "accepting connections", then TCP probe of sql (3 in a row)
+       0.585s  (test)  started
+       0.677s  (test)  exited with code 0
+       0.680s  db      exited with code 1
+
+    Log of db
+       0.383s  accepting connections
+       0.669s  fatal: the index is corrupt
+
+    SETUP FAILED: db exited with code 1 during the test
+
+| Exit code | Meaning | Logs shown, up to `--log-lines` (20) of each |
+|-|-|-|
+| 0 | The test passed | None |
+| 1 | The test failed, or ran out of time | What each service printed during the test |
+| 2 | The command line or the stack file is wrong | None |
+| 3 | The setup failed: something didn't start, wasn't ready in time or died | That service's |
+
+The log of a launch that met a port clash is always shown. Ctrl-C, SIGTERM or SIGHUP takes the stack
+down in order, prints the report and ends the program by that signal. A second Ctrl-C kills
+everything at once.
+
+## The stack file
+It's `stack.json` unless `-f` names another, and has `services` and `tests`, each by name
+([example](example/stack.json)). It runs any command, so trust it as you would a Makefile. Commands
+run in the file's folder, with no shell and no input. A service has to stay in the foreground, and
+whatever it starts is stopped with it.
+
+| Setting | Of | Meaning |
+|-|-|-|
+| `run` | both | The program and its arguments. Required |
+| `needs` | both | Services that have to be ready first |
+| `env` | both | Variables to add to the environment |
+| `stop_timeout` | both | The time between SIGTERM and SIGKILL (`"10s"`) |
+| `ready` | service | Its checks, which have to pass in order. Required |
+| `ports` | service | Names of the TCP ports to assign it, on 127.0.0.1 |
+| `files` | service | Files to write in its scratch folder, as names and contents |
+| `start_timeout` | service | The time that each launch has to get ready (`"60s"`) |
+| `port_retries` | service | How many port clashes to recover from (3) |
+| `timeout` | test | Its time limit (none) |
+| `settle_time` | test | How long after its exit a service's death still counts (`"200ms"`) |
+
+### Placeholders
+These are filled in in `run`, the values of `env` and `files`, and a check's file or command. Write
+`{{{{` for a literal `{{`.
+
+| Placeholder | Becomes |
+|-|-|
+| `{{db.sql}}` | The address of db's port `sql`, such as `127.0.0.1:41234` |
+| `{{db.sql.port}}` | Just the number |
+| `{{db.dir}}` | db's scratch folder, which is emptied if db restarts, and removed at the end |
+
+The stack is what the test needs or mentions, what those need or mention, and so on. Only `needs`
+makes a service wait, so two services can have each other's addresses. The test waits for them all.
+
+### Checks
+| Check | Passes when |
+|-|-|
+| `{"log": "ready"}` | The service has printed this text. Its output is a pipe, so it may need to be told not to buffer, as by `python3 -u` |
+| `{"file": "db.pid"}` | The file has been created or changed since this launch |
+| `{"tcp": {"port": "sql"}}` | That port accepts a connection |
+| `{"http": {"port": "web", "path": "/health"}}` | A GET has a 2xx status |
+| `{"command": {"run": ["pg_isready"]}}` | The command, which gets the service's `env`, exits with 0 |
+
+The last three are probes, and take three more settings beside those. A probe has to succeed `times`
+in a row (3), with a pause of `every` (`"100ms"`) after each try, and each try has a `timeout`
+(`"5s"`).
+
+### Port clashes
+Before the test begins, a service has had a clash if:
+- one of its ports is taken just before its launch,
+- it dies or runs out of time, and has printed something like "address already in use", or
+- it fails, and something else is listening on one of its ports.
+
+It's then moved to a new port. Every service that was given the old address is restarted, and so is
+whatever needs one of those. A probe can't tell who answers, so put a log or file check before it if
+the service is slow to bind. Otherwise a stranger on the port could pass for the service.
+
+## What's proved
+These are proved of the schedule (src/schedule.stet), which makes every decision to start or stop,
+for any order of events:
+- A service is launched only when all that it needs is ready, and the test only when every service
+  is. Nothing that could start is kept waiting, except while something is being stopped.
+- The test starts only when every service has the current port for each address that it mentions. A
+  clash restarts no other service unless that has an old address or has lost something it needs.
+- If the schedule hears of a death after the test has begun, and before there's an outcome, the
+  outcome is a setup failure. Nothing changes an outcome afterward.
+- The takedown stops the test, and then the services, newest first and one at a time. No service is
+  ever stopped while one that needs it is up, and the run ends only when all are down.
+
+It's also proved that a check is counted as passed exactly when enough of its latest results are
+successes (src/progress.stet), and that no port is assigned twice in a run (src/ports.stet).
+
+The rest is only tested: reading the file, picking the services and finding their mentions, filling
+in settings, the probes, recognizing a clash, noticing a death in time, carrying out the schedule's
+steps, leaving no process behind, and the report. src/main.tests runs the whole program on a
+simulated machine. The scripts in test/ use real processes, sockets and signals.
