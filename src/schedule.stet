@@ -221,12 +221,10 @@ fn Schedule.next_in_takedown(edit self, outcome: Outcome) -> Step {
 // Returns the last to be launched of the services that are marked.
 fn newest(services: [Service], is_marked: [Bool]) -> Size? {
   require is_marked.size == services.size
-  claim is_newest(services, is_marked, services.size, result)
+  claim is_newest(services, is_marked, result)
 
   var found: Size? = none
   for at, service in services {
-    invariant is_newest(services, is_marked, at, found)
-
     if not is_marked[at] { continue }
     if found is some(best) and services[best].launch > service.launch { continue }
     found = at
@@ -235,13 +233,13 @@ fn newest(services: [Service], is_marked: [Bool]) -> Size? {
   found
 }
 
-spec fn is_newest(services: [Service], is_marked: [Bool], count: Int, found: Size?) -> Bool {
+spec fn is_newest(services: [Service], is_marked: [Bool], found: Size?) -> Bool {
   if found is some(best) {
-    best < count and is_marked[best] and every at in 0..count {
+    best < services.size and is_marked[best] and every at in 0..services.size {
       if is_marked[at] { services[at].launch <= services[best].launch }
     }
   } else {
-    every at in 0..count { not is_marked[at] }
+    every at in 0..services.size { not is_marked[at] }
   }
 }
 
