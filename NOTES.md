@@ -1,14 +1,7 @@
 # Notes
 
 ## Open questions about the spec
-- **Does being given an address mean waiting for its owner?** We took it that it doesn't, since
-  otherwise no service could ever hold an old address. Mentioning a service brings it into the
-  stack, and only `needs` makes another one wait for it.
-- **Is a service restarted when something that it needs is?** The spec only names those that were
-  given the old address. We restart what needs them too, so that nothing runs without its needs.
-- **When does "during the test" end?** At the test's `settle_time` after it exits, which is 200 ms
-  by default, so that a death which began just before is seen. A death during the takedown is shown,
-  but doesn't change the result, since the takedown may have caused it.
+None.
 
 ## Rules that must always hold
 1. No service starts until everything it needs is ready, and the test doesn't start until every
@@ -22,6 +15,11 @@
 7. Nothing is left running afterward, however the run ends.
 
 ## Other rules
+- Being given a service's address doesn't mean waiting for it. A mention brings it into the stack,
+  and only `needs` makes another service wait.
+- When a service is restarted, so is whatever needs it.
+- "During the test" ends at the test's `settle_time` after it exits. A death during the takedown is
+  shown, but doesn't change the result, since the takedown may have caused it.
 - A service without ports never counts as having had a port clash. Nor does one that exits with 0
   and doesn't complain, even if something is listening on its port.
 - If no port of a clashing service is taken any more, all of its ports move.
