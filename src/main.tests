@@ -452,3 +452,39 @@ test "whatever is late or fails, the test never gets an address that a service d
     expect not result.stderr.contains("panic")
   })
 }
+
+// Runs a stack whose one service has a check for `text`, as it's written in JSON.
+fn with_log_check(text: Str, steps: List<exec.ScriptStep>, scene: fn()) {
+  source = `
+    {
+      "services": {
+        "db": {"run": ["db"], "ports": ["sql"], "ready": [{"log": "TEXT"}], "start_timeout": "3s"}
+      },
+      "tests": {"t": {"run": ["check"], "needs": ["db"]}}
+    }
+    `
+  with_stack(source.replace("TEXT", text), () => {
+    Exec.register("db", Script { steps: steps + [:sleep(24h)] })
+    Exec.register("check", Script {})
+    scene()
+  })
+}
+
+test "a log check finds a line that has colors in it" {
+  with_log_check("server ready", [:stdout("\u{1b}[32mserver\u{1b}[0m ready\n")], () => {
+    expect verdict(run_command("t")) == "0 PASSED: the test t exited with code 0"
+  })
+}
+
+test "a log check skips a terminal code that's split between writes" {
+  steps: List<exec.ScriptStep> = [
+    :stdout("server\u{1b}[1;"),
+    :sleep(200ms),
+    :stdout("32m\u{1b}[?25h rea"),
+    :sleep(200ms),
+    :stdout("dy\n"),
+  ]
+  with_log_check("server ready", steps, () => {
+    expect run_command("t").stdout.contains("db      ready after 0.400s")
+  })
+}
