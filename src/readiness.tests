@@ -29,3 +29,61 @@ test "a log line that comes early is remembered" {
   db.probe_ended(:success, 0s)
   expect db.is_ready()
 }
+
+// Output is drawn from these, so it has whole codes, broken ones and ones that aren't finished.
+table Piece | text: Str {
+  word      | "up"
+  letter    | "u"
+  capital   | "U"
+  digit     | "1"
+  space     | " "
+  mark      | "_"
+  accent    | "é"
+  newline   | "\n"
+  escape    | "\u{1b}"
+  bracket   | "["
+  opening   | "\u{1b}["
+  separator | ";"
+  question  | "?"
+  color     | "\u{1b}[1;32m"
+  erase     | "\u{1b}[K"
+}
+
+const texts: [Str] = [
+  "up", "u", "p", "uu", "up up", "u u1", "1", "1;", " u", "_u", "[", "[1 ", "éu",
+]
+
+// The slow model of a log check, which sees the whole output at once.
+fn should_pass(output: [u8], text: Str) -> Bool {
+  var printed = List<u8>(), at = 0
+  while at < output.size {
+    if output[at..] == "\u{1b}".bytes { break }
+    if output[at..].starts_with("\u{1b}[") {
+      end = output.skip(at + 2, ascii_set("0123456789;?"))
+      if end == output.size { break }  // This may yet turn out to be a code.
+      if output[end].is_letter() {
+        at = end + 1
+        continue
+      }
+    }
+
+    printed.push(output[at])
+    at += 1
+  }
+
+  printed.contains(text)
+}
+
+type WriteSize = Int where 1 <= it <= 12
+
+test "a log check agrees with its model after each write" (pieces: List<Piece>, size: WriteSize) {
+  output = concat(pieces.map(piece => piece.text.bytes))
+  for text in texts {
+    var db = readiness(`[{"log": "TEXT"}]`.replace("TEXT", text)), written = 0
+    for chunk in output.chunks(size) {
+      db.saw_output(chunk)
+      written += chunk.size
+      expect db.is_ready() == should_pass(output[..written], text)
+    }
+  }
+}
