@@ -1,14 +1,14 @@
 // Takes one launch of a service through its checks, in order. It says when a probe is due, and the
 // caller runs it. All times are counted from the start of the run.
 import ./config { Pace }
-import ./logs { Search }
+import ./log_check { LogCheck }
 import ./probes { Probe }
 import ./processes { Invocation }
 import ./progress { Progress }
 import ./template { Endpoint, Values }
 
 // A search sees the output from the launch on, even while earlier checks are being waited for.
-type Method = log(Search) | poll(Probe, Pace)
+type Method = log(LogCheck) | poll(Probe, Pace)
 
 data Check { title: Text, method: Method }
 
@@ -30,7 +30,7 @@ pub fn Readiness.new(
   folder: Path,
 ) -> Readiness {
   checks = service.ready.map(check => match check {
-    :log(text) => Check { title: "log line \"{text}\"", method: :log(Search.new(text)) }
+    :log(text) => Check { title: "log line \"{text}\"", method: :log(LogCheck.new(text)) }
     :file(path) => Check {
       title: "file {path}",
       method: :poll(probes.watch_file(path.fill(values), folder), file_pace),
@@ -69,7 +69,7 @@ pub fn Readiness.saw_output(edit self, chunk: [u8]) {
 }
 
 fn Readiness.pass_found_lines(edit self) {
-  while @current()?.method is some(:log(search)) and search.is_found { @progress.record(true) }
+  while @current()?.method is some(:log(search)) and search.is_found() { @progress.record(true) }
 }
 
 pub fn Readiness.next_probe_time(self) -> Duration? {
