@@ -59,7 +59,10 @@ pub data Pace {
 
 pub type UrlPath = Text where is_url_path(it), "must begin with /, and be ASCII with no spaces"
 
-pub type LogText = Text where not it.is_empty() and not it.has('\n'), "must be part of one line"
+pub type LogText = LinePart
+  where not it.has(0x1b), "can't have an ESC, since terminal codes are skipped"
+
+type LinePart = Text where not it.is_empty() and not it.has('\n'), "must be part of one line"
 
 // A test can end before the death of a service that it has just seen fail, so the services are
 // watched for `settle_time` more.

@@ -488,3 +488,17 @@ test "a log check skips a terminal code that's split between writes" {
     expect run_command("t").stdout.contains("db      ready after 0.400s")
   })
 }
+
+test "a log check's text can't be empty, or have a newline or an ESC" {
+  (text, why) = each(
+    (`\u001b[32mready`, "can't have an ESC, since terminal codes are skipped"),
+    (`ready\u001b`, "can't have an ESC, since terminal codes are skipped"),
+    (`ready\n`, "must be part of one line"),
+    ("", "must be part of one line"),
+  )
+  with_log_check(text, [:stdout("ready\n")], () => {
+    stderr = "teststack: stack.json: line 3: services.db.ready[0].log: {why}\n"
+    expect run_command("t") == CommandResult { exit_code: 2, stderr }
+    expect started() == ""
+  })
+}
