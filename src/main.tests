@@ -502,3 +502,48 @@ test "a log check's text can't be empty, or have a newline or an ESC" {
     expect started() == ""
   })
 }
+
+test "a service that prints \"already\" isn't ready until it prints \"ready\"" {
+  steps: List<exec.ScriptStep> = [
+    :stdout("data folder already exists\n"),
+    :sleep(500ms),
+    :stdout("ready\n"),
+  ]
+  with_log_check("ready", steps, () => {
+    result = run_command("t")
+    expect result.exit_code == 0 and result.stdout.contains("0.500s  (test)  started")
+  })
+}
+
+test "a service's complaint about its port doesn't make it ready" {
+  with_log_check("ready", [:stdout("ready\n")], () => {
+    Exec.register_once("db", Script { ..complaining, steps: complaining.steps + [:sleep(100ms)] })
+    expect verdict(run_command("t")) == "0 PASSED: the test t exited with code 0"
+    expect started() == "db db check"
+  })
+}
+
+test "a log check's text doesn't count inside a word, or in another case" {
+  steps: List<exec.ScriptStep> = [:stdout("al"), :sleep(200ms), :stdout("ready\n2ready\nReady\n")]
+  with_log_check("ready", steps, () => {
+    expect verdict(run_command("t"))
+      == `3 SETUP FAILED: db wasn't ready within 3s (waiting for log line "ready")`
+  })
+}
+
+test "a log check's text counts anywhere else, whatever follows it" {
+  (text, output) = each(
+    ("ready", "already loaded, so ready"),
+    ("ready", "loading\u{1b}[2Kready\n"),
+    (":8080", "on localhost:8080\n"),
+    ("listen", "db_listening\n"),
+  )
+  with_log_check(text, [:stdout(output)], () => { expect run_command("t").exit_code == 0 })
+}
+
+test "a complaint about a port counts even inside a word" {
+  with_log_check("ready", [:stdout("ready\n")], () => {
+    Exec.register_once("db", Script { steps: [:stderr("bind: WSAEADDRINUSE\n")], code: 1 })
+    expect run_command("t").exit_code == 0 and started() == "db db check"
+  })
+}
