@@ -55,13 +55,14 @@ const texts: [Str] = [
 
 // The slow model of a log check, which sees the whole output at once.
 fn should_pass(output: [u8], text: Str) -> Bool {
-  var printed = List<u8>(), at = 0
+  var printed = List<u8>(), code_ends = Set<Int>(), at = 0
   while at < output.size {
     if output[at..] == "\u{1b}".bytes { break }
     if output[at..].starts_with("\u{1b}[") {
       end = output.skip(at + 2, ascii_set("0123456789;?"))
       if end == output.size { break }  // This may yet turn out to be a code.
       if output[end].is_letter() {
+        code_ends.add(printed.size)
         at = end + 1
         continue
       }
@@ -71,7 +72,15 @@ fn should_pass(output: [u8], text: Str) -> Bool {
     at += 1
   }
 
-  printed.contains(text)
+  for start in 0..printed.size {
+    is_inside_word =
+      start > 0 and printed[start - 1..start + 1].all(byte => byte.is_letter() or byte.is_digit())
+    if printed[start..].starts_with(text) and (code_ends.has(start) or not is_inside_word) {
+      return true
+    }
+  }
+
+  false
 }
 
 type WriteSize = Int where 1 <= it <= 12
@@ -85,5 +94,19 @@ test "a log check agrees with its model after each write" (pieces: List<Piece>, 
       written += chunk.size
       expect db.is_ready() == should_pass(output[..written], text)
     }
+  }
+}
+
+test "a log check agrees with its model on every short output, whole or a byte at a time" {
+  text = each("a", "aa", "1a", "a a", "[1", "1 ")
+  fresh = readiness(`[{"log": "TEXT"}]`.replace("TEXT", text))
+  alphabet = "a1 \u{1b}[".bytes
+  for number in 0..alphabet.size.pow(6) {
+    output = List.filled_by(6, at => alphabet[number / alphabet.size.pow(at) % alphabet.size])
+    var whole = copy fresh, bytewise = copy fresh
+    whole.saw_output(output)
+    for byte in output { bytewise.saw_output([byte]) }
+    expected = should_pass(output, text)
+    expect (output, whole.is_ready(), bytewise.is_ready()) == (output, expected, expected)
   }
 }
