@@ -1,6 +1,6 @@
 // Looks for a log check's text in a service's output, skipping terminal codes. A code is ESC, `[`,
 // any run of digits, `;` and `?`, and one letter. Output arrives in chunks that can end anywhere.
-import ./logs { Search }
+import ./word_search { WordSearch }
 
 const escape: u8 = 0x1b
 const parameters = ascii_set("0123456789;?")
@@ -9,10 +9,10 @@ type Place = in_text | after_escape | in_parameters
 
 // What begins like a code may turn out not to be one, and may be of any length. So it's searched as
 // text, and if it does end as a code, the search goes back to `before_escape`.
-pub type LogCheck { search: Search, before_escape: Search, place: Place = :in_text }
+pub type LogCheck { search: WordSearch, before_escape: WordSearch, place: Place = :in_text }
 
-pub fn LogCheck.new(text: Str) -> LogCheck {
-  LogCheck { search: Search.new(text), before_escape: Search.new(text) }
+pub fn LogCheck.new(text: word_search.Wanted) -> LogCheck {
+  LogCheck { search: WordSearch.new(text), before_escape: WordSearch.new(text) }
 }
 
 // What may still turn out to be a code doesn't count yet.
@@ -44,6 +44,7 @@ fn LogCheck.add_piece(edit self, piece: [u8]) {
   first = piece[0]
   if @place is :in_parameters and first.is_letter() {
     swap(edit @search, edit @before_escape)
+    @search.break_word()
     @place = :in_text
     return
   }
