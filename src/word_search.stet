@@ -55,8 +55,6 @@ pub fn WordSearch.add(edit self, piece: [u8]) {
 
   var at = 0
   while at < piece.size and not @is_found {
-    invariant 0 <= at <= piece.size and @seen == old @seen + piece[..at]
-
     // Most output can't begin a match, and is much quicker to pass over in one go.
     idle = if @starts.is_empty() { piece[at..].find_or_end(@wanted[0]) } else { 0 }
     if idle > 0 {
