@@ -59,5 +59,32 @@ def test_flood():
     assert resource.getrusage(resource.RUSAGE_CHILDREN).ru_maxrss < 100_000  # kilobytes
 
 
+def test_long_lines():
+    """Each log check passes at the end of one long line, and not before."""
+    digits = r"printf '\033['; head -c 120000000 /dev/zero | tr '\0' 1"
+    lines = {
+        # The text is inside a word a million times.
+        "words": ("ready", r"yes already, | head -n 1000000 | tr -d '\n'", "ready"),
+        # It spans a code that's too long to hold in memory.
+        "code": ("server ready", f"printf server; {digits}", "m ready"),
+        # It begins in what only looked like such a code.
+        "no-code": ("1 ready", f"{digits}; printf ';1'", " ready"),
+    }
+    services = {
+        name: {
+            "run": ["sh", "-c", f"{start}; sleep 0.5; touch {name}; printf '{end}'; exec sleep 300"],
+            "ready": [
+                {"log": text},
+                {"command": {"run": ["sh", "-c", f"test -e {name} || touch early"]}},
+            ],
+            "start_timeout": "3m",
+        }
+        for name, (text, start, end) in lines.items()
+    }
+    run(services, {"run": ["test", "!", "-e", "early"], "needs": list(services)})
+    assert resource.getrusage(resource.RUSAGE_CHILDREN).ru_maxrss < 100_000  # kilobytes
+
+
 test_flood()
+test_long_lines()
 test_many_services(int(os.environ.get("SERVICES", 200)))
