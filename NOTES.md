@@ -1,7 +1,9 @@
 # Notes
 
 ## Open questions about the spec
-None.
+- **Should a log check skip other escape sequences too?** Only the codes that README.md defines are
+  skipped, and anything else is ordinary output. So a color that's written with colons, as in
+  `ESC[38:5:2mready`, leaves `ready` inside a word, and the check doesn't pass, despite rule 9.
 
 ## Rules that must always hold
 1. No service starts until everything it needs is ready, and the test doesn't start until every
@@ -13,6 +15,8 @@ None.
    needs while it's running.
 6. "Ready" is about this launch: an old file, an old log line or one lucky probe doesn't count.
 7. Nothing is left running afterward, however the run ends.
+8. A service is never counted as ready because my text begins inside another word.
+9. A service that prints my text at the start of a word passes that check, with or without colors.
 
 ## Other rules
 - Being given a service's address doesn't mean waiting for it. A mention brings it into the stack,
@@ -26,4 +30,7 @@ None.
 - A port is never given out twice in one run, even after its service has left it.
 - A service that dies while it's waiting to be restarted is just restarted.
 - A mistake anywhere in the stack file is refused, even in a part that the test doesn't use.
+- While the output ends in what may still become a terminal code, such as `ESC[12`, a log check
+  doesn't count that part. It does once a later byte shows that it wasn't one.
+- A complaint about a port counts even inside a word, and terminal codes in it aren't skipped.
 - A log in the report has no colors or control characters, and shows 2,000 bytes of each line.

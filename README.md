@@ -73,7 +73,7 @@ makes a service wait, so two services can have each other's addresses. The test 
 ### Checks
 | Check | Passes when |
 |-|-|
-| `{"log": "ready"}` | The service has printed this text. Its output is a pipe, so it may need to be told not to buffer, as by `python3 -u` |
+| `{"log": "ready"}` | The service has printed this text, at the start of a word (see below). Its output is a pipe, so it may need to be told not to buffer, as by `python3 -u` |
 | `{"file": "db.pid"}` | The file has been created or changed since this launch |
 | `{"tcp": {"port": "sql"}}` | That port accepts a connection |
 | `{"http": {"port": "web", "path": "/health"}}` | A GET has a 2xx status |
@@ -82,6 +82,20 @@ makes a service wait, so two services can have each other's addresses. The test 
 The last three are probes, and take three more settings beside those. A probe has to succeed `times`
 in a row (3), with a pause of `every` (`"100ms"`) after each try, and each try has a `timeout`
 (`"5s"`).
+
+A log check follows these rules, however the output is split into writes and however long the line:
+- The text doesn't count where it begins inside a word, which is where its first character and the
+  one just before are both ASCII letters or digits. So `ready` isn't found in `already`. A later
+  place still counts, even on the same line.
+- Terminal codes, such as colors, are skipped. A code is ESC, `[`, any run of digits, `;` and `?`,
+  and one ASCII letter. The text may span codes, and may always begin right after one. A text that
+  has an ESC is a mistake in the stack file.
+- Nothing is asked of what follows the text. `listen` is found in `listening`, and the check doesn't
+  wait for a newline.
+- Case matters.
+
+No rule can tell what a line means: `not ready` still passes a check for `ready`. So choose a text
+that only a ready service prints.
 
 ### Port clashes
 Before the test begins, a service has had a clash if:
@@ -107,6 +121,10 @@ for any order of events:
 
 It's also proved that a check is counted as passed exactly when enough of its latest results are
 successes (src/progress.stet), and that no port is assigned twice in a run (src/ports.stet).
+
+A log check's search is proved to find its text exactly when that's there and doesn't begin inside a
+word, however its input is split (src/word_search.stet). Picking out the terminal codes and handing
+the search the rest (src/log_check.stet) is only tested, against a slow model of the whole check.
 
 The rest is only tested: reading the file, picking the services and finding their mentions, filling
 in settings, the probes, recognizing a clash, noticing a death in time, carrying out the schedule's
