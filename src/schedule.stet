@@ -69,10 +69,31 @@ pub type Schedule {
       }
   }
 
+  // What a service was given, and its place in the order, can't be rewritten while it's up.
+  claim every pub method {
+    @services.size == (old @services).size and every at, service in old @services {
+      if service.is_up() {
+        identical(@services[at].given, service.given) and @services[at].launch == service.launch
+      }
+    }
+  }
+
   // Nothing that happens later changes the outcome.
   claim every pub method {
     if old @outcome is not none { @outcome == old @outcome }
   }
+
+// The service at `at` is now in `phase`, and nothing else about any service has changed.
+spec fn changes_only(before: [Service], after: [Service], at: Int, phase: Phase) -> Bool {
+  0 <= at < before.size
+    and keeps_others(before, after, at)
+    and identical(after[at], Service { ..before[at], phase })
+}
+
+spec fn keeps_others(before: [Service], after: [Service], at: Int) -> Bool {
+  after.size == before.size
+    and every other in 0..before.size { other == at or identical(after[other], before[other]) }
+}
 
 pub fn Service.is_up(self) -> Bool { @phase is not :down }
 
@@ -87,6 +108,9 @@ pub fn Schedule.new(take services: List<Service>, take ports: Ports) -> Schedule
   require every at, service in services {
     service.phase is :down and service.launch == 0 and every need in service.needs { need < at }
   }
+
+  claim identical(result.services, services) and identical(result.ports, ports)
+  claim result.test is :waiting and result.outcome is none
 
   Schedule { services, ports }
 }
@@ -117,6 +141,21 @@ pub fn Schedule.next(edit self) -> Step {
   claim @outcome == old @outcome and @services.size == (old @services).size
   claim every at, service in @services {
     if service.phase is :ready { (old @services)[at].phase is :ready }
+  }
+
+  // A step changes only what it names, so nothing counts as started or stopped without one.
+  claim identical(@ports, old @ports)
+  claim match result {
+    :launch(at) => keeps_others(old @services, @services, at) and @test == old @test
+    :stop(at) => changes_only(old @services, @services, at, :stopping) and @test == old @test
+    :run_test | :stop_test => identical(@services, old @services)
+    :wait | :done(_) => identical(self, old self)
+  }
+
+  // Only what's running is stopped, and the test only once there's an outcome.
+  claim if result is :stop(at) { at < @services.size and (old @services)[at].is_up() }
+  claim if result is :stop_test {
+    @outcome is not none and old @test is :running and @test is :stopping
   }
 
   // Unless something is stopping, nothing that could start is kept waiting, nor is the takedown.
@@ -245,12 +284,21 @@ spec fn is_newest(services: [Service], is_marked: [Bool], found: Size?) -> Bool 
 
 pub fn Schedule.service_ready(edit self, at: Size) {
   require at < @services.size and @services[at].phase is :starting
+  claim changes_only(old @services, @services, at, :ready)
+  claim identical(self, Schedule { ..old self, services: @services })
 
   @services[at].phase = :ready
 }
 
 pub fn Schedule.service_exited(edit self, at: Size) {
   require at < @services.size and @services[at].is_up()
+  claim changes_only(old @services, @services, at, :down)
+  claim identical(self, Schedule { ..old self, services: @services, outcome: @outcome })
+
+  // Before the test, a death fails the setup unless the service was to be restarted anyway.
+  claim if old @outcome is none and @test is :waiting {
+    if (old @services)[at].is_in_use() { @outcome == :setup_failed } else { @outcome is none }
+  }
 
   // A death counts even if the test has already passed, for as long as the outcome is open.
   claim if old @outcome is none and old @test is not :waiting { @outcome == :setup_failed }
@@ -266,6 +314,11 @@ pub fn Schedule.service_clashed(edit self, at: Size, moved: Ports) {
   require @outcome is none and @test is :waiting
   claim @services.size == (old @services).size and @services[at].phase is :outdated
   claim every endpoint, number in moved { @ports.get(endpoint) == number }
+  claim every endpoint: Endpoint {
+    moved.has(endpoint) or @ports.get(endpoint) == (old @ports).get(endpoint)
+  }
+
+  claim @outcome is none and @test is :waiting
 
   // No other service is restarted unless it has an old address or has lost something it needs.
   claim every other in 0..@services.size {
@@ -317,13 +370,14 @@ spec fn is_marked(before: [Service], after: [Service], at: Int, ports: Ports) ->
 // This leaves the outcome open, since news of a service's death may be just behind the test's.
 pub fn Schedule.test_exited(edit self, has_passed: Bool) {
   require @test is :running | :stopping
-  claim @outcome == old @outcome and @test == :ended(has_passed)
+  claim identical(self, Schedule { ..old self, test: :ended(has_passed) })
 
   @test = :ended(has_passed)
 }
 
 // Takes the test's word for the outcome, unless there already is one.
 pub fn Schedule.accept_test_result(edit self) {
+  claim identical(self, Schedule { ..old self, outcome: @outcome })
   claim if old @outcome is none {
     (@outcome == :passed) == (@test == :ended(true))
       and (@outcome == :failed) == (@test == :ended(false))
@@ -340,12 +394,14 @@ pub fn Schedule.accept_test_result(edit self) {
 }
 
 pub fn Schedule.fail_setup(edit self) {
+  claim identical(self, Schedule { ..old self, outcome: @outcome })
   claim if old @outcome is none { @outcome == :setup_failed }
 
   if @outcome is none { @outcome = :setup_failed }
 }
 
 pub fn Schedule.interrupt(edit self) {
+  claim identical(self, Schedule { ..old self, outcome: @outcome })
   claim if old @outcome is none { @outcome == :interrupted }
 
   if @outcome is none { @outcome = :interrupted }
