@@ -105,7 +105,26 @@ fn is_url_path(text: Str) -> Bool {
   text.starts_with("/") and text.bytes.all(b => b is '!'..='~')
 }
 
+// Whether a template is anywhere in a service's settings or checks.
+pub spec fn Service.has_template(self, template: Template) -> Bool {
+  @run.has(template)
+    or (any _, value in @env { value == template })
+    or (any _, contents in @files { contents == template })
+    or any check in @ready { check.has_template(template) }
+}
+
+spec fn Check.has_template(self, template: Template) -> Bool {
+  (self is :file(path) and path == template)
+    or (self is :command(command) and command.run.has(template))
+}
+
+pub spec fn Test.has_template(self, template: Template) -> Bool {
+  @run.has(template) or any _, value in @env { value == template }
+}
+
 pub fn Service.templates(self) -> List<Template> {
+  claim every template: Template { result.has(template) == @has_template(template) }
+
   @run + @env.values() + @files.values() + @ready.flat_map(check => check.templates())
 }
 
@@ -125,7 +144,11 @@ pub fn Check.port(self) -> PortName? {
   }
 }
 
-pub fn Test.templates(self) -> List<Template> { @run + @env.values() }
+pub fn Test.templates(self) -> List<Template> {
+  claim every template: Template { result.has(template) == @has_template(template) }
+
+  @run + @env.values()
+}
 
 pub fn parse(source: [u8]) -> Stack {
   json.decode_strict<Stack>(source) catch e {

@@ -340,6 +340,24 @@ test "a service that says its port is taken is moved, and holders of the address
   })
 }
 
+test "a service restarts wherever it was given the old address, but not for a folder" {
+  (setting, is_restarted) = each(
+    (`"run": ["hooks", "{{db.sql}}"], "ready": [{"log": "up"}]`, true),
+    (`"run": ["hooks"], "env": {"DB": "{{db.sql}}"}, "ready": [{"log": "up"}]`, true),
+    (`"run": ["hooks"], "files": {"conf": "{{db.sql.port}}"}, "ready": [{"log": "up"}]`, true),
+    (`"run": ["hooks"], "ready": [{"command": {"run": ["ping", "{{db.sql}}"]}}]`, true),
+    (`"run": ["hooks", "{{db.dir}}"], "ready": [{"log": "up"}]`, false),
+  )
+  original = `"run": ["hooks", "{{db.sql.port}}", "{{hooks.dir}}"], "ready": [{"log": "up"}]`
+  with_clashing(() => {
+    write_file("stack.json", clashing.replace(original, setting))
+    Exec.register("ping", Script {})
+    Exec.register_once("db", complaining)
+    expect run_command("t").exit_code == 0
+    expect calls_of("hooks").size == if is_restarted { 2 } else { 1 }
+  })
+}
+
 test "a port that's taken before the launch is never given to its service" {
   with_clashing(() => {
     run = start_command("t")

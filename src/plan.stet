@@ -1,6 +1,7 @@
 // Checks that a stack file's parts fit together, and picks the services that one test needs.
 import graph
 import ./config { Mistake, Stack }
+import ./schedule { Schedule }
 import ./template { Endpoint, Template }
 
 // `needs` has positions in the plan's list of services.
@@ -44,11 +45,37 @@ fn mentioned_services(templates: [Template]) -> List<Text> {
 }
 
 fn mentioned_endpoints(templates: [Template]) -> List<Endpoint> {
+  claim every endpoint: Endpoint {
+    result.has(endpoint) == any each in templates { each.mentions(endpoint) }
+  }
+
   templates.flat_map(each => each.parts.filter_map(part => part.endpoint()))
 }
 
+spec fn Service.depends_on(self, endpoint: Endpoint) -> Bool {
+  (endpoint.service == @name and any port in @definition.ports { port == endpoint.port })
+    or any each: Template { @definition.has_template(each) and each.mentions(endpoint) }
+}
+
+pub fn Plan.to_schedule(self, take ports: schedule.Ports) -> Schedule {
+  // The schedule is told of every need, and of exactly the ports that each service depends on.
+  claim result.services.size == @services.size and every at, service in @services {
+    result.services[at].needs == service.needs and every endpoint: Endpoint {
+      result.services[at].mentions.has(endpoint) == service.depends_on(endpoint)
+    }
+  }
+
+  claim identical(result.ports, ports)
+
+  services =
+    @services.map(each => schedule.Service { needs: each.needs, mentions: each.mentions() })
+  Schedule.new(services, ports)
+}
+
 // All the ports that the service's settings and checks depend on.
-pub fn Service.mentions(self) -> List<Endpoint> {
+fn Service.mentions(self) -> List<Endpoint> {
+  claim every endpoint: Endpoint { result.has(endpoint) == @depends_on(endpoint) }
+
   @own_endpoints() + mentioned_endpoints(@definition.templates())
 }
 

@@ -76,12 +76,10 @@ fn Runner.new(chosen: Plan, options: Options, scratch_folder: Path) -> Runner {
     for endpoint in service.own_endpoints() { assigned[endpoint] = pool.next() }
   }
 
-  services =
-    chosen.services.map(each => schedule.Service { needs: each.needs, mentions: each.mentions() })
   Runner {
     scratch: Scratch.create(scratch_folder, chosen.services.map(service => service.name)),
     pool,
-    schedule: Schedule.new(services, assigned),
+    schedule: chosen.to_schedule(assigned),
     plan: chosen,
     options,
     began: Clock.monotonic(),

@@ -67,6 +67,20 @@ pub fn Part.service(self) -> Text? {
   }
 }
 
+pub spec fn Template.mentions(self, endpoint: Endpoint) -> Bool {
+  any part in @parts { part is :address(named) | :port(named) and named == endpoint }
+}
+
+// A port that a template doesn't mention can move without changing what it's filled in as.
+pub proof fn only_mentions_matter(template: Template, before: Values, after: Values) {
+  require before.scratch == after.scratch
+  require every endpoint: Endpoint {
+    if template.mentions(endpoint) { before.ports.get(endpoint) == after.ports.get(endpoint) }
+  }
+
+  claim template.fill(before) == template.fill(after)
+}
+
 // `values` has to have every port that the template mentions.
 pub fn Template.fill(self, values: Values) -> Text {
   var text = ""
