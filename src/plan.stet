@@ -1,6 +1,7 @@
 // Checks that a stack file's parts fit together, and picks the services that one test needs.
 import graph
 import ./config { Mistake, Stack }
+import ./reach
 import ./schedule { Schedule }
 import ./template { Endpoint, Template }
 
@@ -10,8 +11,72 @@ pub data Service { name: Text, needs: List<Size>, definition: config.Service }
 // Each service comes after all those that it needs.
 pub data Plan { services: List<Service>, test_name: Text, test: config.Test }
 
+// To use a service is to need it, or to mention its address or its folder.
+spec fn test_uses(test: config.Test, name: Text) -> Bool {
+  test.needs.any(need => need == name)
+    or any each: Template { test.has_template(each) and each.names(name) }
+}
+
+spec fn service_uses(service: config.Service, name: Text) -> Bool {
+  service.needs.any(need => need == name)
+    or any each: Template { service.has_template(each) and each.names(name) }
+}
+
+// These services include all that the test uses, and all that they use themselves.
+spec fn is_enough(stack: Stack, test: config.Test, names: Set<Text>) -> Bool {
+  (every name: Text {
+    if test_uses(test, name) { names.has(name) }
+  })
+    and every user, service in stack.services {
+      every name: Text {
+        if names.has(user) and service_uses(service, name) { names.has(name) }
+      }
+    }
+}
+
+spec fn Plan.has_needs_of(self, service: Service) -> Bool {
+  service.needs.size == service.definition.needs.size and every at, need in service.needs {
+    need < @services.size and @services[need].name == service.definition.needs[at]
+  }
+}
+
 // The whole file is checked, so that a mistake doesn't wait for the one test that meets it.
 pub fn for_test(stack: Stack, test_name: Str) -> Plan {
+  // The test and the services are the file's, and each need leads to the service of that name.
+  claim if succeeds {
+    stack.tests.get(test_name) is some(test) and identical(result.test, test)
+  }
+
+  claim if succeeds {
+    every service in result.services {
+      stack.services.get(service.name) is some(definition)
+        and identical(service.definition, definition)
+    }
+  }
+
+  claim if succeeds {
+    every service in result.services { result.has_needs_of(service) }
+  }
+
+  // Nothing that the test uses is left out, however indirectly it's used.
+  claim if succeeds {
+    every name: Text {
+      if test_uses(result.test, name)
+          or any user in result.services { service_uses(user.definition, name) } {
+        any service in result.services { service.name == name }
+      }
+    }
+  }
+
+  // Only what's needed is in the plan: any set of services that's enough has all of these.
+  claim if succeeds {
+    every names: Set<Text> {
+      if is_enough(stack, result.test, names) {
+        every service in result.services { names.has(service.name) }
+      }
+    }
+  }
+
   check_names(stack)
   order = dependency_order(stack)
   test = stack.tests.get(test_name) else {
@@ -21,9 +86,7 @@ pub fn for_test(stack: Stack, test_name: Str) -> Plan {
 
   picked = pick(stack, test)
   names = order.filter(name => picked.has(name))
-  var positions = Map<Text, Size>()
-  for position, name in names { positions[name] = position }
-
+  positions = positions_of(names)
   services = names.map(name => {
     definition = stack.services[name]
     Service { name, needs: definition.needs.map(need => positions[need]), definition }
@@ -34,13 +97,40 @@ pub fn for_test(stack: Stack, test_name: Str) -> Plan {
 
 // An address or a folder is of no use without its service, so a mention brings that in too.
 fn pick(stack: Stack, test: config.Test) -> Set<Text> {
-  graph.reachable<Text>(test.needs + mentioned_services(test.templates()), name => {
-    service = stack.services[name]
-    service.needs + mentioned_services(service.templates())
-  })
+  claim is_enough(stack, test, result)
+  claim every names: Set<Text> {
+    if is_enough(stack, test, names) {
+      every name in result { names.has(name) }
+    }
+  }
+
+  var links = Map<Text, List<Text>>()
+  for name, service in stack.services { links[name] = used_by_service(service) }
+  prove every user: Text { links.has(user) == stack.services.has(user) }
+  prove every user, service in stack.services {
+    every name: Text { links[user].has(name) == service_uses(service, name) }
+  }
+
+  reach.follow(used_by_test(test), links)
+}
+
+fn used_by_test(test: config.Test) -> List<Text> {
+  claim every name: Text { result.has(name) == test_uses(test, name) }
+
+  test.needs + mentioned_services(test.templates())
+}
+
+fn used_by_service(service: config.Service) -> List<Text> {
+  claim every name: Text { result.has(name) == service_uses(service, name) }
+
+  service.needs + mentioned_services(service.templates())
 }
 
 fn mentioned_services(templates: [Template]) -> List<Text> {
+  claim every name: Text {
+    result.has(name) == any each in templates { each.names(name) }
+  }
+
   templates.flat_map(each => each.parts.filter_map(part => part.service()))
 }
 
@@ -84,6 +174,22 @@ pub fn Service.own_endpoints(self) -> List<Endpoint> {
 }
 
 fn check_names(stack: Stack) {
+  claim if succeeds {
+    every _, service in stack.services {
+      every name: Text {
+        if service_uses(service, name) { stack.services.has(name) }
+      }
+    }
+  }
+
+  claim if succeeds {
+    every _, test in stack.tests {
+      every name: Text {
+        if test_uses(test, name) { stack.services.has(name) }
+      }
+    }
+  }
+
   for name, service in stack.services {
     check_references(stack, "service {name}", service.needs, service.templates())
     check_ports(name, service)
@@ -107,6 +213,14 @@ fn check_ports(name: Str, service: config.Service) {
 }
 
 fn check_references(stack: Stack, owner: Str, needs: [config.Name], templates: [Template]) {
+  claim if succeeds {
+    every name: Text {
+      if needs.any(need => need == name) or any each in templates { each.names(name) } {
+        stack.services.has(name)
+      }
+    }
+  }
+
   for need in needs {
     if not stack.services.has(need) {
       fail Mistake { message: "{owner} needs {need}, which isn't a service" }
@@ -128,18 +242,30 @@ fn check_references(stack: Stack, owner: Str, needs: [config.Name], templates: [
 }
 
 fn dependency_order(stack: Stack) -> List<Text> {
-  var edges = List<(Text, Text)>()
-  for name, service in stack.services {
-    for need in service.needs { edges.push((name, need)) }
+  claim if succeeds {
+    every name, _ in stack.services { result.has(name) }
   }
 
-  match graph.dependency_order<Text>(stack.services.keys(), edges) {
-    :sorted(names) => names
-    :cycle(names) => {
-      circle = (names + [names[0]]).join(" needs ")
-      fail Mistake { message: "services can't wait for each other: {circle}" }
-    }
+  names: List<Text> = stack.services.keys()
+  positions = positions_of(names)
+  needs = graph.Graph.of(names, (edges, name) => {
+    for need in stack.services[name].needs { edges.add(positions[need]) }
+  })
+
+  order = needs.reverse_toposort() catch cycle {
+    circle = (cycle.nodes + [cycle.nodes[0]]).map(at => names[Int(at)]).join(" needs ")
+    fail Mistake { message: "services can't wait for each other: {circle}" }
   }
+
+  order.map(at => names[Int(at)])
+}
+
+fn positions_of(names: [Text]) -> Map<Text, Size> {
+  claim every name, at in result { at < names.size and names[at] == name }
+
+  var positions = Map<Text, Size>()
+  for at, name in names { positions[name] = at }
+  positions
 }
 
 // One line for each service, and then one for the test.

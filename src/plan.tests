@@ -89,3 +89,25 @@ test "the plan has just what the test leads to" (links: List<(Node, Node)>, want
     expect service.needs.map(need => plan.services[need].name) == service.definition.needs
   }
 }
+
+// Each way to mention the service OTHER, as a service's settings.
+table Mention | settings: Str {
+  argument    | `"run": ["x", "{{OTHER.p}}"], "ready": [{"log": "up"}]`
+  variable    | `"run": ["x"], "env": {"A": "{{OTHER.p.port}}"}, "ready": [{"log": "up"}]`
+  file        | `"run": ["x"], "files": {"a": "{{OTHER.dir}}"}, "ready": [{"log": "up"}]`
+  file_check  | `"run": ["x"], "ready": [{"log": "up"}, {"file": "{{OTHER.dir}}/pid"}]`
+  command     | `"run": ["x"], "ready": [{"command": {"run": ["x", "{{OTHER.p}}"]}}]`
+  escaped     | `"run": ["x", "{{{{OTHER.p}}"], "ready": [{"log": "up"}]`
+  log_text    | `"run": ["x"], "ready": [{"log": "{{OTHER.p}}"}]`
+}
+
+test "mentions are followed from any setting, round any circle, but not from literal text" {
+  mention = each(Mention.all)
+  entries = [("a", "b"), ("b", "c"), ("c", "b"), ("d", "a")].map(((name, other)) => {
+    "\"{name}\": " + `{"ports": ["p"], ` + mention.settings.replace("OTHER", other) + "}"
+  })
+
+  source = `{"services": {` + entries.join(", ") + `}, "tests": {"t": ` + entry("a") + "}}"
+  others = if mention is :escaped | :log_text { "" } else { "start b\nstart c\n" }
+  expect planned(source) == "start a\n{others}run the test t\n"
+}

@@ -71,6 +71,13 @@ pub spec fn Template.mentions(self, endpoint: Endpoint) -> Bool {
   any part in @parts { part is :address(named) | :port(named) and named == endpoint }
 }
 
+pub spec fn Template.names(self, service: Text) -> Bool {
+  any part in @parts {
+    (part is :address(endpoint) | :port(endpoint) and endpoint.service == service)
+      or (part is :folder(owner) and owner == service)
+  }
+}
+
 // A port that a template doesn't mention can move without changing what it's filled in as.
 pub proof fn only_mentions_matter(template: Template, before: Values, after: Values) {
   require before.scratch == after.scratch
