@@ -6,19 +6,15 @@ pub type Wanted = Text where not it.is_empty()
 // since a search is copied at each terminal code. `seen` has all that has been searched, and
 // `breaks` has the positions in it where `break_word` was called.
 pub type WordSearch {
-  wanted: Frozen<Wanted>,
+  pub readonly wanted: Frozen<Wanted>,
   position: Size = 0,
   starts: List<Size> = [],
   is_in_word: Bool = false,
   pub readonly is_found: Bool = false,
-  seen: ProofOnly<List<u8>> = proof_only([]),
-  breaks: ProofOnly<List<Size>> = proof_only([]),
+  pub readonly seen: ProofOnly<List<u8>> = proof_only([]),
+  pub readonly breaks: ProofOnly<List<Size>> = proof_only([]),
 }
-  // The text is found exactly when it's in what has been seen, at a place where it may begin.
-  claim @is_found == any start in 0..=@seen.size - @wanted.size {
-    begins_at(@seen, @breaks, @wanted.bytes, start)
-  }
-
+  claim @is_found == has_text(@seen, @breaks, @wanted.bytes)
   claim @position == @seen.size and every at in @breaks { at <= @position }
   claim @is_in_word == follows_word(@seen, @breaks, @position)
   claim every start in @starts { start < @position }
@@ -26,14 +22,19 @@ pub type WordSearch {
     @is_found or @starts.has(start) == begins_at(@seen, @breaks, @wanted.bytes, start)
   }
 
-spec fn is_letter_or_digit(byte: u8) -> Bool { byte is 'a'..='z' | 'A'..='Z' | '0'..='9' }
+// The whole text is in `seen`, at a place where it may begin.
+pub spec fn has_text(seen: [u8], breaks: [Size], wanted: [u8]) -> Bool {
+  any start in 0..=seen.size - wanted.size { begins_at(seen, breaks, wanted, start) }
+}
+
+pub spec fn is_letter_or_digit(byte: u8) -> Bool { byte is 'a'..='z' | 'A'..='Z' | '0'..='9' }
 
 spec fn follows_word(seen: [u8], breaks: [Size], at: Int) -> Bool {
   0 < at <= seen.size and is_letter_or_digit(seen[at - 1]) and not breaks.any(each => each == at)
 }
 
 // The text may begin at `start`, and is there as far as `seen` goes.
-spec fn begins_at(seen: [u8], breaks: [Size], wanted: [u8], start: Int) -> Bool {
+pub spec fn begins_at(seen: [u8], breaks: [Size], wanted: [u8], start: Int) -> Bool {
   0 <= start < seen.size
     and not (follows_word(seen, breaks, start) and is_letter_or_digit(seen[start]))
     and every at in start..min(start + wanted.size, seen.size) { seen[at] == wanted[at - start] }
@@ -46,12 +47,7 @@ pub fn WordSearch.new(take wanted: Wanted) -> WordSearch {
 }
 
 pub fn WordSearch.add(edit self, piece: [u8]) {
-  // Nothing is left out, until the text is found.
-  claim any size in 0..=piece.size {
-    @seen == old @seen + piece[..size] and (size == piece.size or @is_found)
-  }
-
-  claim @wanted == old @wanted and @breaks == old @breaks
+  claim @seen == old @seen + piece and @wanted == old @wanted and @breaks == old @breaks
 
   var at = 0
   while at < piece.size and not @is_found {
@@ -65,6 +61,8 @@ pub fn WordSearch.add(edit self, piece: [u8]) {
       at += 1
     }
   }
+
+  if at < piece.size { @pass_over(piece[at..]) }
 }
 
 // Lets the text begin at the next byte. A match that has already begun carries on.
@@ -77,10 +75,8 @@ pub fn WordSearch.break_word(edit self) {
 }
 
 fn WordSearch.pass_over(edit self, run: [u8]) {
-  proved require not @is_found
-    and @starts.is_empty()
-    and not run.is_empty()
-    and not run.has(@wanted[0])
+  proved require not run.is_empty()
+  proved require @is_found or (@starts.is_empty() and not run.has(@wanted[0]))
   claim @seen == old @seen + run and @wanted == old @wanted and @breaks == old @breaks
 
   @position += run.size
