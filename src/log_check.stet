@@ -1,5 +1,6 @@
 // Looks for a log check's text in a service's output, skipping terminal codes. A code is ESC, `[`,
 // any run of digits, `;` and `?`, and one letter. Output arrives in chunks that can end anywhere.
+import ./log_rules { code_places, passes, printed, settled, unfinished }
 import ./word_search { WordSearch }
 
 const escape: u8 = 0x1b
@@ -8,10 +9,35 @@ const parameters = ascii_set("0123456789;?")
 type Place = in_text | after_escape | in_parameters
 
 // What begins like a code may turn out not to be one, and may be of any length. So it's searched as
-// text, and if it does end as a code, the search goes back to `before_escape`.
-pub type LogCheck { search: WordSearch, before_escape: WordSearch, place: Place = :in_text }
+// text, and if it does end as a code, the search goes back to `before_escape`. `output` has all
+// that has been added.
+pub type LogCheck {
+  search: WordSearch,
+  before_escape: WordSearch,
+  place: Place = :in_text,
+  pub readonly output: ProofOnly<List<u8>> = proof_only([]),
+}
+  claim @before_escape.wanted == @search.wanted
+  claim @is_found() == passes(@output, @text())
+  claim @is_found() or @is_up_to_date()
+
+pub spec fn LogCheck.text(self) -> [u8] { @search.wanted.bytes }
+
+spec fn LogCheck.is_up_to_date(self) -> Bool {
+  has_read(@search, @output) and match @place {
+    :in_text => unfinished(@output) == 0
+    :after_escape => unfinished(@output) == 1 and has_read(@before_escape, settled(@output))
+    :in_parameters => unfinished(@output) >= 2 and has_read(@before_escape, settled(@output))
+  }
+}
+
+spec fn has_read(search: WordSearch, output: [u8]) -> Bool {
+  search.seen == printed(output) and search.breaks == code_places(output)
+}
 
 pub fn LogCheck.new(text: word_search.Wanted) -> LogCheck {
+  claim result.text() == text.bytes and result.output.is_empty()
+
   LogCheck { search: WordSearch.new(text), before_escape: WordSearch.new(text) }
 }
 
@@ -21,16 +47,38 @@ pub fn LogCheck.is_found(self) -> Bool {
 }
 
 pub fn LogCheck.add(edit self, chunk: [u8]) {
+  claim @output == old @output + chunk and @text() == (old self).text()
+
   var rest = chunk
   while not rest.is_empty() and not @is_found() {
+    invariant @output + rest == old @output + chunk and @text() == (old self).text()
+
     piece = rest[..@next_piece_size(rest)]
     @add_piece(piece)
     rest = rest[piece.size..]
   }
+
+  prove if @is_found() { passes(@output + rest, @text()) } by {
+    log_rules.pass_stands(@output, rest, @text())
+  }
+
+  @output = proof_only(@output + rest)
 }
 
 // A piece is a run of bytes that leave the place as it is, or else a single byte.
+spec fn is_piece(place: Place, piece: [u8]) -> Bool {
+  piece.size == 1
+    or (piece.size > 1 and match place {
+      :in_text => not piece.has(escape)
+      :after_escape => false
+      :in_parameters => every byte in piece { log_rules.is_parameter(byte) }
+    })
+}
+
 fn LogCheck.next_piece_size(self, rest: [u8]) -> Size {
+  proved require not rest.is_empty()
+  claim result <= rest.size and is_piece(@place, rest[..result])
+
   run = match @place {
     :in_text => rest.find_or_end(escape)
     :after_escape => 0
@@ -41,6 +89,20 @@ fn LogCheck.next_piece_size(self, rest: [u8]) -> Size {
 }
 
 fn LogCheck.add_piece(edit self, piece: [u8]) {
+  proved require not @is_found() and is_piece(@place, piece)
+  claim @output == old @output + piece and @text() == (old self).text()
+
+  prove if piece.size > 1 {
+    unfinished(@output + piece)
+        == if unfinished(@output) == 0 { 0 } else { unfinished(@output) + piece.size }
+      and printed(@output + piece) == printed(@output) + piece
+      and code_places(@output + piece) == code_places(@output)
+  } by {
+    log_rules.run_is_printed(@output, piece)
+  }
+
+  prove if piece.size == 1 { (@output + piece)[..@output.size] == @output }
+  @output = proof_only(@output + piece)
   first = piece[0]
   if @place is :in_parameters and first.is_letter() {
     swap(edit @search, edit @before_escape)

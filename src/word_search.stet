@@ -12,7 +12,7 @@ pub type WordSearch {
   is_in_word: Bool = false,
   pub readonly is_found: Bool = false,
   pub readonly seen: ProofOnly<List<u8>> = proof_only([]),
-  pub readonly breaks: ProofOnly<List<Size>> = proof_only([]),
+  pub readonly breaks: ProofOnly<List<Int>> = proof_only([]),
 }
   claim @is_found == has_text(@seen, @breaks, @wanted.bytes)
   claim @position == @seen.size and every at in @breaks { at <= @position }
@@ -23,18 +23,18 @@ pub type WordSearch {
   }
 
 // The whole text is in `seen`, at a place where it may begin.
-pub spec fn has_text(seen: [u8], breaks: [Size], wanted: [u8]) -> Bool {
+pub spec fn has_text(seen: [u8], breaks: [Int], wanted: [u8]) -> Bool {
   any start in 0..=seen.size - wanted.size { begins_at(seen, breaks, wanted, start) }
 }
 
-pub spec fn is_letter_or_digit(byte: u8) -> Bool { byte is 'a'..='z' | 'A'..='Z' | '0'..='9' }
+spec fn is_letter_or_digit(byte: u8) -> Bool { byte is 'a'..='z' | 'A'..='Z' | '0'..='9' }
 
-spec fn follows_word(seen: [u8], breaks: [Size], at: Int) -> Bool {
+spec fn follows_word(seen: [u8], breaks: [Int], at: Int) -> Bool {
   0 < at <= seen.size and is_letter_or_digit(seen[at - 1]) and not breaks.any(each => each == at)
 }
 
 // The text may begin at `start`, and is there as far as `seen` goes.
-pub spec fn begins_at(seen: [u8], breaks: [Size], wanted: [u8], start: Int) -> Bool {
+spec fn begins_at(seen: [u8], breaks: [Int], wanted: [u8], start: Int) -> Bool {
   0 <= start < seen.size
     and not (follows_word(seen, breaks, start) and is_letter_or_digit(seen[start]))
     and every at in start..min(start + wanted.size, seen.size) { seen[at] == wanted[at - start] }
