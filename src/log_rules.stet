@@ -8,7 +8,7 @@ spec fn is_letter(byte: u8) -> Bool { byte is 'a'..='z' | 'A'..='Z' }
 
 // From `start` on, the output is the beginning of a terminal code: all or part of what comes before
 // its letter.
-spec fn opens_code(output: [u8], start: Int) -> Bool {
+pub spec fn opens_code(output: [u8], start: Int) -> Bool {
   0 <= start < output.size
     and output[start] == 0x1b
     and (start + 1 == output.size or output[start + 1] == '[')
