@@ -48,6 +48,7 @@ pub fn LogCheck.is_found(self) -> Bool {
 
 pub fn LogCheck.add(edit self, chunk: [u8]) {
   claim @output == old @output + chunk and @text() == (old self).text()
+  claim if (old self).is_found() { @is_found() }
 
   var rest = chunk
   while not rest.is_empty() and not @is_found() {

@@ -5,22 +5,22 @@ pub type Times = Size where it >= 1
 
 // `results` has all the results of the current check, which the code has no need to keep.
 pub type Progress {
-  required: List<Times>,
+  pub readonly required: List<Times>,
   pub readonly passed_checks: Size = 0,
   pub readonly streak: Size = 0,
-  results: ProofOnly<List<Bool>> = proof_only([]),
+  pub readonly results: ProofOnly<List<Bool>> = proof_only([]),
 }
   claim @passed_checks <= @required.size
   claim if @passed_checks < @required.size { @streak < @required[@passed_checks] }
   claim ends_with_successes(@results, @streak)
   claim @streak == @results.size or not @results[@results.size - @streak - 1]
 
-spec fn ends_with_successes(results: [Bool], count: Int) -> Bool {
+pub spec fn ends_with_successes(results: [Bool], count: Int) -> Bool {
   0 <= count <= results.size and every at in results.size - count..results.size { results[at] }
 }
 
 pub fn Progress.new(take required: List<Times>) -> Progress {
-  claim result.passed_checks == 0 and result.results.is_empty()
+  claim result.required == required and result.passed_checks == 0 and result.results.is_empty()
 
   Progress { required }
 }
@@ -29,6 +29,7 @@ pub fn Progress.is_complete(self) -> Bool { @passed_checks == @required.size }
 
 pub fn Progress.record(edit self, has_succeeded: Bool) {
   require not @is_complete()
+  claim @required == old @required
 
   // A check passes exactly when enough of its latest results are successes, and the next one starts
   // from nothing.

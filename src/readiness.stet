@@ -2,9 +2,10 @@
 // caller runs it. All times are counted from the start of the run.
 import ./config { Pace }
 import ./log_check { LogCheck }
+import ./log_rules { passes }
 import ./probes { Probe }
 import ./processes { Invocation }
-import ./progress { Progress }
+import ./progress { Progress, ends_with_successes }
 import ./template { Endpoint, Values }
 
 // A search sees the output from the launch on, even while earlier checks are being waited for.
@@ -12,12 +13,49 @@ type Method = log(LogCheck) | poll(Probe, Pace)
 
 data Check { title: Text, method: Method }
 
-// `probe_due` is none while a probe is running.
+// `probe_due` is none while a probe is running, and `output` has all that this launch has printed.
 pub type Readiness {
   checks: List<Check>,
   progress: Progress,
   probe_due: Duration? = 0s,
   last_failure: Text? = none,
+  output: ProofOnly<List<u8>> = proof_only([]),
+}
+  claim @progress.required.size == @checks.size and every at, check in @checks {
+    @progress.required[at] == if check.method is :poll(_, pace) { pace.times } else { 1 }
+  }
+
+  // A log check that has had its turn has passed exactly if this launch's output has its text.
+  claim every at, check in @checks {
+    if check.method is :log(search) {
+      search.output == @output
+        and if at <= @progress.passed_checks {
+          (at < @progress.passed_checks) == passes(@output, search.text())
+        }
+    }
+  }
+
+  claim every pub method {
+    @checks.size == (old @checks).size
+      and every at, check in old @checks { is_same_check(check.method, @checks[at].method) }
+  }
+
+spec fn is_same_check(before: Method, after: Method) -> Bool {
+  match before {
+    :log(search) => after is :log(later) and later.text() == search.text()
+    :poll(_, _) => identical(after, before)
+  }
+}
+
+// The check is for the text, or for as many successes in a row, as the stack file asks.
+spec fn is_as_asked(method: Method, asked: config.Check) -> Bool {
+  match asked {
+    :log(text) => method is :log(search) and search.text() == text.bytes
+    :file(_) => method is :poll(:file(_, _), _)
+    :tcp(tcp) => method is :poll(:tcp(_), pace) and pace == tcp.pace.value
+    :http(http) => method is :poll(:http(_, _), pace) and pace == http.pace.value
+    :command(command) => method is :poll(:command(_), pace) and pace == command.pace.value
+  }
 }
 
 const file_pace = Pace { times: 1, every: config.Span { length: 20ms } }
@@ -29,6 +67,18 @@ pub fn Readiness.new(
   values: Values,
   folder: Path,
 ) -> Readiness {
+  // Nothing is carried over from an earlier launch.
+  claim if succeeds {
+    result.output.is_empty()
+      and result.progress.passed_checks == 0
+      and result.progress.results.is_empty()
+  }
+
+  claim if succeeds {
+    result.checks.size == service.ready.size
+      and every at, asked in service.ready { is_as_asked(result.checks[at].method, asked) }
+  }
+
   checks = service.ready.map(check => match check {
     :log(text) => Check { title: "log line \"{text}\"", method: :log(LogCheck.new(text)) }
     :file(path) => Check {
@@ -56,20 +106,67 @@ fn Check.times(self) -> progress.Times {
   if @method is :poll(_, pace) { pace.times } else { 1 }
 }
 
-pub fn Readiness.is_ready(self) -> Bool { @progress.is_complete() }
+pub fn Readiness.is_ready(self) -> Bool {
+  claim result == (@progress.passed_checks == @checks.size)
+
+  @progress.is_complete()
+}
 
 fn Readiness.current(self) -> read Check? { @checks.get(@progress.passed_checks) }
 
 pub fn Readiness.saw_output(edit self, chunk: [u8]) {
-  for edit check in @checks {
-    if edit check.method is :log(search) { search.add(chunk) }
+  claim @output == old @output + chunk
+  claim passes_only_logs(@checks, old @progress.passed_checks, @progress.passed_checks)
+  claim @progress.results.is_empty() or @progress.results == old @progress.results
+
+  @output = proof_only(@output + chunk)
+  for at in 0..@checks.size {
+    invariant @checks.size == (old @checks).size
+    invariant every done in 0..at {
+      has_seen((old @checks)[done].method, @checks[done].method, chunk)
+    }
+
+    invariant every rest in at..@checks.size { identical(@checks[rest], (old @checks)[rest]) }
+
+    @checks[at].method.see(chunk)
   }
 
-  @pass_found_lines()
+  pass_found_lines(edit @progress, @checks)
 }
 
-fn Readiness.pass_found_lines(edit self) {
-  while @current()?.method is some(:log(search)) and search.is_found() { @progress.record(true) }
+fn Method.see(edit self, chunk: [u8]) {
+  claim has_seen(old self, self, chunk)
+
+  if edit self is :log(search) { search.add(chunk) }
+}
+
+spec fn has_seen(before: Method, after: Method, chunk: [u8]) -> Bool {
+  is_same_check(before, after)
+    and if before is :log(search) and after is :log(later) {
+      later.output == search.output + chunk and (later.is_found() or not search.is_found())
+    }
+}
+
+spec fn passes_only_logs(checks: [Check], from: Int, to: Int) -> Bool {
+  0 <= from <= to <= checks.size
+    and every at in from..to { checks[at].method is :log(search) and search.is_found() }
+}
+
+fn pass_found_lines(edit progress: Progress, checks: [Check]) {
+  proved require progress.required.size == checks.size and every at, check in checks {
+    if check.method is :log(_) { progress.required[at] == 1 }
+  }
+
+  claim progress.required == old progress.required
+  claim progress.results.is_empty() or progress.results == old progress.results
+  claim passes_only_logs(checks, old progress.passed_checks, progress.passed_checks)
+  claim if checks.get(progress.passed_checks)?.method is some(:log(search)) {
+    not search.is_found()
+  }
+
+  while checks.get(progress.passed_checks)?.method is some(:log(search)) and search.is_found() {
+    progress.record(true)
+  }
 }
 
 pub fn Readiness.next_probe_time(self) -> Duration? {
@@ -78,23 +175,38 @@ pub fn Readiness.next_probe_time(self) -> Duration? {
 
 // Returns a probe and its time limit, if one is due. No other is until `probe_ended` is called.
 pub fn Readiness.begin_probe(edit self, now: Duration) -> (Probe, Duration)? {
+  claim identical(self, Readiness { ..old self, probe_due: @probe_due })
+
   if now < try @probe_due { return none }
   :poll(probe, pace) = copy (try @current()).method else return none
   @probe_due = none
   (probe, pace.timeout.length)
 }
 
-pub fn Readiness.probe_ended(edit self, result: probes.Result, now: Duration) {
+pub fn Readiness.probe_ended(edit self, answer: probes.Result, now: Duration) {
+  // An answer passes its own check exactly if it completes a run of successes, and no other
+  // probe's.
+  spec at = old @progress.passed_checks
+  spec results = old @progress.results + [answer is :success]
+  claim at < @checks.size
+    and if ends_with_successes(results, @progress.required[at]) {
+      passes_only_logs(@checks, at + 1, @progress.passed_checks) and @progress.results.is_empty()
+    } else {
+      @progress.passed_checks == at and @progress.results == results
+    }
+
+  claim @output == old @output
+
   some(:poll(_, pace)) = @current()?.method else panic("a check waits for its probe")
   before = @progress.passed_checks
-  @progress.record(result is :success)
-  if result is :failure(why) { @last_failure = why }
+  @progress.record(answer is :success)
+  if answer is :failure(why) { @last_failure = why }
   if @progress.passed_checks == before {
     @probe_due = now + pace.every.length
   } else {
     @probe_due = now
     @last_failure = none
-    @pass_found_lines()
+    pass_found_lines(edit @progress, @checks)
   }
 }
 
