@@ -411,6 +411,94 @@ test "a clash during the test is a death like any other" {
   })
 }
 
+// db clashes after 2s, and so hooks is restarted. `checks` replaces its log check.
+fn with_restart(checks: Str, scene: fn()) {
+  with_clashing(() => {
+    original = `{{hooks.dir}}"], "ready": [{"log": "up"}]`
+    write_file("stack.json", clashing.replace(original, `{{hooks.dir}}"], "ready": ` + checks))
+    Exec.register_once("db", complaining)
+    scene()
+  })
+}
+
+// The times in the timeline at which a service became ready.
+fn ready_times(report: Str, service: Str) -> List<Text> {
+  report.lines().filter_map(line => match line.words().list() {
+    [time, name, "ready", ..] if name == service => "{time}"
+    else => none
+  })
+}
+
+test "an old launch's probe answer doesn't count for the new launch, or against it" {
+  // The old launch's answer comes at 3.5s, between the new one's first and second.
+  old_code = each(0, 1)
+  with_restart(`[{"command": {"run": ["ping"], "times": 2}}]`, () => {
+    Exec.register_once("ping", Script { steps: [:sleep(3.5s)], code: old_code })
+    Exec.register("ping", Script { steps: [:sleep(1s)] })
+    result = run_command("t")
+    expect result.exit_code == 0 and ready_times(result.stdout, "hooks") == ["4.100s"]
+    expect calls_of("ping").size == 3
+  })
+}
+
+test "an old launch's probe answer is ignored while the new launch waits for its log line" {
+  with_restart(`[{"log": "up"}, {"command": {"run": ["ping"], "times": 1}}]`, () => {
+    Exec.register_once("hooks", ready_after(0s))
+    Exec.register("hooks", ready_after(3s))
+    Exec.register("ping", Script { steps: [:sleep(3s)] })
+    result = run_command("t")
+    expect result.exit_code == 0 and ready_times(result.stdout, "hooks") == ["8.000s"]
+  })
+}
+
+test "what an old launch prints as it stops doesn't count for the new launch" {
+  (last_words, first_words) = each(("up\n", "loading\n"), ("u", "p\n"))
+  with_restart(`[{"log": "up"}]`, () => {
+    // It's told to stop at 2s, and is gone at 4s.
+    steps: List<exec.ScriptStep> = [:sleep(3s), :stdout(last_words), :sleep(1s)]
+    Exec.register_once("hooks", Script { steps, ignores_signals: true })
+    Exec.register("hooks", Script { steps: [:stdout(first_words)] + ready_after(5s).steps })
+    result = run_command("t")
+    expect result.exit_code == 0 and ready_times(result.stdout, "hooks") == ["9.000s"]
+  })
+}
+
+test "a file that an old launch writes as it stops doesn't count for the new launch" {
+  with_restart(`[{"file": "hooks.pid"}]`, () => {
+    Exec.register_once("hooks", Script { steps: [:sleep(4s)], ignores_signals: true })
+    run = start_command("t")
+    scenarios.wait(3s)
+    write_file("hooks.pid", "7")
+    scenarios.wait(5s)
+    expect calls_of("hooks").size == 2 and calls_of("relay").is_empty()
+    write_file("hooks.pid", "81")
+    expect run.wait_for_exit(1m) == 0
+  })
+}
+
+test "an old launch's complaint doesn't make the new launch's death a clash" {
+  with_restart(`[{"log": "up"}]`, () => {
+    Exec.register("db", Script { code: 1 })
+    expect verdict(run_command("t")) == "3 SETUP FAILED: db exited with code 1 before it was ready"
+    expect calls_of("db").size == 2
+  })
+}
+
+test "a service that dies while it waits to be restarted is just restarted" {
+  with_restart(`[{"log": "up"}]`, () => {
+    // relay is stopped first, from 2s to 5s, and hooks dies meanwhile.
+    Exec.register_once("relay", Script {
+      steps: [:stdout("up\n"), :sleep(5s)],
+      ignores_signals: true,
+    })
+
+    Exec.register_once("hooks", Script { steps: [:stdout("up\n"), :sleep(3s)], code: 1 })
+    result = run_command("t")
+    expect result.exit_code == 0 and result.stdout.contains("3.000s  hooks   exited with code 1")
+    expect_one_new_port()
+  })
+}
+
 // The subject and event of each line of the timeline, after the one for the signal.
 fn events_after_signal(report: Str) -> List<Text> {
   (timeline, _) = (report.cut_text("received SIG").1 else "").cut_text("\n\n")

@@ -93,6 +93,14 @@ fn Runner.run_to_end(
   answers: concurrent fn() -> List<probes.Answer>,
   signals: SignalQueue,
 ) -> Outcome {
+  // Only the schedule starts a service or the test, and ends the run.
+  claim before Runner.launch(_, at) { last Schedule.next returned :launch(named) and named == at }
+  claim before processes.start_service(_) { last Schedule.next returned :launch(_) }
+  claim before processes.start_test(_) { last Schedule.next returned :run_test }
+  claim if succeeds {
+    last Schedule.next returned :done(outcome) and outcome == result
+  }
+
   loop {
     step = @schedule.next()
     match step {
@@ -275,6 +283,12 @@ fn Runner.begin_due_probes(edit self, ask: fn(take probes.Request)) {
 }
 
 fn Runner.probe_answered(edit self, answer: probes.Answer) {
+  // An answer counts for no launch but the one that asked.
+  claim before Readiness.probe_ended(_, _, _) {
+    answer.service < (old @schedule).services.size
+      and (old @schedule).services[answer.service].launch == answer.launch
+  }
+
   at = answer.service
   if @is_starting(at) and @schedule.services[at].launch == answer.launch {
     @launches[at].readiness.probe_ended(answer.result, @now())
@@ -282,6 +296,8 @@ fn Runner.probe_answered(edit self, answer: probes.Answer) {
 }
 
 fn Runner.review_starting_services(edit self) {
+  claim before Schedule.service_ready(_, _) { last Readiness.is_ready returned true }
+
   for at in @launches.keys() {
     // This is asked each time, since one service's fate can change another's.
     if not @is_starting(at) { continue }
