@@ -283,10 +283,13 @@ fn with_clashing(scene: fn()) {
 
 fn calls_of(program: Str) -> List<List<Text>> { Exec.calls.filter(words => words[0] == program) }
 
-fn take_port_of_db() -> net.Conn {
-  number = calls_of("hooks")[0][1].to_int() else panic("it's a port")
+// Listens on the port that this program's first launch was given as its first argument.
+fn take_port_given_to(program: Str) -> net.Conn {
+  number = calls_of(program)[0][1].to_int() else panic("it's a port")
   net.listen("127.0.0.1", net.Port.of(number) else panic("it's a port"))
 }
+
+fn take_port_of_db() -> net.Conn { take_port_given_to("hooks") }
 
 fn expect_one_new_port() {
   port = calls_of("check")[0][1]
@@ -408,6 +411,106 @@ test "a clash during the test is a death like any other" {
     steps: List<exec.ScriptStep> = [:stdout("up\n"), :sleep(5s)]
     Exec.register_once("db", Script { ..complaining, steps: steps + complaining.steps })
     expect verdict(run_command("t")) == "3 SETUP FAILED: db exited with code 1 during the test"
+  })
+}
+
+test "a service that exits with 0 and doesn't complain hasn't clashed, even if its port is taken" {
+  with_clashing(() => {
+    Exec.register_once("db", Script { steps: [:sleep(2s)] })
+    run = start_command("t")
+    scenarios.wait(3s)
+    stranger = take_port_of_db()
+    expect run.wait_for_exit(1m) == 3 and calls_of("db").size == 1
+    Net.close(stranger)
+  })
+}
+
+test "a service that has no ports never clashes" {
+  with_clashing(() => {
+    Exec.register_once("hooks", complaining)
+    expect verdict(run_command("t"))
+      == "3 SETUP FAILED: hooks exited with code 1 before it was ready"
+  })
+}
+
+// `reader` is given db's first port, and `monitor` its second. db is launched after 2s.
+const two_ports = `
+  {
+    "services": {
+      "cache": {"run": ["cache"], "ready": [{"log": "up"}]},
+      "db": {
+        "run": ["db", "{{db.sql.port}}", "{{db.admin.port}}"],
+        "needs": ["cache"],
+        "ports": ["sql", "admin"],
+        "ready": [{"log": "up"}]
+      },
+      "reader": {"run": ["reader", "{{db.sql.port}}"], "ready": [{"log": "up"}]},
+      "monitor": {"run": ["monitor", "{{db.admin.port}}"], "ready": [{"log": "up"}]}
+    },
+    "tests": {
+      "t": {"run": ["check", "{{db.sql.port}}", "{{db.admin.port}}"], "needs": ["reader", "monitor"]}
+    }
+  }
+  `
+
+fn with_two_ports(scene: fn()) {
+  with_stack(two_ports, () => {
+    Exec.register("cache", ready_after(2s))
+    for program in ["db", "reader", "monitor"] { Exec.register(program, ready_after(500ms)) }
+    Exec.register("check", Script {})
+    scene()
+  })
+}
+
+// Just these holders had an old port and were restarted, and all ended up with the test's ports.
+fn expect_restarts(restarted: [Str]) {
+  [[_, sql, admin]] = calls_of("check") else panic("the test ran once")
+  expect sql != admin and calls_of("db").last() == ["db", sql, admin]
+  for (holder, port) in [("reader", sql), ("monitor", admin)] {
+    expect calls_of(holder).map(words => words[1] == port)
+      == if restarted.has(holder) { [false, true] } else { [true] }
+  }
+}
+
+test "a clash on one of two ports moves only that one, and restarts only its holder" {
+  holder = each("reader", "monitor")
+
+  // The port is taken before db's launch, or else just before db dies, with or without a word.
+  (taken_at, last_words) = each((1s, ""), (3s, ""), (3s, "Address already in use\n"))
+  with_two_ports(() => {
+    if taken_at > 2s {
+      Exec.register_once("db", Script { steps: [:sleep(2s), :stderr(last_words)], code: 1 })
+    }
+
+    run = start_command("t")
+    scenarios.wait(taken_at)
+    stranger = take_port_given_to(holder)
+    expect run.wait_for_exit(1m) == 0
+    expect_restarts([holder])
+    Net.close(stranger)
+  })
+}
+
+test "both ports move if neither is taken any more" {
+  with_two_ports(() => {
+    Exec.register_once("db", complaining)
+    expect run_command("t").exit_code == 0
+    expect_restarts(["reader", "monitor"])
+  })
+}
+
+test "one port can clash and then the other, and each holder restarts once" {
+  with_two_ports(() => {
+    Exec.register_once("db", Script { steps: [:sleep(2s)], code: 1 })
+    run = start_command("t")
+    scenarios.wait(1s)
+    first = take_port_given_to("reader")
+    scenarios.wait(2s)
+    second = take_port_given_to("monitor")
+    expect run.wait_for_exit(1m) == 0 and run.stdout().count("port clash: moving") == 2
+    expect_restarts(["reader", "monitor"])
+    Net.close(first)
+    Net.close(second)
   })
 }
 
