@@ -1,0 +1,176 @@
+#!/usr/bin/env python3
+"""Runs the built program, $PROGRAM, on commands whose children leave their process group.
+
+This file also plays those commands. Each process of theirs holds a lock for as long as it lives.
+"""
+import fcntl
+import json
+import os
+import signal
+import subprocess
+import sys
+import tempfile
+import time
+
+
+def wait_until(condition, what):
+    deadline = time.monotonic() + 30
+    while not condition():
+        assert time.monotonic() < deadline, f"still not true: {what}"
+        time.sleep(0.01)
+
+
+def wait_for(path):
+    wait_until(lambda: os.path.exists(path), f"{path} exists")
+
+
+def touch(path):
+    open(path, "w").close()
+
+
+def is_gone(name):
+    with open(f"{name}.lock") as file:
+        try:
+            fcntl.flock(file, fcntl.LOCK_EX | fcntl.LOCK_NB)
+        except BlockingIOError:
+            return False
+    return True
+
+
+def leave_strays(name, chatter=b""):
+    """Leaves one orphan in a new group and one in a new session, and both ignore SIGTERM."""
+    lock = os.open(f"{name}.lock", os.O_CREAT | os.O_WRONLY)
+    fcntl.flock(lock, fcntl.LOCK_EX)
+    for leave in [os.setpgrp, os.setsid]:
+        if os.fork() == 0:
+            leave()
+            signal.signal(signal.SIGTERM, signal.SIG_IGN)
+            if os.fork() == 0:
+                for _ in range(1200):
+                    os.write(1, chatter)
+                    time.sleep(0.05)
+            os._exit(0)
+        os.wait()
+    touch(f"{name}.started")
+
+
+def stay(name):
+    leave_strays(name)
+    print("up", flush=True)
+    time.sleep(60)
+
+
+def quit_with(name, code):
+    leave_strays(name)
+    sys.exit(int(code))
+
+
+def crash_in_test(name):
+    leave_strays(name)
+    print("up", flush=True)
+    wait_for("test.started")
+    sys.exit(1)
+
+
+def clash_once():
+    """The first launch leaves strays that keep printing the text. The second takes its time."""
+    if not os.path.exists("first.started"):
+        print("address already in use", flush=True)
+        leave_strays("first", chatter=b"up\n")
+        sys.exit(1)
+    assert is_gone("first")
+    touch("second.started")
+    time.sleep(0.5)
+    touch("second.ready")
+    print("up", flush=True)
+    time.sleep(60)
+
+
+def role(*words):
+    return [sys.executable, os.path.abspath(__file__), *words]
+
+
+def start(db, test, ready=({"log": "up"},), stop_timeout="300ms"):
+    os.chdir(tempfile.mkdtemp(dir=TOP))
+    limit = {"stop_timeout": stop_timeout}
+    stack = {
+        "services": {"db": {"run": db, "ports": ["p"], "ready": ready, **limit}},
+        "tests": {"t": {"run": test, "needs": ["db"], **limit}},
+    }
+    with open("stack.json", "w") as file:
+        json.dump(stack, file)
+
+    # Reading from a pipe would wait for any stray that holds it, and so hide that stray.
+    with open("report", "w") as report:
+        return subprocess.Popen(
+            [os.environ["PROGRAM"], "t"],
+            stdout=report,
+            stderr=report,
+            env={**os.environ, "TMPDIR": os.getcwd()},
+        )
+
+
+def finish(program, code, names):
+    """Nothing that these commands started outlives the program."""
+    assert program.wait(timeout=30) == code, open("report").read()
+    for name in names:
+        assert is_gone(name), f"{name} left a process behind:\n" + open("report").read()
+    return open("report").read()
+
+
+def test_passing_run():
+    """The strays are a service's, a probe's and the test's."""
+    ready = [{"log": "up"}, {"command": {"run": role("quit_with", "probe", "0"), "times": 1}}]
+    program = start(role("stay", "db"), role("quit_with", "test", "0"), ready)
+    finish(program, 0, ["db", "probe", "test"])
+
+
+def test_death_during_the_test():
+    """The strays still hold the service's output open, which mustn't hide its death."""
+    report = finish(start(role("crash_in_test", "db"), role("stay", "test")), 3, ["db", "test"])
+    assert "SETUP FAILED: db exited with code 1 during the test" in report, report
+
+
+def test_signal_during_a_probe():
+    program = start(role("stay", "db"), ["true"], [{"command": {"run": role("stay", "probe")}}])
+    wait_for("db.started")
+    wait_for("probe.started")
+    program.terminate()
+    finish(program, -signal.SIGTERM, ["db", "probe"])
+
+
+def test_second_ctrl_c():
+    """Without the second, the strays would be given 50 seconds to exit."""
+    program = start(role("stay", "db"), role("stay", "test"), stop_timeout="50s")
+    wait_for("test.started")
+    for _ in range(2):
+        program.send_signal(signal.SIGINT)
+        time.sleep(1)
+    finish(program, -signal.SIGINT, ["db", "test"])
+
+
+def test_program_is_killed():
+    program = start(role("stay", "db"), role("stay", "test"))
+    wait_for("test.started")
+    assert not is_gone("db") and not is_gone("test")
+    program.kill()
+    program.wait()
+    wait_until(lambda: is_gone("db") and is_gone("test"), "the strays are gone")
+
+
+def test_restart():
+    """An old launch's strays are gone before the new launch, and can't make it ready."""
+    ready = [{"file": "second.started"}, {"log": "up"}]
+    finish(start(role("clash_once"), ["test", "-e", "second.ready"], ready), 0, ["first"])
+
+
+if len(sys.argv) > 1:
+    globals()[sys.argv[1]](*sys.argv[2:])
+else:
+    TOP = os.getcwd()
+    test_passing_run()
+    test_death_during_the_test()
+    test_signal_during_a_probe()
+    test_second_ctrl_c()
+    test_program_is_killed()
+    test_restart()
