@@ -756,3 +756,121 @@ test "a complaint about a port counts even inside a word" {
     expect run_command("t").exit_code == 0 and started() == "db db check"
   })
 }
+
+type Node = Size where it < 4
+type Seconds = Int where 0 <= it <= 4
+
+// What a service's first launch does, some seconds after it's ready or instead of getting ready.
+// Any later launch lives.
+type Fate = lives | clashes | clashes_when_ready | dies | dies_when_ready
+
+data Member { needs: List<Node>, mentions: List<Node>, fate: Fate, pause: Seconds }
+
+// Service n is named sn. Its first argument is its own port, and the rest are those it mentions.
+fn drawn_stack(members: [Member], wanted: [Node]) -> Text {
+  entries = List.filled_by(members.size, at => {
+    ports = ([at] + members[at].mentions).map(n => `"{{sN.p.port}}"`.replace("N", "{n}"))
+    `"NAME": {"run": ["NAME", PORTS], "needs": [NEEDS], "ports": ["p"], "ready": [{"log": "up"}]}`
+      .replace("NAME", "s{at}")
+      .replace("PORTS", ports.join(", "))
+      .replace("NEEDS", quoted_names(members[at].needs))
+  })
+
+  `{"services": {SERVICES}, "tests": {"t": {"run": ["check"], "needs": [NEEDS]}}}`
+    .replace("NEEDS", quoted_names(wanted))
+    .replace("SERVICES", entries.join(", "))
+}
+
+fn quoted_names(nodes: [Node]) -> Text { nodes.map(n => "\"s{n}\"").join(", ") }
+
+fn Member.first_launch(self) -> Script {
+  pause = Duration.from_seconds(@pause)
+  match @fate {
+    :lives => ready_after(pause)
+    :clashes => Script { ..complaining, steps: [:sleep(pause)] + complaining.steps }
+    :clashes_when_ready => {
+      Script { ..complaining, steps: [:stdout("up\n"), :sleep(pause)] + complaining.steps }
+    }
+    :dies => Script { steps: [:sleep(pause)], code: 1 }
+    :dies_when_ready => Script { steps: [:stdout("up\n"), :sleep(pause)], code: 1 }
+  }
+}
+
+fn leads_to(members: [Member], wanted: [Node]) -> Set<Node> {
+  var found = Set.of(wanted)
+  for _ in members {
+    for node in found.keys() { found.extend(members[node].needs + members[node].mentions) }
+  }
+
+  found
+}
+
+// Holds a run's timeline to the rules in NOTES.md, and returns whether the test began.
+fn expect_rules_kept(result: CommandResult, members: [Member], needed: Set<Node>) -> Bool {
+  var up = List<Node>(), ready = Set<Node>(), has_begun = false, is_testing = false
+  for line in result.stdout.cut_text("\n\n").0.lines() {
+    [_, subject, event, ..] = line.words().list() else continue
+    if subject == "(test)" {
+      is_testing = event == "started"
+      if is_testing { expect ready == needed }
+      has_begun = true
+      continue
+    }
+
+    node = Node.of(subject[1..].to_int() else panic("it's a number")) else panic("it's a service")
+    match event {
+      "started" => {
+        expect needed.has(node) and not up.has(node) and not has_begun
+        expect members[node].needs.all(need => ready.has(need))
+        up.push(node)
+      }
+      "ready" => { _ = ready.add(node) }
+      "stopped" | "stopped," => {
+        expect not is_testing and up.all(other => not members[other].needs.has(node))
+        if has_begun { expect up.last() == node }
+      }
+      "exited" => if is_testing { expect result.exit_code == 3 }
+      else => {}
+    }
+
+    if event is "stopped" | "stopped," | "exited" {
+      up.retain(other => other != node)
+      _ = ready.swap_remove(node)
+    }
+  }
+
+  expect up.is_empty() and not is_testing
+  has_begun
+}
+
+test "the rules hold for any stack, whichever services clash or die" (
+  drawn: [Member; 4],
+  wanted: List<Node>,
+) {
+  // A service only needs earlier ones, so there's no circle of needs.
+  members = List.filled_by(4, at => {
+    Member { ..drawn[at], needs: drawn[at].needs.filter(need => need < at) }
+  })
+
+  needed = leads_to(members, wanted)
+  with_stack(drawn_stack(members, wanted), () => {
+    for at, member in members {
+      Exec.register_once("s{at}", member.first_launch())
+      Exec.register("s{at}", ready_after(1s))
+    }
+
+    Exec.register("check", Script { steps: [:sleep(2.5s)] })
+    result = run_command("t")
+    expect result.stderr == "" and result.exit_code is 0 | 3
+    if needed.all(node => members[node].fate is :lives | :clashes) { expect result.exit_code == 0 }
+    if not expect_rules_kept(result, members, needed) {
+      expect result.exit_code == 3
+      return
+    }
+
+    for node in needed {
+      ports = members[node].mentions.map(other => calls_of("s{other}").last()?.get(1))
+      expect calls_of("s{node}").last() is some(words) and words[2..].map(w => some(w)) == ports
+    }
+  })
+}
