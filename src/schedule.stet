@@ -95,11 +95,21 @@ spec fn keeps_others(before: [Service], after: [Service], at: Int) -> Bool {
     and every other in 0..before.size { other == at or identical(after[other], before[other]) }
 }
 
-pub fn Service.is_up(self) -> Bool { @phase is not :down }
+pub fn Service.is_up(self) -> Bool {
+  claim result == (@phase is :starting | :ready | :outdated | :stopping)
 
-pub fn Service.is_in_use(self) -> Bool { @phase is :starting | :ready }
+  @phase is not :down
+}
+
+pub fn Service.is_in_use(self) -> Bool {
+  claim result == (@phase is not :down | :outdated | :stopping)
+
+  @phase is :starting | :ready
+}
 
 fn Service.has_current(self, ports: Ports) -> Bool {
+  claim result == every endpoint in @mentions { @given.get(endpoint) == ports.get(endpoint) }
+
   @mentions.all(endpoint => @given.get(endpoint) == ports.get(endpoint))
 }
 
