@@ -52,8 +52,6 @@ pub fn LogCheck.add(edit self, chunk: [u8]) {
 
   var rest = chunk
   while not rest.is_empty() and not @is_found() {
-    invariant @output + rest == old @output + chunk and @text() == (old self).text()
-
     piece = rest[..@next_piece_size(rest)]
     @add_piece(piece)
     rest = rest[piece.size..]

@@ -22,7 +22,6 @@ pub proof fn only_a_word_start_passes(output: [u8], text: [u8]) {
   }
 
   log_rules.run_is_printed([], output)
-  prove settled(output) == output and printed(output) == output and code_places(output).is_empty()
 }
 
 // A line that begins with the text passes, whatever came before it and whatever follows.
@@ -31,16 +30,7 @@ pub proof fn a_new_line_passes(before: [u8], text: [u8], after: [u8]) {
   claim passes(before + ['\n'] + text + after, text)
 
   start = before + ['\n']
-  prove start[..before.size] == before
-  prove unfinished(start) == 0 and printed(start) == printed(before) + ['\n']
   log_rules.run_is_printed(start, text)
-  prove settled(start + text) == start + text
-  prove word_search.begins_at(
-    printed(start + text),
-    code_places(start + text),
-    text,
-    printed(start).size,
-  )
   log_rules.pass_stands(start + text, after, text)
 }
 
@@ -62,8 +52,6 @@ pub proof fn a_colored_text_passes(
   a_code_prints_nothing(before + color + head, change)
   log_rules.run_is_printed(before + color + head + change, tail)
   whole = before + color + head + change + tail
-  prove settled(whole) == whole and printed(whole) == printed(before) + (head + tail)
-  prove code_places(whole)[code_places(before).size] == printed(before).size
   prove word_search.begins_at(printed(whole), code_places(whole), head + tail, printed(before).size)
   log_rules.pass_stands(whole, after, head + tail)
 }
@@ -73,9 +61,4 @@ pub proof fn a_code_prints_nothing(before: [u8], code: [u8]) {
   require is_code(code)
   claim printed(before + code) == printed(before) and unfinished(before + code) == 0
   claim code_places(before + code) == code_places(before) + [printed(before).size]
-
-  opening = before + code[..code.size - 1]
-  prove log_rules.opens_code(opening, before.size)
-  prove unfinished(opening) == code.size - 1 and settled(opening) == before
-  prove (before + code)[..opening.size] == opening
 }

@@ -8,7 +8,7 @@ spec fn is_letter(byte: u8) -> Bool { byte is 'a'..='z' | 'A'..='Z' }
 
 // From `start` on, the output is the beginning of a terminal code: all or part of what comes before
 // its letter.
-pub spec fn opens_code(output: [u8], start: Int) -> Bool {
+spec fn opens_code(output: [u8], start: Int) -> Bool {
   0 <= start < output.size
     and output[start] == 0x1b
     and (start + 1 == output.size or output[start + 1] == '[')
@@ -70,10 +70,7 @@ pub proof fn run_is_printed(output: [u8], run: [u8]) {
   claim printed(output + run) == printed(output) + run
   claim code_places(output + run) == code_places(output)
 
-  if not run.is_empty() {
-    run_is_printed(output, run[..run.size - 1])
-    prove (output + run)[..(output + run).size - 1] == output + run[..run.size - 1]
-  }
+  if not run.is_empty() { run_is_printed(output, run[..run.size - 1]) }
 }
 
 // No later output can undo a pass.
@@ -84,7 +81,6 @@ pub proof fn pass_stands(output: [u8], more: [u8], text: [u8]) {
   if not more.is_empty() {
     pass_stands(output, more[..more.size - 1], text)
     pass_survives_byte(output + more[..more.size - 1], more[more.size - 1], text)
-    prove output + more[..more.size - 1] + [more[more.size - 1]] == output + more
   }
 }
 
@@ -95,15 +91,6 @@ proof fn pass_survives_byte(output: [u8], byte: u8, text: [u8]) {
   settled_is_prefix(output)
   longer = output + [byte]
   prove longer[..longer.size - 1] == output
-  prove printed(settled(output)).is_prefix_of(printed(settled(longer)))
-  prove code_places(settled(output)).is_prefix_of(code_places(settled(longer)))
-  text_stays(
-    printed(settled(output)),
-    code_places(settled(output)),
-    printed(settled(longer)),
-    code_places(settled(longer)),
-    text,
-  )
 }
 
 proof fn settled_is_prefix(output: [u8]) {
@@ -111,10 +98,4 @@ proof fn settled_is_prefix(output: [u8]) {
   claim code_places(settled(output)) == code_places(output)
 
   if unfinished(output) > 0 { settled_is_prefix(output[..output.size - 1]) }
-}
-
-proof fn text_stays(seen: [u8], breaks: [Int], more_seen: [u8], more_breaks: [Int], text: [u8]) {
-  require not text.is_empty() and has_text(seen, breaks, text)
-  require seen.is_prefix_of(more_seen) and breaks.is_prefix_of(more_breaks)
-  claim has_text(more_seen, more_breaks, text)
 }

@@ -120,16 +120,7 @@ pub fn Readiness.saw_output(edit self, chunk: [u8]) {
   claim @progress.results.is_empty() or @progress.results == old @progress.results
 
   @output = proof_only(@output + chunk)
-  for at in 0..@checks.size {
-    invariant @checks.size == (old @checks).size
-    invariant every done in 0..at {
-      has_seen((old @checks)[done].method, @checks[done].method, chunk)
-    }
-
-    invariant every rest in at..@checks.size { identical(@checks[rest], (old @checks)[rest]) }
-
-    @checks[at].method.see(chunk)
-  }
+  for edit check in @checks { check.method.see(chunk) }
 
   pass_found_lines(edit @progress, @checks)
 }
