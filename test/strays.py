@@ -1,7 +1,8 @@
 #!/usr/bin/env python3
 """Runs the built program, $PROGRAM, on commands whose children leave their process group.
 
-This file also plays those commands. Each process of theirs holds a lock for as long as it lives.
+This file also plays those commands. One that leaves strays shares a lock with them, which is held
+for as long as any of them lives.
 """
 import fcntl
 import json
@@ -86,16 +87,39 @@ def clash_once():
     time.sleep(60)
 
 
+def tell_pids():
+    with open("pids", "w") as file:
+        file.write(f"{os.getpid()} {os.getppid()}")
+    print("up", flush=True)
+    time.sleep(60)
+
+
+def has_ended(pid):
+    try:
+        with open(f"/proc/{pid}/stat") as file:
+            return file.read().rpartition(")")[2].split()[0] == "Z"
+    except (FileNotFoundError, ProcessLookupError):
+        return True
+
+
+def kill_db():
+    """Passes once db has ended, along with its parent, which watches its tree for the program."""
+    wait_for("held")
+    pids = open("pids").read().split()
+    os.kill(int(pids[0]), signal.SIGKILL)
+    wait_until(lambda: all(has_ended(pid) for pid in pids), "db has ended")
+
+
 def role(*words):
     return [sys.executable, os.path.abspath(__file__), *words]
 
 
-def start(db, test, ready=({"log": "up"},), stop_timeout="300ms"):
+def start(db, test, ready=({"log": "up"},), stop_timeout="300ms", settle_time="200ms"):
     os.chdir(tempfile.mkdtemp(dir=TOP))
     limit = {"stop_timeout": stop_timeout}
     stack = {
         "services": {"db": {"run": db, "ports": ["p"], "ready": ready, **limit}},
-        "tests": {"t": {"run": test, "needs": ["db"], **limit}},
+        "tests": {"t": {"run": test, "needs": ["db"], "settle_time": settle_time, **limit}},
     }
     with open("stack.json", "w") as file:
         json.dump(stack, file)
@@ -129,6 +153,16 @@ def test_death_during_the_test():
     """The strays still hold the service's output open, which mustn't hide its death."""
     report = finish(start(role("crash_in_test", "db"), role("stay", "test")), 3, ["db", "test"])
     assert "SETUP FAILED: db exited with code 1 during the test" in report, report
+
+
+def test_death_reported_late():
+    """An outsider holds the service's output open, so its exit is reported after the test's."""
+    program = start(role("tell_pids"), role("kill_db"), settle_time="1ms")
+    wait_until(lambda: os.path.exists("pids") and os.path.getsize("pids"), "db has started")
+    with open(f"/proc/{open('pids').read().split()[0]}/fd/1", "w"):
+        touch("held")
+        report = finish(program, 3, [])
+    assert "SETUP FAILED: db was killed by SIGKILL during the test" in report, report
 
 
 def test_signal_during_a_probe():
@@ -170,6 +204,7 @@ else:
     TOP = os.getcwd()
     test_passing_run()
     test_death_during_the_test()
+    test_death_reported_late()
     test_signal_during_a_probe()
     test_second_ctrl_c()
     test_program_is_killed()
