@@ -34,3 +34,5 @@
   doesn't count that part. It does once a later byte shows that it wasn't one.
 - A complaint about a port counts even inside a word, and terminal codes in it aren't skipped.
 - A log in the report has no colors or control characters, and shows 2,000 bytes of each line.
+- If a process that a service didn't start holds its output open, the service's death is reported
+  200 ms late, and stopping it takes its whole `stop_timeout`.

@@ -27,6 +27,10 @@ pub data Result { outcome: Outcome, report: Text, signal: SignalKind? }
 // A wrapper such as npm passes on a Ctrl-C that the terminal has already sent. That isn't a second.
 const echo_time = 200ms
 
+// A process that isn't ours, such as ssh's shared connection, may hold a service's output open for
+// good. So once the service has exited, its output is only read for this long.
+const last_output_time = 200ms
+
 data Interruption { signal: SignalKind, time: Duration }
 
 type Process = service(Size) | test
@@ -135,7 +139,8 @@ fn Runner.adopt(
   grace: Duration,
 ) {
   if started is :started(_) { @note(process, "started{@describe_ports(process)}") }
-  if not @children.add(process, started, timeout, exec.StopOptions { grace }) {
+  stop = exec.StopOptions { grace, read_after: last_output_time }
+  if not @children.add(process, started, timeout, stop) {
     panic("the schedule never starts what's already running")
   }
 }

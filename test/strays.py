@@ -155,14 +155,24 @@ def test_death_during_the_test():
     assert "SETUP FAILED: db exited with code 1 during the test" in report, report
 
 
-def test_death_reported_late():
-    """An outsider holds the service's output open, so its exit is reported after the test's."""
-    program = start(role("tell_pids"), role("kill_db"), settle_time="1ms")
+def finish_while_holding_output(program, code):
+    """This process isn't one of the service's, so nothing will make it let go."""
     wait_until(lambda: os.path.exists("pids") and os.path.getsize("pids"), "db has started")
     with open(f"/proc/{open('pids').read().split()[0]}/fd/1", "w"):
         touch("held")
-        report = finish(program, 3, [])
+        return finish(program, code, [])
+
+
+def test_death_reported_late():
+    """An outsider holds the service's output open, so its exit is reported after the test's."""
+    program = start(role("tell_pids"), role("kill_db"), settle_time="1ms")
+    report = finish_while_holding_output(program, 3)
     assert "SETUP FAILED: db was killed by SIGKILL during the test" in report, report
+
+
+def test_takedown_with_output_held():
+    """The service's stop takes its whole stop_timeout, but it does end."""
+    finish_while_holding_output(start(role("tell_pids"), role("wait_for", "held")), 0)
 
 
 def test_signal_during_a_probe():
@@ -205,6 +215,7 @@ else:
     test_passing_run()
     test_death_during_the_test()
     test_death_reported_late()
+    test_takedown_with_output_held()
     test_signal_during_a_probe()
     test_second_ctrl_c()
     test_program_is_killed()
