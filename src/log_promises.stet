@@ -43,13 +43,13 @@ pub proof fn a_colored_text_passes(
   tail: [u8],
   after: [u8],
 ) {
-  require is_code(color) and is_code(change)
+  require is_code(color) and (change.is_empty() or is_code(change))
   require not head.is_empty() and not head.has(0x1b) and not tail.has(0x1b)
   claim passes(before + color + head + change + tail + after, head + tail)
 
   a_code_prints_nothing(before, color)
   log_rules.run_is_printed(before + color, head)
-  a_code_prints_nothing(before + color + head, change)
+  if not change.is_empty() { a_code_prints_nothing(before + color + head, change) }
   log_rules.run_is_printed(before + color + head + change, tail)
   whole = before + color + head + change + tail
   prove word_search.begins_at(printed(whole), code_places(whole), head + tail, printed(before).size)
