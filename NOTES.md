@@ -4,6 +4,9 @@
 - **Should a log check skip other escape sequences too?** Only the codes that README.md defines are
   skipped, and anything else is ordinary output. So a color that's written with colons, as in
   `ESC[38:5:2mready`, leaves `ready` inside a word, and the check doesn't pass, despite rule 9.
+- **Should a code in the middle of a word let the text begin there?** README.md says that it does,
+  so `alESC[1mready` passes a check for `ready`, though it's shown as `already`. Rule 8 is read as
+  allowing that, since a code such as `ESC[2K` often separates two messages.
 
 ## Rules that must always hold
 1. No service starts until everything it needs is ready, and the test doesn't start until every

@@ -118,15 +118,43 @@ for any order of events:
   outcome is a setup failure. Nothing changes an outcome afterward.
 - The takedown stops the test, and then the services, newest first and one at a time. No service is
   ever stopped while one that needs it is up, and the run ends only when all are down.
+- The schedule begins with the services and ports that it's given. News that a service is ready or
+  has exited changes no other service, and a step changes only what it names. A clash moves only the
+  ports that it's told to. What a running service was given is never rewritten.
 
-It's also proved that a check is counted as passed exactly when enough of its latest results are
-successes (src/progress.stet), and that no port is assigned twice in a run (src/ports.stet).
+The event loop (src/runner.stet) is proved to start a service or the test, and to end the run, only
+on the schedule's word, and to drop a probe's answer if another launch asked for it.
 
-A log check's search is proved to find its text exactly when that's there and doesn't begin inside a
-word, however its input is split (src/word_search.stet). Picking out the terminal codes and handing
-the search the rest (src/log_check.stet) is only tested, against a slow model of the whole check.
+These are proved of the plan (src/plan.stet), for any stack file that's accepted:
+- It has every service that the test needs or mentions, however indirectly, and no other.
+- The schedule is told of each service's needs, and of exactly the ports that are its own or that it
+  mentions, whether in `run`, `env`, `files` or a check. A port that a setting doesn't mention can't
+  affect how it's filled in (src/template.stet).
 
-The rest is only tested: reading the file, picking the services and finding their mentions, filling
-in settings, the probes, recognizing a clash, noticing a death in time, carrying out the schedule's
-steps, leaving no process behind, and the report. src/main.tests runs the whole program on a
-simulated machine. The scripts in test/ use real processes, sockets and signals.
+These are proved of a launch's checks (src/readiness.stet), which start from nothing:
+- Once its turn has come, a log check passes exactly when the output that it was handed meets the
+  rules under [Checks](#checks), however that was split, and that includes skipping terminal codes.
+  src/log_rules.stet defines those rules. src/log_promises.stet proves from them that, in output
+  without codes, a text never counts where it begins inside a word. One that follows a newline or a
+  color always counts, even if the color changes partway through it.
+- A probe passes exactly when its latest `times` results are successes, and output never passes one.
+
+It's also proved that no port is assigned twice in a run (src/ports.stet).
+
+One rule is checked on every run, before anything starts: the plan puts each service after those
+that it needs.
+
+The rest is only tested:
+- reading the file and its placeholders, that a valid file is accepted, that no service is in the
+  plan twice, and what a placeholder becomes
+- that the event loop gives each launch its own settings, checks and output, tells the schedule what
+  really happened, and carries out its steps
+- the probes themselves, including telling an old file from a new one
+- recognizing a clash, and choosing which ports to move
+- noticing a death in time, leaving no process behind, and the report
+
+src/main.tests runs the whole program on a simulated machine, on drawn stacks too. The scripts in
+test/ use real processes, sockets and signals, and children that leave their process group.
+
+Only placeholders count as giving a service an address. One that it learns in another way, such as
+from a file in `{{db.dir}}`, isn't tracked, so list the address's owner in its `needs`.
