@@ -602,6 +602,32 @@ test "a service that dies while it waits to be restarted is just restarted" {
   })
 }
 
+// `setup` writes db's settings, with db's address in them, into db's folder.
+const configured = `
+  {
+    "services": {
+      "setup": {"run": ["setup", "{{db.dir}}/db.conf", "{{db.sql}}"], "ready": [{"log": "up"}]},
+      "db": {"run": ["db"], "needs": ["setup"], "ports": ["sql"], "ready": [{"log": "up"}]}
+    },
+    "tests": {"t": {"run": ["check"], "needs": ["db"]}}
+  }
+  `
+
+test "what a restarted service writes in the folder of one that needs it is kept" {
+  with_stack(configured, () => {
+    for program in ["setup", "db"] { Exec.register(program, ready_after(1s)) }
+    Exec.register_once("db", complaining)
+    Exec.register("check", Script { steps: [:sleep(10s)] })
+    run = start_command("t")
+    scenarios.wait(1500ms)
+    [_, [_, file, address]] = calls_of("setup") else panic("two launches")
+    write_file(file, address)
+    scenarios.wait(5s)
+    expect started() == "setup db setup db check" and read_file(file) == address
+    expect run.wait_for_exit(1m) == 0
+  })
+}
+
 // The subject and event of each line of the timeline, after the one for the signal.
 fn events_after_signal(report: Str) -> List<Text> {
   (timeline, _) = (report.cut_text("received SIG").1 else "").cut_text("\n\n")

@@ -65,6 +65,32 @@ run 3 kills
 printed 'SETUP FAILED: db was killed by SIGKILL during the test'
 for file in *.pid; do is_gone "$file"; done
 
+# A service that works in another's folder still does after that one has been restarted.
+cat > clashes-once <<'END'
+if [ ! -e clashed ]; then touch clashed; echo 'address already in use'; exit 1; fi
+touch "$1/second"
+echo up
+exec sleep 300
+END
+cat > shared.json <<'END'
+{
+  "services": {
+    "watcher": {
+      "run": ["sh", "-c", "echo $$ > watcher; cd \"$0\"; echo up; exec sleep 300", "{{db.dir}}"],
+      "ready": [{"log": "up"}]
+    },
+    "db": {
+      "run": ["sh", "clashes-once", "{{db.dir}}"],
+      "needs": ["watcher"],
+      "ports": ["sql"],
+      "ready": [{"log": "up"}]
+    }
+  },
+  "tests": {"t": {"run": ["sh", "-c", "test -e /proc/$(cat watcher)/cwd/second"], "needs": ["db"]}}
+}
+END
+run 0 t -f shared.json
+
 # However the program ends, it leaves no process behind.
 for signal in TERM KILL; do
   rm -f ./*.pid stopped
