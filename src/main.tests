@@ -1,5 +1,6 @@
 // These tests run the real main on a simulated machine, where each program plays a script.
 import exec { Script }
+import io
 import net
 import sim
 import unix
@@ -869,22 +870,26 @@ fn expect_rules_kept(result: CommandResult, members: [Member], needed: Set<Node>
   has_begun
 }
 
+// A service only needs earlier ones, so there's no circle of needs.
+fn without_circles(drawn: [Member; 4]) -> List<Member> {
+  List.filled_by(4, at => Member { ..drawn[at], needs: drawn[at].needs.filter(need => need < at) })
+}
+
+fn register_members(members: [Member]) {
+  for at, member in members {
+    Exec.register_once("s{at}", member.first_launch())
+    Exec.register("s{at}", ready_after(1s))
+  }
+}
+
 test "the rules hold for any stack, whichever services clash or die" (
   drawn: [Member; 4],
   wanted: List<Node>,
 ) {
-  // A service only needs earlier ones, so there's no circle of needs.
-  members = List.filled_by(4, at => {
-    Member { ..drawn[at], needs: drawn[at].needs.filter(need => need < at) }
-  })
-
+  members = without_circles(drawn)
   needed = leads_to(members, wanted)
   with_stack(drawn_stack(members, wanted), () => {
-    for at, member in members {
-      Exec.register_once("s{at}", member.first_launch())
-      Exec.register("s{at}", ready_after(1s))
-    }
-
+    register_members(members)
     Exec.register("check", Script { steps: [:sleep(2.5s)] })
     result = run_command("t")
     expect result.stderr == "" and result.exit_code is 0 | 3
@@ -897,6 +902,49 @@ test "the rules hold for any stack, whichever services clash or die" (
     for node in needed {
       ports = members[node].mentions.map(other => calls_of("s{other}").last()?.get(1))
       expect calls_of("s{node}").last() is some(words) and words[2..].map(w => some(w)) == ports
+    }
+  })
+}
+
+// The second at which the service was last down for a restart, or 0 if it never was.
+fn last_restart(report: Str, service: Str) -> Int {
+  ends = report.cut_text("(test)").0.lines().filter_map(line => match line.words().list() {
+    [time, name, "exited" | "stopped", ..] if name == service => time.cut('.').0.to_int()
+    else => none
+  })
+
+  ends.last() else 0
+}
+
+test "a scratch folder stays in place, and has just what came after its service's last restart" (
+  drawn: [Member; 4],
+) {
+  members = without_circles(drawn).map(member => {
+    Member { ..member, fate: if member.fate is :lives | :dies { :lives } else { :clashes } }
+  })
+
+  with_stack(drawn_stack(members, [0, 1, 2, 3]), () => {
+    register_members(members)
+    Exec.register("check", Script { steps: [:sleep(10s)] })
+    run = start_command("t")
+
+    // Services come and go on whole seconds, and each folder gets a note in between.
+    scenarios.wait(500ms)
+    [top] = io.list_names("/tmp") else panic("there's one run")
+    folders = List.filled_by(4, at => io.Folder.open_to_read("/tmp/{top}/s{at}"))
+    var seconds = 0
+    while calls_of("check").is_empty() {
+      expect run.exit_code() is none
+      for at in 0..4 { write_file("/tmp/{top}/s{at}/{seconds}", "") }
+      scenarios.wait(1s)
+      seconds += 1
+    }
+
+    kept = folders.map(folder => folder.list_names().filter_map(name => name.to_int()).sorted())
+    expect run.wait_for_exit(1m) == 0
+    for at, notes in kept {
+      since = last_restart(run.stdout(), "s{at}")
+      expect notes == List.filled_by(seconds - since, n => since + n)
     }
   })
 }
