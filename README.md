@@ -65,7 +65,7 @@ These are filled in in `run`, the values of `env` and `files`, and a check's fil
 |-|-|
 | `{{db.sql}}` | The address of db's port `sql`, such as `127.0.0.1:41234` |
 | `{{db.sql.port}}` | Just the number |
-| `{{db.dir}}` | db's scratch folder, which is emptied if db restarts, and removed at the end |
+| `{{db.dir}}` | db's scratch folder, which is removed at the end. If db restarts, it's emptied before any service is launched again |
 
 The stack is what the test needs or mentions, what those need or mention, and so on. Only `needs`
 makes a service wait, so two services can have each other's addresses. The test waits for them all.

@@ -346,6 +346,7 @@ fn Runner.service_exited(edit self, at: Size, result: exec.RunResult) {
   @schedule.service_exited(at)
   if was_undecided and @schedule.outcome is not none { @blame(at, ending + stage) }
   @launches.swap_remove(at)
+  @scratch.launch_ended(@plan.services[at].name)
 }
 
 fn Runner.describe_stage(self, at: Size) -> Text {

@@ -1,8 +1,9 @@
 // The services' scratch folders, which last for one run.
 import io
 
-// `real_path` is how services are told of `top`, since they have another working folder.
-pub type Scratch { top: io.Folder, pub readonly real_path: Text, used: Set<Text> = Set() }
+// `real_path` is how services are told of `top`, since they have another working folder. `stale`
+// has the services whose folders are still as an old launch left them.
+pub type Scratch { top: io.Folder, pub readonly real_path: Text, stale: List<Text> = [] }
 
 // Every folder is made at the start, since a service may be given another's before that one runs.
 pub fn Scratch.create(path: Path, services: [Text]) -> Scratch {
@@ -11,13 +12,23 @@ pub fn Scratch.create(path: Path, services: [Text]) -> Scratch {
   Scratch { top, real_path: io.real_path(path) }
 }
 
-// `files` has each file's name and contents. What an earlier launch left is removed, since it may
-// have an old address in it.
+// What the launch has left will be removed, since it may have an old address in it.
+pub fn Scratch.launch_ended(edit self, service: Str) { @stale.push(service) }
+
+// `files` has each file's name and contents. Every stale folder is emptied first, and not just this
+// service's. By now all that's outdated has stopped, and what's launched next may use any of them.
 pub fn Scratch.prepare(edit self, service: Str, files: [(Text, Text)]) {
-  if not @used.add(service) {
+  while @stale.pop() is some(owner) { @empty(owner) }
+  for (name, contents) in files { @top.save("{service}/{name}", contents, durable: false) }
+}
+
+// The folder itself stays, since another service may be working in it or watching it. But the
+// service may have removed it, or put a link in its place.
+fn Scratch.empty(self, service: Str) {
+  if @top.stat(service)?.kind != :folder {
     @top.remove_tree(service, durable: false)
     @top.make_folders(service, durable: false)
   }
 
-  for (name, contents) in files { @top.save("{service}/{name}", contents, durable: false) }
+  for name in @top.list_names(service) { @top.remove_tree("{service}/{name}", durable: false) }
 }
