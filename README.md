@@ -114,6 +114,7 @@ for any order of events:
   is. Nothing that could start is kept waiting, except while something is being stopped.
 - The test starts only when every service has the current port for each address that it mentions. A
   clash restarts no other service unless that has an old address or has lost something it needs.
+  All that it restarts are stopped before anything is launched again.
 - If the schedule hears of a death after the test has begun, and before there's an outcome, the
   outcome is a setup failure. Nothing changes an outcome afterward.
 - The takedown stops the test, and then the services, newest first and one at a time. No service is

@@ -180,6 +180,15 @@ pub fn Schedule.next(edit self) -> Step {
     }
   }
 
+  // An outdated service is never left running, and all have gone before anything is launched.
+  claim if result is :wait and every service in @services { service.phase is not :stopping } {
+    @outcome is not none or every service in @services { service.phase is not :outdated }
+  }
+
+  claim if result is :launch(_) {
+    every service in @services { service.phase is not :outdated | :stopping }
+  }
+
   // Services stop one at a time, and never under a running test. The takedown stops the newest
   // first, and before it, only an outdated service is stopped.
   claim if result is :stop(at) {
