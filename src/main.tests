@@ -500,6 +500,18 @@ test "both ports move if neither is taken any more" {
   })
 }
 
+test "a port that a hung service holds itself isn't taken for the one that clashed" {
+  with_two_ports(() => {
+    Exec.register_once("db", Script { steps: complaining.steps + [:sleep(24h)] })
+    run = start_command("t")
+    scenarios.wait(3s)
+    own = take_port_given_to("reader")
+    expect run.wait_for_exit(2m) == 0
+    expect_restarts(["reader", "monitor"])
+    Net.close(own)
+  })
+}
+
 test "one port can clash and then the other, and each holder restarts once" {
   with_two_ports(() => {
     Exec.register_once("db", Script { steps: [:sleep(2s)], code: 1 })

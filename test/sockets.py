@@ -48,6 +48,21 @@ def flaky_web(port):
         connections[-1].sendall(b"HTTP/1.1 %d X\r\nContent-Length: 0\r\n\r\n" % status)
 
 
+def two_port_db(web_port, sql_port):
+    """Answers on one port, whose connection then lingers, before it binds the other."""
+    with socket.socket() as web:  # Without SO_REUSEADDR, a lingering connection keeps it taken.
+        web.bind(("127.0.0.1", int(web_port)))
+        web.listen()
+        with web.accept()[0] as connection:
+            connection.recv(999)
+            connection.sendall(b"HTTP/1.1 200 OK\r\n\r\n")
+    publish("sql-port", sql_port)
+    wait_for("taken")
+    with socket.create_server(("127.0.0.2", int(sql_port))):
+        print("up", flush=True)
+        time.sleep(300)
+
+
 def role(*words):
     return [sys.executable, os.path.abspath(__file__), *words]
 
@@ -90,6 +105,20 @@ def test_stranger_answers_the_probes():
     assert "Address already in use" in report, report
 
 
+def test_lingering_connection_is_not_the_clash():
+    """The stranger is on another of this machine's addresses, where the program can't see it."""
+    db = {
+        "run": role("two_port_db", "{{db.web.port}}", "{{db.sql.port}}"),
+        "ports": ["web", "sql"],
+        "ready": [{"http": {"port": "web", "times": 1}}, {"log": "up"}],
+    }
+    program = start({"db": db}, {"run": ["true"], "needs": ["db"]})
+    wait_for("sql-port")
+    with socket.create_server(("127.0.0.2", int(open("sql-port").read()))):
+        publish("taken", "")
+        finish(program)
+
+
 def test_http_probes_in_a_row():
     web = {
         "run": role("flaky_web", "{{web.http.port}}"),
@@ -103,4 +132,5 @@ if len(sys.argv) > 1:
     globals()[sys.argv[1]](*sys.argv[2:])
 else:
     test_stranger_answers_the_probes()
+    test_lingering_connection_is_not_the_clash()
     test_http_probes_in_a_row()
