@@ -512,6 +512,23 @@ test "a port that a hung service holds itself isn't taken for the one that clash
   })
 }
 
+test "the port that a service complains of is always moved, whoever is on its ports by then" {
+  (clashed, other) = each(("reader", "monitor"), ("monitor", "reader"))
+  (pause, holds_other) = each((1s, false), (24h, false), (24h, true))
+  has_stranger_left = each(false, true)
+  with_two_ports(() => {
+    Exec.register_once("db", Script { ..complaining, steps: complaining.steps + [:sleep(pause)] })
+    run = start_command("t")
+    scenarios.wait(2500ms)
+    var listeners = List<net.Conn>()
+    if holds_other { listeners.push(take_port_given_to(other)) }
+    if not has_stranger_left { listeners.push(take_port_given_to(clashed)) }
+    expect run.wait_for_exit(2m) == 0 and run.stdout().count("port clash: moving") == 1
+    expect not calls_of("check")[0].has(calls_of(clashed)[0][1])
+    for listener in listeners { Net.close(listener) }
+  })
+}
+
 test "one port can clash and then the other, and each holder restarts once" {
   with_two_ports(() => {
     Exec.register_once("db", Script { steps: [:sleep(2s)], code: 1 })
