@@ -29,7 +29,8 @@
   shown, but doesn't change the result, since the takedown may have caused it.
 - A service without ports never counts as having had a port clash. Nor does one that exits with 0
   and doesn't complain, even if something is listening on its port.
-- If no port of a clashing service is taken any more, all of its ports move.
+- A clash moves just the ports that are taken if it's found before the launch, or if the service
+  has died and something else is listening on one. Otherwise all of the service's ports move.
 - A port is never given out twice in one run, even after its service has left it.
 - A service that dies while it's waiting to be restarted is just restarted.
 - A mistake anywhere in the stack file is refused, even in a part that the test doesn't use.

@@ -157,8 +157,9 @@ fn Runner.values(self, known: schedule.Ports) -> Values {
 }
 
 fn Runner.launch(edit self, at: Size) {
-  if not @taken_ports(at).is_empty() {
-    @handle_clash(at)
+  taken = @taken_ports(at)
+  if not taken.is_empty() {
+    @handle_clash(at, taken)
     return @schedule.service_exited(at)
   }
 
@@ -318,7 +319,8 @@ fn Runner.review_starting_services(edit self) {
 }
 
 fn Runner.start_timed_out(edit self, at: Size) {
-  if @has_complained(at) { return @handle_clash(at) }
+  // The service is still running, so its own listeners can't be told from a stranger's.
+  if @has_complained(at) { return @handle_clash(at, @plan.services[at].own_endpoints()) }
   limit = @plan.services[at].definition.start_timeout
   @give_up_on(at, "wasn't ready within {limit} ({@launches[at].readiness.obstacle()})")
 }
@@ -339,7 +341,7 @@ fn Runner.blame(edit self, at: Size, problem: Str) {
 fn Runner.service_exited(edit self, at: Size, result: exec.RunResult) {
   ending = processes.describe_end(result)
   @note(:service(at), ending)
-  if @has_died_of_clash(at, result) { @handle_clash(at) }
+  if @has_died_of_clash(at, result) { @handle_clash(at, @suspects_after_death(at)) }
 
   stage = if processes.could_not_start(result) { "" } else { @describe_stage(at) }
   was_undecided = @schedule.outcome is none

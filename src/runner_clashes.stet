@@ -17,17 +17,31 @@ fn Runner.has_died_of_clash(self, at: Size, result: exec.RunResult) -> Bool {
   if @has_complained(at) { return true }
 
   // A command that succeeds and leaves a listener, as `docker run -d` does, hasn't met a clash.
-  result.status is not :exited(0)
-    and @taken_ports(at).any(endpoint => ports.has_listener(@schedule.ports[endpoint]))
+  result.status is not :exited(0) and @has_listener_on(@taken_ports(at))
 }
 
-fn Runner.handle_clash(edit self, at: Size) {
+fn Runner.has_listener_on(self, endpoints: [Endpoint]) -> Bool {
+  endpoints.any(endpoint => ports.has_listener(@schedule.ports[endpoint]))
+}
+
+// A port may be taken by the dead service's own connections. So unless a stranger is listening,
+// there's no telling which port clashed.
+fn Runner.suspects_after_death(self, at: Size) -> List<Endpoint> {
+  taken = @taken_ports(at)
+  if @has_listener_on(taken) { taken } else { @plan.services[at].own_endpoints() }
+}
+
+// `suspects` has each port that may be the one that clashed, and they all move.
+fn Runner.handle_clash(edit self, at: Size, suspects: [Endpoint]) {
   @clashes.increment(at)
   if @clashes[at] > @plan.services[at].definition.port_retries {
     return @give_up_on(at, "gave up after {@clashes[at].with_noun("port clash", "port clashes")}")
   }
 
-  moved = @find_new_ports(at) catch e { return @give_up_on(at, "can't get another port ({e})") }
+  moved = @find_new_ports(suspects) catch e {
+    return @give_up_on(at, "can't get another port ({e})")
+  }
+
   moves =
     moved.map((endpoint, port) => "{endpoint.port} from {@schedule.ports[endpoint]} to {port}")
   @note(:service(at), "port clash: moving {moves.join(", ")}")
@@ -44,10 +58,7 @@ fn Runner.handle_clash(edit self, at: Size) {
   }
 }
 
-// If whatever took a port has already let it go, there's no telling which it was, so they all move.
-fn Runner.find_new_ports(edit self, at: Size) -> schedule.Ports {
-  taken = @taken_ports(at)
-  endpoints = if taken.is_empty() { @plan.services[at].own_endpoints() } else { taken }
+fn Runner.find_new_ports(edit self, endpoints: [Endpoint]) -> schedule.Ports {
   var moved = Map<Endpoint, Int>()
   for endpoint in endpoints { moved[endpoint] = @pool.next() }
   moved
