@@ -34,6 +34,41 @@ test "an open port isn't enough for an HTTP probe" with scenarios {
   Net.close(listener)
 }
 
+// Probes a server that sends each piece after its pause. If it stays open, it never hangs up.
+fn probe_server(pieces: [(Duration, Text)], stays_open: Bool, timeout: Duration) -> Result {
+  sim.set_max_delay(0ms)
+  listener = net.listen("127.0.0.1", 5000)
+  tasks.cancel_when(
+    () => Probe.http(5000, "/").attempt(timeout),
+    () => {
+      answer_once(listener, pieces, stays_open) catch _ {}  // The probe may have hung up.
+      _ = tasks.sleep(forever)
+    },
+  )
+}
+
+fn answer_once(listener: net.Conn, pieces: [(Duration, Text)], stays_open: Bool) {
+  :ok(connection) = listener.next_client() else return
+  _ = connection.next()
+  for (pause, piece) in pieces {
+    _ = tasks.sleep(pause)
+    connection.add(piece)
+  }
+
+  if stays_open { _ = tasks.sleep(forever) }
+}
+
+const ok_response = "HTTP/1.1 200 OK\r\nContent-Length: 0\r\n\r\n"
+const early_hints = "HTTP/1.1 103 Early Hints\r\nLink: </a.css>; rel=preload\r\n\r\n"
+
+test "early hints aren't a GET's status" with scenarios {
+  expect probe_server([(0s, early_hints), (10ms, ok_response)], false, 1s) == :success
+}
+
+test "a short timeout is met by a server that answers at once and stays open" with scenarios {
+  expect probe_server([(0s, ok_response)], true, 50ms) == :success
+}
+
 test "a probe that hangs doesn't hold up another" with scenarios {
   sim.set_max_delay(0ms)
   listener = net.listen("127.0.0.1", 5000)
