@@ -69,6 +69,38 @@ test "a short timeout is met by a server that answers at once and stays open" wi
   expect probe_server([(0s, ok_response)], true, 50ms) == :success
 }
 
+type Ticks = Int where 0 <= it <= 4
+
+table Interim | text: Str {
+  go_on       | "HTTP/1.1 100 Continue\r\n\r\n"
+  hints       | early_hints
+  lookalike   | "HTTP/1.1 102 Processing\nHTTP/1.1 200 OK\n\n"
+}
+
+test "an HTTP probe's result is the final status, if that comes in time" (
+  interims: [(Ticks, Interim)?; 3],
+  pause: Ticks,
+  limit: Ticks,
+  stays_open: Bool,
+) with scenarios {
+  status = each(200, 299, 101, 300, 503)
+  var pieces: List<(Duration, Text)> = [], ticks: Int = pause
+  for interim in interims {
+    (wait, response) = interim else continue
+    pieces.push((20ms * wait, response.text))
+    ticks += wait
+  }
+
+  pieces.push((20ms * pause, "HTTP/1.1 {status} X\r\n\r\n"))
+  expected: Result = match status {
+    _ if ticks > 3 * limit => :failure("no answer in time")
+    200 | 299 => :success
+    else => :failure("status {status}")
+  }
+
+  expect probe_server(pieces, stays_open, 60ms * limit + 10ms) == expected
+}
+
 test "a probe that hangs doesn't hold up another" with scenarios {
   sim.set_max_delay(0ms)
   listener = net.listen("127.0.0.1", 5000)
