@@ -76,7 +76,7 @@ makes a service wait, so two services can have each other's addresses. The test 
 | `{"log": "ready"}` | The service has printed this text, at the start of a word (see below). Its output is a pipe, so it may need to be told not to buffer, as by `python3 -u` |
 | `{"file": "db.pid"}` | The file has been created or changed since this launch |
 | `{"tcp": {"port": "sql"}}` | That port accepts a connection |
-| `{"http": {"port": "web", "path": "/health"}}` | A GET has a 2xx status |
+| `{"http": {"port": "web", "path": "/health"}}` | A GET's final status is 2xx |
 | `{"command": {"run": ["pg_isready"]}}` | The command, which gets the service's `env`, exits with 0 |
 
 The last three are probes, and take three more settings beside those. A probe has to succeed `times`

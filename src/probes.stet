@@ -21,7 +21,7 @@ pub type Result = success | failure(why: Text)
 pub data Request { service: Size, launch: Size, probe: Probe, timeout: Duration }
 pub data Answer { service: Size, launch: Size, result: Result }
 
-const max_status_line_bytes = 8192
+const max_header_line_bytes = 65_536
 
 // Calls `body` with one function that begins a probe, and another that waits for some answers.
 // Probes that are still running when it returns are canceled.
@@ -77,19 +77,19 @@ fn over_tcp<E: Shown>(
   converse: fn(net.Conn) -> Result fails E,
 ) -> Result {
   port = ports.as_port(number)
-  attempt = tasks.within(timeout, () => {
-    connection = net.connect_within("127.0.0.1", port, timeout) catch e { return :failure("{e}") }
-    converse(connection) catch e { Result.failure("{e}") }
+  tasks.limit_waits(timeout, () => {
+    connection = net.connect_within("127.0.0.1", port, timeout) catch e { return failed_with(e) }
+    converse(connection) catch e { failed_with(e) }
   })
+}
 
-  if attempt is :whole(result) { result } else { :failure("no answer in time") }
+fn failed_with<E: Shown>(error: E) -> Result {
+  :failure(if tasks.is_canceled() { "no answer in time" } else { "{error}" })
 }
 
 fn get(connection: net.Conn, port: Int, path: Str) -> Result {
   connection.add("GET {path} HTTP/1.1\r\nHost: 127.0.0.1:{port}\r\nConnection: close\r\n\r\n")
-  var lines = streams.LineReader.new_fail_fast(max_status_line_bytes)
-  if not connection.next_line(edit lines) { return :failure("it hung up") }
-  result = judge_status_line(lines.line())
+  result = judge_status_line(final_status_line(connection) else return :failure("it hung up"))
 
   // Closing before the rest has been read would put a broken pipe in the service's log. The status
   // has decided the result, so it doesn't matter how this ends.
@@ -100,11 +100,26 @@ fn get(connection: net.Conn, port: Int, path: Str) -> Result {
   result
 }
 
-fn judge_status_line(line: [u8]) -> Result {
-  match line.utf8_lossy().words().list() {
-    [version, code, ..] if version.starts_with("HTTP/") and code.size == 3 => {
-      if code.parse_digits(10) is some(200..=299) { :success } else { :failure("status {code}") }
-    }
-    else => :failure("its answer isn't HTTP")
+// Skips interim responses, such as 103 Early Hints, each of which ends at an empty line.
+fn final_status_line(connection: net.Conn) -> List<u8>? {
+  var lines = streams.LineReader.new_fail_fast(max_header_line_bytes)
+  while connection.next_line(edit lines) {
+    if status_of(lines.line()) is not some(100 | 102..=199) { return copy lines.line() }
+    while connection.next_line(edit lines) and not lines.line().is_empty() {}
   }
+
+  none
+}
+
+fn judge_status_line(line: [u8]) -> Result {
+  match status_of(line) {
+    some(200..=299) => :success
+    some(status) => :failure("status {status}")
+    none => :failure("its answer isn't HTTP")
+  }
+}
+
+fn status_of(line: [u8]) -> Int? {
+  [version, code, ..] = line.words().list() else return none
+  if version.starts_with("HTTP/") and code.size == 3 { code.parse_digits(10) } else { none }
 }
