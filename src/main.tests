@@ -94,6 +94,20 @@ test "a failed test comes with what was logged while it ran" {
   })
 }
 
+test "a failed test's logs include a line that began before it" {
+  with_shop(() => {
+    steps: List<exec.ScriptStep> = [
+      :stdout("up\n> "),
+      :sleep(5s),
+      :stdout("no table\n"),
+      :sleep(1h),
+    ]
+    Exec.register("api", Script { steps })
+    Exec.register("check", Script { steps: [:sleep(10s)], code: 1 })
+    expect run_command("orders").stdout.contains("api during the test\n   2.000s  > no table\n")
+  })
+}
+
 test "a test that runs out of time has failed" {
   with_shop(() => {
     Exec.register("check", Script { steps: [:sleep(1h)] })
