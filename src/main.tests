@@ -108,6 +108,26 @@ test "a failed test's logs include a line that began before it" {
   })
 }
 
+test "a failed test's logs have just the lines that were added to while it ran" (
+  before: List<Bool>,
+  during: List<Bool>,
+) {
+  earlier = "up" + before.map(ends_line => if ends_line { "\n" } else { "b" }).join("")
+  later = during.map(ends_line => if ends_line { "\n" } else { "d" }).join("")
+  unfinished = earlier.cut_last('\n').1 else earlier
+  expected = if later.is_empty() { "" } else { unfinished + later }
+  with_shop(() => {
+    Exec.register("api", Script {
+      steps: [:stdout(earlier), :sleep(5s), :stdout(later), :sleep(1h)],
+    })
+
+    Exec.register("check", Script { steps: [:sleep(10s)], code: 1 })
+    report = run_command("orders --log-lines {during.size + 1}").stdout
+    (log, _) = (report.cut_text("Log of api during the test\n").1 else "").cut_text("\n\n")
+    expect log.lines().map(line => line.words().get(1) else "") == expected.lines()
+  })
+}
+
 test "a test that runs out of time has failed" {
   with_shop(() => {
     Exec.register("check", Script { steps: [:sleep(1h)] })
