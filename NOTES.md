@@ -37,6 +37,7 @@
 - While the output ends in what may still become a terminal code, such as `ESC[12`, a log check
   doesn't count that part. It does once a later byte shows that it wasn't one.
 - A complaint about a port counts even inside a word, and terminal codes in it aren't skipped.
+- A failed test's logs include a line that began before the test, if it was added to during it.
 - A log in the report has no colors or control characters, and shows 2,000 bytes of each line.
 - If a process that a service didn't start holds its output open, the service's death is reported
   200 ms late, and stopping it takes its whole `stop_timeout`.

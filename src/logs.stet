@@ -8,12 +8,13 @@ const max_line_bytes = 2000
 // `time` is when the line began, counted from the start of the run.
 data Line { time: Duration, bytes: List<u8> = [], is_cut: Bool = false }
 
-// `line_count` includes the lines that were dropped. The last line may be unfinished.
+// Both counts include the lines that were dropped. The last line may be unfinished.
 pub type Tail {
   max_lines: Int,
   lines: Deque<Line> = Deque(),
   is_in_line: Bool = false,
-  pub readonly line_count: Size = 0,
+  line_count: Size = 0,
+  lines_since_mark: Size = 0,
 }
 
 // `omitted` counts the lines before these.
@@ -31,6 +32,7 @@ pub fn Tail.add(edit self, chunk: [u8], time: Duration) {
     if not @is_in_line { @begin_line(time) }
     (piece, after) = rest.cut('\n')
     @lines[@lines.size - 1].extend(piece)
+    @lines_since_mark = max(@lines_since_mark, 1)  // This line may have begun before the mark.
     @is_in_line = after is none
     rest = after else break
   }
@@ -40,6 +42,7 @@ fn Tail.begin_line(edit self, time: Duration) {
   if @lines.size == @max_lines { _ = @lines.pop_front() }
   @lines.push_back(Line { time })
   @line_count += 1
+  @lines_since_mark += 1
 }
 
 fn Line.extend(edit self, piece: [u8]) {
@@ -48,11 +51,14 @@ fn Line.extend(edit self, piece: [u8]) {
   if piece.size > room { @is_cut = true }
 }
 
-// Returns what's left of the lines after the first `skipped`.
-pub fn Tail.excerpt(self, skipped: Size = 0) -> Excerpt {
-  require skipped <= @line_count
+pub fn Tail.mark(edit self) { @lines_since_mark = 0 }
 
-  wanted = @line_count - skipped
+pub fn Tail.excerpt(self) -> Excerpt { @last_lines(@line_count) }
+
+// Returns the lines that have been added to since `mark` was called.
+pub fn Tail.excerpt_since_mark(self) -> Excerpt { @last_lines(@lines_since_mark) }
+
+fn Tail.last_lines(self, wanted: Size) -> Excerpt {
   shown = min(wanted, @lines.size)
   lines = List.filled_by(shown, at => {
     line = @lines[@lines.size - shown + at]

@@ -9,10 +9,13 @@ fn shown(output: [u8]) -> List<Text> {
 test "a line has the time when it began, and an unfinished one is kept" {
   var tail = Tail.new(2)
   tail.add("one\ntw", 1s)
-  tail.add("o\nthree", 2s)
+  tail.add("o\n", 2s)
+  tail.mark()
+  tail.add("three", 2s)
   expect tail.excerpt() == Excerpt { omitted: 1, lines: [(1s, "two"), (2s, "three")] }
-  expect tail.excerpt(skipped: 2) == Excerpt { omitted: 0, lines: [(2s, "three")] }
-  expect tail.excerpt(skipped: 3) == Excerpt { omitted: 0, lines: [] }
+  expect tail.excerpt_since_mark() == Excerpt { omitted: 0, lines: [(2s, "three")] }
+  tail.mark()
+  expect tail.excerpt_since_mark() == Excerpt { omitted: 0, lines: [] }
 }
 
 test "lines are made safe to print" {

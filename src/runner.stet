@@ -41,7 +41,6 @@ type Launch {
   tail: logs.Tail,
   readiness: Readiness,
   complaint: ports.ComplaintSearch = ports.ComplaintSearch.new(),
-  lines_before_test: Size = 0,
 }
 
 // `launches` has the services that are up, and `reason` explains the schedule's outcome.
@@ -187,7 +186,7 @@ fn Runner.abandon_launch(edit self, at: Size, cause: Str) {
 }
 
 fn Runner.run_test(edit self) {
-  for _, edit launch in @launches { launch.lines_before_test = launch.tail.line_count }
+  for _, edit launch in @launches { launch.tail.mark() }
   test = @plan.test
   started = processes.start_test(
     Invocation.new(test.run, test.env, @values(@schedule.ports), @options.folder)
@@ -388,8 +387,7 @@ fn Runner.has_ended(self, at: Size) -> Bool {
 
 fn Runner.attach_logs_of_test(edit self) {
   for at, service in @plan.services {
-    launch = @launches[at]
-    excerpt = launch.tail.excerpt(skipped: launch.lines_before_test)
+    excerpt = @launches[at].tail.excerpt_since_mark()
     if not excerpt.lines.is_empty() {
       @report.attach("Log of {service.name} during the test", excerpt)
     }
