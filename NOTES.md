@@ -1,9 +1,25 @@
 # Notes
 
 ## Open questions about the spec
+- **Should a service that's given `{{db.dir}}` restart along with db?** It doesn't, unless it also
+  needs db or mentions a port that moved. So one that read db's address from a file there keeps the
+  old one, and the test can pass, despite rule 3. And what it wrote there for db is lost when the
+  folder is emptied. Restarting it would cure both, at the cost of more restarts.
+- **Should a log check only look at what follows the previous log check's text?** Each searches all
+  the output. So `init done` and then `ready` pass on `ready … init done`, and the test starts too
+  soon for a database that says `ready` once while it sets itself up, and again when it really is.
+- **Should the takedown be able to overturn a pass?** A service that takes longer than `settle_time`
+  to die isn't counted, despite rule 4. One with 6 GB of memory that's killed as the test ends is
+  that slow, and the run passes. An odd ending in the takedown could fail the setup instead, but so
+  would a service that only crashes when it's told to stop.
+- **Should more count as a clash while a service is still running?** One that prints "address
+  already in use" and then gets ready is used as it is, so the test may reach the stranger. Moving
+  it would fail a service whose complaint is about some fixed, optional port. One that silently
+  waits for its port just runs out of time.
 - **Should a log check skip other escape sequences too?** Only the codes that README.md defines are
   skipped, and anything else is ordinary output. So a color that's written with colons, as in
   `ESC[38:5:2mready`, leaves `ready` inside a word, and the check doesn't pass, despite rule 9.
+  Nor does a text that spans the `ESC(B` that `tput sgr0` prints.
 - **Should a code in the middle of a word let the text begin there?** README.md says that it does,
   so `alESC[1mready` passes a check for `ready`, though it's shown as `already`. Rule 8 is read as
   allowing that, since a code such as `ESC[2K` often separates two messages.
@@ -33,6 +49,9 @@
   has died and something else is listening on one. Otherwise all of the service's ports move.
 - A port is never given out twice in one run, even after its service has left it.
 - A service that dies while it's waiting to be restarted is just restarted.
+- A command probe that's running when its service stops isn't stopped with it. It runs on until it
+  exits, its `timeout` is up or the run ends, and its answer is ignored.
+- A placeholder can't come right after a literal `{`.
 - A mistake anywhere in the stack file is refused, even in a part that the test doesn't use.
 - While the output ends in what may still become a terminal code, such as `ESC[12`, a log check
   doesn't count that part. It does once a later byte shows that it wasn't one.

@@ -48,7 +48,7 @@ whatever it starts is stopped with it.
 | `run` | both | The program and its arguments. Required |
 | `needs` | both | Services that have to be ready first |
 | `env` | both | Variables to add to the environment |
-| `stop_timeout` | both | The time between SIGTERM and SIGKILL (`"10s"`) |
+| `stop_timeout` | both | The time between SIGTERM and SIGKILL (`"10s"`). A process that outlives the command itself, as under a shell, gets at most 60s |
 | `ready` | service | Its checks, which have to pass in order. Required |
 | `ports` | service | Names of the TCP ports to assign it, on 127.0.0.1 |
 | `files` | service | Files to write in its scratch folder, as names and contents |
@@ -93,6 +93,8 @@ A log check follows these rules, however the output is split into writes and how
 - Nothing is asked of what follows the text. `listen` is found in `listening`, and the check doesn't
   wait for a newline.
 - Case matters.
+- Each log check searches all of the launch's output, even what came before its turn. So two of them
+  don't put their texts in order, and one line can pass both.
 
 No rule can tell what a line means: `not ready` still passes a check for `ready`. So choose a text
 that only a ready service prints.
@@ -101,7 +103,7 @@ that only a ready service prints.
 Before the test begins, a service has had a clash if:
 - one of its ports is taken just before its launch,
 - it dies or runs out of time, and has printed something like "address already in use", or
-- it fails, and something else is listening on one of its ports.
+- it exits with an error or is killed, and something else is listening on one of its ports.
 
 It's then moved to a new port. Every service that was given the old address is restarted, and so is
 whatever needs one of those. A probe can't tell who answers, so put a log or file check before it if
@@ -137,10 +139,11 @@ These are proved of a launch's checks (src/readiness.stet), which start from not
   rules under [Checks](#checks), however that was split, and that includes skipping terminal codes.
   src/log_rules.stet defines those rules. src/log_promises.stet proves from them that, in output
   without codes, a text never counts where it begins inside a word. One that follows a newline or a
-  color always counts, even if the color changes partway through it.
+  code always counts, even with another code partway through it. A color that's written with colons
+  isn't such a code.
 - A probe passes exactly when its latest `times` results are successes, and output never passes one.
 
-It's also proved that no port is assigned twice in a run (src/ports.stet).
+It's also proved that the pool of ports never gives one out twice (src/ports.stet).
 
 One rule is checked on every run, before anything starts: the plan puts each service after those
 that it needs.
@@ -150,8 +153,10 @@ The rest is only tested:
   plan twice, and what a placeholder becomes
 - that the event loop gives each launch its own settings, checks and output, tells the schedule what
   really happened, and carries out its steps
-- the probes themselves, including telling an old file from a new one
-- recognizing a clash, and choosing which ports to move
+- the probes themselves, including which port, file or command each one tries, and telling an old
+  file from a new one
+- recognizing a clash, choosing which ports to move, and taking every port from that one pool
+- emptying a scratch folder at a restart
 - noticing a death in time, leaving no process behind, and the report
 
 src/main.tests runs the whole program on a simulated machine, on drawn stacks too. The scripts in
