@@ -378,13 +378,17 @@ test "a service that says its port is taken is moved, and holders of the address
   })
 }
 
-test "a service restarts wherever it was given the old address, but not for a folder" {
+test "a service restarts wherever it was given the old address or the folder" {
   (setting, is_restarted) = each(
     (`"run": ["hooks", "{{db.sql}}"], "ready": [{"log": "up"}]`, true),
     (`"run": ["hooks"], "env": {"DB": "{{db.sql}}"}, "ready": [{"log": "up"}]`, true),
     (`"run": ["hooks"], "files": {"conf": "{{db.sql.port}}"}, "ready": [{"log": "up"}]`, true),
     (`"run": ["hooks"], "ready": [{"command": {"run": ["ping", "{{db.sql}}"]}}]`, true),
-    (`"run": ["hooks", "{{db.dir}}"], "ready": [{"log": "up"}]`, false),
+    (`"run": ["hooks", "{{db.dir}}"], "ready": [{"log": "up"}]`, true),
+    (`"run": ["hooks"], "env": {"DB": "{{db.dir}}"}, "ready": [{"log": "up"}]`, true),
+    (`"run": ["hooks"], "files": {"conf": "{{db.dir}}"}, "ready": [{"log": "up"}]`, true),
+    (`"run": ["hooks"], "ready": [{"command": {"run": ["ping", "{{db.dir}}"]}}]`, true),
+    (`"run": ["hooks", "{{cache.dir}}", "{{hooks.dir}}"], "ready": [{"log": "up"}]`, false),
   )
   original = `"run": ["hooks", "{{db.sql.port}}", "{{hooks.dir}}"], "ready": [{"log": "up"}]`
   with_clashing(() => {
@@ -408,6 +412,23 @@ test "a port that's taken before the launch is never given to its service" {
     expect run.wait_for_exit(1m) == 0
     expect started() == "cache hooks relay db hooks relay check"
     expect_one_new_port()
+    Net.close(stranger)
+  })
+}
+
+test "a clash before the launch also restarts the holders of the folder, and empties it" {
+  with_clashing(() => {
+    relay = `["relay", "{{hooks.dir}}", "{{db.dir}}"]`
+    write_file("stack.json", clashing.replace(`["relay"], "needs": ["hooks"]`, relay))
+    run = start_command("t")
+    scenarios.wait(1s)
+    leftover = calls_of("relay")[0][2] + "/state"
+    write_file(leftover, "has the old address")
+    stranger = take_port_of_db()
+    scenarios.wait(5s)
+    expect calls_of("relay").size == 2 and read_file(leftover) is none
+    expect run.wait_for_exit(1m) == 0
+    expect run.stdout().contains("relay   will restart, since it was given the folder of db\n")
     Net.close(stranger)
   })
 }

@@ -1,0 +1,92 @@
+#!/usr/bin/env python3
+"""Runs the built program, $PROGRAM, on small stacks whose services are shell scripts."""
+import json
+import os
+import subprocess
+import tempfile
+
+STAY = "echo up; exec sleep 30"
+
+
+def service(script, ready=({"log": "up"},), **settings):
+    return {"run": ["sh", "-c", script], "ready": ready, "start_timeout": "30s", **settings}
+
+
+def run(services, test="true", code=0):
+    """Runs a test that needs every service, in a new folder, and returns the timeline's events."""
+    folder = tempfile.mkdtemp(dir=".")
+    tests = {"t": {"run": ["sh", "-c", test], "needs": list(services)}}
+    with open(f"{folder}/stack.json", "w") as file:
+        json.dump({"services": services, "tests": tests}, file)
+    result = subprocess.run(
+        [os.environ["PROGRAM"], "t"], cwd=folder, capture_output=True, text=True, timeout=120
+    )
+    assert (result.returncode, result.stderr) == (code, ""), result.stdout + result.stderr
+    timeline = result.stdout.split("\n\n")[0]
+    return [" ".join(line.split()[1:]) for line in timeline.splitlines() if line.startswith(" ")]
+
+
+def wait_for(*files):
+    return "; ".join(f"until test -s {file}; do sleep 0.01; done" for file in files)
+
+
+def clash_once_after(*files):
+    complain = "echo 'bind: Address already in use'; exit 1"
+    return f"if mkdir first 2>/dev/null; then {wait_for(*files)}; {complain}; fi; {STAY}"
+
+
+def have_run(**counts):
+    return " && ".join(f"test $(wc -l < {name}.runs) = {count}" for name, count in counts.items())
+
+
+def test_holders_of_a_folder_restart():
+    """api reads db's address from db's folder, and certs writes a key there."""
+    services = {
+        "db": service(
+            "echo {{db.sql}} > {{db.dir}}/address; " + clash_once_after("seen", "certs.runs"),
+            ports=["sql"],
+        ),
+        "api": service(
+            wait_for("$DATA/address") + "; cp $DATA/address seen; " + STAY,
+            env={"DATA": "{{db.dir}}"},
+        ),
+        "certs": service("echo secret > {{db.dir}}/key; echo run >> certs.runs; " + STAY),
+    }
+    events = run(services, "test $(cat seen) = {{db.sql}} && test -s {{db.dir}}/key")
+    assert "api will restart, since it was given the folder of db" in events, events
+
+
+def test_restarts_carry_on():
+    """They go from db to proxy, agent and web, but not back to store, whose folder proxy has."""
+    services = {
+        "agent": service(
+            "echo run >> agent.runs; touch {{proxy.dir}}/plugin; " + STAY,
+            ports=["web"],
+            port_retries=0,
+        ),
+        "db": service(
+            "echo run >> db.runs; " + clash_once_after("web.runs", "proxy.runs", "store.runs"),
+            ports=["sql"],
+        ),
+        "proxy": service("ls {{db.dir}} {{store.dir}}; echo run >> proxy.runs; " + STAY),
+        "store": service("touch {{store.dir}}/kept; echo run >> store.runs; " + STAY),
+        "web": service("echo run >> web.runs; " + STAY, needs=["agent"]),
+    }
+    kept = " && test -e {{proxy.dir}}/plugin && test -e {{store.dir}}/kept"
+    run(services, have_run(db=2, proxy=2, agent=2, web=2, store=1) + kept)
+
+
+def test_a_circle_of_folders_restarts_once():
+    services = {
+        "a": service(
+            "touch {{b.dir}}/from-a; echo run >> a.runs; " + clash_once_after("b.runs"), ports=["p"]
+        ),
+        "b": service("touch {{a.dir}}/from-b; echo run >> b.runs; " + STAY),
+    }
+    kept = " && test -e {{a.dir}}/from-b && test -e {{b.dir}}/from-a"
+    run(services, have_run(a=2, b=2) + kept)
+
+
+test_holders_of_a_folder_restart()
+test_restarts_carry_on()
+test_a_circle_of_folders_restarts_once()
