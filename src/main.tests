@@ -875,13 +875,27 @@ type Seconds = Int where 0 <= it <= 4
 // Any later launch lives.
 type Fate = lives | clashes | clashes_when_ready | dies | dies_when_ready
 
-data Member { needs: List<Node>, mentions: List<Node>, fate: Fate, pause: Seconds }
+// It's given the address of each service in `mentions`, and the folder of each in `folders`.
+data Member {
+  needs: List<Node>,
+  mentions: List<Node>,
+  folders: List<Node>,
+  fate: Fate,
+  pause: Seconds,
+}
 
 // Service n is named sn. Its first argument is its own port, and the rest are those it mentions.
 fn drawn_stack(members: [Member], wanted: [Node]) -> Text {
   entries = List.filled_by(members.size, at => {
     ports = ([at] + members[at].mentions).map(n => `"{{sN.p.port}}"`.replace("N", "{n}"))
-    `"NAME": {"run": ["NAME", PORTS], "needs": [NEEDS], "ports": ["p"], "ready": [{"log": "up"}]}`
+    folders = members[at].folders.map(n => `{{sN.dir}}`.replace("N", "{n}"))
+    `
+      "NAME": {
+        "run": ["NAME", PORTS], "env": {"DATA": "FOLDERS"}, "needs": [NEEDS],
+        "ports": ["p"], "port_retries": 1, "ready": [{"log": "up"}]
+      }
+      `
+      .replace("FOLDERS", folders.join(":"))
       .replace("NAME", "s{at}")
       .replace("PORTS", ports.join(", "))
       .replace("NEEDS", quoted_names(members[at].needs))
@@ -910,10 +924,16 @@ fn Member.first_launch(self) -> Script {
 fn leads_to(members: [Member], wanted: [Node]) -> Set<Node> {
   var found = Set.of(wanted)
   for _ in members {
-    for node in found.keys() { found.extend(members[node].needs + members[node].mentions) }
+    for node in found.keys() {
+      found.extend(members[node].needs + members[node].mentions + members[node].folders)
+    }
   }
 
   found
+}
+
+fn node_named(name: Str) -> Node {
+  Node.of(name[1..].to_int() else panic("it's a number")) else panic("it's a service")
 }
 
 // Holds a run's timeline to the rules in NOTES.md, and returns whether the test began.
@@ -928,7 +948,7 @@ fn expect_rules_kept(result: CommandResult, members: [Member], needed: Set<Node>
       continue
     }
 
-    node = Node.of(subject[1..].to_int() else panic("it's a number")) else panic("it's a service")
+    node = node_named(subject)
     match event {
       "started" => {
         expect needed.has(node) and not up.has(node) and not has_begun
@@ -990,17 +1010,27 @@ test "the rules hold for any stack, whichever services clash or die" (
   })
 }
 
-// The second at which the service was last down for a restart, or 0 if it never was.
-fn last_restart(report: Str, service: Str) -> Int {
-  ends = report.cut_text("(test)").0.lines().filter_map(line => match line.words().list() {
-    [time, name, "exited" | "stopped", ..] if name == service => time.cut('.').0.to_int()
+// The second of the service's last such event before the test, or 0 if it had none.
+fn last_second(report: Str, node: Node, events: [Str]) -> Int {
+  times = report.cut_text("(test)").0.lines().filter_map(line => match line.words().list() {
+    [time, name, event, ..] if name == "s{node}" and events.has(event) => time.cut('.').0.to_int()
     else => none
   })
 
-  ends.last() else 0
+  times.last() else 0
 }
 
-test "a scratch folder stays in place, and has just what came after its service's last restart" (
+// None dies but of a clash. Few are linked, or a clash would nearly always restart them all.
+fn clashing_members(drawn: [Member; 4]) -> List<Member> {
+  without_circles(drawn).map(member => Member {
+    ..member,
+    mentions: member.mentions.first_items(member.mentions.size % 2),
+    folders: member.folders.first_items(member.folders.size % 4),
+    fate: if member.fate is :lives | :dies { :lives } else { :clashes },
+  })
+}
+
+test "a folder stays in place, and is emptied at its service's restart but never under a holder" (
   drawn: [Member; 4],
 ) {
   members = without_circles(drawn).map(member => {
@@ -1027,8 +1057,77 @@ test "a scratch folder stays in place, and has just what came after its service'
     kept = folders.map(folder => folder.list_names().filter_map(name => name.to_int()).sorted())
     expect run.wait_for_exit(1m) == 0
     for at, notes in kept {
-      since = last_restart(run.stdout(), "s{at}")
+      since = last_second(run.stdout(), at, ["exited", "stopped"])
       expect notes == List.filled_by(seconds - since, n => since + n)
+      for holder, member in members {
+        if member.folders.has(at) {
+          expect since <= last_second(run.stdout(), holder, ["started"])
+        }
+      }
     }
+  })
+}
+
+// The slow model of a clash: the service, and those of the running ones that restart with it.
+fn restarted_with(clashed: Node, running: Set<Node>, members: [Member]) -> Set<Node> {
+  var found = Set.of([clashed])
+  for _ in members {
+    for node in running {
+      Member { needs, mentions, folders, .. } = members[node]
+      if mentions.has(clashed) or (needs + folders).any(other => found.has(other)) {
+        _ = found.add(node)
+      }
+    }
+  }
+
+  found
+}
+
+// Each reason that the timeline may give for this service's restart.
+fn fair_reasons(node: Node, clashed: Node, restarted: Set<Node>, members: [Member]) -> List<Text> {
+  Member { needs, mentions, folders, .. } = members[node]
+  if mentions.has(clashed) { return ["it was given the old address of s{clashed}.p"] }
+  lost = needs.filter(need => restarted.has(need))
+  if not lost.is_empty() { return lost.map(need => "it needs s{need}") }
+  owners = folders.filter(owner => owner != node and restarted.has(owner))
+  owners.map(owner => "it was given the folder of s{owner}")
+}
+
+test "a clash restarts just the running services that it reaches, once each, and says why" (
+  drawn: [Member; 4],
+) {
+  members = clashing_members(drawn)
+  with_stack(drawn_stack(members, [0, 1, 2, 3]), () => {
+    register_members(members)
+    Exec.register("check", Script {})
+    result = run_command("t")
+    expect result.exit_code == 0
+
+    var running = Set<Node>(), launches = [1; 4], reasons = Map<Node, List<Text>>()
+    for line in result.stdout.cut_text("(test)").0.lines() {
+      [_, subject, event, ..] = line.words().list() else continue
+      node = node_named(subject)
+      match event {
+        "started" => { _ = running.add(node) }
+        "port" => {
+          restarted = restarted_with(node, running, members)
+          running = running.difference(restarted)
+          for other in restarted {
+            launches[other] += 1
+            if other != node {
+              reasons[other] = fair_reasons(other, node, restarted, members)
+            }
+          }
+        }
+        "will" => {
+          fair = reasons.swap_remove(node) else []
+          expect fair.any(reason => line.ends_with("will restart, since {reason}"))
+        }
+        else => {}
+      }
+    }
+
+    expect reasons.is_empty()
+    for at in 0..4 { expect calls_of("s{at}").size == launches[at] }
   })
 }
