@@ -1,10 +1,6 @@
 # Notes
 
 ## Open questions about the spec
-- **Should a service that's given `{{db.dir}}` restart along with db?** It doesn't, unless it also
-  needs db or mentions a port that moved. So one that read db's address from a file there keeps the
-  old one, and the test can pass, despite rule 3. And what it wrote there for db is lost when the
-  folder is emptied. Restarting it would cure both, at the cost of more restarts.
 - **Should a log check only look at what follows the previous log check's text?** Each searches all
   the output. So `init done` and then `ready` pass on `ready … init done`, and the test starts too
   soon for a database that says `ready` once while it sets itself up, and again when it really is.
@@ -36,11 +32,14 @@
 7. Nothing is left running afterward, however the run ends.
 8. A service is never counted as ready because my text begins inside another word.
 9. A service that prints my text at the start of a word passes that check, with or without colors.
+10. My test never runs while a service holds a folder that has been emptied since its launch.
 
 ## Other rules
 - Being given a service's address doesn't mean waiting for it. A mention brings it into the stack,
   and only `needs` makes another service wait.
-- When a service is restarted, so is whatever needs it.
+- A clash that's found before the launch empties the service's folder too, and restarts its holders.
+- If a service was given several folders that are to be emptied, the timeline names the one that the
+  clash reached first.
 - "During the test" ends at the test's `settle_time` after it exits. A death during the takedown is
   shown, but doesn't change the result, since the takedown may have caused it.
 - A service without ports never counts as having had a port clash. Nor does one that exits with 0

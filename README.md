@@ -65,7 +65,7 @@ These are filled in in `run`, the values of `env` and `files`, and a check's fil
 |-|-|
 | `{{db.sql}}` | The address of db's port `sql`, such as `127.0.0.1:41234` |
 | `{{db.sql.port}}` | Just the number |
-| `{{db.dir}}` | db's scratch folder, which is removed at the end. If db restarts, it's emptied before any service is launched again |
+| `{{db.dir}}` | db's scratch folder, which is removed at the end. If db clashes or restarts, it's emptied once all that were given it have stopped, and before any service is launched again |
 
 The stack is what the test needs or mentions, what those need or mention, and so on. Only `needs`
 makes a service wait, so two services can have each other's addresses. The test waits for them all.
@@ -105,18 +105,26 @@ Before the test begins, a service has had a clash if:
 - it dies or runs out of time, and has printed something like "address already in use", or
 - it exits with an error or is killed, and something else is listening on one of its ports.
 
-It's then moved to a new port. Every service that was given the old address is restarted, and so is
-whatever needs one of those. A probe can't tell who answers, so put a log or file check before it if
-the service is slow to bind. Otherwise a stranger on the port could pass for the service.
+It's then moved to a new port. Every running service that was given the old address is restarted. So
+is each that needs a service that has clashed or is restarted, or was given its folder in any setting,
+and so on, even round a circle. Each restarts once for one clash, and the timeline says why. A
+folder's owner isn't restarted for its holder, and only a service's own clashes use up its
+`port_retries`.
+
+A probe can't tell who answers, so put a log or file check before it if the service is slow to bind.
+Otherwise a stranger on the port could pass for the service.
 
 ## What's proved
 These are proved of the schedule (src/schedule.stet), which makes every decision to start or stop,
 for any order of events:
 - A service is launched only when all that it needs is ready, and the test only when every service
   is. Nothing that could start is kept waiting, except while something is being stopped.
-- The test starts only when every service has the current port for each address that it mentions. A
-  clash restarts no other service unless that has an old address or has lost something it needs.
-  All that it restarts are stopped before anything is launched again.
+- The test starts only when every service has the current port for each address that it mentions.
+- When a service goes down and the run carries on, every running service that holds its folder is
+  already due for a restart.
+- A clash restarts another service only if that has an old address, or needs or holds the folder of
+  one that the clash reached before it. All that it restarts are stopped before anything is launched
+  again.
 - If the schedule hears of a death after the test has begun, and before there's an outcome, the
   outcome is a setup failure. Nothing changes an outcome afterward.
 - The takedown stops the test, and then the services, newest first and one at a time. No service is
@@ -131,8 +139,8 @@ on the schedule's word, and to drop a probe's answer if another launch asked for
 These are proved of the plan (src/plan.stet), for any stack file that's accepted:
 - It has every service that the test needs or mentions, however indirectly, and no other.
 - The schedule is told of each service's needs, and of exactly the ports that are its own or that it
-  mentions, whether in `run`, `env`, `files` or a check. A port that a setting doesn't mention can't
-  affect how it's filled in (src/template.stet).
+  mentions, and the folders that it's given, whether in `run`, `env`, `files` or a check. A port that
+  a setting doesn't mention can't affect how it's filled in (src/template.stet).
 
 These are proved of a launch's checks (src/readiness.stet), which start from nothing:
 - Once its turn has come, a log check passes exactly when the output that it was handed meets the
@@ -156,11 +164,12 @@ The rest is only tested:
 - the probes themselves, including which port, file or command each one tries, and telling an old
   file from a new one
 - recognizing a clash, choosing which ports to move, and taking every port from that one pool
-- emptying a scratch folder at a restart
+- that a scratch folder is emptied after its service has gone down and before the next launch, and
+  at no other time
 - noticing a death in time, leaving no process behind, and the report
 
 src/main.tests runs the whole program on a simulated machine, on drawn stacks too. The scripts in
 test/ use real processes, sockets and signals, and children that leave their process group.
 
-Only placeholders count as giving a service an address. One that it learns in another way, such as
-from a file in `{{db.dir}}`, isn't tracked, so list the address's owner in its `needs`.
+Only placeholders count as giving a service an address or a folder. One that it learns in another
+way, such as from a file beside the stack file, isn't tracked, so list the owner in its `needs`.

@@ -142,6 +142,20 @@ fn mentioned_endpoints(templates: [Template]) -> List<Endpoint> {
   templates.flat_map(each => each.parts.filter_map(part => part.endpoint()))
 }
 
+fn mentioned_folders(templates: [Template]) -> List<Text> {
+  claim every owner: Text {
+    result.has(owner) == any each in templates { each.gives_folder_of(owner) }
+  }
+
+  templates.flat_map(each => each.parts.filter_map(part => part.folder_owner()))
+}
+
+spec fn Service.holds_folder_of(self, owner: Text) -> Bool {
+  any each: Template {
+    @definition.has_template(each) and each.gives_folder_of(owner)
+  }
+}
+
 spec fn Service.depends_on(self, endpoint: Endpoint) -> Bool {
   (endpoint.service == @name and any port in @definition.ports { port == endpoint.port })
     or any each: Template { @definition.has_template(each) and each.mentions(endpoint) }
@@ -155,11 +169,35 @@ pub fn Plan.to_schedule(self, take ports: schedule.Ports) -> Schedule {
     }
   }
 
+  // It's also told of exactly the folders that each service is given.
+  claim result.services.size == @services.size and every at, service in @services {
+    every place, owner in @services {
+      result.services[at].folders.has(place) == service.holds_folder_of(owner.name)
+    }
+  }
+
   claim identical(result.ports, ports)
 
-  services =
-    @services.map(each => schedule.Service { needs: each.needs, mentions: each.mentions() })
+  services = @services.map(each => schedule.Service {
+    needs: each.needs,
+    mentions: each.mentions(),
+    folders: @folders_given_to(each),
+  })
+
   Schedule.new(services, ports)
+}
+
+// Returns the owners' positions.
+fn Plan.folders_given_to(self, service: Service) -> List<Size> {
+  claim every at, owner in @services { result.has(at) == service.holds_folder_of(owner.name) }
+
+  owners = mentioned_folders(service.definition.templates())
+  var positions = List<Size>()
+  for at, other in @services {
+    if owners.has(other.name) { positions.push(at) }
+  }
+
+  positions
 }
 
 // All the ports that the service's settings and checks depend on.

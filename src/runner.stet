@@ -159,6 +159,7 @@ fn Runner.launch(edit self, at: Size) {
   taken = @taken_ports(at)
   if not taken.is_empty() {
     @handle_clash(at, taken)
+    @scratch.mark_stale(@plan.services[at].name)
     return @schedule.service_exited(at)
   }
 
@@ -347,7 +348,7 @@ fn Runner.service_exited(edit self, at: Size, result: exec.RunResult) {
   @schedule.service_exited(at)
   if was_undecided and @schedule.outcome is not none { @blame(at, ending + stage) }
   @launches.swap_remove(at)
-  @scratch.launch_ended(@plan.services[at].name)
+  @scratch.mark_stale(@plan.services[at].name)
 }
 
 fn Runner.describe_stage(self, at: Size) -> Text {

@@ -49,12 +49,9 @@ fn Runner.handle_clash(edit self, at: Size, suspects: [Endpoint]) {
     @report.attach("Log of {@plan.services[at].name} before its port clash", launch.tail.excerpt())
   }
 
-  others = @launches.keys().filter(other => other != at and @schedule.services[other].is_in_use())
-  @schedule.service_clashed(at, moved)
-  for other in others.sorted() {
-    if @schedule.services[other].phase is :outdated {
-      @note(:service(other), "will restart, since {@why_outdated(other, moved)}")
-    }
+  outdated = @schedule.service_clashed(at, moved)
+  for other in outdated[1..].sorted() {
+    @note(:service(other), "will restart, since {@why_outdated(other, moved, outdated)}")
   }
 }
 
@@ -64,13 +61,19 @@ fn Runner.find_new_ports(edit self, endpoints: [Endpoint]) -> schedule.Ports {
   moved
 }
 
-fn Runner.why_outdated(self, at: Size, moved: schedule.Ports) -> Text {
+// `outdated` has each service after its cause, so the folder that's named is never the service's
+// own.
+fn Runner.why_outdated(self, at: Size, moved: schedule.Ports, outdated: [Size]) -> Text {
   service = @schedule.services[at]
   if service.mentions.first_where(endpoint => moved.has(endpoint)) is some(endpoint) {
     return "it was given the old address of {endpoint.service}.{endpoint.port}"
   }
 
-  lost = service.needs.first_where(need => @schedule.services[need].phase is not :ready)
-    else panic("a service is only outdated by an address or a need")
-  "it needs {@plan.services[lost].name}"
+  if service.needs.first_where(need => outdated.has(need)) is some(lost) {
+    return "it needs {@plan.services[lost].name}"
+  }
+
+  owner = outdated.first_where(other => service.folders.has(other))
+    else panic("a service is only outdated by an address, a need or a folder")
+  "it was given the folder of {@plan.services[owner].name}"
 }

@@ -15,10 +15,12 @@ pub type Outcome = passed | failed | setup_failed | interrupted
 pub type Step = launch(Size) | stop(Size) | run_test | stop_test | wait | done(Outcome)
 
 // `launch` counts the launches of all services, up to this one's latest. `given` has the ports that
-// its `mentions` had then, and its settings are filled in from those alone.
+// its `mentions` had then, and its settings are filled in from those alone. `folders` has the
+// services whose scratch folders it's given.
 pub data Service {
   needs: List<Size>,
   mentions: List<Endpoint> = [],
+  folders: List<Size> = [],
   phase: Phase = :down,
   launch: Size = 0,
   given: Ports = Map(),
@@ -33,7 +35,9 @@ pub type Schedule {
   launches: Size = 0,
 }
   claim every at, service in @services {
-    service.launch <= @launches and every need in service.needs { need < at }
+    service.launch <= @launches
+      and (every need in service.needs { need < at })
+      and every owner in service.folders { owner < @services.size }
   }
 
   // A service that's up was launched after those that it needs.
@@ -60,12 +64,23 @@ pub type Schedule {
     every service in @services { service.phase is :ready }
   }
 
+  // Until the takedown, nothing is in use beside a folder whose owner is on its way down.
+  claim if @outcome is none {
+    every service in @services {
+      if service.is_in_use() {
+        every owner in service.folders { @services[owner].phase is not :outdated | :stopping }
+      }
+    }
+  }
+
   // No need or mention is forgotten, and nor is it that the test has begun.
   claim every pub method {
     @services.size == (old @services).size
       and (old @test is :waiting or @test is not :waiting)
       and every at, service in old @services {
-        @services[at].needs == service.needs and @services[at].mentions == service.mentions
+        @services[at].needs == service.needs
+          and @services[at].mentions == service.mentions
+          and @services[at].folders == service.folders
       }
   }
 
@@ -116,7 +131,10 @@ fn Service.has_current(self, ports: Ports) -> Bool {
 // Each service has to come after those that it needs.
 pub fn Schedule.new(take services: List<Service>, take ports: Ports) -> Schedule {
   require every at, service in services {
-    service.phase is :down and service.launch == 0 and every need in service.needs { need < at }
+    service.phase is :down
+      and service.launch == 0
+      and (every need in service.needs { need < at })
+      and every owner in service.folders { owner < services.size }
   }
 
   claim identical(result.services, services) and identical(result.ports, ports)
@@ -322,13 +340,22 @@ pub fn Schedule.service_exited(edit self, at: Size) {
   // A death counts even if the test has already passed, for as long as the outcome is open.
   claim if old @outcome is none and old @test is not :waiting { @outcome == :setup_failed }
 
+  // The service's folder will be emptied. So unless the run is over, all that hold it are to be
+  // restarted, or haven't been launched yet.
+  claim if @outcome is none {
+    every service in @services {
+      if service.folders.has(at) { service.phase is :down | :outdated | :stopping }
+    }
+  }
+
   // An outdated service was to be launched again anyway, and may have died of its old address.
   if @outcome is none and @services[at].is_in_use() { @outcome = :setup_failed }
   @services[at].phase = :down
 }
 
 // A port of this service's was taken, so it has to be launched again. `moved` has its new ports.
-pub fn Schedule.service_clashed(edit self, at: Size, moved: Ports) {
+// Returns the services that are now outdated, with this one first and each after its cause.
+pub fn Schedule.service_clashed(edit self, at: Size, moved: Ports) -> List<Size> {
   require at < @services.size and @services[at].is_in_use()
   require @outcome is none and @test is :waiting
   claim @services.size == (old @services).size and @services[at].phase is :outdated
@@ -339,51 +366,80 @@ pub fn Schedule.service_clashed(edit self, at: Size, moved: Ports) {
 
   claim @outcome is none and @test is :waiting
 
-  // No other service is restarted unless it has an old address or has lost something it needs.
-  claim every other in 0..@services.size {
-    if other != at and @services[other].phase != (old @services)[other].phase {
-      @services[other].phase is :outdated and not is_sound(@services[other], @services, @ports)
-    }
-  }
+  // No other service is restarted without a cause, and a circle of services isn't its own cause.
+  claim result.first() == at and outdates_only(old @services, @services, result)
+  claim has_causes(old @services, result, @ports)
 
   for endpoint, number in moved { @ports[endpoint] = number }
-  @services[at].phase = :outdated
-  mark_outdated(edit @services, @ports)
+  mark_outdated(edit @services, at, @ports)
 }
 
-// A service's needs come before it, so one pass reaches all that depend on an outdated one.
-fn mark_outdated(edit services: [Service], ports: Ports) {
-  proved require every at, service in services {
-    every need in service.needs { need < at }
+// A folder can lead to any service, earlier or later, so the search starts again after each find.
+fn mark_outdated(edit services: [Service], clashed: Size, ports: Ports) -> List<Size> {
+  proved require clashed < services.size and services[clashed].is_in_use()
+  proved require every service in services {
+    if service.is_in_use() { has_support(service, services) }
   }
 
-  claim every at in 0..services.size { is_marked(old services, services, at, ports) }
-
-  for at in 0..services.size {
-    invariant every done in 0..at { is_marked(old services, services, done, ports) }
-    invariant every rest in at..services.size { identical(services[rest], (old services)[rest]) }
-
-    service = services[at]
-    has_needs = service.needs.all(need => services[need].phase is :ready)
-    if service.is_in_use() and not (has_needs and service.has_current(ports)) {
-      services[at].phase = :outdated
+  claim result.first() == clashed and outdates_only(old services, services, result)
+  claim has_causes(old services, result, ports)
+  claim every service in services {
+    if service.is_in_use() {
+      service.has_current(ports) and has_support(service, services)
     }
+  }
+
+  services[clashed].phase = :outdated
+  var outdated: List<Size> = [clashed]
+  while services.find_where(service => must_restart(service, services, ports)) is some(at) {
+    invariant outdated.first() == clashed and outdates_only(old services, services, outdated)
+    invariant has_causes(old services, outdated, ports)
+
+    services[at].phase = :outdated
+    outdated.push(at)
+  }
+
+  outdated
+}
+
+fn must_restart(service: Service, services: [Service], ports: Ports) -> Bool {
+  if not service.is_in_use() { return false }
+  has_needs = service.needs.all(need => services[need].phase is :ready)
+  keeps_folders = service.folders.all(owner => services[owner].phase is not :outdated | :stopping)
+  not (has_needs and keeps_folders and service.has_current(ports))
+}
+
+// All that the service needs is ready, and no folder that it holds is about to be emptied.
+spec fn has_support(service: Service, services: [Service]) -> Bool {
+  (every need in service.needs { need < services.size and services[need].phase is :ready })
+    and every owner in service.folders {
+      owner < services.size and services[owner].phase is not :outdated | :stopping
+    }
+}
+
+// These services were in use and are now outdated, and nothing else has changed.
+spec fn outdates_only(before: [Service], after: [Service], outdated: [Size]) -> Bool {
+  after.size == before.size
+    and (every at in outdated { at < before.size and before[at].is_in_use() })
+    and every at, service in before {
+      identical(
+        after[at],
+        if outdated.has(at) { Service { ..service, phase: :outdated } } else { service },
+      )
+    }
+}
+
+// After the first, each has an old address, or needs an earlier one, or holds an earlier one's
+// folder.
+spec fn has_causes(services: [Service], outdated: [Size], ports: Ports) -> Bool {
+  every place, at in outdated {
+    place == 0 or (at < services.size and has_cause(services[at], outdated[..place], ports))
   }
 }
 
-spec fn is_sound(service: Service, services: [Service], ports: Ports) -> Bool {
-  (every endpoint in service.mentions { service.given.get(endpoint) == ports.get(endpoint) })
-    and every need in service.needs { need < services.size and services[need].phase is :ready }
-}
-
-spec fn is_marked(before: [Service], after: [Service], at: Int, ports: Ports) -> Bool {
-  0 <= at < before.size
-    and before.size == after.size
-    and if before[at].is_in_use() and not is_sound(before[at], after, ports) {
-      identical(after[at], Service { ..before[at], phase: :outdated })
-    } else {
-      identical(after[at], before[at])
-    }
+spec fn has_cause(service: Service, earlier: [Size], ports: Ports) -> Bool {
+  (any endpoint in service.mentions { service.given.get(endpoint) != ports.get(endpoint) })
+    or any other in earlier { service.needs.has(other) or service.folders.has(other) }
 }
 
 // This leaves the outcome open, since news of a service's death may be just behind the test's.

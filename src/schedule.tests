@@ -77,12 +77,23 @@ test "a clash restarts what has the old address and what needs that, and nothing
   for at in 1..3 { schedule.service_ready(at) }
   expect schedule.next() == :launch(3)
 
-  schedule.service_clashed(0, Map.of_pairs([(port_of(0), 5001)]))
+  expect schedule.service_clashed(0, Map.of_pairs([(port_of(0), 5001)])) == [0, 1, 3]
   schedule.service_exited(0)
   schedule.expect_stops([3, 1])
   expect schedule.next() == :launch(0) and schedule.next() == :launch(1)
   expect schedule.services[1].given[port_of(0)] == 5001
   expect schedule.next() == :wait and schedule.services[2].phase == :ready
+}
+
+test "a clash follows folders to earlier services and round circles, but not back to an owner" {
+  folders: List<List<Size>> = [[0, 1], [0, 2, 3], [], [], [4, 5], [4]]
+  var schedule = Schedule.new(folders.map(list => Service { needs: [], folders: list }), Map())
+  for at in 0..6 { expect schedule.next() == :launch(at) }
+
+  expect schedule.service_clashed(2, Map()) == [2, 1, 0]
+  schedule.expect_stops([2, 1, 0])
+  for at in 0..3 { expect schedule.next() == :launch(at) }
+  expect schedule.next() == :wait
 }
 
 type Node = Size where it < 5
@@ -91,11 +102,13 @@ type Node = Size where it < 5
 test "the test is reached once the clashes end" (
   needs: List<(Node, Node)>,
   mentions: List<(Node, Node)>,
+  folders: List<(Node, Node)>,
   news: List<(Node, Bool)>,
 ) {
   services = List.filled_by(5, at => Service {
     needs: needs.filter(((from, to)) => from == at and to < at).map(link => link.1),
     mentions: mentions.filter(link => link.0 == at).map(link => port_of(link.1)),
+    folders: folders.filter(link => link.0 == at).map(link => link.1),
   })
 
   var schedule = Schedule.new(services, Map.of_pairs(List.filled_by(5, at => (port_of(at), at))))
@@ -106,7 +119,7 @@ test "the test is reached once the clashes end" (
       :outdated | :stopping => schedule.service_exited(at)
       :starting if not has_clashed => schedule.service_ready(at)
       :starting | :ready => if has_clashed {
-        schedule.service_clashed(at, Map.of_pairs([(port_of(at), 100 + round)]))
+        _ = schedule.service_clashed(at, Map.of_pairs([(port_of(at), 100 + round)]))
       }
     }
   }

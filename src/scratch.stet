@@ -2,7 +2,7 @@
 import io
 
 // `real_path` is how services are told of `top`, since they have another working folder. `stale`
-// has the services whose folders are still as an old launch left them.
+// has the services whose folders are waiting to be emptied.
 pub type Scratch { top: io.Folder, pub readonly real_path: Text, stale: List<Text> = [] }
 
 // Every folder is made at the start, since a service may be given another's before that one runs.
@@ -12,8 +12,8 @@ pub fn Scratch.create(path: Path, services: [Text]) -> Scratch {
   Scratch { top, real_path: io.real_path(path) }
 }
 
-// What the launch has left will be removed, since it may have an old address in it.
-pub fn Scratch.launch_ended(edit self, service: Str) { @stale.push(service) }
+// What's in the folder will be removed, since it may have an old address in it.
+pub fn Scratch.mark_stale(edit self, service: Str) { @stale.push(service) }
 
 // `files` has each file's name and contents. Every stale folder is emptied first, and not just this
 // service's. By now all that's outdated has stopped, and what's launched next may use any of them.

@@ -18,7 +18,7 @@ test "a folder is emptied whatever the old launch did to it, and no link is foll
     }
   }
 
-  scratch.launch_ended("db")
+  scratch.mark_stale("db")
   scratch.prepare("db", [("db.conf", "")])
   expect io.list_names("top/db") == ["db.conf"] and io.list_names("data") == ["precious"]
 }

@@ -59,6 +59,10 @@ pub fn Part.endpoint(self) -> Endpoint? {
   }
 }
 
+pub fn Part.folder_owner(self) -> Text? {
+  if self is :folder(owner) { owner } else { none }
+}
+
 pub fn Part.service(self) -> Text? {
   match self {
     :address(endpoint) | :port(endpoint) => endpoint.service
@@ -69,6 +73,10 @@ pub fn Part.service(self) -> Text? {
 
 pub spec fn Template.mentions(self, endpoint: Endpoint) -> Bool {
   any part in @parts { part is :address(named) | :port(named) and named == endpoint }
+}
+
+pub spec fn Template.gives_folder_of(self, service: Text) -> Bool {
+  any part in @parts { part is :folder(owner) and owner == service }
 }
 
 pub spec fn Template.names(self, service: Text) -> Bool {

@@ -65,7 +65,8 @@ run 3 kills
 printed 'SETUP FAILED: db was killed by SIGKILL during the test'
 for file in *.pid; do is_gone "$file"; done
 
-# A service that works in another's folder still does after that one has been restarted.
+# A service that works in another's folder still does after that one has been restarted. It finds the
+# folder by itself, since being given it would restart it too.
 cat > clashes-once <<'END'
 if [ ! -e clashed ]; then touch clashed; echo 'address already in use'; exit 1; fi
 touch "$1/second"
@@ -76,7 +77,7 @@ cat > shared.json <<'END'
 {
   "services": {
     "watcher": {
-      "run": ["sh", "-c", "echo $$ > watcher; cd \"$0\"; echo up; exec sleep 300", "{{db.dir}}"],
+      "run": ["sh", "-c", "echo $$ > watcher; cd \"$0/../db\"; echo up; exec sleep 300", "{{watcher.dir}}"],
       "ready": [{"log": "up"}]
     },
     "db": {
