@@ -30,6 +30,32 @@ test "a log line that comes early is remembered" {
   expect db.is_ready()
 }
 
+fn log_checks(wanted: [Str]) -> Readiness {
+  readiness("[" + wanted.map(text => `{"log": "TEXT"}`.replace("TEXT", text)).join(", ") + "]")
+}
+
+test "a log check's text only counts after the one before it" {
+  var db = log_checks(["init done", "ready"])
+  db.saw_output("ready\ninit done\n")
+  expect not db.is_ready() and db.obstacle() == `waiting for log line "ready"`
+  db.saw_output("ready\n")
+  expect db.is_ready()
+}
+
+test "texts may share a line but no byte, and one's end doesn't begin a word" {
+  (first, second, output, is_ready) = each(
+    ("ready", "ready", "ready\n", false),
+    ("ready", "ready", "ready ready", true),
+    ("open", ":ready", "open:ready, open", true),
+    ("init done", "done now", "init done now", false),
+    ("db al", "ready", "ready\ndb already\n", false),
+    ("db al", "ready", "db al\u{1b}[1mready\n", true),
+  )
+  var db = log_checks([first, second])
+  db.saw_output(output)
+  expect db.is_ready() == is_ready
+}
+
 // Output is drawn from these, so it has whole codes, broken ones and ones that aren't finished.
 table Piece | text: Str {
   word      | "up"

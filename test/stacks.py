@@ -12,6 +12,10 @@ def service(script, ready=({"log": "up"},), **settings):
     return {"run": ["sh", "-c", script], "ready": ready, "start_timeout": "30s", **settings}
 
 
+def logs(*texts):
+    return [{"log": text} for text in texts]
+
+
 def run(services, test="true", code=0):
     """Runs a test that needs every service, in a new folder, and returns the timeline's events."""
     folder = tempfile.mkdtemp(dir=".")
@@ -87,6 +91,34 @@ def test_a_circle_of_folders_restarts_once():
     run(services, have_run(a=2, b=2) + kept)
 
 
+def test_log_checks_pass_in_order():
+    script = "echo ready; echo init done; sleep 0.5; touch loaded; echo ready; exec sleep 30"
+    run({"db": service(script, logs("init done", "ready"))}, "test -e loaded")
+
+
+def test_log_checks_around_a_probe():
+    """db has to say it twice, and queue's texts share a line that comes before its file."""
+    services = {
+        "db": service(
+            "echo ready; touch db.pid; sleep 0.8; touch loaded; echo ready; exec sleep 30",
+            [{"log": "ready"}, {"file": "db.pid"}, {"log": "ready"}],
+        ),
+        "queue": service(
+            "echo 'open:ready, open'; sleep 0.2; touch queue.pid; exec sleep 30",
+            [{"log": "open"}, {"file": "queue.pid"}, {"log": ":ready"}],
+        ),
+    }
+    run(services, "test -e loaded")
+
+
+def test_a_text_begins_no_word_where_the_last_one_ends():
+    script = "echo ready; echo db already; exec sleep 30"
+    run({"db": service(script, logs("db al", "ready"), start_timeout="1s")}, code=3)
+
+
 test_holders_of_a_folder_restart()
 test_restarts_carry_on()
 test_a_circle_of_folders_restarts_once()
+test_log_checks_pass_in_order()
+test_log_checks_around_a_probe()
+test_a_text_begins_no_word_where_the_last_one_ends()
