@@ -79,8 +79,8 @@ const texts: [Str] = [
   "up", "u", "p", "uu", "up up", "u u1", "1", "1;", " u", "_u", "[", "[1 ", "éu",
 ]
 
-// The slow model of a log check, which sees the whole output at once.
-fn should_pass(output: [u8], text: Str) -> Bool {
+// The slow model of log checks, which sees the whole output at once. Returns how many have passed.
+fn count_passes(output: [u8], wanted: [Str]) -> Int {
   var printed = List<u8>(), code_ends = Set<Int>(), at = 0
   while at < output.size {
     if output[at..] == "\u{1b}".bytes { break }
@@ -98,23 +98,29 @@ fn should_pass(output: [u8], text: Str) -> Bool {
     at += 1
   }
 
+  var passed = 0, previous_end = 0
   for start in 0..printed.size {
+    text = wanted.get(passed) else break
     is_inside_word =
       start > 0 and printed[start - 1..start + 1].all(byte => byte.is_letter() or byte.is_digit())
-    if printed[start..].starts_with(text) and (code_ends.has(start) or not is_inside_word) {
-      return true
+    may_begin = start >= previous_end and (code_ends.has(start) or not is_inside_word)
+    if may_begin and printed[start..].starts_with(text) {
+      passed += 1
+      previous_end = start + text.size
     }
   }
 
-  false
+  passed
 }
+
+fn should_pass(output: [u8], text: Str) -> Bool { count_passes(output, [text]) == 1 }
 
 type WriteSize = Int where 1 <= it <= 12
 
 test "a log check agrees with its model after each write" (pieces: List<Piece>, size: WriteSize) {
   output = concat(pieces.map(piece => piece.text.bytes))
   for text in texts {
-    var db = readiness(`[{"log": "TEXT"}]`.replace("TEXT", text)), written = 0
+    var db = log_checks([text]), written = 0
     for chunk in output.chunks(size) {
       db.saw_output(chunk)
       written += chunk.size
@@ -123,16 +129,48 @@ test "a log check agrees with its model after each write" (pieces: List<Piece>, 
   }
 }
 
-test "a log check agrees with its model on every short output, whole or a byte at a time" {
-  text = each("a", "aa", "1a", "a a", "[1", "1 ")
-  fresh = readiness(`[{"log": "TEXT"}]`.replace("TEXT", text))
+// The checks' own texts are drawn too, in any order, or few outputs would have more than one.
+type Part = piece(Piece) | wanted(u8)
+
+test "several log checks agree with their model, with a probe anywhere among them" (
+  parts: List<Part>,
+  size: WriteSize,
+  choices: [u8; 3],
+  answers_after: u8,
+) {
+  wanted = choices.map(choice => texts[choice % texts.size])
+  output = concat(parts.map(part => match part {
+    :piece(piece) => piece.text.bytes
+    :wanted(choice) => wanted[choice % wanted.size].bytes
+  }))
+
+  probe_at = each(0..=3)
+  var checks = wanted.map(text => `{"log": "TEXT"}`.replace("TEXT", text))
+  checks.insert(probe_at, `{"tcp": {"port": "sql", "times": 1}}`)
+  var db = readiness("[{checks.join(", ")}]"), written = 0, has_answered = false
+  for chunk in output.chunks(size) {
+    db.saw_output(chunk)
+    written += chunk.size
+    if written >= answers_after % output.size and db.begin_probe(0s) is not none {
+      db.probe_ended(:success, 0s)
+      has_answered = true
+    }
+
+    found = count_passes(output[..written], wanted)
+    expect db.progress.passed_checks == if has_answered { found + 1 } else { min(found, probe_at) }
+  }
+}
+
+test "log checks agree with their model on every short output, whole or a byte at a time" {
+  wanted = each("a", "aa", "1a", "a a", "[1", "1 ", "a,a", "a, ", "a a,a", "[,1 ").split(',').list()
+  fresh = log_checks(wanted)
   alphabet = "a1 \u{1b}[".bytes
   for number in 0..alphabet.size.pow(6) {
     output = List.filled_by(6, at => alphabet[number / alphabet.size.pow(at) % alphabet.size])
     var whole = copy fresh, bytewise = copy fresh
     whole.saw_output(output)
     for byte in output { bytewise.saw_output([byte]) }
-    expected = should_pass(output, text)
+    expected = count_passes(output, wanted) == wanted.size
     expect (output, whole.is_ready(), bytewise.is_ready()) == (output, expected, expected)
   }
 }
