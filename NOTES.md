@@ -1,9 +1,6 @@
 # Notes
 
 ## Open questions about the spec
-- **Should a log check only look at what follows the previous log check's text?** Each searches all
-  the output. So `init done` and then `ready` pass on `ready … init done`, and the test starts too
-  soon for a database that says `ready` once while it sets itself up, and again when it really is.
 - **Should the takedown be able to overturn a pass?** A service that takes longer than `settle_time`
   to die isn't counted, despite rule 4. One with 6 GB of memory that's killed as the test ends is
   that slow, and the run passes. An odd ending in the takedown could fail the setup instead, but so
@@ -31,8 +28,10 @@
 6. "Ready" is about this launch: an old file, an old log line or one lucky probe doesn't count.
 7. Nothing is left running afterward, however the run ends.
 8. A service is never counted as ready because my text begins inside another word.
-9. A service that prints my text at the start of a word passes that check, with or without colors.
+9. A service that prints my log checks' texts in their order, each at the start of a word, passes
+   those checks, with or without colors.
 10. My test never runs while a service holds a folder that has been emptied since its launch.
+11. A service is never ready until it has printed my log checks' texts in their order.
 
 ## Other rules
 - Being given a service's address doesn't mean waiting for it. A mention brings it into the stack,

@@ -93,8 +93,10 @@ A log check follows these rules, however the output is split into writes and how
 - Nothing is asked of what follows the text. `listen` is found in `listening`, and the check doesn't
   wait for a newline.
 - Case matters.
-- Each log check searches all of the launch's output, even what came before its turn. So two of them
-  don't put their texts in order, and one line can pass both.
+- The text only counts if it begins at or after the end of the previous log check's text, and each
+  check takes the earliest place that counts. So two checks for `ready` need it twice. Two texts may
+  share a line, but the end of one doesn't begin a word: `db al` and `ready` fail on `db already`.
+- Output that came before a check's turn still counts, as when a probe stands between two of them.
 
 No rule can tell what a line means: `not ready` still passes a check for `ready`. So choose a text
 that only a ready service prints.
@@ -144,11 +146,13 @@ These are proved of the plan (src/plan.stet), for any stack file that's accepted
 
 These are proved of a launch's checks (src/readiness.stet), which start from nothing:
 - Once its turn has come, a log check passes exactly when the output that it was handed meets the
-  rules under [Checks](#checks), however that was split, and that includes skipping terminal codes.
-  src/log_rules.stet defines those rules. src/log_promises.stet proves from them that, in output
-  without codes, a text never counts where it begins inside a word. One that follows a newline or a
-  code always counts, even with another code partway through it. A color that's written with colons
-  isn't such a code.
+  rules under [Checks](#checks), however that was split. That includes the order of the texts, and
+  skipping terminal codes. No launch is ready until that output has all its texts in order.
+- src/log_rules.stet defines those rules, and src/log_promises.stet proves more from them. In output
+  without codes, texts count exactly when they're in order and none begins inside a word. Once the
+  earlier ones have counted, a text that follows a newline or a code always does, and in the second
+  case even with another code partway through it. A color that's written with colons isn't such a
+  code.
 - A probe passes exactly when its latest `times` results are successes, and output never passes one.
 
 It's also proved that the pool of ports never gives one out twice (src/ports.stet).

@@ -1,7 +1,8 @@
-// Looks for a log check's text in a service's output, skipping terminal codes. A code is ESC, `[`,
-// any run of digits, `;` and `?`, and one letter. Output arrives in chunks that can end anywhere.
+// Looks for the texts of a service's log checks in its output, in order, skipping terminal codes. A
+// code is ESC, `[`, any run of digits, `;` and `?`, and one letter. Output arrives in chunks that
+// can end anywhere.
 import ./log_rules { code_places, passes, printed, settled, unfinished }
-import ./word_search { WordSearch }
+import ./word_search { Wanted, WordSearch }
 
 const escape: u8 = 0x1b
 const parameters = ascii_set("0123456789;?")
@@ -18,10 +19,12 @@ pub type LogCheck {
   pub readonly output: ProofOnly<List<u8>> = proof_only([]),
 }
   claim @before_escape.wanted == @search.wanted
-  claim @is_found() == passes(@output, @text())
-  claim @is_found() or @is_up_to_date()
+  claim @before_escape.found <= @search.found or @place is :in_text
+  claim @found() <= @texts().size
+  claim every count in 0..=@texts().size { (count <= @found()) == passes(@output, @texts(), count) }
+  claim @is_done() or @is_up_to_date()
 
-pub spec fn LogCheck.text(self) -> [u8] { @search.wanted.bytes }
+pub spec fn LogCheck.texts(self) -> [Wanted] { @search.wanted }
 
 spec fn LogCheck.is_up_to_date(self) -> Bool {
   has_read(@search, @output) and match @place {
@@ -35,30 +38,34 @@ spec fn has_read(search: WordSearch, output: [u8]) -> Bool {
   search.seen == printed(output) and search.breaks == code_places(output)
 }
 
-pub fn LogCheck.new(text: word_search.Wanted) -> LogCheck {
-  claim result.text() == text.bytes and result.output.is_empty()
+pub fn LogCheck.new(texts: [Wanted]) -> LogCheck {
+  claim result.texts() == texts and result.output.is_empty() and result.found() == 0
 
-  LogCheck { search: WordSearch.new(text), before_escape: WordSearch.new(text) }
+  search = WordSearch.new(texts)
+  proof word_search.finds_all_there_are(search)
+  LogCheck { search, before_escape: search }
 }
 
-// What may still turn out to be a code doesn't count yet.
-pub fn LogCheck.is_found(self) -> Bool {
-  if @place is :in_text { @search.is_found } else { @before_escape.is_found }
+// How many of the texts have been found. What may still turn out to be a code doesn't count yet.
+pub fn LogCheck.found(self) -> Size {
+  if @place is :in_text { @search.found } else { @before_escape.found }
 }
+
+fn LogCheck.is_done(self) -> Bool { @found() == @search.wanted.size }
 
 pub fn LogCheck.add(edit self, chunk: [u8]) {
-  claim @output == old @output + chunk and @text() == (old self).text()
-  claim if (old self).is_found() { @is_found() }
+  claim @output == old @output + chunk and @texts() == (old self).texts()
+  claim @found() >= (old self).found()
 
   var rest = chunk
-  while not rest.is_empty() and not @is_found() {
+  while not rest.is_empty() and not @is_done() {
     piece = rest[..@next_piece_size(rest)]
     @add_piece(piece)
     rest = rest[piece.size..]
   }
 
-  prove if @is_found() { passes(@output + rest, @text()) } by {
-    log_rules.pass_stands(@output, rest, @text())
+  prove every count in 0..=@found() { passes(@output + rest, @texts(), count) } by {
+    log_rules.pass_stands(@output, rest, @texts(), count)
   }
 
   @output = proof_only(@output + rest)
@@ -88,8 +95,9 @@ fn LogCheck.next_piece_size(self, rest: [u8]) -> Size {
 }
 
 fn LogCheck.add_piece(edit self, piece: [u8]) {
-  proved require not @is_found() and is_piece(@place, piece)
-  claim @output == old @output + piece and @text() == (old self).text()
+  proved require not @is_done() and is_piece(@place, piece)
+  claim @output == old @output + piece and @texts() == (old self).texts()
+  claim @found() >= (old self).found()
 
   prove if piece.size > 1 {
     unfinished(@output + piece)
@@ -107,11 +115,14 @@ fn LogCheck.add_piece(edit self, piece: [u8]) {
     swap(edit @search, edit @before_escape)
     @search.break_word()
     @place = :in_text
+    proof word_search.finds_all_there_are(@search)
     return
   }
 
   if first == escape { @before_escape = @search }
   @search.add(piece)
+  proof word_search.finds_all_there_are(@search)
+  proof word_search.finds_all_there_are(@before_escape)
   @place = match @place {
     _ if first == escape => :after_escape
     :after_escape if first == '[' => :in_parameters

@@ -1,6 +1,6 @@
-// README.md's rules for a log check, as definitions for claims. Each is about the whole output so
+// README.md's rules for log checks, as definitions for claims. Each is about the whole output so
 // far, and none shares any code with the check itself.
-import ./word_search { has_text }
+import ./word_search { Wanted, has_texts }
 
 pub spec fn is_parameter(byte: u8) -> Bool { byte is '0'..='9' | ';' | '?' }
 
@@ -57,8 +57,9 @@ pub spec fn code_places(output: [u8]) -> [Int] {
   }
 }
 
-pub spec fn passes(output: [u8], text: [u8]) -> Bool {
-  has_text(printed(settled(output)), code_places(settled(output)), text)
+// The output passes the first `count` log checks, of those for `texts`.
+pub spec fn passes(output: [u8], texts: [Wanted], count: Int) -> Bool {
+  has_texts(printed(settled(output)), code_places(settled(output)), texts, count)
 }
 
 // A run of bytes that neither begins a code nor ends one is printed as it is.
@@ -74,26 +75,26 @@ pub proof fn run_is_printed(output: [u8], run: [u8]) {
 }
 
 // No later output can undo a pass.
-pub proof fn pass_stands(output: [u8], more: [u8], text: [u8]) {
-  require not text.is_empty() and passes(output, text)
-  claim passes(output + more, text)
+pub proof fn pass_stands(output: [u8], more: [u8], texts: [Wanted], count: Int) {
+  require passes(output, texts, count)
+  claim passes(output + more, texts, count)
 
   if not more.is_empty() {
-    pass_stands(output, more[..more.size - 1], text)
-    pass_survives_byte(output + more[..more.size - 1], more[more.size - 1], text)
+    pass_stands(output, more[..more.size - 1], texts, count)
+    pass_survives_byte(output + more[..more.size - 1], more[more.size - 1], texts, count)
   }
 }
 
-proof fn pass_survives_byte(output: [u8], byte: u8, text: [u8]) {
-  require not text.is_empty() and passes(output, text)
-  claim passes(output + [byte], text)
+proof fn pass_survives_byte(output: [u8], byte: u8, texts: [Wanted], count: Int) {
+  require passes(output, texts, count)
+  claim passes(output + [byte], texts, count)
 
   settled_is_prefix(output)
   longer = output + [byte]
   prove longer[..longer.size - 1] == output
 }
 
-proof fn settled_is_prefix(output: [u8]) {
+pub proof fn settled_is_prefix(output: [u8]) {
   claim printed(settled(output)).is_prefix_of(printed(output))
   claim code_places(settled(output)) == code_places(output)
 

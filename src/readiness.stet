@@ -7,50 +7,55 @@ import ./probes { Probe }
 import ./processes { Invocation }
 import ./progress { Progress, ends_with_successes }
 import ./template { Endpoint, Values }
+import ./word_search { Wanted }
 
-// A search sees the output from the launch on, even while earlier checks are being waited for.
-type Method = log(LogCheck) | poll(Probe, Pace)
+// A log check has its place among the service's log checks, counted from 0.
+type Method = log(number: Size) | poll(Probe, Pace)
 
 data Check { title: Text, method: Method }
 
-// `probe_due` is none while a probe is running, and `output` has all that this launch has printed.
+// `log` sees the output from the launch on, even while a probe is being waited for. `probe_due` is
+// none while a probe is running.
 pub type Readiness {
   checks: List<Check>,
   progress: Progress,
+  log: LogCheck,
   probe_due: Duration? = 0s,
   last_failure: Text? = none,
-  output: ProofOnly<List<u8>> = proof_only([]),
 }
   claim @progress.required.size == @checks.size and every at, check in @checks {
     @progress.required[at] == if check.method is :poll(_, pace) { pace.times } else { 1 }
   }
 
-  // A log check that has had its turn has passed exactly if this launch's output has its text.
+  // A log check that has had its turn has passed exactly if this launch's output has its text,
+  // after those of the log checks before it.
   claim every at, check in @checks {
-    if check.method is :log(search) {
-      search.output == @output
+    if check.method is :log(number) {
+      number < @log.texts().size
         and if at <= @progress.passed_checks {
-          (at < @progress.passed_checks) == passes(@output, search.text())
+          (at < @progress.passed_checks) == passes(@log.output, @log.texts(), number + 1)
         }
     }
   }
 
-  claim every pub method {
-    @checks.size == (old @checks).size
-      and every at, check in old @checks { is_same_check(check.method, @checks[at].method) }
+  // The last text has a check, so none is left unasked for.
+  claim @log.texts().is_empty() or any check in @checks {
+    check.method is :log(number) and number + 1 == @log.texts().size
   }
 
-spec fn is_same_check(before: Method, after: Method) -> Bool {
-  match before {
-    :log(search) => after is :log(later) and later.text() == search.text()
-    :poll(_, _) => identical(after, before)
+  claim every pub method {
+    identical(@checks, old @checks) and @log.texts() == (old @log).texts()
   }
+
+spec fn log_texts(checks: [config.Check]) -> [Wanted] {
+  last = checks.last() else return []
+  log_texts(checks[..checks.size - 1]) + if last is :log(text) { [text] } else { [] }
 }
 
-// The check is for the text, or for as many successes in a row, as the stack file asks.
-spec fn is_as_asked(method: Method, asked: config.Check) -> Bool {
+// The check is for the next text, or for as many successes in a row, as the stack file asks.
+spec fn is_as_asked(method: Method, asked: config.Check, earlier: [config.Check]) -> Bool {
   match asked {
-    :log(text) => method is :log(search) and search.text() == text.bytes
+    :log(_) => method is :log(number) and number == log_texts(earlier).size
     :file(_) => method is :poll(:file(_, _), _)
     :tcp(tcp) => method is :poll(:tcp(_), pace) and pace == tcp.pace.value
     :http(http) => method is :poll(:http(_, _), pace) and pace == http.pace.value
@@ -69,37 +74,49 @@ pub fn Readiness.new(
 ) -> Readiness {
   // Nothing is carried over from an earlier launch.
   claim if succeeds {
-    result.output.is_empty()
+    result.log.output.is_empty()
       and result.progress.passed_checks == 0
       and result.progress.results.is_empty()
   }
 
   claim if succeeds {
     result.checks.size == service.ready.size
-      and every at, asked in service.ready { is_as_asked(result.checks[at].method, asked) }
+      and result.log.texts() == log_texts(service.ready)
+      and every at, asked in service.ready {
+        is_as_asked(result.checks[at].method, asked, service.ready[..at])
+      }
   }
 
-  checks = service.ready.map(check => match check {
-    :log(text) => Check { title: "log line \"{text}\"", method: :log(LogCheck.new(text)) }
-    :file(path) => Check {
-      title: "file {path}",
-      method: :poll(probes.watch_file(path.fill(values), folder), file_pace),
-    }
-    :tcp(tcp) => {
-      port = values.ports[Endpoint { service: name, port: tcp.port }]
-      Check { title: "TCP probe of {tcp.port}", method: :poll(:tcp(port), tcp.pace.value) }
-    }
-    :http(http) => {
-      port = values.ports[Endpoint { service: name, port: http.port }]
-      Check { title: "GET {http.path}", method: :poll(:http(port, http.path), http.pace.value) }
-    }
-    :command(command) => {
-      probe = Probe.command(Invocation.new(command.run, service.env, values, folder))
-      Check { title: "command {command.run[0]}", method: :poll(probe, command.pace.value) }
-    }
-  })
+  var checks = List<Check>(), texts = List<Wanted>()
+  for at, check in service.ready {
+    invariant texts == log_texts(service.ready[..at])
 
-  Readiness { progress: Progress.new(checks.map(check => check.times())), checks }
+    checks.push(match check {
+      :log(text) => {
+        texts.push(text)
+        Check { title: "log line \"{text}\"", method: :log(texts.size - 1) }
+      }
+      :file(path) => Check {
+        title: "file {path}",
+        method: :poll(probes.watch_file(path.fill(values), folder), file_pace),
+      }
+      :tcp(tcp) => {
+        port = values.ports[Endpoint { service: name, port: tcp.port }]
+        Check { title: "TCP probe of {tcp.port}", method: :poll(:tcp(port), tcp.pace.value) }
+      }
+      :http(http) => {
+        port = values.ports[Endpoint { service: name, port: http.port }]
+        Check { title: "GET {http.path}", method: :poll(:http(port, http.path), http.pace.value) }
+      }
+      :command(command) => {
+        probe = Probe.command(Invocation.new(command.run, service.env, values, folder))
+        Check { title: "command {command.run[0]}", method: :poll(probe, command.pace.value) }
+      }
+    })
+  }
+
+  times = checks.map(check => check.times())
+  Readiness { checks, progress: Progress.new(times), log: LogCheck.new(texts) }
 }
 
 fn Check.times(self) -> progress.Times {
@@ -109,54 +126,45 @@ fn Check.times(self) -> progress.Times {
 pub fn Readiness.is_ready(self) -> Bool {
   claim result == (@progress.passed_checks == @checks.size)
 
+  // A service is never ready until it has printed all its log checks' texts in their order.
+  claim if result { passes(@log.output, @log.texts(), @log.texts().size) }
+
   @progress.is_complete()
 }
 
 fn Readiness.current(self) -> read Check? { @checks.get(@progress.passed_checks) }
 
 pub fn Readiness.saw_output(edit self, chunk: [u8]) {
-  claim @output == old @output + chunk
-  claim passes_only_logs(@checks, old @progress.passed_checks, @progress.passed_checks)
+  claim @log.output == old @log.output + chunk
+  claim passes_only_logs(
+    @checks,
+    @log.found(),
+    old @progress.passed_checks,
+    @progress.passed_checks,
+  )
   claim @progress.results.is_empty() or @progress.results == old @progress.results
 
-  @output = proof_only(@output + chunk)
-  for edit check in @checks { check.method.see(chunk) }
-
-  pass_found_lines(edit @progress, @checks)
+  @log.add(chunk)
+  pass_found_lines(edit @progress, @checks, @log.found())
 }
 
-// Without `inline`, colored output is read a fifth more slowly.
-inline fn Method.see(edit self, chunk: [u8]) {
-  claim has_seen(old self, self, chunk)
-
-  if edit self is :log(search) { search.add(chunk) }
-}
-
-spec fn has_seen(before: Method, after: Method, chunk: [u8]) -> Bool {
-  is_same_check(before, after)
-    and if before is :log(search) and after is :log(later) {
-      later.output == search.output + chunk and (later.is_found() or not search.is_found())
-    }
-}
-
-spec fn passes_only_logs(checks: [Check], from: Int, to: Int) -> Bool {
+spec fn passes_only_logs(checks: [Check], found: Int, from: Int, to: Int) -> Bool {
   0 <= from <= to <= checks.size
-    and every at in from..to { checks[at].method is :log(search) and search.is_found() }
+    and every at in from..to { checks[at].method is :log(number) and number < found }
 }
 
-fn pass_found_lines(edit progress: Progress, checks: [Check]) {
+// `found` counts the texts that have been found.
+fn pass_found_lines(edit progress: Progress, checks: [Check], found: Size) {
   proved require progress.required.size == checks.size and every at, check in checks {
     if check.method is :log(_) { progress.required[at] == 1 }
   }
 
   claim progress.required == old progress.required
   claim progress.results.is_empty() or progress.results == old progress.results
-  claim passes_only_logs(checks, old progress.passed_checks, progress.passed_checks)
-  claim if checks.get(progress.passed_checks)?.method is some(:log(search)) {
-    not search.is_found()
-  }
+  claim passes_only_logs(checks, found, old progress.passed_checks, progress.passed_checks)
+  claim if checks.get(progress.passed_checks)?.method is some(:log(number)) { number >= found }
 
-  while checks.get(progress.passed_checks)?.method is some(:log(search)) and search.is_found() {
+  while checks.get(progress.passed_checks)?.method is some(:log(number)) and number < found {
     progress.record(true)
   }
 }
@@ -182,12 +190,13 @@ pub fn Readiness.probe_ended(edit self, answer: probes.Result, now: Duration) {
   spec results = old @progress.results + [answer is :success]
   claim at < @checks.size
     and if ends_with_successes(results, @progress.required[at]) {
-      passes_only_logs(@checks, at + 1, @progress.passed_checks) and @progress.results.is_empty()
+      passes_only_logs(@checks, @log.found(), at + 1, @progress.passed_checks)
+        and @progress.results.is_empty()
     } else {
       @progress.passed_checks == at and @progress.results == results
     }
 
-  claim @output == old @output
+  claim @log.output == old @log.output
 
   some(:poll(_, pace)) = @current()?.method else panic("a check waits for its probe")
   before = @progress.passed_checks
@@ -198,7 +207,7 @@ pub fn Readiness.probe_ended(edit self, answer: probes.Result, now: Duration) {
   } else {
     @probe_due = now
     @last_failure = none
-    pass_found_lines(edit @progress, @checks)
+    pass_found_lines(edit @progress, @checks, @log.found())
   }
 }
 
