@@ -21,6 +21,7 @@ test "a line has the time when it began, and an unfinished one is kept" {
 test "lines are made safe to print" {
   expect shown("\u{1b}[1;32mok\u{1b}[0m\r\n\tat main\n") == ["ok", "    at main"]
   expect shown("\u{1b}[2Jgone") == ["\u{fffd}[2Jgone"]
+  expect shown("\u{1b}[38:5:2mok\u{1b}(B\u{1b}[m \u{1b}(A") == ["ok \u{fffd}(A"]
   expect shown([0xff, 'a']) == ["\u{fffd}a"]
   expect shown("a" + "é".repeat(1000) + "\nb") == ["a" + "é".repeat(999) + "...", "b"]
 }

@@ -796,6 +796,17 @@ test "a log check finds a line that has colors in it" {
   })
 }
 
+test "a log check skips a color with colons and the ESC(B of tput sgr0, but no other such sequence" {
+  (text, output, exit_code) = each(
+    ("ready", "\u{1b}[38:5:2mready\u{1b}[0m\n", 0),
+    ("server ready", "\u{1b}[32mserver\u{1b}(B\u{1b}[m ready\n", 0),
+    ("ready", "loading\u{1b}(Bready\n", 0),
+    ("Bready", "loading\u{1b}(Bready\n", 3),
+    ("server ready", "server\u{1b}(A ready\nserver\u{1b})B ready\nserver\u{1b}(1B ready\n", 3),
+  )
+  with_log_check(text, [:stdout(output)], () => { expect run_command("t").exit_code == exit_code })
+}
+
 test "a log check skips a terminal code that's split between writes" {
   steps: List<exec.ScriptStep> = [
     :stdout("server\u{1b}[1;"),

@@ -116,9 +116,22 @@ def test_a_text_begins_no_word_where_the_last_one_ends():
     run({"db": service(script, logs("db al", "ready"), start_timeout="1s")}, code=3)
 
 
+def test_colors_with_colons_and_tput_sgr0():
+    services = {
+        "a": service(r"printf '\033[38:5:2mready\033[0m\n'; exec sleep 30", logs("ready")),
+        "b": service(
+            r"printf '\033[32mserver\033('; sleep 0.2; printf 'B\033[m ready\n'; exec sleep 30",
+            logs("server ready"),
+        ),
+        "c": service(r"printf 'loading\033(Bready\n'; exec sleep 30", logs("loading", "ready")),
+    }
+    run(services)
+
+
 test_holders_of_a_folder_restart()
 test_restarts_carry_on()
 test_a_circle_of_folders_restarts_once()
 test_log_checks_pass_in_order()
 test_log_checks_around_a_probe()
 test_a_text_begins_no_word_where_the_last_one_ends()
+test_colors_with_colons_and_tput_sgr0()
