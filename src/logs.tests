@@ -26,6 +26,26 @@ test "lines are made safe to print" {
   expect shown("a" + "é".repeat(1000) + "\nb") == ["a" + "é".repeat(999) + "...", "b"]
 }
 
+// No piece completes the one before it, so each is shown the same way wherever it stands.
+table Decoration | bytes: Str            | shown_as: Str {
+  word           | "word"                | "word"
+  color          | "\u{1b}[1;32m"        | ""
+  colons         | "\u{1b}[38:2::1:2:3m" | ""
+  reset          | "\u{1b}[m"            | ""
+  charset        | "\u{1b}(B"            | ""
+  graphics       | "\u{1b}(0"            | "\u{fffd}(0"
+  erase          | "\u{1b}[2K"           | "\u{fffd}[2K"
+  escape         | "\u{1b}"              | "\u{fffd}"
+  half_color     | "\u{1b}[4:"           | "\u{fffd}[4:"
+  half_reset     | "\u{1b}("             | "\u{fffd}("
+}
+
+test "a line is shown without its colors, and with all else" (drawn: List<Decoration>) {
+  pieces = drawn.first_items(100)
+  line = pieces.map(piece => piece.bytes).join("")
+  expect shown(line + "\n") == [pieces.map(piece => piece.shown_as).join("")]
+}
+
 table Piece | text: Str {
   a         | "a"
   b         | "b"

@@ -73,20 +73,33 @@ table Piece | text: Str {
   question  | "?"
   color     | "\u{1b}[1;32m"
   erase     | "\u{1b}[K"
+  colon     | ":"
+  subcolor  | "\u{1b}[38:5:1m"
+  paren     | "("
+  charset   | "\u{1b}("
+  ascii     | "B"
+  reset     | "\u{1b}(B"
 }
 
 const texts: [Str] = [
-  "up", "u", "p", "uu", "up up", "u u1", "1", "1;", " u", "_u", "[", "[1 ", "éu",
+  "up", "u", "p", "uu", "up up", "u u1", "1", "1;", " u", "_u", "[", "[1 ", "éu", ":", "(", "B",
+  "(u",
 ]
 
 // The slow model of log checks, which sees the whole output at once. Returns how many have passed.
 fn count_passes(output: [u8], wanted: [Str]) -> Int {
   var printed = List<u8>(), code_ends = Set<Int>(), at = 0
   while at < output.size {
-    if output[at..] == "\u{1b}".bytes { break }
+    if "\u{1b}(".bytes.starts_with(output[at..]) { break }  // This may yet turn out to be a code.
+    if output[at..].starts_with("\u{1b}(B") {
+      code_ends.add(printed.size)
+      at += 3
+      continue
+    }
+
     if output[at..].starts_with("\u{1b}[") {
-      end = output.skip(at + 2, ascii_set("0123456789;?"))
-      if end == output.size { break }  // This may yet turn out to be a code.
+      end = output.skip(at + 2, ascii_set("0123456789:;?"))
+      if end == output.size { break }  // So may this.
       if output[end].is_letter() {
         code_ends.add(printed.size)
         at = end + 1
@@ -162,15 +175,28 @@ test "several log checks agree with their model, with a probe anywhere among the
 }
 
 test "log checks agree with their model on every short output, whole or a byte at a time" {
-  wanted = each("a", "aa", "1a", "a a", "[1", "1 ", "a,a", "a, ", "a a,a", "[,1 ").split(',').list()
+  for text in ["a", "aa", "1a", "a a", "[1", "1 ", "a,a", "a, ", "a a,a", "[,1 "] {
+    expect_agreement(text.split(',').list(), "a1 \u{1b}[")
+  }
+}
+
+test "log checks agree with their model on every short output of colons and ESC(B" {
+  for text in ["B", "BB", ":B", "(", "(:", "B,B"] {
+    expect_agreement(text.split(',').list(), "B:\u{1b}[(")
+  }
+
+  for text in ["a", "aa", "B", "(a"] { expect_agreement([text], "aB1\u{1b}(") }
+}
+
+fn expect_agreement(wanted: [Str], alphabet: [u8]) {
   fresh = log_checks(wanted)
-  alphabet = "a1 \u{1b}[".bytes
   for number in 0..alphabet.size.pow(6) {
     output = List.filled_by(6, at => alphabet[number / alphabet.size.pow(at) % alphabet.size])
     var whole = copy fresh, bytewise = copy fresh
     whole.saw_output(output)
     for byte in output { bytewise.saw_output([byte]) }
     expected = count_passes(output, wanted) == wanted.size
-    expect (output, whole.is_ready(), bytewise.is_ready()) == (output, expected, expected)
+    expect (wanted, output, whole.is_ready(), bytewise.is_ready())
+      == (wanted, output, expected, expected)
   }
 }
