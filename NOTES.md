@@ -9,10 +9,6 @@
   already in use" and then gets ready is used as it is, so the test may reach the stranger. Moving
   it would fail a service whose complaint is about some fixed, optional port. One that silently
   waits for its port just runs out of time.
-- **Should a log check skip other escape sequences too?** Only the codes that README.md defines are
-  skipped, and anything else is ordinary output. So a color that's written with colons, as in
-  `ESC[38:5:2mready`, leaves `ready` inside a word, and the check doesn't pass, despite rule 9.
-  Nor does a text that spans the `ESC(B` that `tput sgr0` prints.
 - **Should a code in the middle of a word let the text begin there?** README.md says that it does,
   so `alESC[1mready` passes a check for `ready`, though it's shown as `already`. Rule 8 is read as
   allowing that, since a code such as `ESC[2K` often separates two messages.
@@ -51,10 +47,11 @@
   exits, its `timeout` is up or the run ends, and its answer is ignored.
 - A placeholder can't come right after a literal `{`.
 - A mistake anywhere in the stack file is refused, even in a part that the test doesn't use.
-- While the output ends in what may still become a terminal code, such as `ESC[12`, a log check
-  doesn't count that part. It does once a later byte shows that it wasn't one.
+- While the output ends in what may still become a terminal code, such as `ESC[12` or `ESC(`, a log
+  check doesn't count that part. It does once a later byte shows that it wasn't one.
 - A complaint about a port counts even inside a word, and terminal codes in it aren't skipped.
 - A failed test's logs include a line that began before the test, if it was added to during it.
-- A log in the report has no colors or control characters, and shows 2,000 bytes of each line.
+- A log in the report has no colors, `ESC(B` or control characters, and shows 2,000 bytes of each
+  line.
 - If a process that a service didn't start holds its output open, the service's death is reported
   200 ms late, and stopping it takes its whole `stop_timeout`.

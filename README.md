@@ -87,9 +87,10 @@ A log check follows these rules, however the output is split into writes and how
 - The text doesn't count where it begins inside a word, which is where its first character and the
   one just before are both ASCII letters or digits. So `ready` isn't found in `already`. A later
   place still counts, even on the same line.
-- Terminal codes, such as colors, are skipped. A code is ESC, `[`, any run of digits, `;` and `?`,
-  and one ASCII letter. The text may span codes, and may always begin right after one. A text that
-  has an ESC is a mistake in the stack file.
+- Terminal codes, such as colors, are skipped. A code is ESC, `[`, any run of digits, `:`, `;` and
+  `?`, and one ASCII letter. So is the `ESC(B` that `tput sgr0` prints, but no other sequence. The
+  text may span codes, and may always begin right after one, even in the middle of a word. A text
+  that has an ESC is a mistake in the stack file.
 - Nothing is asked of what follows the text. `listen` is found in `listening`, and the check doesn't
   wait for a newline.
 - Case matters.
@@ -151,8 +152,7 @@ These are proved of a launch's checks (src/readiness.stet), which start from not
 - src/log_rules.stet defines those rules, and src/log_promises.stet proves more from them. In output
   without codes, texts count exactly when they're in order and none begins inside a word. Once the
   earlier ones have counted, a text that follows a newline or a code always does, and in the second
-  case even with another code partway through it. A color that's written with colons isn't such a
-  code.
+  case even with another code partway through it.
 - A probe passes exactly when its latest `times` results are successes, and output never passes one.
 
 It's also proved that the pool of ports never gives one out twice (src/ports.stet).

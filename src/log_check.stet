@@ -1,13 +1,15 @@
 // Looks for the texts of a service's log checks in its output, in order, skipping terminal codes. A
-// code is ESC, `[`, any run of digits, `;` and `?`, and one letter. Output arrives in chunks that
-// can end anywhere.
-import ./log_rules { code_places, passes, printed, settled, unfinished }
+// code is ESC(B, or else ESC, `[`, any run of digits, `:`, `;` and `?`, and one letter. Output
+// arrives in chunks that can end anywhere.
+import ./log_rules {
+  code_places, is_after_parenthesis, is_in_parameters, passes, printed, settled, unfinished,
+}
 import ./word_search { Wanted, WordSearch }
 
 const escape: u8 = 0x1b
-const parameters = ascii_set("0123456789;?")
+const parameters = ascii_set("0123456789:;?")
 
-type Place = in_text | after_escape | in_parameters
+type Place = in_text | after_escape | after_parenthesis | in_parameters
 
 // What begins like a code may turn out not to be one, and may be of any length. So it's searched as
 // text, and if it does end as a code, the search goes back to `before_escape`. `output` has all
@@ -30,7 +32,9 @@ spec fn LogCheck.is_up_to_date(self) -> Bool {
   has_read(@search, @output) and match @place {
     :in_text => unfinished(@output) == 0
     :after_escape => unfinished(@output) == 1 and has_read(@before_escape, settled(@output))
-    :in_parameters => unfinished(@output) >= 2 and has_read(@before_escape, settled(@output))
+    :after_parenthesis =>
+      is_after_parenthesis(@output) and has_read(@before_escape, settled(@output))
+    :in_parameters => is_in_parameters(@output) and has_read(@before_escape, settled(@output))
   }
 }
 
@@ -76,7 +80,7 @@ spec fn is_piece(place: Place, piece: [u8]) -> Bool {
   piece.size == 1
     or (piece.size > 1 and match place {
       :in_text => not piece.has(escape)
-      :after_escape => false
+      :after_escape | :after_parenthesis => false
       :in_parameters => every byte in piece { log_rules.is_parameter(byte) }
     })
 }
@@ -87,7 +91,7 @@ fn LogCheck.next_piece_size(self, rest: [u8]) -> Size {
 
   run = match @place {
     :in_text => rest.find_or_end(escape)
-    :after_escape => 0
+    :after_escape | :after_parenthesis => 0
     :in_parameters => rest.skip(0, parameters)
   }
 
@@ -111,7 +115,8 @@ fn LogCheck.add_piece(edit self, piece: [u8]) {
   prove if piece.size == 1 { (@output + piece)[..@output.size] == @output }
   @output = proof_only(@output + piece)
   first = piece[0]
-  if @place is :in_parameters and first.is_letter() {
+  if (@place is :in_parameters and first.is_letter())
+      or (@place is :after_parenthesis and first == 'B') {
     swap(edit @search, edit @before_escape)
     @search.break_word()
     @place = :in_text
@@ -125,6 +130,7 @@ fn LogCheck.add_piece(edit self, piece: [u8]) {
   proof word_search.finds_all_there_are(@before_escape)
   @place = match @place {
     _ if first == escape => :after_escape
+    :after_escape if first == '(' => :after_parenthesis
     :after_escape if first == '[' => :in_parameters
     :in_parameters if parameters.has(first) => :in_parameters
     else => :in_text

@@ -5,11 +5,13 @@ import ./word_search { Placing, Wanted, is_at }
 
 spec fn is_word_byte(byte: u8) -> Bool { byte is 'a'..='z' | 'A'..='Z' | '0'..='9' }
 
-spec fn is_code(bytes: [u8]) -> Bool {
+spec fn is_code(bytes: [u8]) -> Bool { bytes == [0x1b, '(', 'B'] or is_bracket_code(bytes) }
+
+spec fn is_bracket_code(bytes: [u8]) -> Bool {
   bytes.size >= 3
     and bytes[0] == 0x1b
     and bytes[1] == '['
-    and (every at in 2..bytes.size - 1 { bytes[at] is '0'..='9' | ';' | '?' })
+    and (every at in 2..bytes.size - 1 { bytes[at] is '0'..='9' | ':' | ';' | '?' })
     and bytes[bytes.size - 1] is 'a'..='z' | 'A'..='Z'
 }
 

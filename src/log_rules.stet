@@ -2,7 +2,7 @@
 // far, and none shares any code with the check itself.
 import ./word_search { Wanted, has_texts }
 
-pub spec fn is_parameter(byte: u8) -> Bool { byte is '0'..='9' | ';' | '?' }
+pub spec fn is_parameter(byte: u8) -> Bool { byte is '0'..='9' | ':' | ';' | '?' }
 
 spec fn is_letter(byte: u8) -> Bool { byte is 'a'..='z' | 'A'..='Z' }
 
@@ -11,7 +11,9 @@ spec fn is_letter(byte: u8) -> Bool { byte is 'a'..='z' | 'A'..='Z' }
 spec fn opens_code(output: [u8], start: Int) -> Bool {
   0 <= start < output.size
     and output[start] == 0x1b
-    and (start + 1 == output.size or output[start + 1] == '[')
+    and (start + 1 == output.size
+      or output[start + 1] == '['
+      or (start + 2 == output.size and output[start + 1] == '('))
     and every at in start + 2..output.size { is_parameter(output[at]) }
 }
 
@@ -24,15 +26,32 @@ pub spec fn unfinished(output: [u8]) -> Int {
 
   last = output.last() else return 0
   if last == 0x1b { return 1 }
-  before = unfinished(output[..output.size - 1])
-  if (before == 1 and last == '[') or (before >= 2 and is_parameter(last)) { before + 1 } else { 0 }
+  earlier = output[..output.size - 1]
+  before = unfinished(earlier)
+  if before == 1 {
+    return if last is '[' | '(' { 2 } else { 0 }
+  }
+
+  if before >= 2 and earlier.last() != '(' and is_parameter(last) { before + 1 } else { 0 }
+}
+
+// The output ends in ESC and `(`.
+pub spec fn is_after_parenthesis(output: [u8]) -> Bool {
+  unfinished(output) == 2 and output.last() == '('
+}
+
+// The output ends in ESC, `[` and any run of parameters.
+pub spec fn is_in_parameters(output: [u8]) -> Bool {
+  unfinished(output) >= 2 and output.last() != '('
 }
 
 // The part of the output that counts so far.
 pub spec fn settled(output: [u8]) -> [u8] { output[..output.size - unfinished(output)] }
 
 spec fn ends_with_code(output: [u8]) -> Bool {
-  output.last() is some(last) and is_letter(last) and unfinished(output[..output.size - 1]) >= 2
+  last = output.last() else return false
+  before = output[..output.size - 1]
+  (is_in_parameters(before) and is_letter(last)) or (is_after_parenthesis(before) and last == 'B')
 }
 
 // The output without its codes.
@@ -65,7 +84,7 @@ pub spec fn passes(output: [u8], texts: [Wanted], count: Int) -> Bool {
 // A run of bytes that neither begins a code nor ends one is printed as it is.
 pub proof fn run_is_printed(output: [u8], run: [u8]) {
   require (unfinished(output) == 0 and not run.has(0x1b))
-    or (unfinished(output) >= 2 and every byte in run { is_parameter(byte) })
+    or (is_in_parameters(output) and every byte in run { is_parameter(byte) })
   claim unfinished(output + run)
     == if unfinished(output) == 0 { 0 } else { unfinished(output) + run.size }
   claim printed(output + run) == printed(output) + run

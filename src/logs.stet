@@ -75,21 +75,27 @@ fn Line.printable(self) -> Text {
   if @is_cut { text + "..." } else { text }
 }
 
-const color_numbers = ascii_set("0123456789;")
+const color_numbers = ascii_set("0123456789:;")
 
 fn without_colors(line: Str) -> Text {
   var plain = "", rest = line
-  while rest.cut_text("\u{1b}[") is (before, some(after)) {
+  while rest.cut('\u{1b}') is (before, some(after)) {
     plain.add(before)
-    if after[after.skip(0, color_numbers)..].strip_prefix("m") is some(following) {
+    if after_color(after) is some(following) {
       rest = following
     } else {
-      plain.add("\u{1b}[")
+      plain.add("\u{1b}")
       rest = after
     }
   }
 
   plain + rest
+}
+
+// `text` comes after an ESC. ESC(B counts as a color, since `tput sgr0` prints it to end one.
+fn after_color(text: Str) -> Str? {
+  numbers = text.strip_prefix("[") else return text.strip_prefix("(B")
+  numbers[numbers.skip(0, color_numbers)..].strip_prefix("m")
 }
 
 // Looks for one text. `recent` is the end of the output so far, where a match may have begun.
