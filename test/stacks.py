@@ -128,6 +128,15 @@ def test_colors_with_colons_and_tput_sgr0():
     run(services)
 
 
+def test_only_what_outstays_its_stop_timeout_had_to_be_killed():
+    services = {
+        "a": service("trap 'kill -9 $$' TERM; echo up; sleep 30 & wait"),
+        "b": service("trap '' TERM; " + STAY, stop_timeout="200ms"),
+    }
+    events = run(services)
+    assert events[-2:] == ["b had to be killed", "a stopped, by SIGKILL"], events
+
+
 test_holders_of_a_folder_restart()
 test_restarts_carry_on()
 test_a_circle_of_folders_restarts_once()
@@ -135,3 +144,4 @@ test_log_checks_pass_in_order()
 test_log_checks_around_a_probe()
 test_a_text_begins_no_word_where_the_last_one_ends()
 test_colors_with_colons_and_tput_sgr0()
+test_only_what_outstays_its_stop_timeout_had_to_be_killed()
