@@ -758,6 +758,26 @@ test "a second Ctrl-C kills what won't stop, but an echo of the first doesn't" {
   })
 }
 
+test "all that are still there at a second Ctrl-C had to be killed, whoever's turn it was" {
+  stubborn = each(0..4)
+  programs = ["check", "api", "queue", "db"]
+  with_shop(() => {
+    Exec.register(programs[stubborn], Script { ..ready_after(1s), ignores_signals: true })
+    run = start_command("orders")
+    scenarios.wait(5s)
+    for _ in 0..2 {
+      run.signal(:int)
+      scenarios.wait(1s)
+    }
+
+    expect run.wait_for_exit(1s) == 130
+    for at, subject in ["(test)", "api", "queue", "db"] {
+      ending = if at < stubborn { "stopped" } else { "had to be killed" }
+      expect events_after_signal(run.stdout()).has("{subject} {ending}")
+    }
+  })
+}
+
 test "whatever is late or fails, the test never gets an address that a service doesn't have" {
   scenarios.run(main, autostart: false, files: [("stack.json", clashing)], () => {
     for program in ["cache", "db", "hooks", "relay"] { Exec.register(program, ready_after(5ms)) }
