@@ -53,5 +53,10 @@
 - A failed test's logs include a line that began before the test, if it was added to during it.
 - A log in the report has no colors, `ESC(B` or control characters, and shows 2,000 bytes of each
   line.
+- "Had to be killed" is about the command itself, and not its children. It's also said of a service
+  that a second Ctrl-C kills before its turn to stop. A test that's past its `timeout` just "ran out
+  of time".
+- A command that dies of SIGKILL in the last 20 ms of its `stop_timeout` may be said to have had to
+  be killed, if a child or an outsider delays the news.
 - If a process that a service didn't start holds its output open, the service's death is reported
   200 ms late, and stopping it takes its whole `stop_timeout`.

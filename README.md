@@ -37,6 +37,10 @@ The log of a launch that met a port clash is always shown. Ctrl-C, SIGTERM or SI
 down in order, prints the report and ends the program by that signal. A second Ctrl-C kills
 everything at once.
 
+The timeline says `had to be killed` of a command that was still there when its `stop_timeout` ran
+out, or at a second Ctrl-C. Any other that SIGKILL ends while it's being stopped shows
+`stopped, by SIGKILL`, which may be a late death. Neither changes the exit code.
+
 ## The stack file
 It's `stack.json` unless `-f` names another, and has `services` and `tests`, each by name
 ([example](example/stack.json)). It runs any command, so trust it as you would a Makefile. Commands
@@ -170,7 +174,7 @@ The rest is only tested:
 - recognizing a clash, choosing which ports to move, and taking every port from that one pool
 - that a scratch folder is emptied after its service has gone down and before the next launch, and
   at no other time
-- noticing a death in time, leaving no process behind, and the report
+- noticing a death in time, leaving no process behind, and the report, including who had to be killed
 
 src/main.tests runs the whole program on a simulated machine, on drawn stacks too. The scripts in
 test/ use real processes, sockets and signals, and children that leave their process group.

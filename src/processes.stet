@@ -61,9 +61,18 @@ pub fn could_not_start(result: exec.RunResult) -> Bool {
   result.status is :not_runnable | :failed(_)
 }
 
-// Completes a sentence that begins with the process's name.
-pub fn describe_end(result: exec.RunResult) -> Text {
+// A child only ends with the last of its tree, but this asks about the command itself.
+pub fn has_command_ended(child: exec.ChildId) -> Bool {
+  pid = Exec.pid(child)
+  pid <= 0 or Machine.process(pid) is :failed(:missing)
+}
+
+// Completes a sentence that begins with the process's name. `has_outstayed` says that it was still
+// there when its time came to be killed.
+pub fn describe_end(result: exec.RunResult, has_outstayed: Bool = false) -> Text {
   match result.status {
+    :killed(9) if has_outstayed => "had to be killed"
+    :canceled if has_outstayed and result.stop_result is some(:killed(9)) => "had to be killed"
     :exited(code) => "exited with code {code}"
     :killed(number) => "was killed by {signal_name(number)}"
     :not_runnable => "couldn't be started (it isn't a program, and has no #! line)"
@@ -80,7 +89,6 @@ fn describe_stop(result: exec.StopResult?) -> Text {
   match result {
     some(:exited(0 | 143) | :killed(15) | :gone) | none => "stopped"
     some(:exited(code)) => "stopped, with exit code {code}"
-    some(:killed(9)) => "had to be killed"
     some(:killed(number)) => "stopped, by {signal_name(number)}"
     some(:timed_out) => "may still be running, though it was killed"
   }

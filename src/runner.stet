@@ -1,5 +1,5 @@
 // The event loop. It carries out the schedule's steps, and tells the schedule what comes of them.
-part runner_clashes
+part runner_clashes, runner_stops
 
 import children
 import exec
@@ -44,6 +44,7 @@ type Launch {
 }
 
 // `launches` has the services that are up, and `reason` explains the schedule's outcome.
+// `kill_times` says when each process that's being stopped is killed, unless it has ended by then.
 type Runner {
   plan: Plan,
   options: Options,
@@ -54,6 +55,7 @@ type Runner {
   children: children.Children<Process>,
   launches: Map<Size, Launch> = Map(),
   clashes: Map<Size, Int> = Map(),
+  kill_times: Map<Process, Duration> = Map(),
   settles_at: Duration? = none,
   interruption: Interruption? = none,
   report: Report = Report.new(),
@@ -108,15 +110,16 @@ fn Runner.run_to_end(
     step = @schedule.next()
     match step {
       :launch(at) => @launch(at)
-      :stop(at) => @children.stop(:service(at))
+      :stop(at) => @stop(:service(at), @plan.services[at].definition.stop_timeout.length)
       :run_test => @run_test()
-      :stop_test => @children.stop(:test)
+      :stop_test => @stop(:test, @plan.test.stop_timeout.length)
       :wait => {}
       :done(outcome) => return outcome
     }
 
     // The news is read between any two steps, so that neither acts on a service that has died.
     @read_news(if step is :wait { @time_to_next_deadline() } else { 0s }, answers, signals)
+    @review_stops()
     @review_starting_services()
     @begin_due_probes(ask)
     @review_test_result()
@@ -213,6 +216,10 @@ fn Runner.time_to_next_deadline(self) -> Duration {
     if launch.readiness.next_probe_time() is some(due) { deadline = min(deadline, due) }
   }
 
+  if @kill_times.any((_, time) => @now() < time) {
+    deadline = min(deadline, @now() + stop_review_time)
+  }
+
   max(deadline - @now(), 0s)
 }
 
@@ -261,14 +268,6 @@ fn Runner.attach_logs_of_starting_services(edit self) {
     if launch.readiness.is_ready() { continue }
     title = "Log of {@plan.services[at].name} ({launch.readiness.obstacle()})"
     @report.attach(title, launch.tail.excerpt())
-  }
-}
-
-fn Runner.kill_everything(edit self) {
-  newest_first = @launches.keys().sorted_by(at => -@schedule.services[at].launch)
-  for process in [Process.test] + newest_first.map(at => Process.service(at)) {
-    // This only fails for a process that has just ended, whose exit is on its way.
-    if @children.child(process) is some(child) { _ = Exec.signal(child, :kill, group: true) }
   }
 }
 
@@ -339,8 +338,7 @@ fn Runner.blame(edit self, at: Size, problem: Str) {
 }
 
 fn Runner.service_exited(edit self, at: Size, result: exec.RunResult) {
-  ending = processes.describe_end(result)
-  @note(:service(at), ending)
+  ending = @note_end(:service(at), result)
   if @has_died_of_clash(at, result) { @handle_clash(at, @suspects_after_death(at)) }
 
   stage = if processes.could_not_start(result) { "" } else { @describe_stage(at) }
@@ -357,8 +355,7 @@ fn Runner.describe_stage(self, at: Size) -> Text {
 }
 
 fn Runner.test_exited(edit self, result: exec.RunResult) {
-  ending = processes.describe_end(result)
-  @note(:test, ending)
+  ending = @note_end(:test, result)
   if @schedule.outcome is none {
     @reason = "the test {@plan.test_name} {ending}"
     @settles_at = @now() + @plan.test.settle_time.length
