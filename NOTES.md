@@ -1,17 +1,7 @@
 # Notes
 
 ## Open questions about the spec
-- **Should the takedown be able to overturn a pass?** A service that takes longer than `settle_time`
-  to die isn't counted, despite rule 4. One with 6 GB of memory that's killed as the test ends is
-  that slow, and the run passes. An odd ending in the takedown could fail the setup instead, but so
-  would a service that only crashes when it's told to stop.
-- **Should more count as a clash while a service is still running?** One that prints "address
-  already in use" and then gets ready is used as it is, so the test may reach the stranger. Moving
-  it would fail a service whose complaint is about some fixed, optional port. One that silently
-  waits for its port just runs out of time.
-- **Should a code in the middle of a word let the text begin there?** README.md says that it does,
-  so `alESC[1mready` passes a check for `ready`, though it's shown as `already`. Rule 8 is read as
-  allowing that, since a code such as `ESC[2K` often separates two messages.
+None.
 
 ## Rules that must always hold
 1. No service starts until everything it needs is ready, and the test doesn't start until every
@@ -35,8 +25,6 @@
 - A clash that's found before the launch empties the service's folder too, and restarts its holders.
 - If a service was given several folders that are to be emptied, the timeline names the one that the
   clash reached first.
-- "During the test" ends at the test's `settle_time` after it exits. A death during the takedown is
-  shown, but doesn't change the result, since the takedown may have caused it.
 - A service without ports never counts as having had a port clash. Nor does one that exits with 0
   and doesn't complain, even if something is listening on its port.
 - A clash moves just the ports that are taken if it's found before the launch, or if the service

@@ -61,6 +61,10 @@ whatever it starts is stopped with it.
 | `timeout` | test | Its time limit (none) |
 | `settle_time` | test | How long after its exit a service's death still counts (`"200ms"`) |
 
+"During the test" ends at its `settle_time`. A later death is shown, but the takedown never overturns
+a result, since it may have caused the death. A large service can take longer than 200 ms to die,
+as one with 6 GB of memory does, so it may need a longer `settle_time`.
+
 ### Placeholders
 These are filled in in `run`, the values of `env` and `files`, and a check's file or command. Write
 `{{{{` for a literal `{{`.
@@ -117,6 +121,9 @@ is each that needs a service that has clashed or is restarted, or was given its 
 and so on, even round a circle. Each restarts once for one clash, and the timeline says why. A
 folder's owner isn't restarted for its holder, and only a service's own clashes use up its
 `port_retries`.
+
+A service that complains of its port and then gets ready isn't moved, so the test may reach the
+stranger on that port. Nor is one that waits for its port silently, which just runs out of time.
 
 A probe can't tell who answers, so put a log or file check before it if the service is slow to bind.
 Otherwise a stranger on the port could pass for the service.
