@@ -46,7 +46,6 @@ pub fn LogCheck.new(texts: [Wanted]) -> LogCheck {
   claim result.texts() == texts and result.output.is_empty() and result.found() == 0
 
   search = WordSearch.new(texts)
-  proof word_search.finds_all_there_are(search)
   LogCheck { search, before_escape: search }
 }
 

@@ -66,7 +66,6 @@ pub proof fn a_colored_text_passes(
   if not change.is_empty() { a_code_prints_nothing(before + color + head, change) }
   log_rules.run_is_printed(before + color + head + change, tail)
   whole = before + color + head + change + tail
-  prove word_search.begins_at(printed(whole), code_places(whole), head + tail, printed(before).size)
   next_text_passes(before, whole, texts, passed, printed(before).size)
   log_rules.pass_stands(whole, after, texts, passed + 1)
 }

@@ -88,9 +88,7 @@ pub fn Readiness.new(
   }
 
   var checks = List<Check>(), texts = List<Wanted>()
-  for at, check in service.ready {
-    invariant texts == log_texts(service.ready[..at])
-
+  for check in service.ready {
     checks.push(match check {
       :log(text) => {
         texts.push(text)

@@ -84,7 +84,7 @@ spec fn follows_word(seen: [u8], breaks: [Int], at: Int) -> Bool {
 }
 
 // The text may begin at `start`, and is there as far as `seen` goes.
-pub spec fn begins_at(seen: [u8], breaks: [Int], wanted: [u8], start: Int) -> Bool {
+spec fn begins_at(seen: [u8], breaks: [Int], wanted: [u8], start: Int) -> Bool {
   0 <= start < seen.size
     and not (follows_word(seen, breaks, start) and is_letter_or_digit(seen[start]))
     and every at in start..min(start + wanted.size, seen.size) { seen[at] == wanted[at - start] }
