@@ -61,9 +61,9 @@ whatever it starts is stopped with it.
 | `timeout` | test | Its time limit (none) |
 | `settle_time` | test | How long after its exit a service's death still counts (`"200ms"`) |
 
-"During the test" ends at its `settle_time`. A later death is shown, but the takedown never overturns
-a result, since it may have caused the death. A large service can take longer than 200 ms to die,
-as one with 6 GB of memory does, so it may need a longer `settle_time`.
+A death after the test's `settle_time` is shown, but the takedown never overturns a result, since it
+may have caused the death. A large service can take longer than 200 ms to die, as one with 6 GB of
+memory does, so it may need a longer `settle_time`.
 
 ### Placeholders
 These are filled in in `run`, the values of `env` and `files`, and a check's file or command. Write
@@ -117,9 +117,9 @@ Before the test begins, a service has had a clash if:
 - it exits with an error or is killed, and something else is listening on one of its ports.
 
 It's then moved to a new port. Every running service that was given the old address is restarted. So
-is each that needs a service that has clashed or is restarted, or was given its folder in any setting,
-and so on, even round a circle. Each restarts once for one clash, and the timeline says why. A
-folder's owner isn't restarted for its holder, and only a service's own clashes use up its
+is each that needs a service that has clashed or is restarted, or was given its folder in any
+setting, and so on, even round a circle. Each restarts once for one clash, and the timeline says
+why. A folder's owner isn't restarted for its holder, and only a service's own clashes use up its
 `port_retries`.
 
 A service that complains of its port and then gets ready isn't moved, so the test may reach the
@@ -153,8 +153,8 @@ on the schedule's word, and to drop a probe's answer if another launch asked for
 These are proved of the plan (src/plan.stet), for any stack file that's accepted:
 - It has every service that the test needs or mentions, however indirectly, and no other.
 - The schedule is told of each service's needs, and of exactly the ports that are its own or that it
-  mentions, and the folders that it's given, whether in `run`, `env`, `files` or a check. A port that
-  a setting doesn't mention can't affect how it's filled in (src/template.stet).
+  mentions, and the folders that it's given, whether in `run`, `env`, `files` or a check. A port
+  that a setting doesn't mention can't affect how it's filled in (src/template.stet).
 
 These are proved of a launch's checks (src/readiness.stet), which start from nothing:
 - Once its turn has come, a log check passes exactly when the output that it was handed meets the
@@ -181,7 +181,7 @@ The rest is only tested:
 - recognizing a clash, choosing which ports to move, and taking every port from that one pool
 - that a scratch folder is emptied after its service has gone down and before the next launch, and
   at no other time
-- noticing a death in time, leaving no process behind, and the report, including who had to be killed
+- noticing a death in time, leaving no process behind, and the report, with who had to be killed
 
 src/main.tests runs the whole program on a simulated machine, on drawn stacks too. The scripts in
 test/ use real processes, sockets and signals, and children that leave their process group.
