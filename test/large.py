@@ -45,6 +45,38 @@ def test_many_services(count):
     assert has_tested and not up
 
 
+def test_ring_of_folders(count):
+    """Each service is given the next one's folder, so the last one's clash restarts them all."""
+    last = f"s{count - 1}"
+    services = {
+        f"s{n}": {
+            "run": ["sh", "-c", "echo up; exec sleep 300", "{{s%d.dir}}" % ((n + 1) % count)],
+            "ready": [{"log": "up"}],
+        }
+        for n in range(count)
+    }
+    services[last]["run"][2] = "mkdir clashed && echo address in use && exit; echo up; sleep 300"
+    services[last].update(ports=["p"], needs=list(services)[:-1])
+    timeline = run(services, {"run": ["true"], "needs": [last]})
+
+    # Another program may really take the port, which is one more clash.
+    events = [(name, event) for _, name, event, *_ in timeline]
+    clashes = events.count((last, "port"))
+    assert clashes >= 1
+    for name in services[last]["needs"]:
+        assert events.count((name, "started")) == 1 + clashes, name
+
+
+def test_many_log_checks():
+    """The texts come backward, and only then in order."""
+    backward, forward = "seq -f 'step %g.' 10000 -1 1", "seq -f 'step %g.' 10000"
+    db = {
+        "run": ["sh", "-c", f"{backward}; sleep 0.5; touch loaded; {forward}; exec sleep 300"],
+        "ready": [{"log": f"step {n}."} for n in range(1, 10001)],
+    }
+    run({"db": db}, {"run": ["test", "-e", "loaded"], "needs": ["db"]})
+
+
 def test_flood():
     """One service never stops printing, and the other's log line ends 200 MB with no newline."""
     services = {
@@ -87,4 +119,6 @@ def test_long_lines():
 
 test_flood()
 test_long_lines()
+test_many_log_checks()
+test_ring_of_folders(int(os.environ.get("SERVICES", 200)))
 test_many_services(int(os.environ.get("SERVICES", 200)))
