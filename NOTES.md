@@ -6,11 +6,11 @@ None.
 ## Rules that must always hold
 1. No service starts until everything it needs is ready, and the test doesn't start until every
    service is.
-2. Only the services that my test needs are started.
+2. Only the services and jobs that my test needs are started.
 3. My test never runs while a service holds an address that has since changed.
 4. If a service dies during my test, I'm told that the setup failed, whatever the test says.
-5. Services stop in the reverse of the order that they started in, so none loses something that it
-   needs while it's running.
+5. Services and running jobs stop in the reverse of the order that they started in, so none loses
+   something that it needs while it's running.
 6. "Ready" is about this launch: an old file, an old log line or one lucky probe doesn't count.
 7. Nothing is left running afterward, however the run ends.
 8. A service is never counted as ready because my text begins inside another word.
@@ -18,6 +18,10 @@ None.
    those checks, with or without colors.
 10. My test never runs while a service holds a folder that has been emptied since its launch.
 11. A service is never ready until it has printed my log checks' texts in their order.
+12. Neither my test nor anything that needs a job starts until that job is done.
+13. My test never runs unless each job's latest run had the current addresses, and began after the
+    latest launch of all that it needs and the latest emptying of each folder that it was given.
+14. No job runs twice unless a port clash reached it.
 
 ## Other rules
 - Being given a service's address doesn't mean waiting for it. A mention brings it into the stack,
@@ -38,7 +42,8 @@ None.
 - While the output ends in what may still become a terminal code, such as `ESC[12` or `ESC(`, a log
   check doesn't count that part. It does once a later byte shows that it wasn't one.
 - A complaint about a port counts even inside a word, and terminal codes in it aren't skipped.
-- A failed test's logs include a line that began before the test, if it was added to during it.
+- The logs from during a failed test or job include a line that began before it, if the line was
+  added to during it.
 - A log in the report has no colors, `ESC(B` or control characters, and shows 2,000 bytes of each
   line.
 - "Had to be killed" is about the command itself, and not its children. It's also said of a service
@@ -48,3 +53,14 @@ None.
   be killed, if a child or an outsider delays the news.
 - If a process that a service didn't start holds its output open, the service's death is reported
   200 ms late, and stopping it takes its whole `stop_timeout`.
+- What a job leaves running is killed as soon as its command exits, with no SIGTERM first. Its
+  `timeout` is about the command itself.
+- A job fails the moment that its `timeout` is up, and is then stopped in its turn in the takedown.
+  Its log, and those of the services that it needs, go on until it has ended.
+- A job that a clash has reached is never called done, and can't fail or run out of time, even while
+  it waits for its turn to stop.
+- A job that fails before a clash is noticed has failed, even if the clash was the cause. If both
+  are noticed at once, the clash comes first, and so does a service's death.
+- A job that ends by itself during the takedown is shown in the timeline, and changes no outcome.
+- SIGTERM and SIGHUP show the running jobs' logs, as Ctrl-C does.
+- A job's first run finds whatever others have already put in its folder.
