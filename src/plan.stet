@@ -5,11 +5,11 @@ import ./reach
 import ./schedule { Schedule }
 import ./template { Endpoint, Template }
 
-// `needs` has positions in the plan's list of services.
-pub data Service { name: Text, needs: List<Size>, definition: config.Service }
+// `needs` has positions in the plan's list of members.
+pub data Member { name: Text, needs: List<Size>, definition: config.Service }
 
-// Each service comes after all those that it needs.
-pub data Plan { services: List<Service>, test_name: Text, test: config.Test }
+// Each member comes after all those that it needs.
+pub data Plan { members: List<Member>, test_name: Text, test: config.Test }
 
 // To use a service is to need it, or to mention its address or its folder.
 spec fn test_uses(test: config.Test, name: Text) -> Bool {
@@ -34,9 +34,9 @@ spec fn is_enough(stack: Stack, test: config.Test, names: Set<Text>) -> Bool {
     }
 }
 
-spec fn Plan.has_needs_of(self, service: Service) -> Bool {
-  service.needs.size == service.definition.needs.size and every at, need in service.needs {
-    need < @services.size and @services[need].name == service.definition.needs[at]
+spec fn Plan.has_needs_of(self, member: Member) -> Bool {
+  member.needs.size == member.definition.needs.size and every at, need in member.needs {
+    need < @members.size and @members[need].name == member.definition.needs[at]
   }
 }
 
@@ -48,22 +48,22 @@ pub fn for_test(stack: Stack, test_name: Str) -> Plan {
   }
 
   claim if succeeds {
-    every service in result.services {
-      stack.services.get(service.name) is some(definition)
-        and identical(service.definition, definition)
+    every member in result.members {
+      stack.services.get(member.name) is some(definition)
+        and identical(member.definition, definition)
     }
   }
 
   claim if succeeds {
-    every service in result.services { result.has_needs_of(service) }
+    every member in result.members { result.has_needs_of(member) }
   }
 
   // Nothing that the test uses is left out, however indirectly it's used.
   claim if succeeds {
     every name: Text {
       if test_uses(result.test, name)
-          or any user in result.services { service_uses(user.definition, name) } {
-        any service in result.services { service.name == name }
+          or any user in result.members { service_uses(user.definition, name) } {
+        any member in result.members { member.name == name }
       }
     }
   }
@@ -72,7 +72,7 @@ pub fn for_test(stack: Stack, test_name: Str) -> Plan {
   claim if succeeds {
     every names: Set<Text> {
       if is_enough(stack, result.test, names) {
-        every service in result.services { names.has(service.name) }
+        every member in result.members { names.has(member.name) }
       }
     }
   }
@@ -87,12 +87,12 @@ pub fn for_test(stack: Stack, test_name: Str) -> Plan {
   picked = pick(stack, test)
   names = order.filter(name => picked.has(name))
   positions = positions_of(names)
-  services = names.map(name => {
+  members = names.map(name => {
     definition = stack.services[name]
-    Service { name, needs: definition.needs.map(need => positions[need]), definition }
+    Member { name, needs: definition.needs.map(need => positions[need]), definition }
   })
 
-  Plan { services, test_name, test }
+  Plan { members, test_name, test }
 }
 
 // An address or a folder is of no use without its service, so a mention brings that in too.
@@ -150,35 +150,35 @@ fn mentioned_folders(templates: [Template]) -> List<Text> {
   templates.flat_map(each => each.parts.filter_map(part => part.folder_owner()))
 }
 
-spec fn Service.holds_folder_of(self, owner: Text) -> Bool {
+spec fn Member.holds_folder_of(self, owner: Text) -> Bool {
   any each: Template {
     @definition.has_template(each) and each.gives_folder_of(owner)
   }
 }
 
-spec fn Service.depends_on(self, endpoint: Endpoint) -> Bool {
+spec fn Member.depends_on(self, endpoint: Endpoint) -> Bool {
   (endpoint.service == @name and any port in @definition.ports { port == endpoint.port })
     or any each: Template { @definition.has_template(each) and each.mentions(endpoint) }
 }
 
 pub fn Plan.to_schedule(self, take ports: schedule.Ports) -> Schedule {
-  // The schedule is told of every need, and of exactly the ports that each service depends on.
-  claim result.services.size == @services.size and every at, service in @services {
-    result.services[at].needs == service.needs and every endpoint: Endpoint {
-      result.services[at].mentions.has(endpoint) == service.depends_on(endpoint)
+  // The schedule is told of every need, and of exactly the ports that each member depends on.
+  claim result.services.size == @members.size and every at, member in @members {
+    result.services[at].needs == member.needs and every endpoint: Endpoint {
+      result.services[at].mentions.has(endpoint) == member.depends_on(endpoint)
     }
   }
 
-  // It's also told of exactly the folders that each service is given.
-  claim result.services.size == @services.size and every at, service in @services {
-    every place, owner in @services {
-      result.services[at].folders.has(place) == service.holds_folder_of(owner.name)
+  // It's also told of exactly the folders that each member is given.
+  claim result.services.size == @members.size and every at, member in @members {
+    every place, owner in @members {
+      result.services[at].folders.has(place) == member.holds_folder_of(owner.name)
     }
   }
 
   claim identical(result.ports, ports)
 
-  services = @services.map(each => schedule.Service {
+  services = @members.map(each => schedule.Service {
     needs: each.needs,
     mentions: each.mentions(),
     folders: @folders_given_to(each),
@@ -188,26 +188,26 @@ pub fn Plan.to_schedule(self, take ports: schedule.Ports) -> Schedule {
 }
 
 // Returns the owners' positions.
-fn Plan.folders_given_to(self, service: Service) -> List<Size> {
-  claim every at, owner in @services { result.has(at) == service.holds_folder_of(owner.name) }
+fn Plan.folders_given_to(self, member: Member) -> List<Size> {
+  claim every at, owner in @members { result.has(at) == member.holds_folder_of(owner.name) }
 
-  owners = mentioned_folders(service.definition.templates())
+  owners = mentioned_folders(member.definition.templates())
   var positions = List<Size>()
-  for at, other in @services {
+  for at, other in @members {
     if owners.has(other.name) { positions.push(at) }
   }
 
   positions
 }
 
-// All the ports that the service's settings and checks depend on.
-fn Service.mentions(self) -> List<Endpoint> {
+// All the ports that the member's settings and checks depend on.
+fn Member.mentions(self) -> List<Endpoint> {
   claim every endpoint: Endpoint { result.has(endpoint) == @depends_on(endpoint) }
 
   @own_endpoints() + mentioned_endpoints(@definition.templates())
 }
 
-pub fn Service.own_endpoints(self) -> List<Endpoint> {
+pub fn Member.own_endpoints(self) -> List<Endpoint> {
   @definition.ports.map(port => Endpoint { service: @name, port })
 }
 
@@ -306,13 +306,13 @@ fn positions_of(names: [Text]) -> Map<Text, Size> {
   positions
 }
 
-// One line for each service, and then one for the test.
+// One line for each member, and then one for the test.
 pub fn Plan.describe(self) -> Text {
   var text = ""
-  for service in @services {
-    needs = service.definition.needs
+  for member in @members {
+    needs = member.definition.needs
     after = if needs.is_empty() { "" } else { " after {needs.join(", ")}" }
-    text.add("start {service.name}{after}\n")
+    text.add("start {member.name}{after}\n")
   }
 
   text + "run the test {@test_name}\n"

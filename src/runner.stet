@@ -77,12 +77,12 @@ pub fn run(chosen: Plan, options: Options, signals: SignalQueue) -> Result {
 
 fn Runner.new(chosen: Plan, options: Options, scratch_folder: Path) -> Runner {
   var pool = ports.Pool.new(), assigned = Map<Endpoint, Int>()
-  for service in chosen.services {
-    for endpoint in service.own_endpoints() { assigned[endpoint] = pool.next() }
+  for member in chosen.members {
+    for endpoint in member.own_endpoints() { assigned[endpoint] = pool.next() }
   }
 
   Runner {
-    scratch: Scratch.create(scratch_folder, chosen.services.map(service => service.name)),
+    scratch: Scratch.create(scratch_folder, chosen.members.map(member => member.name)),
     pool,
     schedule: chosen.to_schedule(assigned),
     plan: chosen,
@@ -110,7 +110,7 @@ fn Runner.run_to_end(
     step = @schedule.next()
     match step {
       :launch(at) => @launch(at)
-      :stop(at) => @stop(:service(at), @plan.services[at].definition.stop_timeout.length)
+      :stop(at) => @stop(:service(at), @plan.members[at].definition.stop_timeout.length)
       :run_test => @run_test()
       :stop_test => @stop(:test, @plan.test.stop_timeout.length)
       :wait => {}
@@ -129,7 +129,7 @@ fn Runner.run_to_end(
 fn Runner.now(self) -> Duration { Clock.monotonic() - @began }
 
 fn Runner.note(edit self, process: Process, event: Str) {
-  subject = if process is :service(at) { @plan.services[at].name } else { "(test)" }
+  subject = if process is :service(at) { @plan.members[at].name } else { "(test)" }
   @report.note(@now(), subject, event)
 }
 
@@ -149,7 +149,7 @@ fn Runner.adopt(
 
 fn Runner.describe_ports(self, process: Process) -> Text {
   :service(at) = process else return ""
-  own = @plan.services[at].own_endpoints()
+  own = @plan.members[at].own_endpoints()
     .map(endpoint => "{endpoint.port}={@schedule.ports[endpoint]}")
   if own.is_empty() { "" } else { " with {own.join(" ")}" }
 }
@@ -162,11 +162,11 @@ fn Runner.launch(edit self, at: Size) {
   taken = @taken_ports(at)
   if not taken.is_empty() {
     @handle_clash(at, taken)
-    @scratch.mark_stale(@plan.services[at].name)
+    @scratch.mark_stale(@plan.members[at].name)
     return @schedule.service_exited(at)
   }
 
-  plan.Service { name, definition, .. } = @plan.services[at]
+  plan.Member { name, definition, .. } = @plan.members[at]
   values = @values(@schedule.services[at].given)
   files = definition.files.map((file, contents) => ("{file}", contents.fill(values)))
   @scratch.prepare(name, files) catch e { return @abandon_launch(at, "{e.unquoted()}") }
@@ -205,7 +205,7 @@ fn Runner.is_starting(self, at: Size) -> Bool {
 fn Runner.starting_services(self) -> List<Size> { @launches.keys().filter(at => @is_starting(at)) }
 
 fn Runner.start_deadline(self, at: Size) -> Duration {
-  @launches[at].began + @plan.services[at].definition.start_timeout.length
+  @launches[at].began + @plan.members[at].definition.start_timeout.length
 }
 
 fn Runner.time_to_next_deadline(self) -> Duration {
@@ -266,7 +266,7 @@ fn Runner.attach_logs_of_starting_services(edit self) {
   for at in @starting_services().sorted() {
     launch = @launches[at]
     if launch.readiness.is_ready() { continue }
-    title = "Log of {@plan.services[at].name} ({launch.readiness.obstacle()})"
+    title = "Log of {@plan.members[at].name} ({launch.readiness.obstacle()})"
     @report.attach(title, launch.tail.excerpt())
   }
 }
@@ -319,8 +319,8 @@ fn Runner.review_starting_services(edit self) {
 
 fn Runner.start_timed_out(edit self, at: Size) {
   // The service is still running, so its own listeners can't be told from a stranger's.
-  if @has_complained(at) { return @handle_clash(at, @plan.services[at].own_endpoints()) }
-  limit = @plan.services[at].definition.start_timeout
+  if @has_complained(at) { return @handle_clash(at, @plan.members[at].own_endpoints()) }
+  limit = @plan.members[at].definition.start_timeout
   @give_up_on(at, "wasn't ready within {limit} ({@launches[at].readiness.obstacle()})")
 }
 
@@ -332,7 +332,7 @@ fn Runner.give_up_on(edit self, at: Size, problem: Str) {
 
 // Records that this service is why the setup has failed.
 fn Runner.blame(edit self, at: Size, problem: Str) {
-  name = @plan.services[at].name
+  name = @plan.members[at].name
   @reason = "{name} {problem}"
   if @launches.get(at) is some(launch) { @report.attach("Log of {name}", launch.tail.excerpt()) }
 }
@@ -346,7 +346,7 @@ fn Runner.service_exited(edit self, at: Size, result: exec.RunResult) {
   @schedule.service_exited(at)
   if was_undecided and @schedule.outcome is not none { @blame(at, ending + stage) }
   @launches.swap_remove(at)
-  @scratch.mark_stale(@plan.services[at].name)
+  @scratch.mark_stale(@plan.members[at].name)
 }
 
 fn Runner.describe_stage(self, at: Size) -> Text {
@@ -384,7 +384,7 @@ fn Runner.has_ended(self, at: Size) -> Bool {
 }
 
 fn Runner.attach_logs_of_test(edit self) {
-  for at, service in @plan.services {
+  for at, service in @plan.members {
     excerpt = @launches[at].tail.excerpt_since_mark()
     if not excerpt.lines.is_empty() {
       @report.attach("Log of {service.name} during the test", excerpt)

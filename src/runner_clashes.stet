@@ -2,11 +2,11 @@
 part of runner
 
 fn Runner.taken_ports(self, at: Size) -> List<Endpoint> {
-  @plan.services[at].own_endpoints().filter(endpoint => ports.is_taken(@schedule.ports[endpoint]))
+  @plan.members[at].own_endpoints().filter(endpoint => ports.is_taken(@schedule.ports[endpoint]))
 }
 
 fn Runner.has_complained(self, at: Size) -> Bool {
-  @launches[at].complaint.is_found() and not @plan.services[at].definition.ports.is_empty()
+  @launches[at].complaint.is_found() and not @plan.members[at].definition.ports.is_empty()
 }
 
 // Even a service that seemed ready may die of a clash, if its probes reached the port's other user.
@@ -28,13 +28,13 @@ fn Runner.has_listener_on(self, endpoints: [Endpoint]) -> Bool {
 // there's no telling which port clashed.
 fn Runner.suspects_after_death(self, at: Size) -> List<Endpoint> {
   taken = @taken_ports(at)
-  if @has_listener_on(taken) { taken } else { @plan.services[at].own_endpoints() }
+  if @has_listener_on(taken) { taken } else { @plan.members[at].own_endpoints() }
 }
 
 // `suspects` has each port that may be the one that clashed, and they all move.
 fn Runner.handle_clash(edit self, at: Size, suspects: [Endpoint]) {
   @clashes.increment(at)
-  if @clashes[at] > @plan.services[at].definition.port_retries {
+  if @clashes[at] > @plan.members[at].definition.port_retries {
     return @give_up_on(at, "gave up after {@clashes[at].with_noun("port clash", "port clashes")}")
   }
 
@@ -46,7 +46,7 @@ fn Runner.handle_clash(edit self, at: Size, suspects: [Endpoint]) {
     moved.map((endpoint, port) => "{endpoint.port} from {@schedule.ports[endpoint]} to {port}")
   @note(:service(at), "port clash: moving {moves.join(", ")}")
   if @launches.get(at) is some(launch) {
-    @report.attach("Log of {@plan.services[at].name} before its port clash", launch.tail.excerpt())
+    @report.attach("Log of {@plan.members[at].name} before its port clash", launch.tail.excerpt())
   }
 
   outdated = @schedule.service_clashed(at, moved)
@@ -70,10 +70,10 @@ fn Runner.why_outdated(self, at: Size, moved: schedule.Ports, outdated: [Size]) 
   }
 
   if service.needs.first_where(need => outdated.has(need)) is some(lost) {
-    return "it needs {@plan.services[lost].name}"
+    return "it needs {@plan.members[lost].name}"
   }
 
   owner = outdated.first_where(other => service.folders.has(other))
     else panic("a service is only outdated by an address, a need or a folder")
-  "it was given the folder of {@plan.services[owner].name}"
+  "it was given the folder of {@plan.members[owner].name}"
 }
