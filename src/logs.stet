@@ -8,14 +8,17 @@ const max_line_bytes = 2000
 // `time` is when the line began, counted from the start of the run.
 data Line { time: Duration, bytes: List<u8> = [], is_cut: Bool = false }
 
-// Both counts include the lines that were dropped. The last line may be unfinished.
+// Both counts include what was dropped. The last line may be unfinished.
 pub type Tail {
   max_lines: Int,
   lines: Deque<Line> = Deque(),
   is_in_line: Bool = false,
   line_count: Size = 0,
-  lines_since_mark: Size = 0,
+  byte_count: Size = 0,
 }
+
+// A place in the output. `ended_lines` leaves out a line that was unfinished there.
+pub type Mark { ended_lines: Size, byte_count: Size }
 
 // `omitted` counts the lines before these.
 pub data Excerpt { omitted: Int, lines: List<(Duration, Text)> }
@@ -27,12 +30,12 @@ pub fn Tail.new(max_lines: Int) -> Tail {
 }
 
 pub fn Tail.add(edit self, chunk: [u8], time: Duration) {
+  @byte_count += chunk.size
   var rest = chunk
   while not rest.is_empty() {
     if not @is_in_line { @begin_line(time) }
     (piece, after) = rest.cut('\n')
     @lines[@lines.size - 1].extend(piece)
-    @lines_since_mark = max(@lines_since_mark, 1)  // This line may have begun before the mark.
     @is_in_line = after is none
     rest = after else break
   }
@@ -42,7 +45,6 @@ fn Tail.begin_line(edit self, time: Duration) {
   if @lines.size == @max_lines { _ = @lines.pop_front() }
   @lines.push_back(Line { time })
   @line_count += 1
-  @lines_since_mark += 1
 }
 
 fn Line.extend(edit self, piece: [u8]) {
@@ -51,12 +53,16 @@ fn Line.extend(edit self, piece: [u8]) {
   if piece.size > room { @is_cut = true }
 }
 
-pub fn Tail.mark(edit self) { @lines_since_mark = 0 }
+pub fn Tail.mark(self) -> Mark {
+  Mark { ended_lines: @line_count - Int(@is_in_line), byte_count: @byte_count }
+}
 
 pub fn Tail.excerpt(self) -> Excerpt { @last_lines(@line_count) }
 
-// Returns the lines that have been added to since `mark` was called.
-pub fn Tail.excerpt_since_mark(self) -> Excerpt { @last_lines(@lines_since_mark) }
+// Returns the lines that have been added to since this tail gave the mark.
+pub fn Tail.excerpt_since(self, mark: Mark) -> Excerpt {
+  @last_lines(if @byte_count == mark.byte_count { 0 } else { @line_count - mark.ended_lines })
+}
 
 fn Tail.last_lines(self, wanted: Size) -> Excerpt {
   shown = min(wanted, @lines.size)

@@ -10,12 +10,11 @@ test "a line has the time when it began, and an unfinished one is kept" {
   var tail = Tail.new(2)
   tail.add("one\ntw", 1s)
   tail.add("o\n", 2s)
-  tail.mark()
+  mark = tail.mark()
   tail.add("three", 2s)
   expect tail.excerpt() == Excerpt { omitted: 1, lines: [(1s, "two"), (2s, "three")] }
-  expect tail.excerpt_since_mark() == Excerpt { omitted: 0, lines: [(2s, "three")] }
-  tail.mark()
-  expect tail.excerpt_since_mark() == Excerpt { omitted: 0, lines: [] }
+  expect tail.excerpt_since(mark) == Excerpt { omitted: 0, lines: [(2s, "three")] }
+  expect tail.excerpt_since(tail.mark()) == Excerpt { omitted: 0, lines: [] }
 }
 
 test "lines are made safe to print" {
@@ -67,4 +66,23 @@ test "it doesn't matter where chunks end" (chunks: List<List<Piece>>, wanted: Li
 
   lines = whole.lines().map(line => "{line}")
   expect texts(tail.excerpt()) == lines.last_items(3) and tail.line_count == lines.size
+}
+
+test "each mark has just the lines that were added to after it" (chunks: List<List<Piece>>) {
+  var tail = Tail.new(3), marks = List<Mark>()
+  for pieces in chunks {
+    marks.push(tail.mark())
+    tail.add(joined(pieces), 0s)
+  }
+
+  for at, mark in marks {
+    earlier = chunks[..at].map(pieces => joined(pieces)).join("")
+    later = chunks[at..].map(pieces => joined(pieces)).join("")
+    unfinished = earlier.cut_last('\n').1 else earlier
+    added_to = if later.is_empty() { "" } else { unfinished + later }
+    lines = added_to.lines().map(line => "{line}")
+    excerpt = tail.excerpt_since(mark)
+    expect texts(excerpt) == lines.last_items(3)
+    expect excerpt.omitted + excerpt.lines.size == lines.size
+  }
 }

@@ -38,12 +38,15 @@ type Process = service(Size) | test
 // One launch of a service. All times are counted from the start of the run.
 type Launch {
   began: Duration,
-  tail: logs.Tail,
   readiness: Readiness,
   complaint: ports.ComplaintSearch = ports.ComplaintSearch.new(),
 }
 
-// `launches` has the services that are up, and `reason` explains the schedule's outcome.
+// Where some services' logs stood at one moment.
+type Marks = List<(Size, logs.Mark)>
+
+// `launches` has the services that are up, and `reason` explains the schedule's outcome. `tails`
+// has the end of each member's latest output, even once it has exited.
 // `kill_times` says when each process that's being stopped is killed, unless it has ended by then.
 type Runner {
   plan: Plan,
@@ -54,6 +57,8 @@ type Runner {
   schedule: Schedule,
   children: children.Children<Process>,
   launches: Map<Size, Launch> = Map(),
+  tails: Map<Size, logs.Tail> = Map(),
+  test_marks: Marks = [],
   clashes: Map<Size, Int> = Map(),
   kill_times: Map<Process, Duration> = Map(),
   settles_at: Duration? = none,
@@ -174,12 +179,8 @@ fn Runner.launch(edit self, at: Size) {
     return @abandon_launch(at, "{e.unquoted()}")
   }
 
-  @launches[at] = Launch {
-    began: @now(),
-    tail: logs.Tail.new(@options.log_lines),
-    readiness: checks,
-  }
-
+  @launches[at] = Launch { began: @now(), readiness: checks }
+  @tails[at] = logs.Tail.new(@options.log_lines)
   invocation = Invocation.new(definition.run, definition.env, values, @options.folder)
   @adopt(:service(at), processes.start_service(invocation), forever, definition.stop_timeout.length)
 }
@@ -190,7 +191,7 @@ fn Runner.abandon_launch(edit self, at: Size, cause: Str) {
 }
 
 fn Runner.run_test(edit self) {
-  for _, edit launch in @launches { launch.tail.mark() }
+  @test_marks = @mark_logs(@launches.keys())
   test = @plan.test
   started = processes.start_test(
     Invocation.new(test.run, test.env, @values(@schedule.ports), @options.folder)
@@ -266,15 +267,13 @@ fn Runner.attach_logs_of_starting_services(edit self) {
   for at in @starting_services().sorted() {
     launch = @launches[at]
     if launch.readiness.is_ready() { continue }
-    title = "Log of {@plan.members[at].name} ({launch.readiness.obstacle()})"
-    @report.attach(title, launch.tail.excerpt())
+    @attach_log(at, " ({launch.readiness.obstacle()})")
   }
 }
 
 fn Runner.service_printed(edit self, at: Size, chunk: [u8]) {
-  now = @now()
+  @tails[at].add(chunk, @now())
   edit launch = @launches[at]
-  launch.tail.add(chunk, now)
   launch.readiness.saw_output(chunk)
   if @schedule.test is :waiting { launch.complaint.add(chunk) }
 }
@@ -332,9 +331,8 @@ fn Runner.give_up_on(edit self, at: Size, problem: Str) {
 
 // Records that this service is why the setup has failed.
 fn Runner.blame(edit self, at: Size, problem: Str) {
-  name = @plan.members[at].name
-  @reason = "{name} {problem}"
-  if @launches.get(at) is some(launch) { @report.attach("Log of {name}", launch.tail.excerpt()) }
+  @reason = "{@plan.members[at].name} {problem}"
+  if @launches.has(at) { @attach_log(at) }
 }
 
 fn Runner.service_exited(edit self, at: Size, result: exec.RunResult) {
@@ -376,18 +374,27 @@ fn Runner.review_test_result(edit self) {
   }
 
   @schedule.accept_test_result()
-  if @schedule.outcome == :failed { @attach_logs_of_test() }
+  if @schedule.outcome == :failed { @attach_logs_since(@test_marks, "the test") }
 }
 
 fn Runner.has_ended(self, at: Size) -> Bool {
   Exec.has_ended(@children.child(:service(at)) else return true)
 }
 
-fn Runner.attach_logs_of_test(edit self) {
-  for at, service in @plan.members {
-    excerpt = @launches[at].tail.excerpt_since_mark()
+fn Runner.attach_log(edit self, at: Size, remark: Str = "") {
+  @report.attach("Log of {@plan.members[at].name}{remark}", @tails[at].excerpt())
+}
+
+fn Runner.mark_logs(self, services: [Size]) -> Marks {
+  services.sorted().map(at => (at, @tails[at].mark()))
+}
+
+// A service that has printed nothing since its mark is left out.
+fn Runner.attach_logs_since(edit self, marks: Marks, occasion: Str) {
+  for (at, mark) in marks {
+    excerpt = @tails[at].excerpt_since(mark)
     if not excerpt.lines.is_empty() {
-      @report.attach("Log of {service.name} during the test", excerpt)
+      @report.attach("Log of {@plan.members[at].name} during {occasion}", excerpt)
     }
   }
 }

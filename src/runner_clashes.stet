@@ -45,9 +45,7 @@ fn Runner.handle_clash(edit self, at: Size, suspects: [Endpoint]) {
   moves =
     moved.map((endpoint, port) => "{endpoint.port} from {@schedule.ports[endpoint]} to {port}")
   @note(:service(at), "port clash: moving {moves.join(", ")}")
-  if @launches.get(at) is some(launch) {
-    @report.attach("Log of {@plan.members[at].name} before its port clash", launch.tail.excerpt())
-  }
+  if @launches.has(at) { @attach_log(at, " before its port clash") }
 
   outdated = @schedule.service_clashed(at, moved)
   for other in outdated[1..].sorted() {
