@@ -19,7 +19,16 @@ pub type FileName = Text where is_file_name(it), "must be a file's name, without
 // A program and its arguments.
 pub type CommandLine = List<Template> where not it.is_empty(), "must name a program"
 
-pub data Stack is Json { services: Map<Name, Service>, tests: Map<Name, Test> }
+pub data Stack is Json {
+  services: Map<Name, Service>,
+  jobs: Map<Name, Job> = Map(),
+  tests: Map<Name, Test>,
+}
+
+// What a need or a placeholder can name.
+pub type Definition = service(Service) | job(Job)
+
+pub type Definitions = Map<Text, Definition>
 
 // `files` are written to a service's scratch folder. It's ready once it has passed the checks in
 // `ready`, in order. `stop_timeout` is its time to exit, between SIGTERM and SIGKILL, and
@@ -34,6 +43,16 @@ pub data Service is Json {
   start_timeout: Span = Span { length: 60s },
   stop_timeout: Span = Span { length: 10s },
   port_retries: Size = 3,
+}
+
+// A command that runs to its end. `timeout` is each run's limit, and the rest is as for a service.
+pub data Job is Json {
+  run: CommandLine,
+  needs: List<Name> = [],
+  env: Map<VariableName, Template> = Map(),
+  files: Map<FileName, Template> = Map(),
+  timeout: Span = Span { length: 60s },
+  stop_timeout: Span = Span { length: 10s },
 }
 
 pub type Checks = List<Check> where not it.is_empty(), "must have at least one check"
@@ -105,8 +124,67 @@ fn is_url_path(text: Str) -> Bool {
   text.starts_with("/") and text.bytes.all(b => b is '!'..='~')
 }
 
-// Whether a template is anywhere in a service's settings or checks.
-pub spec fn Service.has_template(self, template: Template) -> Bool {
+// Returns the services and then the jobs. Fails if one of each has the same name.
+pub fn Stack.definitions(self) -> Definitions {
+  claim fails == any name, _ in @jobs { @services.has(name) }
+  claim if succeeds { @has_definitions(result) }
+
+  var definitions = Map<Text, Definition>()
+  for name, service in @services { definitions[name] = :service(service) }
+  for name, job in @jobs {
+    if @services.has(name) {
+      fail Mistake { message: "{name} is both a service and a job" }
+    }
+
+    definitions[name] = :job(job)
+  }
+
+  definitions
+}
+
+// These are the file's services and jobs, each under its own name, and nothing else.
+pub spec fn Stack.has_definitions(self, definitions: Definitions) -> Bool {
+  (every name, _ in @services { definitions.has(name) })
+    and (every name, _ in @jobs { definitions.has(name) })
+    and every name, definition in definitions { @defines(name, definition) }
+}
+
+pub spec fn Stack.defines(self, name: Text, definition: Definition) -> Bool {
+  match definition {
+    :service(service) => @services.get(name) is some(written) and identical(service, written)
+    :job(job) => @jobs.get(name) is some(written) and identical(job, written)
+  }
+}
+
+pub fn Definition.needs(self) -> [Name] {
+  match self {
+    :service(service) => service.needs
+    :job(job) => job.needs
+  }
+}
+
+pub fn Definition.ports(self) -> [PortName] {
+  match self {
+    :service(service) => service.ports
+    :job(_) => []
+  }
+}
+
+// Whether a template is anywhere in the settings or checks.
+pub spec fn Definition.has_template(self, template: Template) -> Bool {
+  match self {
+    :service(service) => service.has_template(template)
+    :job(job) => job.has_template(template)
+  }
+}
+
+spec fn Job.has_template(self, template: Template) -> Bool {
+  @run.has(template)
+    or (any _, value in @env { value == template })
+    or any _, contents in @files { contents == template }
+}
+
+spec fn Service.has_template(self, template: Template) -> Bool {
   @run.has(template)
     or (any _, value in @env { value == template })
     or (any _, contents in @files { contents == template })
@@ -122,7 +200,16 @@ pub spec fn Test.has_template(self, template: Template) -> Bool {
   @run.has(template) or any _, value in @env { value == template }
 }
 
-pub fn Service.templates(self) -> List<Template> {
+pub fn Definition.templates(self) -> List<Template> {
+  claim every template: Template { result.has(template) == @has_template(template) }
+
+  match self {
+    :service(service) => service.templates()
+    :job(job) => job.run + job.env.values() + job.files.values()
+  }
+}
+
+fn Service.templates(self) -> List<Template> {
   claim every template: Template { result.has(template) == @has_template(template) }
 
   @run + @env.values() + @files.values() + @ready.flat_map(check => check.templates())

@@ -1,57 +1,55 @@
-// Checks that a stack file's parts fit together, and picks the services that one test needs.
+// Checks that a stack file's parts fit together, and picks the services and jobs that one test
+// needs.
 import graph
-import ./config { Mistake, Stack }
+import ./config { Definition, Definitions, Mistake, Stack }
 import ./reach
 import ./schedule { Schedule }
 import ./template { Endpoint, Template }
 
-// `needs` has positions in the plan's list of members.
-pub data Member { name: Text, needs: List<Size>, definition: config.Service }
+// A service or a job. `needs` has positions in the plan's list of members.
+pub data Member { name: Text, needs: List<Size>, definition: Definition }
 
 // Each member comes after all those that it needs.
 pub data Plan { members: List<Member>, test_name: Text, test: config.Test }
 
-// To use a service is to need it, or to mention its address or its folder.
+// To use a service or a job is to need it, or to mention its address or its folder.
 spec fn test_uses(test: config.Test, name: Text) -> Bool {
   test.needs.any(need => need == name)
     or any each: Template { test.has_template(each) and each.names(name) }
 }
 
-spec fn service_uses(service: config.Service, name: Text) -> Bool {
-  service.needs.any(need => need == name)
-    or any each: Template { service.has_template(each) and each.names(name) }
+spec fn member_uses(definition: Definition, name: Text) -> Bool {
+  definition.needs().any(need => need == name)
+    or any each: Template { definition.has_template(each) and each.names(name) }
 }
 
-// These services include all that the test uses, and all that they use themselves.
-spec fn is_enough(stack: Stack, test: config.Test, names: Set<Text>) -> Bool {
+// These names include all that the test uses, and all that they use themselves.
+spec fn is_enough(definitions: Definitions, test: config.Test, names: Set<Text>) -> Bool {
   (every name: Text {
     if test_uses(test, name) { names.has(name) }
   })
-    and every user, service in stack.services {
+    and every user, definition in definitions {
       every name: Text {
-        if names.has(user) and service_uses(service, name) { names.has(name) }
+        if names.has(user) and member_uses(definition, name) { names.has(name) }
       }
     }
 }
 
 spec fn Plan.has_needs_of(self, member: Member) -> Bool {
-  member.needs.size == member.definition.needs.size and every at, need in member.needs {
-    need < @members.size and @members[need].name == member.definition.needs[at]
+  member.needs.size == member.definition.needs().size and every at, need in member.needs {
+    need < @members.size and @members[need].name == member.definition.needs()[at]
   }
 }
 
 // The whole file is checked, so that a mistake doesn't wait for the one test that meets it.
 pub fn for_test(stack: Stack, test_name: Str) -> Plan {
-  // The test and the services are the file's, and each need leads to the service of that name.
+  // The test and the members are the file's, and each need leads to the member of that name.
   claim if succeeds {
     stack.tests.get(test_name) is some(test) and identical(result.test, test)
   }
 
   claim if succeeds {
-    every member in result.members {
-      stack.services.get(member.name) is some(definition)
-        and identical(member.definition, definition)
-    }
+    every member in result.members { stack.defines(member.name, member.definition) }
   }
 
   claim if succeeds {
@@ -62,53 +60,54 @@ pub fn for_test(stack: Stack, test_name: Str) -> Plan {
   claim if succeeds {
     every name: Text {
       if test_uses(result.test, name)
-          or any user in result.members { service_uses(user.definition, name) } {
+          or any user in result.members { member_uses(user.definition, name) } {
         any member in result.members { member.name == name }
       }
     }
   }
 
-  // Only what's needed is in the plan: any set of services that's enough has all of these.
+  // Only what's needed is in the plan: any set of names that's enough has all of these.
   claim if succeeds {
     every names: Set<Text> {
-      if is_enough(stack, result.test, names) {
+      if is_enough(stack.definitions(), result.test, names) {
         every member in result.members { names.has(member.name) }
       }
     }
   }
 
-  check_names(stack)
-  order = dependency_order(stack)
+  definitions = stack.definitions()
+  check_names(definitions, stack.tests)
+  order = dependency_order(definitions)
   test = stack.tests.get(test_name) else {
     known = if stack.tests.is_empty() { "none" } else { stack.tests.keys().join(", ") }
     fail Mistake { message: "there's no test named {test_name} (the file has {known})" }
   }
 
-  picked = pick(stack, test)
+  picked = pick(definitions, test)
   names = order.filter(name => picked.has(name))
   positions = positions_of(names)
   members = names.map(name => {
-    definition = stack.services[name]
-    Member { name, needs: definition.needs.map(need => positions[need]), definition }
+    definition = definitions[name]
+    Member { name, needs: definition.needs().map(need => positions[need]), definition }
   })
 
   Plan { members, test_name, test }
 }
 
-// An address or a folder is of no use without its service, so a mention brings that in too.
-fn pick(stack: Stack, test: config.Test) -> Set<Text> {
-  claim is_enough(stack, test, result)
+// An address or a folder is of no use without its owner, so a mention brings that in too.
+fn pick(definitions: Definitions, test: config.Test) -> Set<Text> {
+  claim is_enough(definitions, test, result)
   claim every names: Set<Text> {
-    if is_enough(stack, test, names) {
+    if is_enough(definitions, test, names) {
       every name in result { names.has(name) }
     }
   }
 
   var links = Map<Text, List<Text>>()
-  for name, service in stack.services { links[name] = used_by_service(service) }
-  prove every user: Text { links.has(user) == stack.services.has(user) }
-  prove every user, service in stack.services {
-    every name: Text { links[user].has(name) == service_uses(service, name) }
+  for name, definition in definitions { links[name] = used_by_member(definition) }
+  prove every user: Text { links.has(user) == definitions.has(user) }
+  prove every user, definition in definitions {
+    every name: Text { links[user].has(name) == member_uses(definition, name) }
   }
 
   reach.follow(used_by_test(test), links)
@@ -120,10 +119,10 @@ fn used_by_test(test: config.Test) -> List<Text> {
   test.needs + mentioned_services(test.templates())
 }
 
-fn used_by_service(service: config.Service) -> List<Text> {
-  claim every name: Text { result.has(name) == service_uses(service, name) }
+fn used_by_member(definition: Definition) -> List<Text> {
+  claim every name: Text { result.has(name) == member_uses(definition, name) }
 
-  service.needs + mentioned_services(service.templates())
+  definition.needs() + mentioned_services(definition.templates())
 }
 
 fn mentioned_services(templates: [Template]) -> List<Text> {
@@ -157,7 +156,7 @@ spec fn Member.holds_folder_of(self, owner: Text) -> Bool {
 }
 
 spec fn Member.depends_on(self, endpoint: Endpoint) -> Bool {
-  (endpoint.service == @name and any port in @definition.ports { port == endpoint.port })
+  (endpoint.service == @name and any port in @definition.ports() { port == endpoint.port })
     or any each: Template { @definition.has_template(each) and each.mentions(endpoint) }
 }
 
@@ -207,34 +206,40 @@ fn Member.mentions(self) -> List<Endpoint> {
   @own_endpoints() + mentioned_endpoints(@definition.templates())
 }
 
-pub fn Member.own_endpoints(self) -> List<Endpoint> {
-  @definition.ports.map(port => Endpoint { service: @name, port })
+pub fn Member.service(self) -> read config.Service {
+  :service(service) = @definition else panic("only a service is asked for a service's settings")
+  service
 }
 
-fn check_names(stack: Stack) {
+pub fn Member.own_endpoints(self) -> List<Endpoint> {
+  @definition.ports().map(port => Endpoint { service: @name, port })
+}
+
+fn check_names(definitions: Definitions, tests: Map<config.Name, config.Test>) {
   claim if succeeds {
-    every _, service in stack.services {
+    every _, definition in definitions {
       every name: Text {
-        if service_uses(service, name) { stack.services.has(name) }
+        if member_uses(definition, name) { definitions.has(name) }
       }
     }
   }
 
   claim if succeeds {
-    every _, test in stack.tests {
+    every _, test in tests {
       every name: Text {
-        if test_uses(test, name) { stack.services.has(name) }
+        if test_uses(test, name) { definitions.has(name) }
       }
     }
   }
 
-  for name, service in stack.services {
-    check_references(stack, "service {name}", service.needs, service.templates())
-    check_ports(name, service)
+  for name, definition in definitions {
+    owner = if definition is :job(_) { "job {name}" } else { "service {name}" }
+    check_references(definitions, owner, definition.needs(), definition.templates())
+    if definition is :service(service) { check_ports(name, service) }
   }
 
-  for name, test in stack.tests {
-    check_references(stack, "test {name}", test.needs, test.templates())
+  for name, test in tests {
+    check_references(definitions, "test {name}", test.needs, test.templates())
   }
 }
 
@@ -250,49 +255,60 @@ fn check_ports(name: Str, service: config.Service) {
   }
 }
 
-fn check_references(stack: Stack, owner: Str, needs: [config.Name], templates: [Template]) {
+fn check_references(
+  definitions: Definitions,
+  owner: Str,
+  needs: [config.Name],
+  templates: [Template],
+) {
   claim if succeeds {
     every name: Text {
       if needs.any(need => need == name) or any each in templates { each.names(name) } {
-        stack.services.has(name)
+        definitions.has(name)
       }
     }
   }
 
   for need in needs {
-    if not stack.services.has(need) {
-      fail Mistake { message: "{owner} needs {need}, which isn't a service" }
+    if not definitions.has(need) {
+      fail Mistake { message: "{owner} needs {need}, which isn't {kinds_in(definitions)}" }
     }
   }
 
   for name in mentioned_services(templates) {
-    if not stack.services.has(name) {
-      fail Mistake { message: "{owner} mentions {name}, which isn't a service" }
+    if not definitions.has(name) {
+      fail Mistake { message: "{owner} mentions {name}, which isn't {kinds_in(definitions)}" }
     }
   }
 
   for endpoint in mentioned_endpoints(templates) {
     Endpoint { service, port } = endpoint
-    if not stack.services[service].ports.any(name => name == port) {
+    if not definitions[service].ports().any(name => name == port) {
       fail Mistake { message: "{owner} mentions {service}.{port}, which isn't a port of {service}" }
     }
   }
 }
 
-fn dependency_order(stack: Stack) -> List<Text> {
+fn kinds_in(definitions: Definitions) -> Str {
+  if definitions.any((_, each) => each is :job(_)) { "a service or a job" } else { "a service" }
+}
+
+fn dependency_order(definitions: Definitions) -> List<Text> {
   claim if succeeds {
-    every name, _ in stack.services { result.has(name) }
+    every name, _ in definitions { result.has(name) }
   }
 
-  names: List<Text> = stack.services.keys()
+  names = definitions.keys()
   positions = positions_of(names)
   needs = graph.Graph.of(names, (edges, name) => {
-    for need in stack.services[name].needs { edges.add(positions[need]) }
+    for need in definitions[name].needs() { edges.add(positions[need]) }
   })
 
   order = needs.reverse_toposort() catch cycle {
-    circle = (cycle.nodes + [cycle.nodes[0]]).map(at => names[Int(at)]).join(" needs ")
-    fail Mistake { message: "services can't wait for each other: {circle}" }
+    circle = (cycle.nodes + [cycle.nodes[0]]).map(at => names[Int(at)])
+    has_job = circle.any(name => definitions[name] is :job(_))
+    kinds = if has_job { "services and jobs" } else { "services" }
+    fail Mistake { message: "{kinds} can't wait for each other: {circle.join(" needs ")}" }
   }
 
   order.map(at => names[Int(at)])
@@ -310,9 +326,10 @@ fn positions_of(names: [Text]) -> Map<Text, Size> {
 pub fn Plan.describe(self) -> Text {
   var text = ""
   for member in @members {
-    needs = member.definition.needs
+    needs = member.definition.needs()
     after = if needs.is_empty() { "" } else { " after {needs.join(", ")}" }
-    text.add("start {member.name}{after}\n")
+    action = if member.definition is :job(_) { "run the job" } else { "start" }
+    text.add("{action} {member.name}{after}\n")
   }
 
   text + "run the test {@test_name}\n"

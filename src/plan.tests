@@ -86,7 +86,7 @@ test "the plan has just what the test leads to" (links: List<(Node, Node)>, want
 
   for position, service in plan.members {
     expect service.needs.all(need => need < position)
-    expect service.needs.map(need => plan.members[need].name) == service.definition.needs
+    expect service.needs.map(need => plan.members[need].name) == service.definition.needs()
   }
 }
 
@@ -110,4 +110,76 @@ test "mentions are followed from any setting, round any circle, but not from lit
   source = `{"services": {` + entries.join(", ") + `}, "tests": {"t": ` + entry("a") + "}}"
   others = if mention is :escaped | :log_text { "" } else { "start b\nstart c\n" }
   expect planned(source) == "start a\n{others}run the test t\n"
+}
+
+// create fills db's folder, and migrate is given certs's.
+const with_jobs = `
+  {
+    "jobs": {
+      "migrate": {"run": ["x", "{{certs.dir}}"], "needs": ["db"]},
+      "create": {"run": ["x", "{{db.dir}}"]},
+      "certs": {"run": ["x"]},
+      "unused": {"run": ["x"]}
+    },
+    "services": {
+      "api": {"run": ["x"], "needs": ["migrate"], "ready": [{"log": "up"}]},
+      "db": {"run": ["x"], "needs": ["create"], "ports": ["sql"], "ready": [{"log": "up"}]}
+    },
+    "tests": {"t": {"run": ["x"], "needs": ["api"]}}
+  }
+  `
+
+test "a job comes after what it needs, and is only picked by a need or a mention" {
+  expect planned(with_jobs) == """
+    run the job create
+    start db after create
+    run the job migrate after db
+    start api after migrate
+    run the job certs
+    run the test t
+
+    """
+}
+
+test "a mention in any of a job's settings brings a service in, but the job doesn't wait for it" {
+  settings = each(
+    `"run": ["x", "{{db.dir}}"]`,
+    `"run": ["x"], "env": {"A": "{{db.sql}}"}`,
+    `"run": ["x"], "files": {"a": "{{db.sql.port}}"}`,
+  )
+  source =
+    with_jobs.replace(`"run": ["x", "{{db.dir}}"]`, settings).replace(`["api"]`, `["create"]`)
+  expect planned(source) == "run the job create\nstart db after create\nrun the test t\n"
+}
+
+test "a mistake is reported even in a job that the test doesn't need" {
+  (job, message) = each(
+    (`"db": {"run": ["x"]}`, "db is both a service and a job"),
+    (`"a": {"run": ["x"], "needs": ["b"]}`, "job a needs b, which isn't a service or a job"),
+    (`"a": {"run": ["{{b.dir}}"]}`, "job a mentions b, which isn't a service or a job"),
+    (`"a": {"run": ["{{certs.p}}"]}`, "job a mentions certs.p, which isn't a port of certs"),
+    (
+      `"a": {"run": ["x"], "needs": ["a"]}`,
+      "services and jobs can't wait for each other: a needs a",
+    ),
+    (`"a": {"run": []}`, "line 6: jobs.a.run: must name a program"),
+  )
+  expect planned(with_jobs.replace(`"unused": {"run": ["x"]}`, job)) == message
+}
+
+test "a circle through jobs is reported with its names" {
+  expect planned(with_jobs.replace(`"create": {`, `"create": {"needs": ["migrate"], `))
+    == "services and jobs can't wait for each other: migrate needs db needs create needs migrate"
+}
+
+test "a job has no ports or checks" {
+  (name, value) = each(
+    ("ports", `["p"]`),
+    ("port_retries", "1"),
+    ("ready", `[{"log": "up"}]`),
+    ("start_timeout", `"1s"`),
+  )
+  source = with_jobs.replace(`"certs": {`, `"certs": {` + "\"{name}\": {value}, ")
+  refusal = "line 5: jobs.certs.{name}: the name at column 15 isn't allowed here"
+  expect planned(source).starts_with(refusal)
 }

@@ -115,7 +115,7 @@ fn Runner.run_to_end(
     step = @schedule.next()
     match step {
       :launch(at) => @launch(at)
-      :stop(at) => @stop(:service(at), @plan.members[at].definition.stop_timeout.length)
+      :stop(at) => @stop(:service(at), @plan.members[at].service().stop_timeout.length)
       :run_test => @run_test()
       :stop_test => @stop(:test, @plan.test.stop_timeout.length)
       :wait => {}
@@ -171,7 +171,9 @@ fn Runner.launch(edit self, at: Size) {
     return @schedule.service_exited(at)
   }
 
-  plan.Member { name, definition, .. } = @plan.members[at]
+  name = @plan.members[at].name
+  :service(definition) =
+    @plan.members[at].definition else return @abandon_launch(at, "jobs can't be run yet")
   values = @values(@schedule.services[at].given)
   files = definition.files.map((file, contents) => ("{file}", contents.fill(values)))
   @scratch.prepare(name, files) catch e { return @abandon_launch(at, "{e.unquoted()}") }
@@ -206,7 +208,7 @@ fn Runner.is_starting(self, at: Size) -> Bool {
 fn Runner.starting_services(self) -> List<Size> { @launches.keys().filter(at => @is_starting(at)) }
 
 fn Runner.start_deadline(self, at: Size) -> Duration {
-  @launches[at].began + @plan.members[at].definition.start_timeout.length
+  @launches[at].began + @plan.members[at].service().start_timeout.length
 }
 
 fn Runner.time_to_next_deadline(self) -> Duration {
@@ -319,7 +321,7 @@ fn Runner.review_starting_services(edit self) {
 fn Runner.start_timed_out(edit self, at: Size) {
   // The service is still running, so its own listeners can't be told from a stranger's.
   if @has_complained(at) { return @handle_clash(at, @plan.members[at].own_endpoints()) }
-  limit = @plan.members[at].definition.start_timeout
+  limit = @plan.members[at].service().start_timeout
   @give_up_on(at, "wasn't ready within {limit} ({@launches[at].readiness.obstacle()})")
 }
 

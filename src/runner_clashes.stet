@@ -6,7 +6,7 @@ fn Runner.taken_ports(self, at: Size) -> List<Endpoint> {
 }
 
 fn Runner.has_complained(self, at: Size) -> Bool {
-  @launches[at].complaint.is_found() and not @plan.members[at].definition.ports.is_empty()
+  @launches[at].complaint.is_found() and not @plan.members[at].service().ports.is_empty()
 }
 
 // Even a service that seemed ready may die of a clash, if its probes reached the port's other user.
@@ -34,7 +34,7 @@ fn Runner.suspects_after_death(self, at: Size) -> List<Endpoint> {
 // `suspects` has each port that may be the one that clashed, and they all move.
 fn Runner.handle_clash(edit self, at: Size, suspects: [Endpoint]) {
   @clashes.increment(at)
-  if @clashes[at] > @plan.members[at].definition.port_retries {
+  if @clashes[at] > @plan.members[at].service().port_retries {
     return @give_up_on(at, "gave up after {@clashes[at].with_noun("port clash", "port clashes")}")
   }
 
