@@ -1162,3 +1162,144 @@ test "a clash restarts just the running services that it reaches, once each, and
     for at in 0..4 { expect calls_of("s{at}").size == launches[at] }
   })
 }
+
+// create fills db's folder, and nothing needs certs, whose folder api is given.
+const migrated = `
+  {
+    "jobs": {
+      "create": {"run": ["create", "{{db.dir}}"]},
+      "migrate": {
+        "run": ["migrate", "{{db.sql.port}}", "{{migrate.dir}}"],
+        "needs": ["db"],
+        "env": {"DB": "{{db.sql}}"},
+        "files": {"conf": "port {{db.sql.port}}"},
+        "stop_timeout": "3s"
+      },
+      "certs": {"run": ["certs", "{{certs.dir}}"]},
+      "unused": {"run": ["unused"]}
+    },
+    "services": {
+      "db": {
+        "run": ["db", "{{db.sql.port}}"],
+        "needs": ["create"],
+        "ports": ["sql"],
+        "ready": [{"log": "up"}]
+      },
+      "api": {"run": ["api", "{{certs.dir}}"], "needs": ["migrate"], "ready": [{"log": "up"}]}
+    },
+    "tests": {"t": {"run": ["check"], "needs": ["api"]}}
+  }
+  `
+
+fn working_for(time: Duration, code: Int = 0) -> Script {
+  Script { steps: [:stdout("working\n"), :sleep(time)], code }
+}
+
+// db is launched after 1s, migrate runs from 2s to 4s, and the test from 5s to 15s.
+fn with_migrated(scene: fn()) {
+  with_stack(migrated, () => {
+    Exec.only_scripts = true
+    Exec.register("create", working_for(1s))
+    Exec.register("certs", working_for(1.5s))
+    Exec.register("migrate", working_for(2s))
+    for program in ["db", "api"] { Exec.register(program, ready_after(1s)) }
+    Exec.register("check", Script { steps: [:sleep(10s)] })
+    scene()
+  })
+}
+
+test "jobs run side by side, each after what it needs, and the test waits for them all" {
+  with_migrated(() => {
+    Exec.register("certs", working_for(7.25s))
+    result = run_command("t")
+    expect result.exit_code == 0 and result.stdout.replace(calls_of("db")[0][1], "PORT") == """
+
+      Timeline
+         0.000s  create   started
+         0.000s  certs    started
+         1.000s  create   done after 1.000s
+         1.000s  db       started with sql=PORT
+         2.000s  db       ready after 1.000s: log line "up"
+         2.000s  migrate  started
+         4.000s  migrate  done after 2.000s
+         4.000s  api      started
+         5.000s  api      ready after 1.000s: log line "up"
+         7.250s  certs    done after 7.250s
+         7.250s  (test)   started
+        17.250s  (test)   exited with code 0
+        17.450s  api      stopped
+        17.450s  db       stopped
+
+      PASSED: the test t exited with code 0
+
+      """
+  })
+}
+
+test "a job's settings are filled in, and its folder outlasts it until the run ends" {
+  with_migrated(() => {
+    run = start_command("t")
+    scenarios.wait(3s)
+    [[_, port, folder]] = calls_of("migrate") else panic("one run")
+    expect Exec.start_settings[3].settings.map(each => "{each.name}={each.value}")
+      == ["DB=127.0.0.1:{calls_of("db")[0][1]}"]
+    write_file(folder + "/work", "kept")
+    scenarios.wait(5s)
+    expect read_file(folder + "/conf") == "port {port}" and read_file(folder + "/work") == "kept"
+    expect run.wait_for_exit(1m) == 0 and read_file(folder + "/work") is none
+  })
+}
+
+test "a job that doesn't exit with 0 fails the setup, and isn't retried" {
+  (script, problem) = each(
+    (working_for(1s, code: 1), "exited with code 1"),
+    (complaining, "exited with code 1"),
+    (Script { runnable: false }, "couldn't be started (it isn't a program, and has no #! line)"),
+  )
+  with_migrated(() => {
+    Exec.register_once("migrate", script)
+    expect verdict(run_command("t")) == "3 SETUP FAILED: migrate {problem}"
+    expect started() == "create certs db migrate"
+  })
+}
+
+test "a failed test's report has no job's log" {
+  with_migrated(() => {
+    Exec.register("check", Script { code: 1 })
+    result = run_command("t")
+    expect result.exit_code == 1 and not result.stdout.contains("working")
+  })
+}
+
+test "a running job is stopped in its place among the services, and then isn't done" {
+  (script, ending) = each(
+    (working_for(30s), "stopped"),
+    (Script { ..working_for(9s), ignores_signals: true }, "stopped"),
+    (Script { ..working_for(30s), ignores_signals: true }, "had to be killed"),
+  )
+  with_migrated(() => {
+    Exec.register("certs", script)
+    run = start_command("t")
+    scenarios.wait(6s)
+    run.signal(:int)
+    expect run.wait_for_exit(1m) == 130
+    expect events_after_signal(run.stdout()) == ["api stopped", "db stopped", "certs {ending}"]
+  })
+}
+
+test "a job is killed at its own stop_timeout, before db stops, or by a second Ctrl-C" {
+  (presses, time, db_ending) = each((1, "6.001s", "stopped"), (2, "4.000s", "had to be killed"))
+  with_migrated(() => {
+    Exec.register("migrate", Script { ..working_for(30s), ignores_signals: true })
+    run = start_command("t")
+    scenarios.wait(3s)
+    for _ in 0..presses {
+      run.signal(:int)
+      scenarios.wait(1s)
+    }
+
+    expect run.wait_for_exit(1m) == 130
+    expect run.stdout().contains("{time}  migrate      had to be killed\n")
+    expect run.stdout().contains("{time}  db           {db_ending}\n")
+  })
+}

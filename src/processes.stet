@@ -22,7 +22,8 @@ pub fn Invocation.new(
   }
 }
 
-// A service's two streams share a pipe, so that its log is in the order that it was written.
+// This starts a job too. The two streams share a pipe, so that the log is in the order that it was
+// written.
 pub fn start_service(invocation: Invocation) -> exec.StartResult {
   exec.start(invocation.command(), invocation.options(:pipe, :same_as_output))
 }

@@ -1,5 +1,5 @@
 // The event loop. It carries out the schedule's steps, and tells the schedule what comes of them.
-part runner_clashes, runner_stops
+part runner_clashes, runner_jobs, runner_stops
 
 import children
 import exec
@@ -7,6 +7,7 @@ import io
 import sockets { SignalQueue }
 import tasks
 import unix { SignalKind }
+import ./config
 import ./logs
 import ./plan { Plan }
 import ./ports
@@ -16,7 +17,7 @@ import ./readiness { Readiness }
 import ./report { Report }
 import ./schedule { Outcome, Schedule }
 import ./scratch { Scratch }
-import ./template { Endpoint, Values }
+import ./template { Endpoint, Template, Values }
 
 // `folder` is where commands run, and `log_lines` is how much of each log is shown.
 pub data Options { folder: Path, log_lines: Int }
@@ -33,7 +34,7 @@ const last_output_time = 200ms
 
 data Interruption { signal: SignalKind, time: Duration }
 
-type Process = service(Size) | test
+type Process = service(Size) | job(Size) | test
 
 // One launch of a service. All times are counted from the start of the run.
 type Launch {
@@ -45,9 +46,10 @@ type Launch {
 // Where some services' logs stood at one moment.
 type Marks = List<(Size, logs.Mark)>
 
-// `launches` has the services that are up, and `reason` explains the schedule's outcome. `tails`
-// has the end of each member's latest output, even once it has exited.
-// `kill_times` says when each process that's being stopped is killed, unless it has ended by then.
+// `launches` has the services that are up, and `runs` the jobs that are running. `tails` has the
+// end of each one's latest output, even once it has exited. `reason` explains the schedule's
+// outcome. `kill_times` says when each process that's being stopped is killed, unless it has ended
+// by then.
 type Runner {
   plan: Plan,
   options: Options,
@@ -57,6 +59,7 @@ type Runner {
   schedule: Schedule,
   children: children.Children<Process>,
   launches: Map<Size, Launch> = Map(),
+  runs: Map<Size, Run> = Map(),
   tails: Map<Size, logs.Tail> = Map(),
   test_marks: Marks = [],
   clashes: Map<Size, Int> = Map(),
@@ -103,7 +106,7 @@ fn Runner.run_to_end(
   answers: concurrent fn() -> List<probes.Answer>,
   signals: SignalQueue,
 ) -> Outcome {
-  // Only the schedule starts a service or the test, and ends the run.
+  // Only the schedule starts a service, a job or the test, and ends the run.
   claim before Runner.launch(_, at) { last Schedule.next returned :launch(named) and named == at }
   claim before processes.start_service(_) { last Schedule.next returned :launch(_) }
   claim before processes.start_test(_) { last Schedule.next returned :run_test }
@@ -115,7 +118,7 @@ fn Runner.run_to_end(
     step = @schedule.next()
     match step {
       :launch(at) => @launch(at)
-      :stop(at) => @stop(:service(at), @plan.members[at].service().stop_timeout.length)
+      :stop(at) => @stop_member(at)
       :run_test => @run_test()
       :stop_test => @stop(:test, @plan.test.stop_timeout.length)
       :wait => {}
@@ -133,8 +136,12 @@ fn Runner.run_to_end(
 
 fn Runner.now(self) -> Duration { Clock.monotonic() - @began }
 
+fn Runner.process_of(self, at: Size) -> Process {
+  if @plan.members[at].definition is :job(_) { :job(at) } else { :service(at) }
+}
+
 fn Runner.note(edit self, process: Process, event: Str) {
-  subject = if process is :service(at) { @plan.members[at].name } else { "(test)" }
+  subject = if process is :service(at) | :job(at) { @plan.members[at].name } else { "(test)" }
   @report.note(@now(), subject, event)
 }
 
@@ -164,6 +171,13 @@ fn Runner.values(self, known: schedule.Ports) -> Values {
 }
 
 fn Runner.launch(edit self, at: Size) {
+  match @plan.members[at].definition {
+    :service(service) => @launch_service(at, service)
+    :job(job) => @run_job(at, job)
+  }
+}
+
+fn Runner.launch_service(edit self, at: Size, definition: config.Service) {
   taken = @taken_ports(at)
   if not taken.is_empty() {
     @handle_clash(at, taken)
@@ -171,13 +185,12 @@ fn Runner.launch(edit self, at: Size) {
     return @schedule.service_exited(at)
   }
 
-  name = @plan.members[at].name
-  :service(definition) =
-    @plan.members[at].definition else return @abandon_launch(at, "jobs can't be run yet")
   values = @values(@schedule.services[at].given)
-  files = definition.files.map((file, contents) => ("{file}", contents.fill(values)))
-  @scratch.prepare(name, files) catch e { return @abandon_launch(at, "{e.unquoted()}") }
-  checks = Readiness.new(name, definition, values, @options.folder) catch e {
+  @prepare_folder(at, definition.files, values) catch e {
+    return @abandon_launch(at, "{e.unquoted()}")
+  }
+
+  checks = Readiness.new(@plan.members[at].name, definition, values, @options.folder) catch e {
     return @abandon_launch(at, "{e.unquoted()}")
   }
 
@@ -185,6 +198,16 @@ fn Runner.launch(edit self, at: Size) {
   @tails[at] = logs.Tail.new(@options.log_lines)
   invocation = Invocation.new(definition.run, definition.env, values, @options.folder)
   @adopt(:service(at), processes.start_service(invocation), forever, definition.stop_timeout.length)
+}
+
+fn Runner.prepare_folder(
+  edit self,
+  at: Size,
+  files: Map<config.FileName, Template>,
+  values: Values,
+) {
+  filled = files.map((file, contents) => ("{file}", contents.fill(values)))
+  @scratch.prepare(@plan.members[at].name, filled)
 }
 
 fn Runner.abandon_launch(edit self, at: Size, cause: Str) {
@@ -239,6 +262,8 @@ fn Runner.read_news(
     match event {
       :output(:service(at), chunk) => @service_printed(at, chunk)
       :exited(:service(at), result) => @service_exited(at, result)
+      :output(:job(at), chunk) => @tails[at].add(chunk, @now())
+      :exited(:job(at), result) => @job_exited(at, result)
       :exited(:test, result) => @test_exited(result)
       :output(:test, _) | :error(_, _) | :writable(_) => panic("there's no such pipe")
     }
@@ -326,12 +351,12 @@ fn Runner.start_timed_out(edit self, at: Size) {
 }
 
 fn Runner.give_up_on(edit self, at: Size, problem: Str) {
-  @note(:service(at), problem)
+  @note(@process_of(at), problem)
   @blame(at, problem)
   @schedule.fail_setup()
 }
 
-// Records that this service is why the setup has failed.
+// Records that this service or job is why the setup has failed.
 fn Runner.blame(edit self, at: Size, problem: Str) {
   @reason = "{@plan.members[at].name} {problem}"
   if @launches.has(at) { @attach_log(at) }

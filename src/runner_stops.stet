@@ -5,6 +5,13 @@ part of runner
 // until they're killed. So one that's being stopped is looked at this often.
 const stop_review_time = 20ms
 
+fn Runner.stop_member(edit self, at: Size) {
+  match @plan.members[at].definition {
+    :service(service) => @stop(:service(at), service.stop_timeout.length)
+    :job(job) => @stop_job(at, job)
+  }
+}
+
 // `grace` is the one that the process was adopted with.
 fn Runner.stop(edit self, process: Process, grace: Duration) {
   if not @kill_times.has(process) { @kill_times[process] = @now() + grace }
@@ -12,8 +19,8 @@ fn Runner.stop(edit self, process: Process, grace: Duration) {
 }
 
 fn Runner.kill_everything(edit self) {
-  newest_first = @launches.keys().sorted_by(at => -@schedule.services[at].launch)
-  for process in [Process.test] + newest_first.map(at => Process.service(at)) {
+  newest_first = (@launches.keys() + @runs.keys()).sorted_by(at => -@schedule.services[at].launch)
+  for process in [Process.test] + newest_first.map(at => @process_of(at)) {
     child = @children.child(process) else continue
     if not processes.has_command_ended(child) { @kill_times[process] = @now() }
 

@@ -1,5 +1,8 @@
 // Decides what to start or stop next, and what the run's outcome is. It knows nothing about
 // processes or time, so its rules can be proved. A service is named by its position in the plan.
+//
+// A job counts as a service that has no ports. It's `starting` while it runs and `ready` once it's
+// done, and it stays up until its work is no longer wanted.
 import ./template { Endpoint }
 
 pub type Ports = Map<Endpoint, Int>
