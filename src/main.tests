@@ -1303,3 +1303,33 @@ test "a job is killed at its own stop_timeout, before db stops, or by a second C
     expect run.stdout().contains("{time}  db           {db_ending}\n")
   })
 }
+
+test "a job has its timeout, or else a minute, from its own start" {
+  (setting, limit) = each((`"timeout": "5s"`, 5s), (`"stop_timeout": "3s"`, 60s))
+  is_late = each(false, true)
+  with_migrated(() => {
+    write_file("stack.json", migrated.replace(`"stop_timeout": "3s"`, setting))
+    Exec.register("migrate", working_for(limit + if is_late { 10ms } else { -10ms }))
+    expect verdict(run_command("t"))
+      == if is_late {
+        "3 SETUP FAILED: migrate ran out of time"
+      } else {
+        "0 PASSED: the test t exited with code 0"
+      }
+  })
+}
+
+test "nothing starts once a job is out of time, and exiting with 0 doesn't make it done" {
+  // certs is out of time at 1.5s, when db is launched and migrate isn't. It exits at 3s.
+  (stubborn, ending) = each(("certs", "stopped"), ("db", "exited with code 0"))
+  with_migrated(() => {
+    write_file("stack.json", migrated.replace(`"certs": {`, `"certs": {"timeout": "1.5s", `))
+    Exec.register("certs", Script { ..working_for(3s), ignores_signals: stubborn == "certs" })
+    Exec.register("db", Script { ..ready_after(1s), ignores_signals: stubborn == "db" })
+    result = run_command("t")
+    expect verdict(result) == "3 SETUP FAILED: certs ran out of time"
+    expect result.stdout.contains("1.500s  certs   ran out of time\n")
+    expect result.stdout.contains("3.000s  certs   {ending}\n")
+    expect started() == "create certs db"
+  })
+}

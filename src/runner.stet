@@ -129,6 +129,7 @@ fn Runner.run_to_end(
     @read_news(if step is :wait { @time_to_next_deadline() } else { 0s }, answers, signals)
     @review_stops()
     @review_starting_services()
+    @review_running_jobs()
     @begin_due_probes(ask)
     @review_test_result()
   }
@@ -240,6 +241,11 @@ fn Runner.time_to_next_deadline(self) -> Duration {
     if not @is_starting(at) { continue }
     deadline = min(deadline, @start_deadline(at))
     if launch.readiness.next_probe_time() is some(due) { deadline = min(deadline, due) }
+  }
+
+  // A job that's past its deadline and hasn't failed only has its exit to report.
+  for at, run in @runs {
+    if @is_starting(at) { deadline = min(deadline, max(run.deadline(), @now() + 1ms)) }
   }
 
   if @kill_times.any((_, time) => @now() < time) {

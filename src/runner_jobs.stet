@@ -2,13 +2,15 @@
 // needs, addresses and folders are the same for both.
 part of runner
 
-// One run of a job, until its exit.
-type Run { began: Duration }
+// One run of a job, until its exit. `has_failed` says that it's why the setup has failed.
+type Run { began: Duration, timeout: Duration, has_failed: Bool = false }
+
+fn Run.deadline(self) -> Duration { @began + @timeout }
 
 fn Runner.run_job(edit self, at: Size, job: config.Job) {
   values = @values(@schedule.services[at].given)
   @prepare_folder(at, job.files, values) catch e { return @abandon_launch(at, "{e.unquoted()}") }
-  @runs[at] = Run { began: @now() }
+  @runs[at] = Run { began: @now(), timeout: job.timeout.length }
   @tails[at] = logs.Tail.new(@options.log_lines)
   invocation = Invocation.new(job.run, job.env, values, @options.folder)
   @adopt(:job(at), processes.start_service(invocation), forever, job.stop_timeout.length)
@@ -23,10 +25,23 @@ fn Runner.stop_job(edit self, at: Size, job: config.Job) {
   }
 }
 
+// A job fails as soon as its time is up, so nothing is launched while it's being stopped. But one
+// whose command has ended is in time, even though the news of its exit is still on its way.
+fn Runner.review_running_jobs(edit self) {
+  for at in @runs.keys() {
+    if not @is_starting(at) or @now() < @runs[at].deadline() { continue }
+    if processes.has_command_ended(@children.child(:job(at)) else continue) { continue }
+    @runs[at].has_failed = true
+    @give_up_on(at, "ran out of time")
+  }
+}
+
 // By now, whatever the job left running has been killed.
 fn Runner.job_exited(edit self, at: Size, result: exec.RunResult) {
   run = @runs.swap_remove(at) else panic("only a running job exits")
-  if result.status is :exited(0) and @schedule.services[at].phase is :starting {
+  if result.status is :exited(0)
+      and @schedule.services[at].phase is :starting
+      and not run.has_failed {
     @note(:job(at), "done after {report.seconds(@now() - run.began)}")
     return @schedule.service_ready(at)
   }
