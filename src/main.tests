@@ -1333,3 +1333,124 @@ test "nothing starts once a job is out of time, and exiting with 0 doesn't make 
     expect started() == "create certs db"
   })
 }
+
+// seed needs db by two ways, and quiet and cache directly. It only needs disk through a service.
+const seeded = `
+  {
+    "jobs": {
+      "migrate": {"run": ["migrate"], "needs": ["db"]},
+      "index": {"run": ["index"], "needs": ["migrate"]},
+      "seed": {"run": ["seed"], "needs": ["cache", "quiet", "index", "migrate"], "timeout": "5s"},
+      "warm": {"run": ["warm"], "needs": ["db", "pause"]},
+      "pause": {"run": ["pause"]}
+    },
+    "services": {
+      "disk": {"run": ["chatty"], "ready": [{"log": "up"}]},
+      "db": {"run": ["db"], "needs": ["disk"], "ready": [{"log": "up"}]},
+      "cache": {"run": ["chatty"], "ready": [{"log": "up"}]},
+      "quiet": {"run": ["quiet"], "ready": [{"log": "up"}]}
+    },
+    "tests": {"t": {"run": ["check"], "needs": ["seed", "warm"]}}
+  }
+  `
+
+// Is ready at once, and then prints a line half way through each of nine seconds.
+fn chatty() -> Script {
+  var steps: List<exec.ScriptStep> = [:stdout("up\n"), :sleep(500ms)]
+  for second in 0..9 { steps.extend([:stdout("tick {second}\n"), :sleep(1s)]) }
+  Script { steps: steps + [:sleep(24h)] }
+}
+
+// seed begins at 2s, and warm runs beside it from 4s.
+fn with_seeded(scene: fn()) {
+  with_stack(seeded, () => {
+    for program in ["db", "chatty"] { Exec.register(program, chatty()) }
+    for program in ["migrate", "index"] { Exec.register(program, working_for(1s)) }
+    Exec.register("quiet", ready_after(0s))
+    Exec.register("pause", working_for(4s))
+    Exec.register("warm", working_for(30s))
+    scene()
+  })
+}
+
+// The report from its first log on.
+fn after_timeline(report: Str) -> Text { report.cut_text("\n\n").1 else "" }
+
+test "a failed job's log is followed by what the services that it needs printed while it ran" {
+  with_seeded(() => {
+    Exec.register("seed", Script { steps: [:stdout("a\nb\n"), :sleep(3s), :stderr("c")], code: 1 })
+    expect after_timeline(run_command("t --log-lines 2").stdout) == """
+      Log of seed
+        (1 earlier line not shown)
+         2.000s  b
+         5.000s  c
+
+      Log of db during seed
+        (1 earlier line not shown)
+         3.500s  tick 3
+         4.500s  tick 4
+
+      Log of cache during seed
+        (1 earlier line not shown)
+         3.500s  tick 3
+         4.500s  tick 4
+
+      SETUP FAILED: seed exited with code 1
+
+      """
+  })
+}
+
+test "the logs of a job that's out of time go on until it ends, even if a service dies first" {
+  with_seeded(() => {
+    steps: List<exec.ScriptStep> = [:sleep(7s), :stdout("giving up\n")]
+    Exec.register("seed", Script { steps, ignores_signals: true })
+    Exec.register("db", Script { steps: [:stdout("up\n"), :sleep(8s), :stdout("fatal\n")] })
+    expect after_timeline(run_command("t --log-lines 1").stdout) == """
+      Log of seed
+         9.000s  giving up
+
+      Log of db during seed
+         8.000s  fatal
+
+      Log of cache during seed
+        (6 earlier lines not shown)
+         8.500s  tick 8
+
+      SETUP FAILED: seed ran out of time
+
+      """
+  })
+}
+
+test "a service's death under a job is the service's failure" {
+  with_seeded(() => {
+    Exec.register("seed", working_for(each(1s, 2s), code: 1))
+    Exec.register("db", Script { steps: [:stdout("up\n"), :sleep(3s)], code: 2 })
+    expect after_timeline(run_command("t").stdout)
+      == "Log of db\n   0.000s  up\n\nSETUP FAILED: db exited with code 2 before the test began\n"
+  })
+}
+
+test "after a signal, the report has the log of each job that was running" {
+  signal = each(unix.SignalKind.int, :term)
+  with_seeded(() => {
+    steps: List<exec.ScriptStep> = [:stdout("seeding\n"), :sleep(4s), :stdout("rolled back\n")]
+    Exec.register("seed", Script { steps, ignores_signals: true })
+    run = start_command("t")
+    scenarios.wait(5s)
+    run.signal(signal)
+    expect run.wait_for_exit(1m) == Int(signal.exit_code())
+    expect after_timeline(run.stdout()) == """
+      Log of warm
+         4.000s  working
+
+      Log of seed
+         2.000s  seeding
+         6.000s  rolled back
+
+      INTERRUPTED: received SIG{signal.name.upper_ascii()}
+
+      """
+  })
+}

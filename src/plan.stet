@@ -206,6 +206,8 @@ fn Member.mentions(self) -> List<Endpoint> {
   @own_endpoints() + mentioned_endpoints(@definition.templates())
 }
 
+pub fn Member.is_job(self) -> Bool { @definition is :job(_) }
+
 pub fn Member.service(self) -> read config.Service {
   :service(service) = @definition else panic("only a service is asked for a service's settings")
   service
@@ -322,13 +324,20 @@ fn positions_of(names: [Text]) -> Map<Text, Size> {
   positions
 }
 
+// Returns the positions of the services that a job needs, directly or through other jobs.
+pub fn Plan.services_needed_by(self, job: Size) -> List<Size> {
+  found =
+    graph.reachable<Size>([job], at => if @members[at].is_job() { @members[at].needs } else { [] })
+  found.keys().filter(at => not @members[at].is_job())
+}
+
 // One line for each member, and then one for the test.
 pub fn Plan.describe(self) -> Text {
   var text = ""
   for member in @members {
     needs = member.definition.needs()
     after = if needs.is_empty() { "" } else { " after {needs.join(", ")}" }
-    action = if member.definition is :job(_) { "run the job" } else { "start" }
+    action = if member.is_job() { "run the job" } else { "start" }
     text.add("{action} {member.name}{after}\n")
   }
 

@@ -138,7 +138,7 @@ fn Runner.run_to_end(
 fn Runner.now(self) -> Duration { Clock.monotonic() - @began }
 
 fn Runner.process_of(self, at: Size) -> Process {
-  if @plan.members[at].definition is :job(_) { :job(at) } else { :service(at) }
+  if @plan.members[at].is_job() { :job(at) } else { :service(at) }
 }
 
 fn Runner.note(edit self, process: Process, event: Str) {
@@ -264,17 +264,20 @@ fn Runner.read_news(
   (_, answered, received, _) =
     tasks.race(() => @children.wait(), answers, () => signals.next(), () => tasks.sleep(patience))
   for answer in answered { @probe_answered(answer) }
+  var job_exits = List<(Size, exec.RunResult)>()
   while @children.next() is some(event) {
     match event {
       :output(:service(at), chunk) => @service_printed(at, chunk)
       :exited(:service(at), result) => @service_exited(at, result)
       :output(:job(at), chunk) => @tails[at].add(chunk, @now())
-      :exited(:job(at), result) => @job_exited(at, result)
+      :exited(:job(at), result) => job_exits.push((at, result))
       :exited(:test, result) => @test_exited(result)
       :output(:test, _) | :error(_, _) | :writable(_) => panic("there's no such pipe")
     }
   }
 
+  // These come last, since what a service has just printed, or its clash, may explain them.
+  for (at, result) in job_exits { @job_exited(at, result) }
   if received is some(signal) { @signal_received(signal) }
 }
 
@@ -362,7 +365,8 @@ fn Runner.give_up_on(edit self, at: Size, problem: Str) {
   @schedule.fail_setup()
 }
 
-// Records that this service or job is why the setup has failed.
+// Records that this service or job is why the setup has failed. A job's log is attached at its
+// exit.
 fn Runner.blame(edit self, at: Size, problem: Str) {
   @reason = "{@plan.members[at].name} {problem}"
   if @launches.has(at) { @attach_log(at) }

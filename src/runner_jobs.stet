@@ -2,15 +2,17 @@
 // needs, addresses and folders are the same for both.
 part of runner
 
-// One run of a job, until its exit. `has_failed` says that it's why the setup has failed.
-type Run { began: Duration, timeout: Duration, has_failed: Bool = false }
+// One run of a job, until its exit. `marks` are of the services that it needs, from when it began.
+// `has_failed` says that it's why the setup has failed.
+type Run { began: Duration, timeout: Duration, marks: Marks, has_failed: Bool = false }
 
 fn Run.deadline(self) -> Duration { @began + @timeout }
 
 fn Runner.run_job(edit self, at: Size, job: config.Job) {
   values = @values(@schedule.services[at].given)
   @prepare_folder(at, job.files, values) catch e { return @abandon_launch(at, "{e.unquoted()}") }
-  @runs[at] = Run { began: @now(), timeout: job.timeout.length }
+  marks = @mark_logs(@plan.services_needed_by(at))
+  @runs[at] = Run { began: @now(), timeout: job.timeout.length, marks }
   @tails[at] = logs.Tail.new(@options.log_lines)
   invocation = Invocation.new(job.run, job.env, values, @options.folder)
   @adopt(:job(at), processes.start_service(invocation), forever, job.stop_timeout.length)
@@ -38,15 +40,23 @@ fn Runner.review_running_jobs(edit self) {
 
 // By now, whatever the job left running has been killed.
 fn Runner.job_exited(edit self, at: Size, result: exec.RunResult) {
-  run = @runs.swap_remove(at) else panic("only a running job exits")
+  var run = @runs.swap_remove(at) else panic("only a running job exits")
   if result.status is :exited(0)
       and @schedule.services[at].phase is :starting
       and not run.has_failed {
     @note(:job(at), "done after {report.seconds(@now() - run.began)}")
-    return @schedule.service_ready(at)
+    @schedule.service_ready(at)
+  } else {
+    ending = @note_end(:job(at), result)
+    if @is_starting(at) {
+      run.has_failed = true
+      @blame(at, ending)
+    }
+
+    @schedule.service_exited(at)
   }
 
-  ending = @note_end(:job(at), result)
-  if @is_starting(at) { @blame(at, ending) }
-  @schedule.service_exited(at)
+  // The logs are taken this late so that they have what a job prints as it's stopped.
+  if run.has_failed or @interruption is not none { @attach_log(at) }
+  if run.has_failed { @attach_logs_since(run.marks, @plan.members[at].name) }
 }
