@@ -1454,3 +1454,106 @@ test "after a signal, the report has the log of each job that was running" {
       """
   })
 }
+
+// db gets ready, and dies of a clash at this time. The test waits for certs, which takes 20s.
+fn with_clash_at(time: Duration, scene: fn()) {
+  with_migrated(() => {
+    steps = ready_after(1s).steps[..3] + [:sleep(time - 2s)] + complaining.steps
+    Exec.register_once("db", Script { ..complaining, steps })
+    Exec.register("certs", working_for(20s))
+    scene()
+  })
+}
+
+test "a clash runs again the done jobs that it reaches, and restarts what needs them" {
+  with_clash_at(6s, () => {
+    report = run_command("t").stdout
+    [old_port, new_port] = calls_of("db").map(words => words[1]) else panic("two launches")
+    expect calls_of("migrate").map(words => words[1]) == [old_port, new_port]
+    expect report.replace(old_port, "OLD").replace(new_port, "NEW").contains("""
+         6.000s  db       port clash: moving sql from OLD to NEW
+         6.000s  create   will run again, since it was given the folder of db
+         6.000s  migrate  will run again, since it was given the old address of db.sql
+         6.000s  api      will restart, since it needs migrate
+         6.000s  api      stopped
+         6.000s  create   started
+         7.000s  create   done after 1.000s
+         7.000s  db       started with sql=NEW
+         8.000s  db       ready after 1.000s: log line "up"
+         8.000s  migrate  started
+        10.000s  migrate  done after 2.000s
+        10.000s  api      started
+        11.000s  api      ready after 1.000s: log line "up"
+        20.000s  certs    done after 20.000s
+        20.000s  (test)   started
+      """)
+  })
+}
+
+test "a job's new run has an emptied folder and fresh files, and what it puts in db's is kept" {
+  // migrate is running at the first of these times, and done at the second.
+  time = each(3s, 6s)
+  with_clash_at(time, () => {
+    run = start_command("t")
+    scenarios.wait(2.5s)
+    db_folder = calls_of("create")[0][1]
+    own_folder = calls_of("migrate")[0][2]
+    certs_folder = calls_of("certs")[0][1]
+    for folder in [db_folder, own_folder, certs_folder] { write_file(folder + "/old", "") }
+    scenarios.wait(time - 2s)
+    expect calls_of("create").size == 2
+    write_file(db_folder + "/new", "")
+    scenarios.wait(16s)
+    expect read_file(db_folder + "/old") is none and read_file(db_folder + "/new") == ""
+    expect read_file(own_folder + "/old") is none and read_file(certs_folder + "/old") == ""
+    expect read_file(own_folder + "/conf") == "port {calls_of("db")[1][1]}"
+    expect run.wait_for_exit(1m) == 0
+  })
+}
+
+test "a running job that a clash reaches is stopped first, and however it ends, that's no failure" {
+  // The clash is at 3s, migrate's timeout is up at 4.5s, and it would be killed at 6s.
+  (script, ending) = each(
+    (working_for(30s), "3.000s  migrate  stopped"),
+    (Script { ..working_for(2s), ignores_signals: true }, "4.000s  migrate  stopped"),
+    (
+      Script { ..working_for(3s, code: 1), ignores_signals: true },
+      "5.000s  migrate  stopped, with exit code 1",
+    ),
+    (Script { ..working_for(30s), ignores_signals: true }, "6.001s  migrate  had to be killed"),
+    (working_for(1s, code: 1), "3.000s  migrate  exited with code 1"),
+  )
+  with_clash_at(3s, () => {
+    write_file("stack.json", migrated.replace(`"migrate": {`, `"migrate": {"timeout": "2.5s", `))
+    Exec.register_once("migrate", script)
+    result = run_command("t")
+    expect result.exit_code == 0 and result.stdout.count("migrate  done") == 1
+    expect result.stdout.contains("{ending}\n   {ending.cut(' ').0}  create   started\n")
+    expect started() == "create certs db migrate create db migrate api check"
+  })
+}
+
+test "a job that ends while it waits for its turn to stop just runs again" {
+  // migrate is stopped first, from 3s to 6s, and certs ends meanwhile.
+  code = each(0, 1)
+  with_clash_at(3s, () => {
+    write_file("stack.json", migrated.replace(`["certs", `, `["certs", "{{db.sql}}", `))
+    Exec.register_once("migrate", Script { ..working_for(30s), ignores_signals: true })
+    Exec.register_once("certs", working_for(4s, code))
+    result = run_command("t")
+    expect result.exit_code == 0 and calls_of("certs").size == 2
+    expect result.stdout.contains("4.000s  certs    exited with code {code}\n")
+  })
+}
+
+test "a clash before a service's launch runs the job that filled its folder again" {
+  with_migrated(() => {
+    write_file("stack.json", migrated.replace(`["certs", `, `["certs", "{{db.sql.port}}", `))
+    run = start_command("t")
+    scenarios.wait(500ms)
+    stranger = take_port_given_to("certs")
+    expect run.wait_for_exit(1m) == 0
+    expect started() == "create certs create certs db migrate api check"
+    Net.close(stranger)
+  })
+}

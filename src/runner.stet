@@ -182,8 +182,7 @@ fn Runner.launch_service(edit self, at: Size, definition: config.Service) {
   taken = @taken_ports(at)
   if not taken.is_empty() {
     @handle_clash(at, taken)
-    @scratch.mark_stale(@plan.members[at].name)
-    return @schedule.service_exited(at)
+    return @retire(at)
   }
 
   values = @values(@schedule.services[at].given)
@@ -378,9 +377,14 @@ fn Runner.service_exited(edit self, at: Size, result: exec.RunResult) {
 
   stage = if processes.could_not_start(result) { "" } else { @describe_stage(at) }
   was_undecided = @schedule.outcome is none
-  @schedule.service_exited(at)
+  @retire(at)
   if was_undecided and @schedule.outcome is not none { @blame(at, ending + stage) }
   @launches.swap_remove(at)
+}
+
+// The service has gone, or the job's work no longer counts. So its folder is to be emptied.
+fn Runner.retire(edit self, at: Size) {
+  @schedule.service_exited(at)
   @scratch.mark_stale(@plan.members[at].name)
 }
 

@@ -49,7 +49,8 @@ fn Runner.handle_clash(edit self, at: Size, suspects: [Endpoint]) {
 
   outdated = @schedule.service_clashed(at, moved)
   for other in outdated[1..].sorted() {
-    @note(:service(other), "will restart, since {@why_outdated(other, moved, outdated)}")
+    fate = if @plan.members[other].is_job() { "will run again" } else { "will restart" }
+    @note(@process_of(other), "{fate}, since {@why_outdated(other, moved, outdated)}")
   }
 }
 

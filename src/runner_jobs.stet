@@ -20,11 +20,7 @@ fn Runner.run_job(edit self, at: Size, job: config.Job) {
 
 // A job that's done has no process to wait for.
 fn Runner.stop_job(edit self, at: Size, job: config.Job) {
-  if @runs.has(at) {
-    @stop(:job(at), job.stop_timeout.length)
-  } else {
-    @schedule.service_exited(at)
-  }
+  if @runs.has(at) { @stop(:job(at), job.stop_timeout.length) } else { @retire(at) }
 }
 
 // A job fails as soon as its time is up, so nothing is launched while it's being stopped. But one
@@ -53,7 +49,7 @@ fn Runner.job_exited(edit self, at: Size, result: exec.RunResult) {
       @blame(at, ending)
     }
 
-    @schedule.service_exited(at)
+    @retire(at)
   }
 
   // The logs are taken this late so that they have what a job prints as it's stopped.

@@ -1,4 +1,4 @@
-// The services' scratch folders, which last for one run.
+// The services' scratch folders, which last for one run. A job has one as a service does.
 import io
 
 // `real_path` is how services are told of `top`, since they have another working folder. `stale`
