@@ -915,26 +915,34 @@ data Member {
   pause: Seconds,
 }
 
-// Service n is named sn. Its first argument is its own port, and the rest are those it mentions.
-fn drawn_stack(members: [Member], wanted: [Node]) -> Text {
-  entries = List.filled_by(members.size, at => {
-    ports = ([at] + members[at].mentions).map(n => `"{{sN.p.port}}"`.replace("N", "{n}"))
-    folders = members[at].folders.map(n => `{{sN.dir}}`.replace("N", "{n}"))
-    `
-      "NAME": {
-        "run": ["NAME", PORTS], "env": {"DATA": "FOLDERS"}, "needs": [NEEDS],
-        "ports": ["p"], "port_retries": 1, "ready": [{"log": "up"}]
-      }
-      `
+// Member n is named sn. A service's first argument is its own port. The rest, and all of a job's,
+// are those that it mentions.
+fn drawn_stack(members: [Member], wanted: [Node], jobs: [Node] = []) -> Text {
+  var service_entries = List<Text>(), job_entries = List<Text>()
+  for at, member in members {
+    is_job = jobs.has(at)
+    given: List<Node> = if is_job { member.mentions } else { [at] + member.mentions }
+    ports = given.map(n => `, "{{sN.p.port}}"`.replace("N", "{n}"))
+    folders = member.folders.map(n => `{{sN.dir}}`.replace("N", "{n}"))
+    more = if is_job {
+      ""
+    } else {
+      `, "ports": ["p"], "port_retries": 1, "ready": [{"log": "up"}]`
+    }
+
+    entry = `"NAME": {"run": ["NAME"PORTS], "env": {"DATA": "FOLDERS"}, "needs": [NEEDS]MORE}`
       .replace("FOLDERS", folders.join(":"))
       .replace("NAME", "s{at}")
-      .replace("PORTS", ports.join(", "))
-      .replace("NEEDS", quoted_names(members[at].needs))
-  })
+      .replace("PORTS", ports.join(""))
+      .replace("NEEDS", quoted_names(member.needs))
+      .replace("MORE", more)
+    if is_job { job_entries.push(entry) } else { service_entries.push(entry) }
+  }
 
-  `{"services": {SERVICES}, "tests": {"t": {"run": ["check"], "needs": [NEEDS]}}}`
+  `{"services": {SERVICES}, "jobs": {JOBS}, "tests": {"t": {"run": ["check"], "needs": [NEEDS]}}}`
     .replace("NEEDS", quoted_names(wanted))
-    .replace("SERVICES", entries.join(", "))
+    .replace("SERVICES", service_entries.join(", "))
+    .replace("JOBS", job_entries.join(", "))
 }
 
 fn quoted_names(nodes: [Node]) -> Text { nodes.map(n => "\"s{n}\"").join(", ") }
@@ -987,6 +995,11 @@ fn expect_rules_kept(result: CommandResult, members: [Member], needed: Set<Node>
         up.push(node)
       }
       "ready" => { _ = ready.add(node) }
+      "done" => {
+        expect up.has(node) and ready.add(node)
+        up.retain(other => other != node)
+      }
+      "will" => { _ = ready.swap_remove(node) }
       "stopped" | "stopped," => {
         expect not is_testing and up.all(other => not members[other].needs.has(node))
         if has_begun { expect up.last() == node }
@@ -1555,5 +1568,168 @@ test "a clash before a service's launch runs the job that filled its folder agai
     expect run.wait_for_exit(1m) == 0
     expect started() == "create certs create certs db migrate api check"
     Net.close(stranger)
+  })
+}
+
+// The slow model of a setup with jobs, which follows the timeline. `in_use` has the services that
+// are running and the jobs that are running or done, unless a clash has reached them since. A start
+// is counted in lines of the timeline, and an emptying in seconds.
+type SetupModel {
+  members: List<Member>,
+  jobs: List<Node>,
+  in_use: Set<Node> = Set(),
+  ready: Set<Node> = Set(),
+  launches: [Int; 4] = [1; 4],
+  starts: [Int; 4] = [0; 4],
+  emptyings: [Int; 4] = [0; 4],
+  announcements: Map<Node, List<Text>> = Map(),
+}
+
+fn SetupModel.follow(edit self, setup: Str) {
+  for place, line in setup.lines() {
+    [time, subject, event, ..] = line.words().list() else continue
+    if subject == "gate" { continue }
+    node = node_named(subject)
+    match event {
+      "started" => {
+        expect @in_use.add(node) and @members[node].needs.all(need => @ready.has(need))
+        @starts[node] = place
+      }
+      "ready" | "done" => {
+        expect @in_use.has(node) and @ready.add(node) and (event == "done") == @jobs.has(node)
+      }
+      "port" => @clash(node, time.cut('.').0.to_int() else panic("it's a time"))
+      "will" => expect (@announcements.swap_remove(node) else []).any(text => line.ends_with(text))
+      else => {}
+    }
+  }
+}
+
+fn SetupModel.clash(edit self, clashed: Node, second: Int) {
+  reached = restarted_with(clashed, @in_use, @members)
+  @in_use = @in_use.difference(reached)
+  @ready = @ready.difference(reached)
+  for node in reached {
+    @launches[node] += 1
+    @emptyings[node] = second
+    if node == clashed { continue }
+    fate = if @jobs.has(node) { "will run again" } else { "will restart" }
+    reasons = fair_reasons(node, clashed, reached, @members)
+    @announcements[node] = reasons.map(reason => "{fate}, since {reason}")
+  }
+}
+
+// A job has no address to mention.
+fn without_addresses_of(jobs: [Node], members: [Member]) -> List<Member> {
+  members.map(member => Member { ..member, mentions: member.mentions.filter(n => not jobs.has(n)) })
+}
+
+fn nodes_marked(marks: [Bool; 4]) -> List<Node> {
+  all: List<Node> = [0, 1, 2, 3]
+  all.filter(node => marks[node])
+}
+
+// A service may clash after it's ready, when jobs have already used it.
+fn register_clashing(members: [Member], jobs: [Node]) {
+  for at, member in members {
+    if jobs.has(at) {
+      Exec.register("s{at}", working_for(Duration.from_seconds(member.pause)))
+      continue
+    }
+
+    fate: Fate = if member.fate is :clashes and member.pause % 2 == 0 {
+      :clashes_when_ready
+    } else {
+      member.fate
+    }
+
+    Exec.register_once("s{at}", Member { ..member, fate }.first_launch())
+    Exec.register("s{at}", ready_after(1s))
+  }
+}
+
+// Members come and go on whole seconds, and each folder gets a note in between, until nothing has
+// started for longer than any pause. Returns how many each was given, and those that it still has.
+fn leave_notes() -> (Int, List<List<Int>>) {
+  scenarios.wait(500ms)
+  [top] = io.list_names("/tmp") else panic("there's one run")
+  var seconds = 0, last_start = 0
+  while seconds < last_start + 5 {
+    for at in 0..4 { write_file("/tmp/{top}/s{at}/{seconds}", "") }
+    calls = Exec.calls.size
+    scenarios.wait(1s)
+    seconds += 1
+    if Exec.calls.size > calls { last_start = seconds }
+  }
+
+  kept =
+    List.filled_by(4, at => io.list_names("/tmp/{top}/s{at}").filter_map(name => name.to_int()))
+  (seconds, kept.map(notes => notes.sorted()))
+}
+
+test "the test finds each job's work current, and a job only runs again for a clash" (
+  drawn: [Member; 4],
+  is_job: [Bool; 4],
+) {
+  jobs = nodes_marked(is_job)
+  members = without_addresses_of(jobs, clashing_members(drawn))
+
+  // The gate keeps the test waiting until the clashes are over.
+  gate = `"gate": {"run": ["gate"], "timeout": "1h"}` + if jobs.is_empty() { "" } else { ", " }
+  source = drawn_stack(members, [0, 1, 2, 3], jobs)
+    .replace(`"jobs": {`, `"jobs": {` + gate)
+    .replace(`["check"], "needs": [`, `["check"], "needs": ["gate", `)
+  with_stack(source, () => {
+    register_clashing(members, jobs)
+    Exec.register("gate", working_for(10m))
+    Exec.register("check", Script {})
+    run = start_command("t")
+    (seconds, kept) = leave_notes()
+    expect run.wait_for_exit(1h) == 0
+
+    var model = SetupModel { members, jobs }
+    model.follow(run.stdout().cut_text("(test)").0)
+    expect model.ready.size == 4 and model.announcements.is_empty()
+    for at, member in members {
+      expect calls_of("s{at}").size == model.launches[at]
+      ports = member.mentions.map(other => calls_of("s{other}").last()?.get(1))
+      expect calls_of("s{at}").last() is some(words)
+        and words.last_items(ports.size).map(word => some(word)) == ports
+      expect member.needs.all(need => model.starts[need] < model.starts[at])
+
+      since = model.emptyings[at]
+      expect kept[at] == List.filled_by(seconds - since, n => since + n)
+      began = last_second(run.stdout(), at, ["started"])
+      expect member.folders.all(owner => model.emptyings[owner] <= began)
+    }
+  })
+}
+
+test "the rules hold for any stack with jobs, whichever of its members fail" (
+  drawn: [Member; 4],
+  is_job: [Bool; 4],
+  wanted: List<Node>,
+) {
+  jobs = nodes_marked(is_job)
+  members = without_addresses_of(jobs, without_circles(drawn))
+  needed = leads_to(members, wanted)
+  with_stack(drawn_stack(members, wanted, jobs), () => {
+    for at, member in members {
+      if is_job[at] {
+        pause = Duration.from_seconds(member.pause)
+        Exec.register("s{at}", working_for(pause, code: Int(member.fate is :dies)))
+      } else {
+        Exec.register_once("s{at}", member.first_launch())
+        Exec.register("s{at}", ready_after(1s))
+      }
+    }
+
+    Exec.register("check", Script { steps: [:sleep(2.5s)] })
+    result = run_command("t")
+    expect result.stderr == "" and result.exit_code is 0 | 3
+    has_begun = expect_rules_kept(result, members, needed)
+    if jobs.any(job => needed.has(job) and members[job].fate is :dies) { expect not has_begun }
+    if not has_begun { expect result.exit_code == 3 }
+    if needed.all(node => members[node].fate is :lives | :clashes) { expect result.exit_code == 0 }
   })
 }
