@@ -35,15 +35,34 @@ fn Runner.review_running_jobs(edit self) {
 }
 
 // By now, whatever the job left running has been killed.
-fn Runner.job_exited(edit self, at: Size, result: exec.RunResult) {
+fn Runner.job_exited(edit self, at: Size, exit: exec.RunResult) {
+  // Only a job that exits with 0 is done, and not if it's outdated, told to stop or out of time.
+  claim before Schedule.service_ready(_, done) {
+    done == at
+      and exit.status is :exited(0)
+      and (old @schedule).services.get(at)?.phase == :starting
+      and (old @runs).get(at)?.has_failed == false
+  }
+
+  // Any other end fails the setup, unless the job was to run again or the run was over anyway.
+  claim if (old @schedule).outcome is none {
+    if (old @schedule).services.get(at)?.phase == :starting and exit.status is not :exited(0) {
+      @schedule.outcome == :setup_failed
+    }
+  }
+
+  claim if (old @schedule).services.get(at)?.phase is some(:outdated | :stopping) {
+    @schedule.outcome == (old @schedule).outcome
+  }
+
   var run = @runs.swap_remove(at) else panic("only a running job exits")
-  if result.status is :exited(0)
+  if exit.status is :exited(0)
       and @schedule.services[at].phase is :starting
       and not run.has_failed {
     @note(:job(at), "done after {report.seconds(@now() - run.began)}")
     @schedule.service_ready(at)
   } else {
-    ending = @note_end(:job(at), result)
+    ending = @note_end(:job(at), exit)
     if @is_starting(at) {
       run.has_failed = true
       @blame(at, ending)

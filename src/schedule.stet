@@ -29,13 +29,16 @@ pub data Service {
   given: Ports = Map(),
 }
 
-// The takedown begins once there's an outcome.
+// The takedown begins once there's an outcome. `launched` has the service of every launch so far,
+// and `reached` has those that each clash outdated.
 pub type Schedule {
   pub readonly services: List<Service>,
   pub readonly ports: Ports,
   pub readonly test: TestPhase = :waiting,
   pub readonly outcome: Outcome? = none,
   launches: Size = 0,
+  launched: ProofOnly<List<Size>> = proof_only([]),
+  reached: ProofOnly<List<Size>> = proof_only([]),
 }
   claim every at, service in @services {
     service.launch <= @launches
@@ -76,6 +79,12 @@ pub type Schedule {
     }
   }
 
+  // Nothing is launched a second time, or a third, unless that many clashes have reached it.
+  claim every at, service in @services {
+    times_in(@launched, at)
+      <= times_in(@reached, at) + if service.is_in_use() or @outcome is not none { 1 } else { 0 }
+  }
+
   // No need or mention is forgotten, and nor is it that the test has begun.
   claim every pub method {
     @services.size == (old @services).size
@@ -100,6 +109,8 @@ pub type Schedule {
   claim every pub method {
     if old @outcome is not none { @outcome == old @outcome }
   }
+
+spec fn times_in(history: [Size], at: Int) -> Int { history.count(each => each == at) }
 
 // The service at `at` is now in `phase`, and nothing else about any service has changed.
 spec fn changes_only(before: [Service], after: [Service], at: Int, phase: Phase) -> Bool {
@@ -160,6 +171,17 @@ pub fn Schedule.next(edit self) -> Step {
       and @outcome is none
       and every service in @services { service.phase is :ready }
   }
+
+  // The test never meets a service, or a job's work, that's older than an address or a need.
+  claim if result is :run_test {
+    every service in @services {
+      service.has_current(@ports)
+        and every need in service.needs { @services[need].launch < service.launch }
+    }
+  }
+
+  claim @reached == old @reached
+  claim @launched == if result is :launch(at) { old @launched + [at] } else { old @launched }
 
   // What's begun is recorded, and a step decides nothing and makes nothing ready.
   claim if result is :run_test { @test is :running }
@@ -251,6 +273,7 @@ fn Schedule.next_in_setup(edit self) -> Step {
 
   if @services.find_where(service => @can_launch(service)) is some(at) {
     @launches += 1
+    @launched = proof_only(@launched + [at])
     @services[at].given = ports_of(@services[at].mentions, @ports)
     @services[at].phase = :starting
     @services[at].launch = @launches
@@ -372,9 +395,12 @@ pub fn Schedule.service_clashed(edit self, at: Size, moved: Ports) -> List<Size>
   // No other service is restarted without a cause, and a circle of services isn't its own cause.
   claim result.first() == at and outdates_only(old @services, @services, result)
   claim has_causes(old @services, result, @ports)
+  claim @reached == old @reached + result and @launched == old @launched
 
   for endpoint, number in moved { @ports[endpoint] = number }
-  mark_outdated(edit @services, at, @ports)
+  outdated = mark_outdated(edit @services, at, @ports)
+  @reached = proof_only(@reached + outdated)
+  outdated
 }
 
 // A folder can lead to any service, earlier or later, so the search starts again after each find.
