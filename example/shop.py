@@ -1,4 +1,4 @@
-"""A toy shop for stack.json: its database, its API and its tests."""
+"""A toy shop for stack.json: its database, its seed job, its API and its tests."""
 import configparser
 import http.server
 import os
@@ -20,15 +20,24 @@ def db(port):
     time.sleep(0.3)
     server = socket.create_server(("127.0.0.1", int(port)))
     print("accepting connections")
+    shelves = {}
     while True:
         with server.accept()[0] as connection:
             item = connection.makefile().readline().strip()
             if item == "crash":
                 sys.exit("fatal: the index is corrupt")
+            if "=" in item:
+                item, count = item.split("=")
+                shelves[item] = int(count)
             if item:
-                stock = 5 if item == "pen" else 0
+                stock = shelves.get(item, 0)
                 print(f"stock of {item}: {stock}")
                 connection.sendall(b"%d\n" % stock)
+
+
+def seed(address):
+    """This sets the stock and doesn't add to it, since a job may run more than once."""
+    print("pens in stock:", ask(address, "pen=5"))
 
 
 def api(settings_file):
@@ -64,4 +73,4 @@ def crash(address):
     print("this test noticed nothing")
 
 
-{"db": db, "api": api, "order": order, "crash": crash}[sys.argv[1]](sys.argv[2])
+{"db": db, "seed": seed, "api": api, "order": order, "crash": crash}[sys.argv[1]](sys.argv[2])

@@ -11,12 +11,15 @@
     },
     "api": {
       "run": ["python3", "-u", "shop.py", "api", "{{api.dir}}/api.ini"],
-      "needs": ["db", "queue"],
+      "needs": ["db", "seed", "queue"],
       "ports": ["web"],
       "env": {"DB_ADDRESS": "{{db.sql}}"},
       "files": {"api.ini": "[api]\nport = {{api.web.port}}\nqueue = {{queue.dir}}/orders\n"},
       "ready": [{"http": {"port": "web", "path": "/health", "times": 2}}]
     }
+  },
+  "jobs": {
+    "seed": {"run": ["python3", "shop.py", "seed", "{{db.sql}}"], "needs": ["db"]}
   },
   "tests": {
     "orders": {"run": ["python3", "shop.py", "order", "http://{{api.web}}/pen"], "needs": ["api"]},

@@ -16,5 +16,6 @@ check() {
 }
 
 check orders 0 'the order was accepted'
+check orders 0 'seed    done after'
 check sold-out 1 'stock of ink: 0'
 check crash 3 'SETUP FAILED: db exited with code 1 during the test'
