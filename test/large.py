@@ -1,16 +1,16 @@
 #!/usr/bin/env python3
-"""Runs the built program, $PROGRAM, on many services, and on a great deal of output."""
+"""Runs the built program, $PROGRAM, on many services and jobs, and on a great deal of output."""
 import json
 import os
 import resource
 import subprocess
 
 
-def run(services, test):
+def run(services, test, jobs=None, code=0):
     with open("stack.json", "w") as file:
-        json.dump({"services": services, "tests": {"t": test}}, file)
+        json.dump({"services": services, "jobs": jobs or {}, "tests": {"t": test}}, file)
     result = subprocess.run([os.environ["PROGRAM"], "t"], capture_output=True, text=True, timeout=240)
-    assert (result.returncode, result.stderr) == (0, ""), result.stdout[-2000:] + result.stderr
+    assert (result.returncode, result.stderr) == (code, ""), result.stdout[-2000:] + result.stderr
     return [line.split() for line in result.stdout.splitlines() if line.startswith(" ")]
 
 
@@ -67,6 +67,41 @@ def test_ring_of_folders(count):
         assert events.count((name, "started")) == 1 + clashes, name
 
 
+def test_many_jobs(count):
+    """Each job needs the two before it, and db's clash after the last one runs them all again."""
+    jobs = {
+        f"j{n}": {
+            "run": ["sh", "-c", "mkdir $0/work && touch j%d.done" % n, "{{j%d.dir}}" % n],
+            "needs": [f"j{m}" for m in [n - 1, n - 2] if m >= 0] or ["db"],
+        }
+        for n in range(count)
+    }
+    last = f"j{count - 1}"
+    wait = "until test -e {}; do sleep 0.05; done".format
+    clash = f"if mkdir first; then {wait(last + '.done')}; echo address in use; exit; fi"
+    services = {
+        "db": {
+            "run": ["sh", "-c", f"echo up; {clash}; touch moved; exec sleep 300"],
+            "ports": ["p"],
+            "ready": [{"log": "up"}],
+        }
+    }
+    jobs["gate"] = {"run": ["sh", "-c", wait("moved")], "timeout": "3m"}
+    timeline = run(services, {"run": ["true"], "needs": [last, "gate"]}, jobs)
+    starts = [name for _, name, *event in timeline if event == ["started"] and name[0] == "j"]
+    assert starts == [f"j{n}" for n in range(count)] * 2
+
+
+def test_flood_from_a_job():
+    """The job fails after 200 MB, and the service that it needs never stops printing."""
+    db = {"run": ["yes", "a line of the log"], "ready": [{"log": "line"}]}
+    script = "head -c 200000000 /dev/zero; echo; echo the end; exit 1"
+    jobs = {"blob": {"run": ["sh", "-c", script], "needs": ["db"], "timeout": "3m"}}
+    lines = run({"db": db}, {"run": ["true"], "needs": ["blob"]}, jobs, code=3)
+    assert ["the", "end"] in [words[1:] for words in lines]
+    assert resource.getrusage(resource.RUSAGE_CHILDREN).ru_maxrss < 100_000  # kilobytes
+
+
 def test_many_log_checks():
     """The texts come backward, and only then in order."""
     backward, forward = "seq -f 'step %g.' 10000 -1 1", "seq -f 'step %g.' 10000"
@@ -118,7 +153,9 @@ def test_long_lines():
 
 
 test_flood()
+test_flood_from_a_job()
 test_long_lines()
 test_many_log_checks()
 test_ring_of_folders(int(os.environ.get("SERVICES", 200)))
 test_many_services(int(os.environ.get("SERVICES", 200)))
+test_many_jobs(int(os.environ.get("SERVICES", 200)))
