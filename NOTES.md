@@ -57,8 +57,8 @@ None.
   `timeout` is about the command itself.
 - A job fails the moment that its `timeout` is up, and is then stopped in its turn in the takedown.
   Its log, and those of the services that it needs, go on until it has ended.
-- A job that a clash has reached is never called done, and can't fail or run out of time, even while
-  it waits for its turn to stop.
+- A job's run that a clash has reached is never called done, and can't fail or run out of time, even
+  while it waits for its turn to stop.
 - A job that fails before a clash is noticed has failed, even if the clash was the cause. If both
   are noticed at once, the clash comes first, and so does a service's death.
 - A job that ends by itself during the takedown is shown in the timeline, and changes no outcome.

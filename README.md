@@ -1,7 +1,7 @@
 # teststack
 Starts the services that an integration test needs, wires their addresses together and waits until
-they're really ready. Then it runs the test, stops the services in reverse order, and prints a
-timeline with the logs that matter. It runs on Linux.
+they're really ready, running any jobs, such as migrations, on the way. Then it runs the test, stops
+the services in reverse order, and prints a timeline with the logs that matter. It runs on Linux.
 
     stet build                                     # writes tmp/main
     tmp/main orders -f example/stack.json          # passes
@@ -31,7 +31,7 @@ The example needs python3. Its third run prints something like this:
 | 0 | The test passed | None |
 | 1 | The test failed, or ran out of time | What each service printed during the test |
 | 2 | The command line or the stack file is wrong | None |
-| 3 | The setup failed: something didn't start, wasn't ready in time or died | That service's |
+| 3 | The setup failed: something didn't start, wasn't ready in time or died, or a job failed | That service's, or [that job's](#jobs) |
 
 The log of a launch that met a port clash is always shown. Ctrl-C, SIGTERM or SIGHUP takes the stack
 down in order, prints the report and ends the program by that signal. A second Ctrl-C kills
@@ -42,22 +42,23 @@ out, or at a second Ctrl-C. Any other that SIGKILL ends while it's being stopped
 `stopped, by SIGKILL`, which may be a late death. Neither changes the exit code.
 
 ## The stack file
-It's `stack.json` unless `-f` names another, and has `services` and `tests`, each by name
-([example](example/stack.json)). It runs any command, so trust it as you would a Makefile. Commands
-run in the file's folder, with no shell and no input. A service has to stay in the foreground, and
-whatever it starts is stopped with it.
+It's `stack.json` unless `-f` names another, and has `services`, `tests` and optionally `jobs`, each
+by name ([example](example/stack.json)). It runs any command, so trust it as you would a Makefile.
+Commands run in the file's folder, with no shell and no input. A service has to stay in the
+foreground, and whatever it starts is stopped with it.
 
 | Setting | Of | Meaning |
 |-|-|-|
-| `run` | both | The program and its arguments. Required |
-| `needs` | both | Services that have to be ready first |
-| `env` | both | Variables to add to the environment |
-| `stop_timeout` | both | The time between SIGTERM and SIGKILL (`"10s"`). A process that outlives the command itself, as under a shell, gets at most 60s |
+| `run` | all | The program and its arguments. Required |
+| `needs` | all | Services that have to be ready first, and jobs that have to be done |
+| `env` | all | Variables to add to the environment |
+| `stop_timeout` | all | The time between SIGTERM and SIGKILL (`"10s"`). A process that outlives the command itself, as under a shell, gets at most 60s |
 | `ready` | service | Its checks, which have to pass in order. Required |
 | `ports` | service | Names of the TCP ports to assign it, on 127.0.0.1 |
-| `files` | service | Files to write in its scratch folder, as names and contents |
+| `files` | service, job | Files to write in its scratch folder, as names and contents |
 | `start_timeout` | service | The time that each launch has to get ready (`"60s"`) |
 | `port_retries` | service | How many port clashes to recover from (3) |
+| `timeout` | job | The time limit of each run (`"60s"`) |
 | `timeout` | test | Its time limit (none) |
 | `settle_time` | test | How long after its exit a service's death still counts (`"200ms"`) |
 
@@ -73,10 +74,35 @@ These are filled in in `run`, the values of `env` and `files`, and a check's fil
 |-|-|
 | `{{db.sql}}` | The address of db's port `sql`, such as `127.0.0.1:41234` |
 | `{{db.sql.port}}` | Just the number |
-| `{{db.dir}}` | db's scratch folder, which is removed at the end. If db clashes or restarts, it's emptied once all that were given it have stopped, and before any service is launched again |
+| `{{db.dir}}` | db's scratch folder, which is removed at the end. If db clashes or restarts, it's emptied once all that were given it have stopped, and before anything is launched again. A job has one too |
 
 The stack is what the test needs or mentions, what those need or mention, and so on. Only `needs`
-makes a service wait, so two services can have each other's addresses. The test waits for them all.
+makes a service or a job wait, so two services can have each other's addresses. The test waits for
+them all.
+
+### Jobs
+A job is a command that runs to its end, as one that creates, migrates or seeds a database does. It
+has no ports or checks, and can't have a service's name.
+
+    "jobs": {
+      "create": {"run": ["initdb", "{{db.dir}}/data"]},
+      "migrate": {"run": ["./migrate", "{{db.sql}}"], "needs": ["db"], "timeout": "2m"}
+    }
+
+Here db would have `create` in its `needs`, and the API would have `migrate`.
+- A job starts once the services that it needs are ready and the jobs that it needs are done.
+- It's done when it exits with 0 by itself, and whatever it left running has been killed. One that
+  was told to stop isn't done, whatever its exit code. Its folder's contents outlast its exit.
+- If it can't start, ends in any other way or outlasts its `timeout`, the setup fails, with no
+  retry. The report shows its log, and then what each service that it needs, directly or through
+  other jobs, printed while it ran.
+- The takedown stops a running job in its place among the services, newest first. After Ctrl-C, the
+  report shows that job's log. A job's output isn't shown anywhere else.
+
+**A job may run more than once, and may find its earlier work.** A [port clash](#port-clashes) that
+reaches it runs it again, with its own folder emptied and fresh `files`. Nothing else undoes what it
+did, such as rows in a database that wasn't restarted, or files in another's folder. So write it to
+be safe to repeat, even after it was stopped half way.
 
 ### Checks
 | Check | Passes when |
@@ -122,6 +148,11 @@ setting, and so on, even round a circle. Each restarts once for one clash, and t
 why. A folder's owner isn't restarted for its holder, and only a service's own clashes use up its
 `port_retries`.
 
+A job that's running or done runs again whenever a service with its settings would be restarted, and
+that carries on to whatever needs the job or was given its folder. A running one is stopped first,
+and however it then ends, that's no failure. So a job that fills `{{db.dir}}` before db starts fills
+it again after db's clash, and db finds that work intact.
+
 A service that complains of its port and then gets ready isn't moved, so the test may reach the
 stranger on that port. Nor is one that waits for its port silently, which just runs out of time.
 
@@ -130,10 +161,13 @@ Otherwise a stranger on the port could pass for the service.
 
 ## What's proved
 These are proved of the schedule (src/schedule.stet), which makes every decision to start or stop,
-for any order of events:
+for any order of events. It counts a job as a service that's ready once it's done, so they hold for
+jobs too:
 - A service is launched only when all that it needs is ready, and the test only when every service
   is. Nothing that could start is kept waiting, except while something is being stopped.
-- The test starts only when every service has the current port for each address that it mentions.
+- The test starts only when every service has the current port for each address that it mentions,
+  and was launched after the latest launch of all that it needs.
+- Nothing is launched more than once, plus once for each clash that has reached it.
 - When a service goes down and the run carries on, every running service that holds its folder is
   already due for a restart.
 - A clash restarts another service only if that has an old address, or needs or holds the folder of
@@ -147,12 +181,18 @@ for any order of events:
   has exited changes no other service, and a step changes only what it names. A clash moves only the
   ports that it's told to. What a running service was given is never rewritten.
 
-The event loop (src/runner.stet) is proved to start a service or the test, and to end the run, only
-on the schedule's word, and to drop a probe's answer if another launch asked for it.
+The event loop (src/runner.stet) is proved to start a service, a job or the test, and to end the
+run, only on the schedule's word, and to drop a probe's answer if another launch asked for it.
+
+These are proved of how a job's exit is judged (src/runner_jobs.stet):
+- It only makes the job done if the code is 0, and the run hasn't been reached by a clash, told to
+  stop or found to be out of time.
+- Any exit but one with 0 fails the setup, unless a clash had reached the job or there was already
+  an outcome. The exit of a job that a clash has reached never does.
 
 These are proved of the plan (src/plan.stet), for any stack file that's accepted:
-- It has every service that the test needs or mentions, however indirectly, and no other.
-- The schedule is told of each service's needs, and of exactly the ports that are its own or that it
+- It has every service and job that the test needs or mentions, however indirectly, and no other.
+- The schedule is told of each one's needs, and of exactly the ports that are its own or that it
   mentions, and the folders that it's given, whether in `run`, `env`, `files` or a check. A port
   that a setting doesn't mention can't affect how it's filled in (src/template.stet).
 
@@ -168,19 +208,21 @@ These are proved of a launch's checks (src/readiness.stet), which start from not
 
 It's also proved that the pool of ports never gives one out twice (src/ports.stet).
 
-One rule is checked on every run, before anything starts: the plan puts each service after those
-that it needs.
+One rule is checked on every run, before anything starts: the plan puts each service and job after
+those that it needs.
 
 The rest is only tested:
-- reading the file and its placeholders, that a valid file is accepted, that no service is in the
+- reading the file and its placeholders, that a valid file is accepted, that nothing is in the
   plan twice, and what a placeholder becomes
 - that the event loop gives each launch its own settings, checks and output, tells the schedule what
   really happened, and carries out its steps
 - the probes themselves, including which port, file or command each one tries, and telling an old
   file from a new one
 - recognizing a clash, choosing which ports to move, and taking every port from that one pool
-- that a scratch folder is emptied after its service has gone down and before the next launch, and
-  at no other time
+- that a scratch folder is emptied after its service has gone down, or a clash has reached its job,
+  and before the next launch, and at no other time. So it's only tested that a job's latest run
+  began after the latest emptying of each folder that it was given
+- noticing that a job is out of time, and that nothing but its exit makes it done
 - noticing a death in time, leaving no process behind, and the report, with who had to be killed
 
 src/main.tests runs the whole program on a simulated machine, on drawn stacks too. The scripts in
