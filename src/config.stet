@@ -157,6 +157,9 @@ pub spec fn Stack.defines(self, name: Text, definition: Definition) -> Bool {
 }
 
 pub fn Definition.needs(self) -> [Name] {
+  claim if self is :service(service) { result == service.needs }
+  claim if self is :job(job) { result == job.needs }
+
   match self {
     :service(service) => service.needs
     :job(job) => job.needs
@@ -164,6 +167,8 @@ pub fn Definition.needs(self) -> [Name] {
 }
 
 pub fn Definition.ports(self) -> [PortName] {
+  claim if self is :service(service) { result == service.ports } else { result.is_empty() }
+
   match self {
     :service(service) => service.ports
     :job(_) => []
