@@ -22,6 +22,9 @@ None.
 13. My test never runs unless each job's latest run had the current addresses, and began after the
     latest launch of all that it needs and the latest emptying of each folder that it was given.
 14. No job runs twice unless a port clash reached it.
+15. My test never runs more than once plus its `retries`, nor again after it has passed.
+16. A try never begins while anything from the try before is still running.
+17. No try begins after Ctrl-C, SIGTERM or SIGHUP.
 
 ## Other rules
 - Being given a service's address doesn't mean waiting for it. A mention brings it into the stack,
@@ -42,8 +45,8 @@ None.
 - While the output ends in what may still become a terminal code, such as `ESC[12` or `ESC(`, a log
   check doesn't count that part. It does once a later byte shows that it wasn't one.
 - A complaint about a port counts even inside a word, and terminal codes in it aren't skipped.
-- The logs from during a failed test or job include a line that began before it, if the line was
-  added to during it.
+- The logs from during a failed test, try or job include a line that began before it, if the line
+  was added to during it.
 - A log in the report has no colors, `ESC(B` or control characters, and shows 2,000 bytes of each
   line.
 - "Had to be killed" is about the command itself, and not its children. It's also said of a service
@@ -64,3 +67,9 @@ None.
 - A job that ends by itself during the takedown is shown in the timeline, and changes no outcome.
 - SIGTERM and SIGHUP show the running jobs' logs, as Ctrl-C does.
 - A job's first run finds whatever others have already put in its folder.
+- Each try is followed by the test's `settle_time`. What a service prints in that time belongs to
+  that try, and a death or a signal in it ends the run with no more tries.
+- A later try that can't be started fails the setup, as a first one does.
+- A failed try's logs are shown even if the run then ends in a setup failure or by a signal. A try
+  that was stopped for one of those hasn't failed.
+- If something from a failed try couldn't be killed, or has escaped, that try is the last.
