@@ -84,7 +84,7 @@ pub type LogText = LinePart
 type LinePart = Text where not it.is_empty() and not it.has('\n'), "must be part of one line"
 
 // A test can end before the death of a service that it has just seen fail, so the services are
-// watched for `settle_time` more.
+// watched for `settle_time` more. `retries` is how often it may be tried again after a failure.
 pub data Test is Json {
   run: CommandLine,
   needs: List<Name> = [],
@@ -92,7 +92,10 @@ pub data Test is Json {
   timeout: Span? = none,
   settle_time: Span = Span { length: 200ms },
   stop_timeout: Span = Span { length: 10s },
+  retries: Retries = 0,
 }
+
+pub type Retries = Int where 0 <= it <= 100
 
 // A length of time, such as "250ms" or "2m".
 pub data Span { length: Duration }

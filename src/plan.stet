@@ -341,5 +341,6 @@ pub fn Plan.describe(self) -> Text {
     text.add("{action} {member.name}{after}\n")
   }
 
-  text + "run the test {@test_name}\n"
+  times = if @test.retries == 0 { "" } else { ", up to {1 + @test.retries} times" }
+  text + "run the test {@test_name}{times}\n"
 }

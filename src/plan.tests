@@ -183,3 +183,21 @@ test "a job has no ports or checks" {
   refusal = "line 5: jobs.certs.{name}: the name at column 15 isn't allowed here"
   expect planned(source).starts_with(refusal)
 }
+
+fn with_retries(value: Str) -> Text {
+  `{"services": {}, "tests": {"t": {"run": ["x"]}, "u": {"run": ["x"], "retries": VALUE}}}`.replace(
+    "VALUE",
+    value,
+  )
+}
+
+test "the plan says how often a test with retries may run" {
+  (retries, times) = each(("0", ""), ("1", ", up to 2 times"), ("100", ", up to 101 times"))
+  expect planned(with_retries(retries), "u") == "run the test u{times}\n"
+  expect planned(with_retries(retries), "t") == "run the test t\n"
+}
+
+test "retries has to be a whole number from 0 to 100, even in another test" {
+  value = each("-1", "101", "99999999999999999999", "1.5", `"2"`, "true", "null", "[1]")
+  expect planned(with_retries(value)).starts_with("line 1: tests.u.retries: ")
+}
