@@ -1733,3 +1733,105 @@ test "the rules hold for any stack with jobs, whichever of its members fail" (
     if needed.all(node => members[node].fate is :lives | :clashes) { expect result.exit_code == 0 }
   })
 }
+
+// The first try begins at 3s, and each has a minute.
+fn with_retries(retries: Int, scene: fn()) {
+  with_shop(() => {
+    write_file("stack.json", shop.replace(`"1m"`, `"1m", "retries": ` + "{retries}"))
+    scene()
+  })
+}
+
+test "a test that fails or runs out of time is tried again, until it passes" {
+  with_retries(3, () => {
+    Exec.register_once("check", working_for(10s, code: 7))
+    Exec.register_once("check", working_for(1h))
+    Exec.register("check", working_for(59s))
+    result = run_command("orders")
+    expect result.exit_code == 0 and result.stdout.ends_with("""
+         3.000s  (test)  started try 1 of 4
+        13.000s  (test)  exited with code 7
+        13.200s  (test)  started try 2 of 4
+        73.201s  (test)  ran out of time
+        73.401s  (test)  started try 3 of 4
+       132.401s  (test)  exited with code 0
+       132.601s  api     stopped
+       132.601s  queue   stopped
+       132.601s  db      stopped
+
+      PASSED: the test orders exited with code 0 on try 3 of 4
+
+      """)
+    expect started() == "db queue api check check check"
+  })
+}
+
+test "a test that never passes has the result of its last try" {
+  (retries, last_try) = each((0, ""), (2, " on try 3 of 3"), (100, " on try 101 of 101"))
+  with_retries(retries, () => {
+    for _ in 0..retries { Exec.register_once("check", Script { code: 1 }) }
+    Exec.register_once("check", working_for(1h))
+    expect verdict(run_command("orders")) == "1 FAILED: the test orders ran out of time{last_try}"
+    expect calls_of("check").size == 1 + retries
+  })
+}
+
+test "a try that can't be started fails the setup, and is the last" {
+  failures = each(0, 1)
+  with_retries(2, () => {
+    for _ in 0..failures { Exec.register_once("check", Script { code: 1 }) }
+    Exec.register_once("check", Script { runnable: false })
+    problem = "couldn't be started (it isn't a program, and has no #! line)"
+    expect verdict(run_command("orders"))
+      == "3 SETUP FAILED: the test orders {problem} on try {failures + 1} of 3"
+    expect calls_of("check").size == failures + 1
+  })
+}
+
+test "a death during a try or just after it fails the setup, even with a complaint about a port" {
+  // The tries of 10s begin at 5s and 15.2s, and db is launched at 1s.
+  (time, tries) = each((6s, 1), (15s, 1), (15.1s, 1), (16s, 2), (25.3s, 2))
+  with_clash_at(time, () => {
+    write_file("stack.json", migrated.replace(`["check"]`, `["check"], "retries": 2`))
+    Exec.register("certs", working_for(1s))
+    Exec.register_once("check", working_for(10s, code: 1))
+    expect verdict(run_command("t")) == "3 SETUP FAILED: db exited with code 1 during the test"
+    expect started() == "create certs db migrate api" + " check".repeat(tries)
+  })
+}
+
+test "no try begins after a signal" {
+  signal = each(unix.SignalKind.int, :term, :hup)
+
+  // The first try is out of time at 63s and ends at 68s, and the second begins at 68.2s.
+  (time, tries) = each((5s, 1), (65s, 1), (68.1s, 1), (68.199s, 1), (69s, 2))
+  with_retries(2, () => {
+    Exec.register("check", Script { ..working_for(65s), ignores_signals: true })
+    run = start_command("orders")
+    scenarios.wait(time)
+    run.signal(signal)
+    expect run.wait_for_exit(1m) == Int(signal.exit_code()) and calls_of("check").size == tries
+    expect run.stdout().ends_with("INTERRUPTED: received SIG{signal.name.upper_ascii()}\n")
+  })
+}
+
+test "a try has the same settings as the one before, and finds the stack as that left it" {
+  with_migrated(() => {
+    settings = `["check", "{{db.dir}}"], "env": {"DB": "{{db.sql}}"}, "retries": 1`
+    write_file("stack.json", migrated.replace(`["check"]`, settings))
+    Exec.register_once("check", working_for(10s, code: 1))
+    run = start_command("t")
+    scenarios.wait(6s)
+    files = [calls_of("check")[0][1] + "/rows", calls_of("migrate")[0][2] + "/conf"]
+    for file in files { write_file(file, "from try 1") }
+    scenarios.wait(10s)
+    expect started() == "create certs db migrate api check check"
+    expect files.all(file => read_file(file) == "from try 1") and Exec.calls[5] == Exec.calls[6]
+    for start in Exec.start_settings[5..] {
+      expect start.settings.map(each => "{each.name}={each.value}")
+        == ["DB=127.0.0.1:{calls_of("db")[0][1]}"]
+    }
+
+    expect run.wait_for_exit(1m) == 0
+  })
+}

@@ -183,7 +183,7 @@ pub fn Plan.to_schedule(self, take ports: schedule.Ports) -> Schedule {
     folders: @folders_given_to(each),
   })
 
-  Schedule.new(services, ports)
+  Schedule.new(services, ports, @test.retries)
 }
 
 // Returns the owners' positions.

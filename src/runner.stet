@@ -1,5 +1,5 @@
 // The event loop. It carries out the schedule's steps, and tells the schedule what comes of them.
-part runner_clashes, runner_jobs, runner_stops
+part runner_clashes, runner_jobs, runner_stops, runner_tries
 
 import children
 import exec
@@ -132,6 +132,11 @@ fn Runner.run_to_end(
     @review_running_jobs()
     @begin_due_probes(ask)
     @review_test_result()
+
+    // No try begins after a signal, even one that has come since the news was read.
+    if @schedule.test is :retrying and signals.next(wait: 0s) is some(signal) {
+      @signal_received(signal)
+    }
   }
 }
 
@@ -153,14 +158,15 @@ fn Runner.adopt(
   timeout: Duration,
   grace: Duration,
 ) {
-  if started is :started(_) { @note(process, "started{@describe_ports(process)}") }
+  if started is :started(_) { @note(process, "started{@describe_start(process)}") }
   stop = exec.StopOptions { grace, read_after: last_output_time }
   if not @children.add(process, started, timeout, stop) {
     panic("the schedule never starts what's already running")
   }
 }
 
-fn Runner.describe_ports(self, process: Process) -> Text {
+fn Runner.describe_start(self, process: Process) -> Text {
+  if process is :test { return @mention_try(" ") }
   :service(at) = process else return ""
   own = @plan.members[at].own_endpoints()
     .map(endpoint => "{endpoint.port}={@schedule.ports[endpoint]}")
@@ -396,7 +402,7 @@ fn Runner.describe_stage(self, at: Size) -> Text {
 fn Runner.test_exited(edit self, result: exec.RunResult) {
   ending = @note_end(:test, result)
   if @schedule.outcome is none {
-    @reason = "the test {@plan.test_name} {ending}"
+    @reason = "the test {@plan.test_name} {ending}{@mention_try(" on ")}"
     @settles_at = @now() + @plan.test.settle_time.length
   }
 
@@ -414,6 +420,7 @@ fn Runner.review_test_result(edit self) {
     return
   }
 
+  @settles_at = none
   @schedule.accept_test_result()
   if @schedule.outcome == :failed { @attach_logs_since(@test_marks, "the test") }
 }

@@ -10,7 +10,8 @@ pub type Ports = Map<Endpoint, Int>
 // An `outdated` service is still running, but a port clash means that it has to be restarted.
 pub type Phase = down | starting | ready | outdated | stopping
 
-pub type TestPhase = waiting | running | stopping | ended(has_passed: Bool)
+// The test is only `waiting` during the setup. It's `retrying` while another try is due.
+pub type TestPhase = waiting | running | stopping | ended(has_passed: Bool) | retrying
 
 pub type Outcome = passed | failed | setup_failed | interrupted
 
@@ -30,10 +31,12 @@ pub data Service {
 }
 
 // The takedown begins once there's an outcome. `launched` has the service of every launch so far,
-// and `reached` has those that each clash outdated.
+// and `reached` has those that each clash outdated. `tries` counts the test's starts.
 pub type Schedule {
   pub readonly services: List<Service>,
   pub readonly ports: Ports,
+  pub readonly retries: Size,
+  pub readonly tries: Size = 0,
   pub readonly test: TestPhase = :waiting,
   pub readonly outcome: Outcome? = none,
   launches: Size = 0,
@@ -143,7 +146,11 @@ fn Service.has_current(self, ports: Ports) -> Bool {
 }
 
 // Each service has to come after those that it needs.
-pub fn Schedule.new(take services: List<Service>, take ports: Ports) -> Schedule {
+pub fn Schedule.new(
+  take services: List<Service>,
+  take ports: Ports,
+  retries: Size = 0,
+) -> Schedule {
   require every at, service in services {
     service.phase is :down
       and service.launch == 0
@@ -154,7 +161,7 @@ pub fn Schedule.new(take services: List<Service>, take ports: Ports) -> Schedule
   claim identical(result.services, services) and identical(result.ports, ports)
   claim result.test is :waiting and result.outcome is none
 
-  Schedule { services, ports }
+  Schedule { services, ports, retries }
 }
 
 // Returns the next thing to do, and counts it as begun.
@@ -167,7 +174,7 @@ pub fn Schedule.next(edit self) -> Step {
   }
 
   claim if result is :run_test {
-    old @test is :waiting
+    old @test is :waiting | :retrying
       and @outcome is none
       and every service in @services { service.phase is :ready }
   }
@@ -217,7 +224,9 @@ pub fn Schedule.next(edit self) -> Step {
       (every service in @services {
         service.phase is not :down
           or any need in service.needs { @services[need].phase is not :ready }
-      }) and (@test is not :waiting or any service in @services { service.phase is not :ready })
+      })
+        and (@test is not :waiting or any service in @services { service.phase is not :ready })
+        and @test is not :retrying
     } else {
       @test is :stopping
     }
@@ -236,7 +245,7 @@ pub fn Schedule.next(edit self) -> Step {
   // first, and before it, only an outdated service is stopped.
   claim if result is :stop(at) {
     at < @services.size
-      and @test is :waiting | :ended(_)
+      and @test is :waiting | :ended(_) | :retrying
       and (@outcome is not none or (old @services)[at].phase is :outdated)
       and every service in old @services {
         service.phase is not :stopping
@@ -254,7 +263,7 @@ pub fn Schedule.next(edit self) -> Step {
   // Nothing is left running.
   claim if result is :done(outcome) {
     @outcome == outcome
-      and @test is :waiting | :ended(_)
+      and @test is :waiting | :ended(_) | :retrying
       and every service in @services { service.phase is :down }
   }
 
@@ -280,8 +289,9 @@ fn Schedule.next_in_setup(edit self) -> Step {
     return :launch(at)
   }
 
-  if @test is :waiting and @services.all(service => service.phase is :ready) {
+  if @test is :waiting | :retrying and @services.all(service => service.phase is :ready) {
     @test = :running
+    @tries += 1
     return :run_test
   }
 
@@ -312,7 +322,7 @@ fn Schedule.next_in_takedown(edit self, outcome: Outcome) -> Step {
       :stop_test
     }
     :stopping => :wait
-    :waiting | :ended(_) => {
+    :waiting | :ended(_) | :retrying => {
       at = newest(@services, @services.map(service => service.is_up())) else return :done(outcome)
       @services[at].phase = :stopping
       :stop(at)
@@ -479,12 +489,19 @@ pub fn Schedule.test_exited(edit self, has_passed: Bool) {
   @test = :ended(has_passed)
 }
 
-// Takes the test's word for the outcome, unless there already is one.
+// Takes the test's word for the outcome, unless there already is one, or it gets another try.
 pub fn Schedule.accept_test_result(edit self) {
-  claim identical(self, Schedule { ..old self, outcome: @outcome })
+  claim identical(self, Schedule { ..old self, outcome: @outcome, test: @test })
   claim if old @outcome is none {
     (@outcome == :passed) == (@test == :ended(true))
       and (@outcome == :failed) == (@test == :ended(false))
+  }
+
+  // There's another try exactly if this one failed, the run goes on and a retry is left.
+  claim if old @outcome is none and old @test == :ended(false) and @tries < 1 + @retries {
+    @test is :retrying and @outcome is none
+  } else {
+    @test == old @test
   }
 
   // The test's word is only taken if every service is still there.
@@ -492,8 +509,12 @@ pub fn Schedule.accept_test_result(edit self) {
     every service in @services { service.phase is :ready }
   }
 
-  if @outcome is none and @test is :ended(has_passed) {
-    @outcome = if has_passed { :passed } else { :failed }
+  if @outcome is not none { return }
+  match @test {
+    :ended(true) => @outcome = :passed
+    :ended(false) if @tries <= @retries => @test = :retrying
+    :ended(false) => @outcome = :failed
+    :waiting | :running | :stopping | :retrying => {}
   }
 }
 

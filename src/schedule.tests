@@ -3,12 +3,12 @@ const db = 0
 const queue = 1
 const api = 2
 
-fn unwired(needs: [List<Size>]) -> Schedule {
-  Schedule.new(needs.map(list => Service { needs: list }), Map())
+fn unwired(needs: [List<Size>], retries: Size = 0) -> Schedule {
+  Schedule.new(needs.map(list => Service { needs: list }), Map(), retries)
 }
 
-fn under_test() -> Schedule {
-  var schedule = unwired([[], [], [db, queue]])
+fn under_test(retries: Size = 0) -> Schedule {
+  var schedule = unwired([[], [], [db, queue]], retries)
   expect schedule.next() == :launch(db) and schedule.next() == :launch(queue)
   schedule.service_ready(queue)
   expect schedule.next() == :wait
@@ -52,6 +52,18 @@ test "a death that's seen just after the test has passed fails the setup" {
   schedule.service_exited(queue)
   schedule.accept_test_result()
   expect schedule.outcome == :setup_failed
+}
+
+test "a try that's due doesn't begin after a signal or a death" {
+  is_signal = each(true, false)
+  var schedule = under_test(retries: 1)
+  schedule.test_exited(false)
+  schedule.accept_test_result()
+  expect schedule.test == :retrying
+  if is_signal { schedule.interrupt() } else { schedule.service_exited(db) }
+  schedule.expect_stops([api, queue])
+  if is_signal { schedule.expect_stops([db]) }
+  expect schedule.next() == :done(if is_signal { :interrupted } else { :setup_failed })
 }
 
 test "nothing more is launched once the setup has failed" {

@@ -1,0 +1,8 @@
+// What's added for a test that has retries. The schedule decides whether there's another try.
+part of runner
+
+// Names the latest try, as in " on try 2 of 3". A test without retries has no tries to speak of.
+fn Runner.mention_try(self, lead: Str) -> Text {
+  if @schedule.retries == 0 { return "" }
+  "{lead}try {@schedule.tries} of {1 + @schedule.retries}"
+}
