@@ -1367,10 +1367,10 @@ const seeded = `
   }
   `
 
-// Is ready at once, and then prints a line half way through each of nine seconds.
-fn chatty() -> Script {
+// Is ready at once, and then prints a line half way through each of these seconds.
+fn chatty(seconds: Int = 9) -> Script {
   var steps: List<exec.ScriptStep> = [:stdout("up\n"), :sleep(500ms)]
-  for second in 0..9 { steps.extend([:stdout("tick {second}\n"), :sleep(1s)]) }
+  for second in 0..seconds { steps.extend([:stdout("tick {second}\n"), :sleep(1s)]) }
   Script { steps: steps + [:sleep(24h)] }
 }
 
@@ -1833,5 +1833,130 @@ test "a try has the same settings as the one before, and finds the stack as that
     }
 
     expect run.wait_for_exit(1m) == 0
+  })
+}
+
+test "each failed try comes with what the services printed during it, even if a later one passes" {
+  // The tries begin at 0s, 3.2s and 4.4s. api is silent in all of them, and queue in the second.
+  (code, last_log, last_line) = each(
+    (0, "", "PASSED: the test orders exited with code 0 on try 3 of 3"),
+    (
+      1,
+      "Log of db during try 3\n   4.500s  tick 4\n\n",
+      "FAILED: the test orders exited with code 1 on try 3 of 3",
+    ),
+  )
+  with_retries(2, () => {
+    Exec.register("db", chatty())
+    Exec.register("api", ready_after(0s))
+    steps: List<exec.ScriptStep> = [:stdout("up\n"), :sleep(3.1s), :stdout("late\n"), :sleep(1h)]
+    Exec.register("queue", Script { steps })
+    Exec.register_once("check", Script { steps: [:sleep(3s)], code: 1 })
+    Exec.register_once("check", Script { steps: [:sleep(1s)], code: 1 })
+    Exec.register("check", Script { steps: [:sleep(500ms)], code })
+    expect after_timeline(run_command("orders --log-lines 2").stdout) == """
+      Log of db during try 1
+        (1 earlier line not shown)
+         1.500s  tick 1
+         2.500s  tick 2
+
+      Log of queue during try 1
+         3.100s  late
+
+      Log of db during try 2
+         3.500s  tick 3
+
+      {last_log}{last_line}
+
+      """
+  })
+}
+
+fn log_titles(report: Str) -> List<Text> {
+  report.lines().filter_map(line => line.strip_prefix("Log of ").map(title => "{title}"))
+}
+
+test "a failed try's logs are shown if a signal ends the run, and a stopped try's aren't" {
+  // The first try is out of time at 2s and ends at 4s, and the second begins at 4.2s.
+  (time, titles) =
+    each((1s, ""), (3s, "db during try 1"), (4.1s, "db during try 1"), (5s, "db during try 1"))
+  with_shop(() => {
+    write_file("stack.json", shop.replace(`"1m"`, `"2s", "retries": 2`))
+    Exec.register("db", chatty())
+    for program in ["queue", "api"] { Exec.register(program, ready_after(0s)) }
+    Exec.register_once("check", Script { ..working_for(4s), ignores_signals: true })
+    run = start_command("orders")
+    scenarios.wait(time)
+    run.signal(:int)
+    expect run.wait_for_exit(1m) == 130 and log_titles(run.stdout()).join(", ") == titles
+  })
+}
+
+// What a try does, if nothing stops it. One that ends takes 2s, and one that hangs gets 3s.
+table Attempt | seconds: Int | ending: Str {
+  passes      | 2            | "exited with code 0"
+  exits       | 2            | "exited with code 1"
+  hangs       | 3            | "ran out of time"
+  lingers     | 5            | "ran out of time"
+}
+
+fn Attempt.script(self) -> Script {
+  match self {
+    :passes => Script { steps: [:sleep(2s)] }
+    :exits => Script { steps: [:sleep(2s)], code: 1 }
+    :hangs => Script { steps: [:sleep(1h)] }
+    :lingers => Script { steps: [:sleep(5s)], ignores_signals: true }
+  }
+}
+
+// The slow model of a test with retries, which has a second to settle after each try. Returns how
+// many tries begin, how many of those fail, and the report's last line.
+fn model_of_tries(attempts: [Attempt], retries: Int, death: Duration) -> (Int, Int, Text) {
+  var clock = 0s
+  for earlier, attempt in attempts {
+    tries = earlier + 1
+    clock += Duration.from_seconds(attempt.seconds)
+    has_failed = attempt is not :passes
+      and death > clock - if attempt is :lingers { 2s } else { 0s }
+    failures = earlier + Int(has_failed)
+    clock += 1s
+    if death < clock {
+      return (tries, failures, "3 SETUP FAILED: queue exited with code 1 during the test")
+    }
+
+    reason = "the test orders {attempt.ending} on try {tries} of {1 + retries}"
+    if attempt is :passes { return (tries, failures, "0 PASSED: {reason}") }
+    if earlier == retries { return (tries, failures, "1 FAILED: {reason}") }
+  }
+
+  panic("there's an attempt for every try")
+}
+
+type FewRetries = Int where 1 <= it <= 4
+type DeathSecond = Int where 0 <= it <= 40
+
+test "any run of tries goes as the model says, whenever a service dies" (
+  attempts: [Attempt; 5],
+  retries: FewRetries,
+  second: DeathSecond,
+) {
+  death = Duration.from_seconds(second) + 750ms
+  (tries, failures, last_line) = model_of_tries(attempts, retries, death)
+  with_shop(() => {
+    settings = `"3s", "settle_time": "1s", "retries": ` + "{retries}"
+    write_file("stack.json", shop.replace(`"1m"`, settings))
+    Exec.register("db", chatty(seconds: 30))
+    Exec.register("queue", Script { steps: [:stdout("up\n"), :sleep(death)], code: 1 })
+    Exec.register("api", ready_after(0s))
+    for attempt in attempts { Exec.register_once("check", attempt.script()) }
+    result = run_command("orders")
+    expect verdict(result) == last_line and started() == "db queue api" + " check".repeat(tries)
+    expect log_titles(result.stdout).filter(title => title != "queue")
+      == List.filled_by(failures, at => "db during try {at + 1}")
+
+    // Each try has ended before the next one starts.
+    events = result.stdout.lines().filter(line => line.contains("(test)"))
+    expect events.map(line => line.contains("started"))
+      == List.filled_by(2 * tries, at => at % 2 == 0)
   })
 }

@@ -62,6 +62,11 @@ pub fn could_not_start(result: exec.RunResult) -> Bool {
   result.status is :not_runnable | :failed(_)
 }
 
+// One that couldn't be started, or was told to stop, has neither passed nor failed.
+pub fn has_failed(result: exec.RunResult) -> Bool {
+  not (could_not_start(result) or result.status is :exited(0) | :canceled)
+}
+
 // A child only ends with the last of its tree, but this asks about the command itself.
 pub fn has_command_ended(child: exec.ChildId) -> Bool {
   pid = Exec.pid(child)

@@ -49,7 +49,7 @@ type Marks = List<(Size, logs.Mark)>
 // `launches` has the services that are up, and `runs` the jobs that are running. `tails` has the
 // end of each one's latest output, even once it has exited. `reason` explains the schedule's
 // outcome. `kill_times` says when each process that's being stopped is killed, unless it has ended
-// by then.
+// by then. `has_try_failed` is set from a try's failure until its logs have been attached.
 type Runner {
   plan: Plan,
   options: Options,
@@ -62,6 +62,7 @@ type Runner {
   runs: Map<Size, Run> = Map(),
   tails: Map<Size, logs.Tail> = Map(),
   test_marks: Marks = [],
+  has_try_failed: Bool = false,
   clashes: Map<Size, Int> = Map(),
   kill_times: Map<Process, Duration> = Map(),
   settles_at: Duration? = none,
@@ -132,6 +133,7 @@ fn Runner.run_to_end(
     @review_running_jobs()
     @begin_due_probes(ask)
     @review_test_result()
+    @review_failed_try()
 
     // No try begins after a signal, even one that has come since the news was read.
     if @schedule.test is :retrying and signals.next(wait: 0s) is some(signal) {
@@ -401,6 +403,7 @@ fn Runner.describe_stage(self, at: Size) -> Text {
 
 fn Runner.test_exited(edit self, result: exec.RunResult) {
   ending = @note_end(:test, result)
+  @has_try_failed = @schedule.retries > 0 and processes.has_failed(result)
   if @schedule.outcome is none {
     @reason = "the test {@plan.test_name} {ending}{@mention_try(" on ")}"
     @settles_at = @now() + @plan.test.settle_time.length
@@ -422,7 +425,9 @@ fn Runner.review_test_result(edit self) {
 
   @settles_at = none
   @schedule.accept_test_result()
-  if @schedule.outcome == :failed { @attach_logs_since(@test_marks, "the test") }
+  if @schedule.outcome == :failed and @schedule.retries == 0 {
+    @attach_logs_since(@test_marks, "the test")
+  }
 }
 
 fn Runner.has_ended(self, at: Size) -> Bool {

@@ -6,3 +6,10 @@ fn Runner.mention_try(self, lead: Str) -> Text {
   if @schedule.retries == 0 { return "" }
   "{lead}try {@schedule.tries} of {1 + @schedule.retries}"
 }
+
+// A failed try's logs go on until it has settled, or the run has an outcome for another reason.
+fn Runner.review_failed_try(edit self) {
+  if not @has_try_failed or @settles_at is not none { return }
+  @has_try_failed = false
+  @attach_logs_since(@test_marks, "try {@schedule.tries}")
+}
