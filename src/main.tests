@@ -1960,3 +1960,27 @@ test "any run of tries goes as the model says, whenever a service dies" (
       == List.filled_by(2 * tries, at => at % 2 == 0)
   })
 }
+
+test "there's no other try while one has left a process running, but an older process is no bar" {
+  (appears_at, is_running, tries) =
+    each((1s, true, 3), (5s, false, 3), (5s, true, 1), (15s, true, 2))
+  with_retries(2, () => {
+    Exec.register("check", Script { steps: [:sleep(10s)], code: 1 })
+    run = start_command("orders")
+    scenarios.wait(appears_at)
+    Exec.orphans.push(exec.Orphan { pid: 9999, is_running })
+    expect run.wait_for_exit(1m) == 1 and calls_of("check").size == tries
+    expect run.stdout().ends_with("exited with code 1 on try {tries} of 3\n")
+    refusal = "(test)  won't be tried again, since part of try {tries} may still be running\n"
+    expect run.stdout().contains(refusal) == (tries < 3)
+  })
+}
+
+test "there's no other try if there's no telling what one has left running" {
+  with_retries(2, () => {
+    Exec.register("check", Script { code: 1 })
+    Exec.adopted.answer_next(:failed(:busy))
+    expect verdict(run_command("orders"))
+      == "1 FAILED: the test orders exited with code 1 on try 1 of 3"
+  })
+}

@@ -73,6 +73,12 @@ pub fn has_command_ended(child: exec.ChildId) -> Bool {
   pid <= 0 or Machine.process(pid) is :failed(:missing)
 }
 
+// Returns the running processes that have fallen out of their trees since the first call, or none
+// if there's no telling. It also has any children that this program inherited from a shell.
+pub fn orphans() -> List<Int>? {
+  if Exec.adopt_orphans() is :done and Exec.adopted() is :ok(pids) { pids } else { none }
+}
+
 // Completes a sentence that begins with the process's name. `has_outstayed` says that it was still
 // there when its time came to be killed.
 pub fn describe_end(result: exec.RunResult, has_outstayed: Bool = false) -> Text {

@@ -50,6 +50,7 @@ type Marks = List<(Size, logs.Mark)>
 // end of each one's latest output, even once it has exited. `reason` explains the schedule's
 // outcome. `kill_times` says when each process that's being stopped is killed, unless it has ended
 // by then. `has_try_failed` is set from a try's failure until its logs have been attached.
+// `earlier_orphans` are those that were there before the latest try, if that's known.
 type Runner {
   plan: Plan,
   options: Options,
@@ -63,6 +64,7 @@ type Runner {
   tails: Map<Size, logs.Tail> = Map(),
   test_marks: Marks = [],
   has_try_failed: Bool = false,
+  earlier_orphans: List<Int>? = none,
   clashes: Map<Size, Int> = Map(),
   kill_times: Map<Process, Duration> = Map(),
   settles_at: Duration? = none,
@@ -225,6 +227,7 @@ fn Runner.abandon_launch(edit self, at: Size, cause: Str) {
 
 fn Runner.run_test(edit self) {
   @test_marks = @mark_logs(@launches.keys())
+  if @schedule.has_retry_left() { @earlier_orphans = processes.orphans() }
   test = @plan.test
   started = processes.start_test(
     Invocation.new(test.run, test.env, @values(@schedule.ports), @options.folder)
@@ -424,7 +427,7 @@ fn Runner.review_test_result(edit self) {
   }
 
   @settles_at = none
-  @schedule.accept_test_result()
+  @schedule.accept_test_result(has_leftovers: @look_for_leftovers())
   if @schedule.outcome == :failed and @schedule.retries == 0 {
     @attach_logs_since(@test_marks, "the test")
   }

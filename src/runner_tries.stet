@@ -13,3 +13,15 @@ fn Runner.review_failed_try(edit self) {
   @has_try_failed = false
   @attach_logs_since(@test_marks, "try {@schedule.tries}")
 }
+
+// A try's exit nearly always means that all of its processes have gone. But one may be impossible
+// to kill, as under sudo, or the try may have killed the process that watches over them.
+fn Runner.look_for_leftovers(edit self) -> Bool {
+  if not (@has_try_failed and @schedule.has_retry_left()) { return false }
+  if @earlier_orphans is some(earlier) and processes.orphans() is some(orphans) {
+    if orphans.all(pid => earlier.has(pid)) { return false }
+  }
+
+  @note(:test, "won't be tried again, since part of try {@schedule.tries} may still be running")
+  true
+}

@@ -110,16 +110,43 @@ def kill_db():
     wait_until(lambda: all(has_ended(pid) for pid in pids), "db has ended")
 
 
+def fail_twice(how):
+    """Each try notes whether the last one's strays have gone, and leaves some of its own."""
+    with open("tries", "a") as file:
+        is_clear = not os.path.exists("test.lock") or is_gone("test")
+        print("clear" if is_clear else "overlap", file=file)
+    leave_strays("test")
+    if len(open("tries").readlines()) == 3:
+        return
+    if how == "crash":
+        os.kill(os.getpid(), signal.SIGKILL)
+    if how == "stubborn":
+        signal.signal(signal.SIGTERM, signal.SIG_IGN)
+    if how != "exit":
+        time.sleep(60)
+    sys.exit(1)
+
+
+def escape():
+    """Kills the process that watches its tree, so that nothing ends its child."""
+    lock = os.open("test.lock", os.O_CREAT | os.O_WRONLY)
+    fcntl.flock(lock, fcntl.LOCK_EX)
+    if os.fork() == 0:
+        return wait_for("released")
+    os.kill(os.getppid(), signal.SIGKILL)
+    sys.exit(1)
+
+
 def role(*words):
     return [sys.executable, os.path.abspath(__file__), *words]
 
 
-def start(db, test, ready=({"log": "up"},), stop_timeout="300ms", settle_time="200ms"):
+def start(db, test, ready=({"log": "up"},), stop_timeout="300ms", **settings):
     os.chdir(tempfile.mkdtemp(dir=TOP))
     limit = {"stop_timeout": stop_timeout}
     stack = {
         "services": {"db": {"run": db, "ports": ["p"], "ready": ready, **limit}},
-        "tests": {"t": {"run": test, "needs": ["db"], "settle_time": settle_time, **limit}},
+        "tests": {"t": {"run": test, "needs": ["db"], **settings, **limit}},
     }
     with open("stack.json", "w") as file:
         json.dump(stack, file)
@@ -208,6 +235,25 @@ def test_restart():
     finish(start(role("clash_once"), ["test", "-e", "second.ready"], ready), 0, ["first"])
 
 
+def test_retries():
+    """However a try fails, its strays are gone before the next one, even with no time to settle."""
+    for how, timeout in [("exit", "1m"), ("crash", "1m"), ("hang", "3s"), ("stubborn", "3s")]:
+        settings = {"retries": 5, "timeout": timeout, "settle_time": "1ms"}
+        report = finish(start(role("stay", "db"), role("fail_twice", how), **settings), 0, ["test"])
+        assert open("tries").read().split() == ["clear"] * 3, report
+
+
+def test_no_retry_beside_an_escaped_process():
+    program = start(role("stay", "db"), role("escape"), retries=1)
+    try:
+        report = finish(program, 1, ["db"])
+    finally:
+        touch("released")
+    assert "won't be tried again, since part of try 1 may still be running" in report, report
+    assert report.endswith(" on try 1 of 2\n"), report
+    wait_until(lambda: is_gone("test"), "the escaped process has ended")
+
+
 if len(sys.argv) > 1:
     globals()[sys.argv[1]](*sys.argv[2:])
 else:
@@ -220,3 +266,5 @@ else:
     test_second_ctrl_c()
     test_program_is_killed()
     test_restart()
+    test_retries()
+    test_no_retry_beside_an_escaped_process()
