@@ -175,7 +175,7 @@ pub fn Plan.to_schedule(self, take ports: schedule.Ports) -> Schedule {
     }
   }
 
-  claim identical(result.ports, ports)
+  claim identical(result.ports, ports) and result.retries == @test.retries
 
   services = @members.map(each => schedule.Service {
     needs: each.needs,

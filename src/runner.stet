@@ -113,11 +113,15 @@ fn Runner.run_to_end(
   claim before Runner.launch(_, at) { last Schedule.next returned :launch(named) and named == at }
   claim before processes.start_service(_) { last Schedule.next returned :launch(_) }
   claim before processes.start_test(_) { last Schedule.next returned :run_test }
+  claim processes.start_test.calls.size <= 1 + (old @schedule).retries
   claim if succeeds {
     last Schedule.next returned :done(outcome) and outcome == result
   }
 
   loop {
+    invariant processes.start_test.calls.size <= @schedule.tries
+    invariant @schedule.retries == (old @schedule).retries
+
     step = @schedule.next()
     match step {
       :launch(at) => @launch(at)
@@ -404,16 +408,19 @@ fn Runner.describe_stage(self, at: Size) -> Text {
   if @schedule.test is :waiting { " before the test began" } else { " during the test" }
 }
 
-fn Runner.test_exited(edit self, result: exec.RunResult) {
-  ending = @note_end(:test, result)
-  @has_try_failed = @schedule.retries > 0 and processes.has_failed(result)
+fn Runner.test_exited(edit self, exit: exec.RunResult) {
+  // A try has passed exactly if it exited with 0 by itself.
+  claim @schedule.test == :ended(exit.status is :exited(0))
+
+  ending = @note_end(:test, exit)
+  @has_try_failed = @schedule.retries > 0 and processes.has_failed(exit)
   if @schedule.outcome is none {
     @reason = "the test {@plan.test_name} {ending}{@mention_try(" on ")}"
     @settles_at = @now() + @plan.test.settle_time.length
   }
 
-  if processes.could_not_start(result) { @schedule.fail_setup() }
-  @schedule.test_exited(result.status is :exited(0))
+  if processes.could_not_start(exit) { @schedule.fail_setup() }
+  @schedule.test_exited(exit.status is :exited(0))
 }
 
 fn Runner.review_test_result(edit self) {

@@ -88,6 +88,18 @@ pub type Schedule {
       <= times_in(@reached, at) + if service.is_in_use() or @outcome is not none { 1 } else { 0 }
   }
 
+  // The test never runs more than once plus its retries.
+  claim @tries <= 1 + @retries
+  claim (@test is :waiting) == (@tries == 0)
+  claim if @test is :retrying { @tries <= @retries }
+
+  // The limit never changes, no try is forgotten, and one that has passed is the last.
+  claim every pub method {
+    @retries == old @retries
+      and @tries >= old @tries
+      and if old @test == :ended(true) { @test == :ended(true) and @tries == old @tries }
+  }
+
   // No need or mention is forgotten, and nor is it that the test has begun.
   claim every pub method {
     @services.size == (old @services).size
@@ -159,7 +171,7 @@ pub fn Schedule.new(
   }
 
   claim identical(result.services, services) and identical(result.ports, ports)
-  claim result.test is :waiting and result.outcome is none
+  claim result.test is :waiting and result.outcome is none and result.retries == retries
 
   Schedule { services, ports, retries }
 }
@@ -192,6 +204,7 @@ pub fn Schedule.next(edit self) -> Step {
 
   // What's begun is recorded, and a step decides nothing and makes nothing ready.
   claim if result is :run_test { @test is :running }
+  claim @tries == old @tries + if result is :run_test { 1 } else { 0 }
   claim if result is :launch(at) {
     at < @services.size
       and @services[at].phase is :starting
