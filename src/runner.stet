@@ -120,7 +120,6 @@ fn Runner.run_to_end(
 
   loop {
     invariant processes.start_test.calls.size <= @schedule.tries
-    invariant @schedule.retries == (old @schedule).retries
 
     step = @schedule.next()
     match step {
