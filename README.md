@@ -33,9 +33,9 @@ The example needs python3. Its third run prints something like this:
 | 2 | The command line or the stack file is wrong | None |
 | 3 | The setup failed: something didn't start, wasn't ready in time or died, or a job failed | That service's, or [that job's](#jobs) |
 
-The log of a launch that met a port clash is always shown. Ctrl-C, SIGTERM or SIGHUP takes the stack
-down in order, prints the report and ends the program by that signal. A second Ctrl-C kills
-everything at once.
+The log of a launch that met a port clash is always shown, and so are the logs from each
+[try](#retries) that failed. Ctrl-C, SIGTERM or SIGHUP takes the stack down in order, prints the
+report and ends the program by that signal. A second Ctrl-C kills everything at once.
 
 The timeline says `had to be killed` of a command that was still there when its `stop_timeout` ran
 out, or at a second Ctrl-C. Any other that SIGKILL ends while it's being stopped shows
@@ -59,7 +59,8 @@ foreground, and whatever it starts is stopped with it.
 | `start_timeout` | service | The time that each launch has to get ready (`"60s"`) |
 | `port_retries` | service | How many port clashes to recover from (3) |
 | `timeout` | job | The time limit of each run (`"60s"`) |
-| `timeout` | test | Its time limit (none) |
+| `timeout` | test | The time limit of each try (none) |
+| `retries` | test | How many more times to [try it](#retries) if it fails, from 0 to 100 (0) |
 | `settle_time` | test | How long after its exit a service's death still counts (`"200ms"`) |
 
 A death after the test's `settle_time` is shown, but the takedown never overturns a result, since it
@@ -103,6 +104,20 @@ Here db would have `create` in its `needs`, and the API would have `migrate`.
 reaches it runs it again, with its own folder emptied and fresh `files`. Nothing else undoes what it
 did, such as rows in a database that wasn't restarted, or files in another's folder. So write it to
 be safe to repeat, even after it was stopped half way.
+
+### Retries
+A test with `retries` is tried again if it fails or runs out of time. The first try that passes is
+the last, and the result is the last try's, as in
+`PASSED: the test orders exited with code 0 on try 2 of 3`.
+- Each try has the same command and variables, and the whole `timeout`. It finds the stack as the
+  try before left it: nothing is restarted, run again or emptied.
+- The next try begins after the `settle_time`. There's none after a service's death, Ctrl-C, SIGTERM
+  or SIGHUP, or a try that couldn't be started.
+- Whatever a try leaves running is killed first. If something survives, as it may under sudo, there
+  are no more tries, and the timeline says so. What another program runs for a try, such as a
+  Docker container, can't be seen.
+- For each try that failed, the report has what each service printed during it, as
+  `Log of db during try 1`, even if a later try passes.
 
 ### Checks
 | Check | Passes when |
@@ -175,6 +190,10 @@ jobs too:
   again.
 - If the schedule hears of a death after the test has begun, and before there's an outcome, the
   outcome is a setup failure. Nothing changes an outcome afterward.
+- The test starts at most once plus its `retries`, never after a try has passed, and never once the
+  schedule has heard of a signal or a death. It's tried again only after a failed try has ended,
+  and not if the schedule is told that part of that try may still be running. Otherwise a failed
+  try only becomes the outcome when no retry is left.
 - The takedown stops the test, and then the services, newest first and one at a time. No service is
   ever stopped while one that needs it is up, and the run ends only when all are down.
 - The schedule begins with the services and ports that it's given. News that a service is ready or
@@ -182,7 +201,9 @@ jobs too:
   ports that it's told to. What a running service was given is never rewritten.
 
 The event loop (src/runner.stet) is proved to start a service, a job or the test, and to end the
-run, only on the schedule's word, and to drop a probe's answer if another launch asked for it.
+run, only on the schedule's word, and to drop a probe's answer if another launch asked for it. It
+starts the test's command no more often than the schedule's limit, and counts a try as passed
+exactly if it exited with 0 by itself.
 
 These are proved of how a job's exit is judged (src/runner_jobs.stet):
 - It only makes the job done if the code is 0, and the run hasn't been reached by a clash, told to
@@ -195,6 +216,7 @@ These are proved of the plan (src/plan.stet), for any stack file that's accepted
 - The schedule is told of each one's needs, and of exactly the ports that are its own or that it
   mentions, and the folders that it's given, whether in `run`, `env`, `files` or a check. A port
   that a setting doesn't mention can't affect how it's filled in (src/template.stet).
+- The schedule's limit on tries comes from the test's own `retries`.
 
 These are proved of a launch's checks (src/readiness.stet), which start from nothing:
 - Once its turn has come, a log check passes exactly when the output that it was handed meets the
@@ -223,6 +245,9 @@ The rest is only tested:
   and before the next launch, and at no other time. So it's only tested that a job's latest run
   began after the latest emptying of each folder that it was given
 - noticing that a job is out of time, and that nothing but its exit makes it done
+- that a try's processes have all gone before the next try, or else are noticed, and that a try
+  that couldn't be started is the last. A process that can't be killed is only simulated
+- noticing a signal before the next try, and that each try has the same settings and stack
 - noticing a death in time, leaving no process behind, and the report, with who had to be killed
 
 src/main.tests runs the whole program on a simulated machine, on drawn stacks too. The scripts in
