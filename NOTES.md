@@ -72,4 +72,5 @@ None.
 - A later try that can't be started fails the setup, as a first one does.
 - A failed try's logs are shown even if the run then ends in a setup failure or by a signal. A try
   that was stopped for one of those hasn't failed.
-- If something from a failed try couldn't be killed, or has escaped, that try is the last.
+- If something from a failed try couldn't be killed, or has escaped, that try is the last. So it is
+  if there's no way to tell.

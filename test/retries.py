@@ -90,7 +90,7 @@ def test_an_inherited_child_is_no_leftover():
 
 
 def test_the_most_tries():
-    """Each leaves a child and has db print more than its pipes hold. Two hang, and the last passes."""
+    """Each leaves a child and has db print more than its pipes hold. Two of them hang."""
     talker = {**DB, "run": ["sh", "-c", "mkfifo queries; echo up; exec cat 0<> queries"]}
     script = (
         "seq 50000 > queries; setsid sleep 30 & "
