@@ -175,80 +175,83 @@ A probe can't tell who answers, so put a log or file check before it if the serv
 Otherwise a stranger on the port could pass for the service.
 
 ## What's proved
-These are proved of the schedule (src/schedule.stet), which makes every decision to start or stop,
-for any order of events. It counts a job as a service that's ready once it's done, so they hold for
-jobs too:
-- A service is launched only when all that it needs is ready, and the test only when every service
-  is. Nothing that could start is kept waiting, except while something is being stopped.
+The proofs are about what teststack decides from what it has noticed. Noticing what real processes
+do, and carrying a decision out, are only tested, and the end of this section lists those parts.
+[REVIEWS.md](REVIEWS.md) has the bugs that are known in them.
+
+**What's in the stack** (src/plan.stet, src/template.stet), for any stack file that's accepted:
+- It has every service and job that the test needs or mentions, however indirectly, and no other.
+- The rules below go by each one's `needs`, its own ports, and exactly the addresses and folders
+  that it mentions in `run`, `env`, `files` or a check.
+- Moving a port can't change a setting that doesn't mention it.
+
+**Starting and stopping** (src/schedule.stet, src/runner.stet), for any order of events. Here, and
+for clashes, a job counts as a service that's ready once it's done.
+- A service starts only when all that it needs is ready, and the test only when every service is.
+- Nothing that could start is kept waiting, except while something is being stopped.
+- A death that's noticed after the test has begun, and before the result is settled, fails the
+  setup. Nothing changes a settled result.
+- The takedown stops the test, and then the services, newest first and one at a time. The run ends
+  only when all are down.
+- No service is stopped while one that needs it is up. A second Ctrl-C overrides this rule and the
+  order of the takedown, since it kills everything at once.
+
+**Port clashes** (src/schedule.stet, src/ports.stet):
 - The test starts only when every service has the current port for each address that it mentions,
   and was launched after the latest launch of all that it needs.
-- Nothing is launched more than once, plus once for each clash that has reached it.
-- When a service goes down and the run carries on, every running service that holds its folder is
-  already due for a restart.
 - A clash restarts another service only if that has an old address, or needs or holds the folder of
-  one that the clash reached before it. All that it restarts are stopped before anything is launched
-  again.
-- If the schedule hears of a death after the test has begun, and before there's an outcome, the
-  outcome is a setup failure. Nothing changes an outcome afterward.
-- The test starts at most once plus its `retries`, never after a try has passed, and never once the
-  schedule has heard of a signal or a death. It's tried again only after a failed try has ended,
-  and not if the schedule is told that part of that try may still be running. Otherwise a failed
-  try only becomes the outcome when no retry is left.
-- The takedown stops the test, and then the services, newest first and one at a time. No service is
-  ever stopped while one that needs it is up, and the run ends only when all are down.
-- The schedule begins with the services and ports that it's given. News that a service is ready or
-  has exited changes no other service, and a step changes only what it names. A clash moves only the
-  ports that it's told to. What a running service was given is never rewritten.
+  one that has clashed or is restarted.
+- If a service goes down and the run carries on, every running service that holds its folder is
+  already due for a restart.
+- All that a clash restarts are stopped before anything is launched again.
+- Nothing is launched more than once, plus once for each clash that has reached it. One real clash
+  may be counted as several, though (bug 2 in REVIEWS.md).
+- The pool of ports never gives one out twice.
 
-The event loop (src/runner.stet) is proved to start a service, a job or the test, and to end the
-run, only on the schedule's word, and to drop a probe's answer if another launch asked for it. It
-starts the test's command no more often than the schedule's limit, and counts a try as passed
-exactly if it exited with 0 by itself.
-
-These are proved of how a job's exit is judged (src/runner_jobs.stet):
-- It only makes the job done if the code is 0, and the run hasn't been reached by a clash, told to
+**Jobs** (src/runner_jobs.stet):
+- A job's exit makes it done only if the code is 0, and it hasn't been reached by a clash, told to
   stop or found to be out of time.
-- Any exit but one with 0 fails the setup, unless a clash had reached the job or there was already
-  an outcome. The exit of a job that a clash has reached never does.
+- Any exit but one with 0 fails the setup, unless the result was already settled or a clash had
+  reached the job. The exit of a job that a clash has reached never does.
 
-These are proved of the plan (src/plan.stet), for any stack file that's accepted:
-- It has every service and job that the test needs or mentions, however indirectly, and no other.
-- The schedule is told of each one's needs, and of exactly the ports that are its own or that it
-  mentions, and the folders that it's given, whether in `run`, `env`, `files` or a check. A port
-  that a setting doesn't mention can't affect how it's filled in (src/template.stet).
-- The schedule's limit on tries comes from the test's own `retries`.
+**Retries** (src/schedule.stet, src/runner.stet):
+- The test starts at most once plus its `retries`.
+- A try passes exactly if teststack sees it exit with 0 in time, and no try follows a pass. Seeing
+  that is only tested, and can go wrong: a try that exits with 0 just before its `timeout` may be
+  taken to have run out of time (bug 1 in REVIEWS.md).
+- A try begins only after the one before has ended. None begins once a signal, a service's death
+  during the test or a survivor of the last try has been noticed.
+- A failed try makes the test fail only if no retry is left, or part of it may still be running.
 
-These are proved of a launch's checks (src/readiness.stet), which start from nothing:
-- Once its turn has come, a log check passes exactly when the output that it was handed meets the
-  rules under [Checks](#checks), however that was split. That includes the order of the texts, and
-  skipping terminal codes. No launch is ready until that output has all its texts in order.
-- src/log_rules.stet defines those rules, and src/log_promises.stet proves more from them. In output
-  without codes, texts count exactly when they're in order and none begins inside a word. Once the
-  earlier ones have counted, a text that follows a newline or a code always does, and in the second
-  case even with another code partway through it.
-- A probe passes exactly when its latest `times` results are successes, and output never passes one.
-
-It's also proved that the pool of ports never gives one out twice (src/ports.stet).
+**Checks** (src/readiness.stet, src/log_rules.stet, src/log_promises.stet):
+- Each launch starts its checks afresh, and drops the answer to a probe of another launch.
+- Once its turn has come, a log check passes exactly when the output meets the rules under
+  [Checks](#checks), however that was split into writes.
+- A service is never ready until its output has all its log checks' texts in order.
+- In output without terminal codes, texts count exactly when they're in order and none begins inside
+  a word.
+- The next text always counts at the start of a line, or right after a terminal code. After a code,
+  it counts even with a second code partway through it.
+- A probe passes exactly when its latest `times` results are successes.
 
 One rule is checked on every run, before anything starts: the plan puts each service and job after
 those that it needs.
 
-The rest is only tested:
+**The rest is only tested:**
 - reading the file and its placeholders, that a valid file is accepted, that nothing is in the
-  plan twice, and what a placeholder becomes
-- that the event loop gives each launch its own settings, checks and output, tells the schedule what
-  really happened, and carries out its steps
+  stack twice, and what a placeholder becomes
+- giving each launch its own settings, checks and output
+- telling how a process ended, and noticing a death, a signal or a `timeout` in time
 - the probes themselves, including which port, file or command each one tries, and telling an old
   file from a new one
 - recognizing a clash, choosing which ports to move, and taking every port from that one pool
-- that a scratch folder is emptied after its service has gone down, or a clash has reached its job,
-  and before the next launch, and at no other time. So it's only tested that a job's latest run
-  began after the latest emptying of each folder that it was given
-- noticing that a job is out of time, and that nothing but its exit makes it done
-- that a try's processes have all gone before the next try, or else are noticed, and that a try
-  that couldn't be started is the last. A process that can't be killed is only simulated
-- noticing a signal before the next try, and that each try has the same settings and stack
-- noticing a death in time, leaving no process behind, and the report, with who had to be killed
+- emptying a scratch folder at the right time, and at no other. So it's only tested that no service
+  or job is left with a folder that was emptied after it began
+- that a job which exits with 0 is done, and that nothing else makes it so
+- that each try has the same settings and stack, and that one that couldn't be started is the last
+- that a try's processes have all gone before the next try, or else are noticed. A process that
+  can't be killed is only simulated
+- stopping processes and leaving none behind, and the report, with who had to be killed
 
 src/main.tests runs the whole program on a simulated machine, on drawn stacks too. The scripts in
 test/ use real processes, sockets and signals, and children that leave their process group.
