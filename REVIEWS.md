@@ -1,5 +1,86 @@
 # Reviews
 
+## 2027-01-07, of e48dae7
+A second look at the same code, so the review below still stands. On real processes I tried many runs
+at once, services that die of each other's deaths, and read-only, deep and oddly named things in a
+scratch folder. These showed no fault: odd folder names, TMPDIR and PATH, repeated or misplaced keys,
+few file descriptors, endless HTTP answers, `kill 0`, frozen services, redirected or non-blocking
+output, and SIGKILL for teststack's whole group. I didn't try another user, or an unkillable process.
+
+### Bugs, worst first
+They're numbered on from the review below, since README.md refers to its numbers.
+
+**4. Two runs at once can give out the same port, and then each test uses the other's service.** It
+goes unnoticed with servers that set SO_REUSEPORT, even with a log check before the probe.
+
+    # db.py
+    import socket, sys, time
+    time.sleep(1)
+    s = socket.create_server(("127.0.0.1", int(sys.argv[1])), reuse_port=True)
+    print("up", flush=True)
+    while True: s.accept()[0].send(sys.argv[2].encode())
+
+Have ten services, s0 to s9, like this one. The test connects six times to each, prints any answer
+that isn't that service's `dir`, and exits with 0. Start eight runs at once, in separate folders.
+
+    "s0": {"run": ["python3", "db.py", "{{s0.p.port}}", "{{s0.dir}}"], "ports": ["p"],
+           "ready": [{"log": "up"}, {"tcp": {"port": "p"}}]}
+
+- Right: each test reaches only its own services, as it did in 80 runs of 80 without `reuse_port`.
+  Nothing but teststack chose these ports, and the stack follows README.md's advice on strangers.
+- Seen: in 8 runs of 80, the test got answers from another run's service. Each said `PASSED`, with no
+  clash or warning. Among 480 runs, 16 at a time and without a pause, it was over half.
+
+**5. A port clash fails the setup if a holder of the old address dies just after it.** Here api loses
+its link to db only once db has complained and exited. Run `mkfifo f` in a fresh folder, and have a
+test that runs `true` and needs both:
+
+    "db": {"ports": ["p"], "ready": [{"log": "up"}], "run": ["sh", "-c",
+      "mkdir d || { echo up; exec sleep 30; }; for i in $(seq 100); do sleep 30 & done; exec 3>f; sleep 0.1; echo Address already in use; exit 1"]},
+    "api": {"ready": [{"log": "up"}], "run": ["sh", "-c",
+      "mkdir a || { echo up; exec sleep 30; }; cat f; echo lost {{db.p}}; exit 1"]}
+
+- Right: db moves, api restarts, and `PASSED`, as in 20 runs of 20 if db has no children. db had a
+  clash by README.md's rule, before api died, and "the log of a launch that met a port clash is
+  always shown". The owner's ruling on what fails before a clash is noticed is only about jobs.
+- Seen: `SETUP FAILED: api exited with code 1 before it was ready` in 15 runs of 20, or 8 with four
+  children. db is `stopped, with exit code 1`, and the report has neither its log nor the clash.
+- It also fails if db died 200 ms before api while teststack was suspended, but only with api first
+  in the file. And it failed 20 times of 20 where a Python db had complained and called `sys.exit(1)`.
+
+**6. A read-only folder in a scratch folder fails the restart after a clash, and is never removed.**
+Root's right to ignore permissions hides this, so I ran teststack without capabilities 1 to 3.
+
+    "db": {"ports": ["p"], "ready": [{"log": "up"}], "run": ["sh", "-c",
+      "mkdir {{db.dir}}/d; touch {{db.dir}}/d/f; chmod a-w {{db.dir}}/d; mkdir once && { echo Address already in use; exit 1; }; echo up; sleep 30"]}
+
+- Right: `PASSED`, and nothing left in TMPDIR. The user owns all of it, and README.md says that the
+  folder is "emptied" after a clash and "removed at the end".
+- Seen: `SETUP FAILED: db couldn't be started (…/db/d: access is denied)` and exit code 3. Without the
+  clash it passes, but prints `couldn't remove the scratch folder` and leaves d behind.
+
+### For the owner to decide
+I saw each of these. The first three aren't in README.md or NOTES.md.
+- **A crash can be blamed on the service that it took down.** In a test, a Python db printed `fatal:
+  the index is corrupt` and called `sys.exit(1)`, and api exited on losing its connection. All 20 runs
+  said `SETUP FAILED: api exited with code 1`, showed only api's log, and called db just `stopped`.
+- **A stack file from a pipe runs its commands in an odd place.** With `-f <(cat stack.json)` that's
+  /proc/PID/fd, and with `-f /dev/stdin` it's /dev. There's no warning.
+- **Ctrl-\ (SIGQUIT) kills the services with no SIGTERM,** leaves the scratch folders, and prints a
+  dump of tasks in place of the report.
+- **A job's last output can be lost, and the job is still done.** In bash,
+  `seq 100000 > >(gzip > {{j.dir}}/rows.gz)` left an unreadable file in 20 runs of 20, since gzip is
+  killed as a leftover. Nothing says that anything was killed. A short test that began with
+  `exec > >(tee log)` lost its output in the same way.
+- **A job that's given db's address, but doesn't need db, isn't run again when db restarts** for
+  another's clash. A seed job that waited for db by itself was done, db came back empty on the same
+  port, and the test `FAILED` for lack of the rows.
+- **Any "address in use" in the log turns a later failure into a clash.** A service that printed
+  `IP address in use: 10.0.0.5` and then crashed was restarted, and the run passed. One that printed
+  it and never got ready took four times its `start_timeout`, and "gave up after 4 port clashes".
+- **A placeholder in a log check or an HTTP `path` is accepted, but isn't filled in.**
+  `{"log": "listening on {{db.p}}"}` runs out of time beside a log that has that very line.
+
 ## 2027-01-07, of 17f4fb5
 I read all the code and ran the built program on real processes: odd, cut and linked stack files,
 extreme times and `retries`, floods, hanging probes, odd HTTP, links and 100,000 files in a scratch
