@@ -1984,3 +1984,49 @@ test "there's no other try if there's no telling what one has left running" {
       == "1 FAILED: the test orders exited with code 1 on try 1 of 3"
   })
 }
+
+type FewPorts = Int where 5000 <= it < 5004
+
+// A run is offered these ports first, and may have a clash. Or the oldest run is ended.
+type Happening = run(offers: List<FewPorts>, clashes: Bool) | sigterm | sigkill
+
+// Has the system offer these ports until one isn't held, and then `spare`. Returns that one.
+fn offer_ports(offers: [FewPorts], held: [Int], spare: Int) -> Int {
+  for number in offers {
+    net.LocalPort.of_conn.answer_next(number)
+    if not held.has(number) { return number }
+  }
+
+  net.LocalPort.of_conn.answer_next(spare)
+  spare
+}
+
+test "a port goes to another run exactly once its own has ended, and no run waits for that" (
+  happenings: [Happening; 6],
+) {
+  with_stack(wired.replace(`"{{api.web}}"]`, `"{{db.sql}}"]`), () => {
+    Exec.register("db", ready_after(0s))
+    Exec.register("check", Script { steps: [:sleep(1h)] })
+    var runs = List<(scenarios.HostProcess, List<Int>)>()
+    for at, happening in happenings {
+      if happening is :run(offers, clashes) {
+        if clashes { Exec.register_once("db", complaining) }
+        var given = List<Int>()
+        for launch in 0..=Int(clashes) {
+          held = given + runs.flat_map(run => run.1)
+          given.push(offer_ports(offers, held, spare: 6000 + 2 * at + launch))
+        }
+
+        earlier = Exec.calls.size
+        runs.push((start_command("t"), given))
+        scenarios.wait(1s)
+        expect Exec.calls[earlier..].map(words => words.join(" "))
+          == given.map(port => "db {port}") + ["check 127.0.0.1:{given[given.size - 1]}"]
+      } else if not runs.is_empty() {
+        (oldest, _) = runs.remove(0)
+        oldest.signal(if happening is :sigkill { :kill } else { :term })
+        expect oldest.wait_for_exit(1s) is not none
+      }
+    }
+  })
+}
