@@ -25,6 +25,7 @@ None.
 15. My test never runs more than once plus its `retries`, nor again after it has passed.
 16. A try never begins while anything from the try before is still running.
 17. No try begins after Ctrl-C, SIGTERM or SIGHUP.
+18. Two runs at once never give out the same port.
 
 ## Other rules
 - Being given a service's address doesn't mean waiting for it. A mention brings it into the stack,
@@ -36,7 +37,8 @@ None.
   and doesn't complain, even if something is listening on its port.
 - A clash moves just the ports that are taken if it's found before the launch, or if the service
   has died and something else is listening on one. Otherwise all of the service's ports move.
-- A port is never given out twice in one run, even after its service has left it.
+- A port stays a run's own until the run ends, even after its service has left it. So it's never
+  given out twice in one run either.
 - A service that dies while it's waiting to be restarted is just restarted.
 - A command probe that's running when its service stops isn't stopped with it. It runs on until it
   exits, its `timeout` is up or the run ends, and its answer is ignored.

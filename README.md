@@ -151,6 +151,16 @@ A log check follows these rules, however the output is split into writes and how
 No rule can tell what a line means: `not ready` still passes a check for `ready`. So choose a text
 that only a ready service prints.
 
+### Runs at once
+A port that one run has given out goes to no other until that run has ended, however it ends, and no
+run waits for another. Each port is reserved by an abstract Unix socket, `@teststack-port-NUMBER`,
+which takes one file descriptor and leaves nothing on disk.
+- That covers all runs that share 127.0.0.1, whatever their user or TMPDIR, and so containers that
+  use the host's network. A container with a network of its own has ports of its own, but if it
+  forwards them to the host, those aren't reserved there.
+- Other programs, and older versions of teststack, know nothing of it. One may still take a port,
+  which is a clash. If it and your service both set SO_REUSEPORT, that can go unnoticed.
+
 ### Port clashes
 Before the test begins, a service has had a clash if:
 - one of its ports is taken just before its launch,
@@ -245,6 +255,7 @@ those that it needs.
 - the probes themselves, including which port, file or command each one tries, and telling an old
   file from a new one
 - recognizing a clash, choosing which ports to move, and taking every port from that one pool
+- that runs at once never share a port. Runs by different users or in containers aren't tested
 - emptying a scratch folder at the right time, and at no other. So it's only tested that no service
   or job is left with a folder that was emptied after it began
 - that a job which exits with 0 is done, and that nothing else makes it so

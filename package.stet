@@ -7,7 +7,9 @@ limits src/main.stet
   may run anything
   // Only the scratch folders are written. Check can't tell that, and warns.
   may edit $TMPDIR, /tmp
-  may listen on 127.0.0.1:anything
+  // Port 0 is for the abstract sockets that reserve ports, whose names can't be given by a pattern.
+  may listen on 127.0.0.1:anything, anything:0
   may connect to 127.0.0.1
   only src/processes may use exec.any_program, exec.any_env
+  only src/ports may use net.any_named_socket, Sockets
   only src/probes may use system.any_path

@@ -1,26 +1,65 @@
 // Finds free TCP ports on the loopback address, and notices when one has been taken.
+import error
 import net
+import sockets { Family }
 import tasks
 import ./logs { Search }
 
-// A port is free again as soon as it has been found, so the system could offer it twice.
-pub type Pool { given: Set<Int> = Set() }
+// A port is free again as soon as it has been found, so the system could offer it twice, to this
+// run or to another. `reservations` keep other runs from `given`, for as long as the pool lasts.
+pub type Pool { given: Set<Int> = Set(), reservations: List<net.Conn> = [] }
 
 pub fn Pool.new() -> Pool { Pool {} }
 
-// Returns a port that's free now, and that this pool has never returned before.
+// Returns a port that's free now, and that no pool which still exists has returned before.
 pub fn Pool.next(edit self) -> Int {
   claim if succeeds { not (old @given).has(result) and @given.has(result) }
   claim every number in old @given { @given.has(number) }
 
-  // Keeping the repeats open makes the system offer others.
+  // Keeping the repeats bound makes the system offer others.
   var repeats = List<net.Conn>()
   loop {
-    listener = net.listen("127.0.0.1", 0)
-    number = net.LocalPort.of_conn(listener) else panic("an open listener has a port")
-    if @given.add(number) { return number }
-    repeats.push(listener)
+    socket = bind_any_port()
+    number = net.LocalPort.of_conn(socket) else panic("a bound socket has a port")
+    if not @given.has(number) and reserve(number) is some(reservation) {
+      @reservations.push(reservation)
+      _ = @given.add(number)
+      return number
+    }
+
+    repeats.push(socket)
   }
+}
+
+// The port may be another run's. A socket that allows reuse, and doesn't listen, won't make that
+// run think that it's taken.
+fn bind_any_port() -> net.Conn {
+  socket = open_socket(:ipv4)
+  if Sockets.set_option(socket, :reuse_address, :on) is :failed(cause) { fail socket_error(cause) }
+  if Sockets.bind(socket, "127.0.0.1", 0) is :failed(cause) { fail socket_error(cause) }
+  socket
+}
+
+// Returns none if another run has the port. An abstract socket's name is seen by just those that
+// share this loopback address, and the system frees it however its owner ends.
+fn reserve(number: Int) -> net.Conn? {
+  socket = open_socket(:local)
+  match Sockets.bind(socket, net.any_named_socket("@teststack-port-{number}"), 0) {
+    :done => socket
+    :failed(:in_use) => none
+    :failed(cause) => fail socket_error(cause)
+  }
+}
+
+fn open_socket(family: Family) -> net.Conn {
+  match Sockets.open(family) {
+    :ok(socket) => socket
+    :failed(cause) => fail socket_error(cause)
+  }
+}
+
+fn socket_error(cause: sockets.SocketError) -> error.Error {
+  error.other("no port can be reserved: {cause}")
 }
 
 pub fn as_port(number: Int) -> net.Port {
