@@ -2030,3 +2030,35 @@ test "a port goes to another run exactly once its own has ended, and no run wait
     }
   })
 }
+
+test "the report of a death has the log of the crash that caused it" {
+  with_shop(() => {
+    // db has closed its connections by 5s, and takes a while longer to exit.
+    fatal: List<exec.ScriptStep> = [
+      :sleep(5s),
+      :stdout("fatal: the index is corrupt\n"),
+      :sleep(1s),
+    ]
+    Exec.register("db", Script { steps: [:stdout("up\n")] + fatal, code: 1 })
+    Exec.register("queue", ready_after(0s))
+    lost: List<exec.ScriptStep> = [:stdout("up\n"), :sleep(5.1s), :stdout("lost the database\n")]
+    Exec.register("api", Script { steps: lost, code: 1 })
+    result = run_command("orders --log-lines 1")
+    expect result.exit_code == 3 and after_timeline(result.stdout) == """
+      Log of api
+        (1 earlier line not shown)
+         5.100s  lost the database
+
+      Log of db
+        (1 earlier line not shown)
+         5.000s  fatal: the index is corrupt
+
+      Log of queue
+        (1 earlier line not shown)
+         0.000s  up
+
+      SETUP FAILED: api exited with code 1 during the test
+
+      """
+  })
+}

@@ -16,8 +16,8 @@ def logs(*texts):
     return [{"log": text} for text in texts]
 
 
-def run(services, test="true", code=0):
-    """Runs a test that needs every service, in a new folder, and returns the timeline's events."""
+def report_of(services, test, code):
+    """Runs a test that needs every service, in a new folder."""
     folder = tempfile.mkdtemp(dir=".")
     tests = {"t": {"run": ["sh", "-c", test], "needs": list(services)}}
     with open(f"{folder}/stack.json", "w") as file:
@@ -26,7 +26,12 @@ def run(services, test="true", code=0):
         [os.environ["PROGRAM"], "t"], cwd=folder, capture_output=True, text=True, timeout=120
     )
     assert (result.returncode, result.stderr) == (code, ""), result.stdout + result.stderr
-    timeline = result.stdout.split("\n\n")[0]
+    return result.stdout
+
+
+def run(services, test="true", code=0):
+    """Returns the timeline's events."""
+    timeline = report_of(services, test, code).split("\n\n")[0]
     return [" ".join(line.split()[1:]) for line in timeline.splitlines() if line.startswith(" ")]
 
 
@@ -137,6 +142,19 @@ def test_only_what_outstays_its_stop_timeout_had_to_be_killed():
     assert events[-2:] == ["b had to be killed", "a stopped, by SIGKILL"], events
 
 
+def test_a_crash_that_takes_another_service_down():
+    """db is still exiting when api has died of the crash."""
+    crash = "echo fatal: the index is corrupt; echo > closed; sleep 20; exit 1"
+    services = {
+        "db": service(f"echo up; {wait_for('go')}; {crash}"),
+        "api": service(f"echo up; {wait_for('closed')}; echo lost the database; exit 1", needs=["db"]),
+    }
+    _, api, db, last = report_of(services, "echo > go; sleep 30", 3).split("\n\n")
+    assert api.startswith("Log of api\n") and api.endswith("lost the database"), api
+    assert db.startswith("Log of db\n") and db.endswith("fatal: the index is corrupt"), db
+    assert last == "SETUP FAILED: api exited with code 1 during the test\n", last
+
+
 test_holders_of_a_folder_restart()
 test_restarts_carry_on()
 test_a_circle_of_folders_restarts_once()
@@ -145,3 +163,4 @@ test_log_checks_around_a_probe()
 test_a_text_begins_no_word_where_the_last_one_ends()
 test_colors_with_colons_and_tput_sgr0()
 test_only_what_outstays_its_stop_timeout_had_to_be_killed()
+test_a_crash_that_takes_another_service_down()
