@@ -2062,3 +2062,92 @@ test "the report of a death has the log of the crash that caused it" {
       """
   })
 }
+
+// It's still there 9s after its launch, even if it's told to stop at once.
+fn with_last_words(words: Str) -> Script {
+  Script { steps: [:sleep(9s), :stdout(words), :sleep(24h)], ignores_signals: true }
+}
+
+// What a service's launch ends by printing. Launches are counted from 1.
+fn Member.last_words(self, launch: Int) -> Text {
+  if @fate is :clashes and launch == 1 { return "EADDRINUSE" }
+  if @pause == 3 { "" } else { "launch-{launch}" }
+}
+
+fn Member.register_launches(self, name: Str, dies: Bool) {
+  for launch in 1..=5 {
+    words = @last_words(launch)
+    pause = Duration.from_seconds(@pause) + 250ms
+    ending = Script { steps: [:sleep(pause), :stdout(words)], code: 1, ignores_signals: true }
+    Exec.register_once(
+      name,
+      if dies or words == "EADDRINUSE" { ending } else { with_last_words(words) },
+    )
+  }
+}
+
+// The name and the last word of each log, but for those from before a clash.
+fn log_endings(report: Str) -> List<Text> {
+  after_timeline(report).split_text("\n\n").filter_map(log => match log.words().list() {
+    ["Log", "of", _, "before", ..] => none
+    ["Log", "of", name, ..] => "{name} {log.words().last() else ""}"
+    else => none
+  })
+}
+
+test "a service's failure comes with the whole latest log of each service that it leads to" (
+  drawn: [Member; 4],
+  is_job: [Bool; 4],
+  culprit: Node,
+  dies: Bool,
+) {
+  jobs = nodes_marked(is_job).filter(node => node != culprit)
+  members = without_addresses_of(jobs, clashing_members(drawn))
+  limit = if dies { "1m" } else { "500ms" }
+  source = drawn_stack(members, [0, 1, 2, 3], jobs)
+    .replace(`{"log": "up"}`, `{"command": {"run": ["ping"], "times": 1}}`)
+    .replace("\"run\": [\"s{culprit}\"", "\"start_timeout\": \"{limit}\", \"run\": [\"s{culprit}\"")
+  with_stack(source, () => {
+    for at, member in members {
+      if jobs.has(at) {
+        Exec.register("s{at}", working_for(1s))
+      } else {
+        member.register_launches("s{at}", dies: dies and at == culprit)
+      }
+    }
+
+    Exec.register("ping", working_for(1s))
+    Exec.register("check", working_for(1h))
+    result = run_command("t")
+    expect verdict(result).starts_with("3 SETUP FAILED: s{culprit} ")
+
+    var by_latest_start = List<Node>()
+    for words in Exec.calls.filter(words => words[0].starts_with("s")) {
+      node = node_named(words[0])
+      by_latest_start = by_latest_start.filter(other => other != node) + [node]
+    }
+
+    used = leads_to(members, [culprit])
+    others =
+      by_latest_start.filter(node => used.has(node) and node != culprit and not jobs.has(node))
+    expect log_endings(result.stdout) == ([culprit] + others).filter_map(node => {
+      words = members[node].last_words(calls_of("s{node}").size)
+      if words != "" {
+        "s{node} {words}"
+      } else if node == culprit {
+        "s{node} nothing)"
+      } else {
+        none
+      }
+    })
+  })
+}
+
+test "a service that can't be started, or gives up on its clashes, comes with no other's log" {
+  (script, clash_logs) = each((Script { runnable: false }, 0), (complaining, 3))
+  with_clashing(() => {
+    Exec.register("db", script)
+    expect log_titles(run_command("t").stdout)
+      == List<Text>.filled(clash_logs, "db before its port clash") + ["db"]
+  })
+}
