@@ -49,6 +49,8 @@ None.
 - A complaint about a port counts even inside a word, and terminal codes in it aren't skipped.
 - The logs from during a failed test, try or job include a line that began before it, if the line
   was added to during it.
+- The log of a service that fails the setup is shown even if it's empty. No other service's follows
+  it if it couldn't be started, or gave up after its port clashes.
 - A log in the report has no colors, `ESC(B` or control characters, and shows 2,000 bytes of each
   line.
 - "Had to be killed" is about the command itself, and not its children. It's also said of a service

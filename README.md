@@ -31,7 +31,12 @@ The example needs python3. Its third run prints something like this:
 | 0 | The test passed | None |
 | 1 | The test failed, or ran out of time | What each service printed during the test |
 | 2 | The command line or the stack file is wrong | None |
-| 3 | The setup failed: something didn't start, wasn't ready in time or died, or a job failed | That service's, or [that job's](#jobs) |
+| 3 | The setup failed: something didn't start, wasn't ready in time or died, or a job failed | That service's and those behind it, or [that job's](#jobs) |
+
+Who died first can't always be told, so the service that's blamed may only have lost another. If it
+died or wasn't ready in time, its log is followed by that of each service that it needs or mentions,
+however indirectly, in the order that they started. Each is of the latest launch, up to its end, and
+those that printed nothing are left out.
 
 The log of a launch that met a port clash is always shown, and so are the logs from each
 [try](#retries) that failed. Ctrl-C, SIGTERM or SIGHUP takes the stack down in order, prints the

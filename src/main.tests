@@ -1440,8 +1440,17 @@ test "a service's death under a job is the service's failure" {
   with_seeded(() => {
     Exec.register("seed", working_for(each(1s, 2s), code: 1))
     Exec.register("db", Script { steps: [:stdout("up\n"), :sleep(3s)], code: 2 })
-    expect after_timeline(run_command("t").stdout)
-      == "Log of db\n   0.000s  up\n\nSETUP FAILED: db exited with code 2 before the test began\n"
+    expect after_timeline(run_command("t --log-lines 1").stdout) == """
+      Log of db
+         0.000s  up
+
+      Log of disk
+        (3 earlier lines not shown)
+         2.500s  tick 2
+
+      SETUP FAILED: db exited with code 2 before the test began
+
+      """
   })
 }
 

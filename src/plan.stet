@@ -331,6 +331,12 @@ pub fn Plan.services_needed_by(self, job: Size) -> List<Size> {
   found.keys().filter(at => not @members[at].is_job())
 }
 
+// Returns this member's name, and those of all that it needs or mentions, however indirectly.
+pub fn Plan.names_used_by(self, at: Size) -> Set<Text> {
+  links = Map.of(@members, member => (member.name, used_by_member(member.definition)))
+  reach.follow([@members[at].name], links)
+}
+
 // One line for each member, and then one for the test.
 pub fn Plan.describe(self) -> Text {
   var text = ""

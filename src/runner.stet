@@ -47,9 +47,11 @@ type Launch {
 type Marks = List<(Size, logs.Mark)>
 
 // `launches` has the services that are up, and `runs` the jobs that are running. `tails` has the
-// end of each one's latest output, even once it has exited. `reason` explains the schedule's
-// outcome. `kill_times` says when each process that's being stopped is killed, unless it has ended
-// by then. `has_try_failed` is set from a try's failure until its logs have been attached.
+// end of each one's latest output, even once it has exited. `started` has the services in the order
+// of their latest launches. `reason` explains the schedule's outcome, and `culprit` is the service
+// that has failed the setup by dying or not getting ready. `kill_times` says when each process
+// that's being stopped is killed, unless it has ended by then. `has_try_failed` is set from a try's
+// failure until its logs have been attached.
 // `earlier_orphans` are those that were there before the latest try, if that's known.
 type Runner {
   plan: Plan,
@@ -62,6 +64,7 @@ type Runner {
   launches: Map<Size, Launch> = Map(),
   runs: Map<Size, Run> = Map(),
   tails: Map<Size, logs.Tail> = Map(),
+  started: List<Size> = [],
   test_marks: Marks = [],
   has_try_failed: Bool = false,
   earlier_orphans: List<Int>? = none,
@@ -71,6 +74,7 @@ type Runner {
   interruption: Interruption? = none,
   report: Report = Report.new(),
   reason: Text = "",
+  culprit: Size? = none,
 }
 
 // Fails only before anything has been started.
@@ -78,6 +82,7 @@ pub fn run(chosen: Plan, options: Options, signals: SignalQueue) -> Result {
   io.with_temp_folder(top => {
     var runner = Runner.new(chosen, options, top)
     outcome = probes.with_prober((ask, answers) => runner.run_to_end(ask, answers, signals))
+    runner.attach_logs_of_culprit()
     Result {
       outcome,
       report: runner.report.render(outcome, runner.reason),
@@ -209,6 +214,8 @@ fn Runner.launch_service(edit self, at: Size, definition: config.Service) {
 
   @launches[at] = Launch { began: @now(), readiness: checks }
   @tails[at] = logs.Tail.new(@options.log_lines)
+  @started.retain(other => other != at)
+  @started.push(at)
   invocation = Invocation.new(definition.run, definition.env, values, @options.folder)
   @adopt(:service(at), processes.start_service(invocation), forever, definition.stop_timeout.length)
 }
@@ -370,6 +377,7 @@ fn Runner.start_timed_out(edit self, at: Size) {
   if @has_complained(at) { return @handle_clash(at, @plan.members[at].own_endpoints()) }
   limit = @plan.members[at].service().start_timeout
   @give_up_on(at, "wasn't ready within {limit} ({@launches[at].readiness.obstacle()})")
+  @culprit = at
 }
 
 fn Runner.give_up_on(edit self, at: Size, problem: Str) {
@@ -378,11 +386,9 @@ fn Runner.give_up_on(edit self, at: Size, problem: Str) {
   @schedule.fail_setup()
 }
 
-// Records that this service or job is why the setup has failed. A job's log is attached at its
-// exit.
+// Records that this service or job is why the setup has failed.
 fn Runner.blame(edit self, at: Size, problem: Str) {
   @reason = "{@plan.members[at].name} {problem}"
-  if @launches.has(at) { @attach_log(at) }
 }
 
 fn Runner.service_exited(edit self, at: Size, result: exec.RunResult) {
@@ -392,7 +398,11 @@ fn Runner.service_exited(edit self, at: Size, result: exec.RunResult) {
   stage = if processes.could_not_start(result) { "" } else { @describe_stage(at) }
   was_undecided = @schedule.outcome is none
   @retire(at)
-  if was_undecided and @schedule.outcome is not none { @blame(at, ending + stage) }
+  if was_undecided and @schedule.outcome is not none {
+    @blame(at, ending + stage)
+    if processes.could_not_start(result) { @attach_log(at) } else { @culprit = at }
+  }
+
   @launches.swap_remove(at)
 }
 
@@ -445,6 +455,17 @@ fn Runner.has_ended(self, at: Size) -> Bool {
 
 fn Runner.attach_log(edit self, at: Size, remark: Str = "") {
   @report.attach("Log of {@plan.members[at].name}{remark}", @tails[at].excerpt())
+}
+
+// Who died first can't always be told, so the cause may be in the log of any service that the
+// culprit uses. It's called after the takedown, since one that's dying may still be printing.
+fn Runner.attach_logs_of_culprit(edit self) {
+  culprit = @culprit else return
+  @attach_log(culprit)
+  used = @plan.names_used_by(culprit)
+  for at in @started.filter(at => at != culprit and used.has(@plan.members[at].name)) {
+    if not @tails[at].excerpt().lines.is_empty() { @attach_log(at) }
+  }
 }
 
 fn Runner.mark_logs(self, services: [Size]) -> Marks {

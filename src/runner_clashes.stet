@@ -35,11 +35,14 @@ fn Runner.suspects_after_death(self, at: Size) -> List<Endpoint> {
 fn Runner.handle_clash(edit self, at: Size, suspects: [Endpoint]) {
   @clashes.increment(at)
   if @clashes[at] > @plan.members[at].service().port_retries {
-    return @give_up_on(at, "gave up after {@clashes[at].with_noun("port clash", "port clashes")}")
+    return @give_up_on_ports(
+      at,
+      "gave up after {@clashes[at].with_noun("port clash", "port clashes")}",
+    )
   }
 
   moved = @find_new_ports(suspects) catch e {
-    return @give_up_on(at, "can't get another port ({e})")
+    return @give_up_on_ports(at, "can't get another port ({e})")
   }
 
   moves =
@@ -52,6 +55,11 @@ fn Runner.handle_clash(edit self, at: Size, suspects: [Endpoint]) {
     fate = if @plan.members[other].is_job() { "will run again" } else { "will restart" }
     @note(@process_of(other), "{fate}, since {@why_outdated(other, moved, outdated)}")
   }
+}
+
+fn Runner.give_up_on_ports(edit self, at: Size, problem: Str) {
+  @give_up_on(at, problem)
+  if @launches.has(at) { @attach_log(at) }
 }
 
 fn Runner.find_new_ports(edit self, endpoints: [Endpoint]) -> schedule.Ports {
