@@ -1,11 +1,13 @@
 #!/usr/bin/env python3
 """Runs the built program, $PROGRAM, on jobs and tests that leave something running."""
+import itertools
 import json
 import os
 import signal
 import subprocess
 import tempfile
 import time
+from concurrent.futures import ThreadPoolExecutor
 
 
 def shell(script, **settings):
@@ -51,4 +53,43 @@ def test_a_try_that_passed_in_time():
     assert run.finish().endswith("PASSED: the test t exited with code 0 on try 1 of 2\n")
 
 
+# How a command ends, and what the report says of it.
+ENDINGS = [
+    ("exit 0", "exited with code 0"),
+    ("exit 7", "exited with code 7"),
+    ("kill -9 $$", "was killed by SIGKILL"),
+    ("sleep 30", "ran out of time"),
+]
+
+
+def run_as(subject, script):
+    command = shell(script, timeout="3s")
+    return Run(command) if subject == "try" else Run(shell("true"), {"seed": command})
+
+
+def expect_result(run, subject, ending):
+    if ending == "exited with code 0":
+        code, last_line = 0, "PASSED: the test t exited with code 0"
+    elif subject == "try":
+        code, last_line = 1, f"FAILED: the test t {ending}"
+    else:
+        code, last_line = 3, f"SETUP FAILED: seed {ending}"
+    report = run.finish(code)
+    assert report.endswith(last_line + "\n"), report
+    return report
+
+
+def check_slow_killing(subject, ending):
+    """The result is the command's own, though its leftovers last until after its timeout."""
+    run = run_as(subject, f"{SLOW_TO_KILL}; {ending[0]}")
+    run.delay_the_killing(3.5)
+    expect_result(run, subject, ending[1])
+
+
+def check_each(check, *choices):
+    with ThreadPoolExecutor(16) as pool:
+        list(pool.map(lambda case: check(*case), itertools.product(*choices)))
+
+
 test_a_try_that_passed_in_time()
+check_each(check_slow_killing, ["job", "try"], ENDINGS)
