@@ -26,6 +26,7 @@ None.
 16. A try never begins while anything from the try before is still running.
 17. No try begins after Ctrl-C, SIGTERM or SIGHUP.
 18. Two runs at once never give out the same port.
+19. Leftovers never make a job or a try fail, or run out of time.
 
 ## Other rules
 - Being given a service's address doesn't mean waiting for it. A mention brings it into the stack,
@@ -60,8 +61,7 @@ None.
   be killed, if a child or an outsider delays the news.
 - If a process that a service didn't start holds its output open, the service's death is reported
   200 ms late, and stopping it takes its whole `stop_timeout`.
-- What a job leaves running is killed as soon as its command exits, with no SIGTERM first. Its
-  `timeout` is about the command itself.
+- What a job leaves running is killed as soon as its command exits, with no SIGTERM first.
 - A job fails the moment that its `timeout` is up, and is then stopped in its turn in the takedown.
   Its log, and those of the services that it needs, go on until it has ended.
 - A job's run that a clash has reached is never called done, and can't fail or run out of time, even

@@ -68,6 +68,8 @@ foreground, and whatever it starts is stopped with it.
 | `retries` | test | How many more times to [try it](#retries) if it fails, from 0 to 100 (0) |
 | `settle_time` | test | How long after its exit a service's death still counts (`"200ms"`) |
 
+A `timeout` is about the command itself, so time spent on what it leaves running doesn't count.
+
 A death after the test's `settle_time` is shown, but the takedown never overturns a result, since it
 may have caused the death. A large service can take longer than 200 ms to die, as one with 6 GB of
 memory does, so it may need a longer `settle_time`.
@@ -232,8 +234,7 @@ for clashes, a job counts as a service that's ready once it's done.
 **Retries** (src/schedule.stet, src/runner.stet):
 - The test starts at most once plus its `retries`.
 - A try passes exactly if teststack sees it exit with 0 in time, and no try follows a pass. Seeing
-  that is only tested, and can go wrong: a try that exits with 0 just before its `timeout` may be
-  taken to have run out of time (bug 1 in REVIEWS.md).
+  that is only tested.
 - A try begins only after the one before has ended. None begins once a signal, a service's death
   during the test or a survivor of the last try has been noticed.
 - A failed try makes the test fail only if no retry is left, or part of it may still be running.

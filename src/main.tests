@@ -1761,12 +1761,12 @@ test "a test that fails or runs out of time is tried again, until it passes" {
          3.000s  (test)  started try 1 of 4
         13.000s  (test)  exited with code 7
         13.200s  (test)  started try 2 of 4
-        73.201s  (test)  ran out of time
-        73.401s  (test)  started try 3 of 4
-       132.401s  (test)  exited with code 0
-       132.601s  api     stopped
-       132.601s  queue   stopped
-       132.601s  db      stopped
+        73.202s  (test)  ran out of time
+        73.402s  (test)  started try 3 of 4
+       132.402s  (test)  exited with code 0
+       132.602s  api     stopped
+       132.602s  queue   stopped
+       132.602s  db      stopped
 
       PASSED: the test orders exited with code 0 on try 3 of 4
 

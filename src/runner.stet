@@ -70,6 +70,7 @@ type Runner {
   earlier_orphans: List<Int>? = none,
   clashes: Map<Size, Int> = Map(),
   kill_times: Map<Process, Duration> = Map(),
+  try_deadline: Duration? = none,
   settles_at: Duration? = none,
   interruption: Interruption? = none,
   report: Report = Report.new(),
@@ -141,6 +142,7 @@ fn Runner.run_to_end(
     @review_stops()
     @review_starting_services()
     @review_running_jobs()
+    @review_running_test()
     @begin_due_probes(ask)
     @review_test_result()
     @review_failed_try()
@@ -163,16 +165,11 @@ fn Runner.note(edit self, process: Process, event: Str) {
   @report.note(@now(), subject, event)
 }
 
-fn Runner.adopt(
-  edit self,
-  process: Process,
-  take started: exec.StartResult,
-  timeout: Duration,
-  grace: Duration,
-) {
+// It gets no time limit here, since that would count the time that its leftovers take to go.
+fn Runner.adopt(edit self, process: Process, take started: exec.StartResult, grace: Duration) {
   if started is :started(_) { @note(process, "started{@describe_start(process)}") }
   stop = exec.StopOptions { grace, read_after: last_output_time }
-  if not @children.add(process, started, timeout, stop) {
+  if not @children.add(process, started, forever, stop) {
     panic("the schedule never starts what's already running")
   }
 }
@@ -217,7 +214,7 @@ fn Runner.launch_service(edit self, at: Size, definition: config.Service) {
   @started.retain(other => other != at)
   @started.push(at)
   invocation = Invocation.new(definition.run, definition.env, values, @options.folder)
-  @adopt(:service(at), processes.start_service(invocation), forever, definition.stop_timeout.length)
+  @adopt(:service(at), processes.start_service(invocation), definition.stop_timeout.length)
 }
 
 fn Runner.prepare_folder(
@@ -242,7 +239,21 @@ fn Runner.run_test(edit self) {
   started = processes.start_test(
     Invocation.new(test.run, test.env, @values(@schedule.ports), @options.folder)
   )
-  @adopt(:test, started, test.timeout?.length else forever, test.stop_timeout.length)
+  @adopt(:test, started, test.stop_timeout.length)
+  @try_deadline = test.timeout.map(limit => @now() + limit.length)
+}
+
+// As for a job, the `timeout` is about the command itself, and not about what it has left running.
+fn Runner.review_running_test(edit self) {
+  if @now() < (@try_deadline else return) { return }
+  @try_deadline = none
+  if @schedule.test is :running and @is_command_running(:test) {
+    @children.set_time_limit(:test, 0s)
+  }
+}
+
+fn Runner.is_command_running(self, process: Process) -> Bool {
+  @children.child(process) is some(child) and not processes.has_command_ended(child)
 }
 
 fn Runner.is_starting(self, at: Size) -> Bool {
@@ -256,7 +267,7 @@ fn Runner.start_deadline(self, at: Size) -> Duration {
 }
 
 fn Runner.time_to_next_deadline(self) -> Duration {
-  var deadline = @settles_at else forever
+  var deadline = min(@try_deadline else forever, @settles_at else forever)
   for at, launch in @launches {
     if not @is_starting(at) { continue }
     deadline = min(deadline, @start_deadline(at))

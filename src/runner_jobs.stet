@@ -15,7 +15,7 @@ fn Runner.run_job(edit self, at: Size, job: config.Job) {
   @runs[at] = Run { began: @now(), timeout: job.timeout.length, marks }
   @tails[at] = logs.Tail.new(@options.log_lines)
   invocation = Invocation.new(job.run, job.env, values, @options.folder)
-  @adopt(:job(at), processes.start_service(invocation), forever, job.stop_timeout.length)
+  @adopt(:job(at), processes.start_service(invocation), job.stop_timeout.length)
 }
 
 // A job that's done has no process to wait for.
@@ -28,7 +28,7 @@ fn Runner.stop_job(edit self, at: Size, job: config.Job) {
 fn Runner.review_running_jobs(edit self) {
   for at in @runs.keys() {
     if not @is_starting(at) or @now() < @runs[at].deadline() { continue }
-    if processes.has_command_ended(@children.child(:job(at)) else continue) { continue }
+    if not @is_command_running(:job(at)) { continue }
     @runs[at].has_failed = true
     @give_up_on(at, "ran out of time")
   }

@@ -22,7 +22,7 @@ fn Runner.kill_everything(edit self) {
   newest_first = (@launches.keys() + @runs.keys()).sorted_by(at => -@schedule.services[at].launch)
   for process in [Process.test] + newest_first.map(at => @process_of(at)) {
     child = @children.child(process) else continue
-    if not processes.has_command_ended(child) { @kill_times[process] = @now() }
+    if @is_command_running(process) { @kill_times[process] = @now() }
 
     // This only fails for a process that has just ended, whose exit is on its way.
     _ = Exec.signal(child, :kill, group: true)
