@@ -9,6 +9,8 @@ import tempfile
 import time
 from concurrent.futures import ThreadPoolExecutor
 
+KILLED = "killed what it left running"
+
 
 def shell(script, **settings):
     return {"run": ["bash", "-c", script], **settings}
@@ -53,6 +55,30 @@ def test_a_try_that_passed_in_time():
     assert run.finish().endswith("PASSED: the test t exited with code 0 on try 1 of 2\n")
 
 
+def test_a_job_that_compresses_its_output():
+    dump = shell("seq 100000 > >(gzip > {{dump.dir}}/rows.gz)")
+    test = shell("set -o pipefail; gzip -dc {{dump.dir}}/rows.gz | cmp - <(seq 100000)")
+    assert KILLED not in Run(test, {"dump": dump}).finish()
+
+
+def test_a_test_that_prints_through_tee():
+    run = Run(shell("exec > >(sleep 0.1; tee log); echo the sums differ; exit 1"))
+    assert run.finish(1).startswith("the sums differ\n")
+
+
+def test_the_next_try_begins_once_all_has_gone():
+    first = "(sleep 0.2; touch flushed) & sleep 30 & echo $! > pid; exit 1"
+    second = "test -e flushed && ! kill -0 $(cat pid) 2>/dev/null"
+    script = f"if mkdir tried 2>/dev/null; then {first}; fi; {second}"
+    assert Run(shell(script, retries=1, settle_time="1ms")).finish().count(KILLED) == 1
+
+
+def test_the_second_is_no_part_of_a_timeout():
+    seed = shell("sleep 30 & sleep 2.2", timeout="3s")
+    test = shell("mkdir tried || exit 1; sleep 30 & sleep 2.2", timeout="3s", retries=1)
+    assert Run(test, {"seed": seed}).finish().count(KILLED) == 2
+
+
 # How a command ends, and what the report says of it.
 ENDINGS = [
     ("exit 0", "exited with code 0"),
@@ -92,4 +118,8 @@ def check_each(check, *choices):
 
 
 test_a_try_that_passed_in_time()
+test_a_job_that_compresses_its_output()
+test_a_test_that_prints_through_tee()
+test_the_next_try_begins_once_all_has_gone()
+test_the_second_is_no_part_of_a_timeout()
 check_each(check_slow_killing, ["job", "try"], ENDINGS)
