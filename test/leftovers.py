@@ -17,11 +17,11 @@ def shell(script, **settings):
 
 
 class Run:
-    def __init__(self, test, jobs={}):
+    def __init__(self, test, jobs={}, services={}):
         self.folder = tempfile.mkdtemp(dir=".")
         with open(f"{self.folder}/stack.json", "w") as file:
-            tests = {"t": {**test, "needs": list(jobs)}}
-            json.dump({"services": {}, "jobs": jobs, "tests": tests}, file)
+            tests = {"t": {**test, "needs": [*jobs, *services]}}
+            json.dump({"services": services, "jobs": jobs, "tests": tests}, file)
         self.program = subprocess.Popen(
             [os.environ["PROGRAM"], "t"], cwd=self.folder, stdout=subprocess.PIPE, text=True
         )
@@ -32,6 +32,9 @@ class Run:
             assert time.monotonic() < deadline, f"{name} wasn't written"
             time.sleep(0.01)
         return int(open(path).read())
+
+    def has(self, name):
+        return os.path.exists(f"{self.folder}/{name}")
 
     def finish(self, code=0):
         report = self.program.communicate(timeout=120)[0]
@@ -112,6 +115,72 @@ def check_slow_killing(subject, ending):
     expect_result(run, subject, ending[1])
 
 
+def time_of(event, report):
+    return next(float(line.split("s")[0]) for line in report.splitlines() if event in line)
+
+
+def has_gone(pid):
+    return not os.path.exists(f"/proc/{pid}")
+
+
+# What's left, and whether it has to be killed. Each has work to finish, which SIGTERM would spoil.
+FINISH = "sleep 0.3; echo last words; touch finished"
+LEFTOVERS = [
+    (f"({FINISH})", False),
+    (f"({FINISH}; exit 1)", False),
+    (f"({FINISH}; kill -9 0)", False),
+    (f"setsid sh -c '{FINISH}'", False),
+    (f"({FINISH}; sleep 3; touch survived)", True),
+    (f"setsid sh -c '{FINISH}; trap \"\" TERM; sleep 3; touch survived'", True),
+]
+
+
+def check_leftover(subject, ending, leftover, is_output_held):
+    """It gets its second and no more, the timeline says just what's so, and the result stands."""
+    script, has_to_be_killed = leftover
+    start = "echo $$ > pid; until test -e go; do sleep 0.01; done"
+    run = run_as(subject, f"{start}; {script} & echo $! > left; {ending[0]}")
+    pid = run.read_pid("pid")
+    with open(f"/proc/{pid}/fd/1" if is_output_held else os.devnull, "w"):
+        open(f"{run.folder}/go", "w").close()
+        report = expect_result(run, subject, ending[1])
+    assert run.has("finished") and not run.has("survived"), report
+    assert has_gone(run.read_pid("left")), report
+    assert report.count(KILLED) == has_to_be_killed, report
+    assert not has_to_be_killed or time_of(KILLED, report) >= 1, report
+    assert ("last words" in report) == (subject == "try" or ending[0] != "exit 0"), report
+
+
+def check_takedown(subject, presses):
+    """The leftovers of a command that has exited don't get its stop_timeout as well."""
+    stay = "trap '' TERM; sleep 50 & echo $! > left; (sleep 0.1; echo $$ > pid) &"
+    command = shell(stay, stop_timeout="40s")
+    run = Run(command) if subject == "try" else Run(shell("true"), {"seed": command})
+    run.read_pid("pid")
+    for _ in range(presses):
+        run.program.send_signal(signal.SIGINT)
+        time.sleep(0.3)
+    report = run.finish(-signal.SIGINT)
+    assert time_of(KILLED, report) < 20 and has_gone(run.read_pid("left")), report
+    assert "exited with code 0" in report, report
+
+
+def test_nothing_is_delayed_for_nothing():
+    """Ten seconds would be lost if each of these jobs or tries waited, or each service's stop."""
+    jobs = {f"j{n}": shell("true", needs=[f"j{n - 1}"] if n else []) for n in range(10)}
+    test = shell("echo >> tries; test $(wc -l < tries) = 10", retries=9, settle_time="1ms")
+    db = shell("sleep 30 & echo up; wait", ready=[{"log": "up"}])
+    began = time.monotonic()
+    report = Run(test, jobs, {f"db{n}": db for n in range(10)}).finish()
+    assert time.monotonic() - began < 9 and KILLED not in report, report
+
+
+def test_a_services_leftovers_get_no_time():
+    db = shell("(sleep 0.7; touch finished) & exit 1", ready=[{"log": "up"}])
+    run = Run(shell("true"), services={"db": db})
+    assert KILLED not in run.finish(3) and not run.has("finished")
+
+
 def check_each(check, *choices):
     with ThreadPoolExecutor(16) as pool:
         list(pool.map(lambda case: check(*case), itertools.product(*choices)))
@@ -123,3 +192,8 @@ test_a_test_that_prints_through_tee()
 test_the_next_try_begins_once_all_has_gone()
 test_the_second_is_no_part_of_a_timeout()
 check_each(check_slow_killing, ["job", "try"], ENDINGS)
+check_each(check_leftover, ["job"], ENDINGS[:3], LEFTOVERS, [False, True])
+check_each(check_leftover, ["try"], ENDINGS[:3], LEFTOVERS, [False])
+check_each(check_takedown, ["job", "try"], [1, 2])
+test_nothing_is_delayed_for_nothing()
+test_a_services_leftovers_get_no_time()
