@@ -61,7 +61,10 @@ None.
   be killed, if a child or an outsider delays the news.
 - If a process that a service didn't start holds its output open, the service's death is reported
   200 ms late, and stopping it takes its whole `stop_timeout`.
-- What a job leaves running is killed as soon as its command exits, with no SIGTERM first.
+- A job's or a try's leftovers get their second whatever its exit code, and if it crashed. They get
+  no SIGTERM, even in a takedown or after a clash. Only a second Ctrl-C cuts their time short.
+- A job's or a try's exit is noticed, and has its time in the timeline, once its leftovers have gone.
+  A service's death before then is during the test.
 - A job fails the moment that its `timeout` is up, and is then stopped in its turn in the takedown.
   Its log, and those of the services that it needs, go on until it has ended.
 - A job's run that a clash has reached is never called done, and can't fail or run out of time, even

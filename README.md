@@ -68,8 +68,6 @@ foreground, and whatever it starts is stopped with it.
 | `retries` | test | How many more times to [try it](#retries) if it fails, from 0 to 100 (0) |
 | `settle_time` | test | How long after its exit a service's death still counts (`"200ms"`) |
 
-A `timeout` is about the command itself, so time spent on what it leaves running doesn't count.
-
 A death after the test's `settle_time` is shown, but the takedown never overturns a result, since it
 may have caused the death. A large service can take longer than 200 ms to die, as one with 6 GB of
 memory does, so it may need a longer `settle_time`.
@@ -99,7 +97,7 @@ has no ports or checks, and can't have a service's name.
 
 Here db would have `create` in its `needs`, and the API would have `migrate`.
 - A job starts once the services that it needs are ready and the jobs that it needs are done.
-- It's done when it exits with 0 by itself, and whatever it left running has been killed. One that
+- It's done when it has exited with 0 by itself, and its [leftovers](#leftovers) have gone. One that
   was told to stop isn't done, whatever its exit code. Its folder's contents outlast its exit.
 - If it can't start, ends in any other way or outlasts its `timeout`, the setup fails, with no
   retry. The report shows its log, and then what each service that it needs, directly or through
@@ -120,11 +118,20 @@ the last, and the result is the last try's, as in
   try before left it: nothing is restarted, run again or emptied.
 - The next try begins after the `settle_time`. There's none after a service's death, Ctrl-C, SIGTERM
   or SIGHUP, or a try that couldn't be started.
-- Whatever a try leaves running is killed first. If something survives, as it may under sudo, there
-  are no more tries, and the timeline says so. What another program runs for a try, such as a
-  Docker container, can't be seen.
+- A try's [leftovers](#leftovers) go first. If something survives, as it may under sudo, there are
+  no more tries, and the timeline says so. What another program runs for a try, such as a Docker
+  container, can't be seen.
 - For each try that failed, the report has what each service printed during it, as
   `Log of db during try 1`, even if a later try passes.
+
+### Leftovers
+When a job's or a try's command exits by itself, whatever it left running gets one second to end, so
+`> >(gzip > rows.gz)` or `exec > >(tee log)` can finish. What remains is then killed, and the
+timeline says `killed what it left running`.
+- Only once all has gone is the job done, or does the try's `settle_time` begin. A command that
+  leaves nothing isn't delayed.
+- The result is the command's own, and time spent on its leftovers is no part of its `timeout`.
+- A service's or a probe's leftovers are killed as soon as it exits.
 
 ### Checks
 | Check | Passes when |
@@ -268,7 +275,8 @@ those that it needs.
 - that each try has the same settings and stack, and that one that couldn't be started is the last
 - that a try's processes have all gone before the next try, or else are noticed. A process that
   can't be killed is only simulated
-- stopping processes and leaving none behind, and the report, with who had to be killed
+- that leftovers get their second, and never change a result
+- stopping processes and leaving none behind, and the report, with its logs and who had to be killed
 
 src/main.tests runs the whole program on a simulated machine, on drawn stacks too. The scripts in
 test/ use real processes, sockets and signals, and children that leave their process group.

@@ -6,6 +6,9 @@ import ./config
 import ./logs
 import ./template { Template, Values }
 
+// What a job or a try leaves running has this long to end, since it may still be writing for it.
+const leftover_time = 1s
+
 // A command with its settings filled in. `folder` is the working folder.
 pub type Invocation { words: List<Text>, env: List<(Text, Text)>, folder: Path }
 
@@ -22,14 +25,17 @@ pub fn Invocation.new(
   }
 }
 
-// This starts a job too. The two streams share a pipe, so that the log is in the order that it was
-// written.
+// The two streams share a pipe, so that the log is in the order that it was written.
 pub fn start_service(invocation: Invocation) -> exec.StartResult {
   exec.start(invocation.command(), invocation.options(:pipe, :same_as_output))
 }
 
+pub fn start_job(invocation: Invocation) -> exec.StartResult {
+  exec.start(invocation.command(), invocation.options(:pipe, :same_as_output, leftover_time))
+}
+
 pub fn start_test(invocation: Invocation) -> exec.StartResult {
-  exec.start(invocation.command(), invocation.options(:inherit, :inherit))
+  exec.start(invocation.command(), invocation.options(:inherit, :inherit, leftover_time))
 }
 
 // Returns why the command failed, or none if it succeeded.
@@ -51,11 +57,16 @@ pub fn run_probe(invocation: Invocation, timeout: Duration) -> Text? {
 
 fn Invocation.command(self) -> Command { exec.any_program(@words[0], @words[1..]) }
 
-fn Invocation.options(self, output: exec.Stdio, error: exec.Stdio) -> exec.Start {
+fn Invocation.options(
+  self,
+  output: exec.Stdio,
+  error: exec.Stdio,
+  time_for_leftovers: Duration = 0s,
+) -> exec.Start {
   settings = @env.map(((name, value)) => exec.any_env(system.any_setting(name), value))
 
   // As a tree, the command takes all that it started with it, even if this program is killed.
-  exec.Start { output, error, settings, folder: @folder, group: :tree(0s) }
+  exec.Start { output, error, settings, folder: @folder, group: :tree(time_for_leftovers) }
 }
 
 pub fn could_not_start(result: exec.RunResult) -> Bool {

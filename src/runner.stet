@@ -118,6 +118,7 @@ fn Runner.run_to_end(
   // Only the schedule starts a service, a job or the test, and ends the run.
   claim before Runner.launch(_, at) { last Schedule.next returned :launch(named) and named == at }
   claim before processes.start_service(_) { last Schedule.next returned :launch(_) }
+  claim before processes.start_job(_) { last Schedule.next returned :launch(_) }
   claim before processes.start_test(_) { last Schedule.next returned :run_test }
   claim processes.start_test.calls.size <= 1 + (old @schedule).retries
   claim if succeeds {
@@ -142,6 +143,7 @@ fn Runner.run_to_end(
     @review_stops()
     @review_starting_services()
     @review_running_jobs()
+    @review_ended_jobs()
     @review_running_test()
     @begin_due_probes(ask)
     @review_test_result()
@@ -279,6 +281,7 @@ fn Runner.time_to_next_deadline(self) -> Duration {
     if @is_starting(at) { deadline = min(deadline, max(run.deadline(), @now() + 1ms)) }
   }
 
+  if not @runs.is_empty() { deadline = min(deadline, @now() + job_review_time) }
   if @kill_times.any((_, time) => @now() < time) {
     deadline = min(deadline, @now() + stop_review_time)
   }
@@ -432,6 +435,7 @@ fn Runner.test_exited(edit self, exit: exec.RunResult) {
   // A try has passed exactly if it exited with 0 by itself.
   claim @schedule.test == :ended(exit.status is :exited(0))
 
+  if not exit.complete { @note_killed_leftovers(:test, exit) }
   ending = @note_end(:test, exit)
   @has_try_failed = @schedule.retries > 0 and processes.has_failed(exit)
   if @schedule.outcome is none {

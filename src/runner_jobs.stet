@@ -2,9 +2,19 @@
 // needs, addresses and folders are the same for both.
 part of runner
 
+// Jobs are looked at this often, so one whose exit is reported late is seen to have ended first.
+const job_review_time = last_output_time / 2
+
 // One run of a job, until its exit. `marks` are of the services that it needs, from when it began.
-// `has_failed` says that it's why the setup has failed.
-type Run { began: Duration, timeout: Duration, marks: Marks, has_failed: Bool = false }
+// `has_failed` says that it's why the setup has failed. `were_leftovers_killed` is only known if
+// the job was seen to end before its exit was reported.
+type Run {
+  began: Duration,
+  timeout: Duration,
+  marks: Marks,
+  has_failed: Bool = false,
+  were_leftovers_killed: Bool? = none,
+}
 
 fn Run.deadline(self) -> Duration { @began + @timeout }
 
@@ -15,7 +25,7 @@ fn Runner.run_job(edit self, at: Size, job: config.Job) {
   @runs[at] = Run { began: @now(), timeout: job.timeout.length, marks }
   @tails[at] = logs.Tail.new(@options.log_lines)
   invocation = Invocation.new(job.run, job.env, values, @options.folder)
-  @adopt(:job(at), processes.start_service(invocation), job.stop_timeout.length)
+  @adopt(:job(at), processes.start_job(invocation), job.stop_timeout.length)
 }
 
 // A job that's done has no process to wait for.
@@ -34,7 +44,16 @@ fn Runner.review_running_jobs(edit self) {
   }
 }
 
-// By now, whatever the job left running has been killed.
+// An exit isn't `complete` if leftovers were killed, but nor is it if an outsider holds the output.
+// Then it's reported late, which leaves time to ask.
+fn Runner.review_ended_jobs(edit self) {
+  for at, edit run in @runs {
+    child = @children.child(:job(at)) else continue
+    if Exec.has_ended(child) { run.were_leftovers_killed = Exec.killed_leftovers(child) }
+  }
+}
+
+// By now, whatever the job left running has ended or been killed.
 fn Runner.job_exited(edit self, at: Size, exit: exec.RunResult) {
   // Only a job that exits with 0 is done, and not if it's outdated, told to stop or out of time.
   claim before Schedule.service_ready(_, done) {
@@ -56,6 +75,7 @@ fn Runner.job_exited(edit self, at: Size, exit: exec.RunResult) {
   }
 
   var run = @runs.swap_remove(at) else panic("only a running job exits")
+  if run.were_leftovers_killed else (not exit.complete) { @note_killed_leftovers(:job(at), exit) }
   if exit.status is :exited(0)
       and @schedule.services[at].phase is :starting
       and not run.has_failed {

@@ -14,6 +14,8 @@ fn Runner.stop_member(edit self, at: Size) {
 
 // `grace` is the one that the process was adopted with.
 fn Runner.stop(edit self, process: Process, grace: Duration) {
+  // Once a job's or a try's command has ended, its leftovers have their second and no other time.
+  if process is :job(_) | :test and not @is_command_running(process) { return }
   if not @kill_times.has(process) { @kill_times[process] = @now() + grace }
   @children.stop(process)
 }
@@ -34,6 +36,13 @@ fn Runner.review_stops(edit self) {
   for process, time in copy @kill_times {
     child = @children.child(process) else continue
     if processes.has_command_ended(child) and @now() < time { _ = @kill_times.swap_remove(process) }
+  }
+}
+
+// This is only said of a command that ended by itself. To stop one is to stop all that it started.
+fn Runner.note_killed_leftovers(edit self, process: Process, exit: exec.RunResult) {
+  if exit.status is :exited(_) | :killed(_) and not @kill_times.has(process) {
+    @note(process, "killed what it left running")
   }
 }
 

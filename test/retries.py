@@ -90,10 +90,13 @@ def test_an_inherited_child_is_no_leftover():
 
 
 def test_the_most_tries():
-    """Each leaves a child and has db print more than its pipes hold. Two of them hang."""
+    """Each leaves a child and has db print more than its pipes hold. Two of them hang.
+
+    A child that has to be killed costs a second, so only every tenth stays that long.
+    """
     talker = {**DB, "run": ["sh", "-c", "mkfifo queries; echo up; exec cat 0<> queries"]}
     script = (
-        "seq 50000 > queries; setsid sleep 30 & "
+        "seq 50000 > queries; case $n in *0 | 1 | 101) s=30;; *) s=0.02;; esac; setsid sleep $s & "
         "case $n in 101) exit 0;; 50 | 100) wait;; esac; exit 1"
     )
     test = counting(script, 100, timeout="3s", stop_timeout="1ms", settle_time="1ms")
