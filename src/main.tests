@@ -3,6 +3,7 @@ import exec { Script }
 import io
 import net
 import sim
+import sockets
 import unix
 import server/scenarios { CommandResult, read_file, run_command, start_command, write_file }
 
@@ -1000,7 +1001,7 @@ fn expect_rules_kept(result: CommandResult, members: [Member], needed: Set<Node>
         up.retain(other => other != node)
       }
       "will" => { _ = ready.swap_remove(node) }
-      "stopped" | "stopped," => {
+      "stopped" | "stopped," | "had" => {
         expect not is_testing and up.all(other => not members[other].needs.has(node))
         if has_begun { expect up.last() == node }
       }
@@ -1008,7 +1009,7 @@ fn expect_rules_kept(result: CommandResult, members: [Member], needed: Set<Node>
       else => {}
     }
 
-    if event is "stopped" | "stopped," | "exited" {
+    if event is "stopped" | "stopped," | "had" | "exited" {
       up.retain(other => other != node)
       _ = ready.swap_remove(node)
     }
@@ -2158,5 +2159,77 @@ test "a service that can't be started, or gives up on its clashes, comes with no
     Exec.register("db", script)
     expect log_titles(run_command("t").stdout)
       == List<Text>.filled(clash_logs, "db before its port clash") + ["db"]
+  })
+}
+
+// Makes the port unusable, with nothing listening there, as a lingering connection does.
+fn linger_on(port: Str) -> net.Conn {
+  number = net.Port.of(port.to_int() else panic("it's a number")) else panic("it's a port")
+  :ok(socket) = Sockets.open(:ipv4) else panic("there's a socket to spare")
+  expect Sockets.bind(socket, "127.0.0.1", number) is :done
+  socket
+}
+
+// Each launch lasts for at least a second, even if it's told to stop.
+fn register_slow_to_go(members: [Member], jobs: [Node]) {
+  for at, member in members {
+    pause = Duration.from_seconds(1 + member.pause)
+    script = if jobs.has(at) { working_for(pause) } else { ready_after(pause) }
+    Exec.register("s{at}", Script { ..script, ignores_signals: true })
+    if member.fate is :clashes and not jobs.has(at) {
+      steps = [:sleep(pause)] + complaining.steps
+      Exec.register_once("s{at}", Script { ..complaining, steps, ignores_signals: true })
+    }
+  }
+}
+
+test "ports that launches leave unusable cost no retry, and no more than one restart for a clash" (
+  drawn: [Member; 4],
+  is_job: [Bool; 4],
+  lingers: [Bool; 4],
+) {
+  jobs = nodes_marked(is_job).filter(node => not lingers[node])
+  members = without_addresses_of(jobs, clashing_members(drawn))
+
+  // Each service has just the retries that its real clash takes.
+  var source = drawn_stack(members, [0, 1, 2, 3], jobs).replace(`"port_retries": 1, `, "")
+  for at in nodes_marked([true; 4]).filter(node => not jobs.has(node)) {
+    run = "\"run\": [\"s{at}\""
+    source = source.replace(run, "\"port_retries\": {Int(members[at].fate is :clashes)}, {run}")
+  }
+
+  with_stack(source.replace(`"run"`, `"stop_timeout": "1s", "run"`), () => {
+    register_slow_to_go(members, jobs)
+    Exec.register("check", Script {})
+    run = start_command("t")
+    var unusable = Map<Text, net.Conn>()
+    while run.wait_for_exit(500ms) is none {
+      for node in nodes_marked(lingers) {
+        [_, port, ..] = calls_of("s{node}").last() else continue
+        if not unusable.has(port) { unusable[port] = linger_on(port) }
+      }
+    }
+
+    report = run.stdout()
+    expect run.exit_code() == 0
+    expect expect_rules_kept(CommandResult { stdout: report }, members, Set.of([0, 1, 2, 3]))
+    for at, member in members {
+      launches = calls_of("s{at}")
+      expect launches.size <= 1 + report.count("port clash:")
+      ports = member.mentions.map(other => calls_of("s{other}").last()?.get(1))
+      expect launches.last() is some(words)
+        and words.last_items(ports.size).map(word => some(word)) == ports
+
+      // Only a port that's unusable is left, and the timeline tells of each move.
+      if jobs.has(at) { continue }
+      moves = Set.of(launches.map(words => words[1])).size - 1
+      told = report.lines().filter(line => line.contains(" s{at} ") and line.contains(" moving p "))
+      expect told.size == moves
+      if lingers[at] {
+        expect moves == launches.size - 1
+      } else {
+        expect told.all(line => line.contains("port clash:"))
+      }
+    }
   })
 }
