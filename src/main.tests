@@ -2087,7 +2087,7 @@ fn Member.last_words(self, launch: Int) -> Text {
 fn Member.register_launches(self, name: Str, dies: Bool) {
   for launch in 1..=5 {
     words = @last_words(launch)
-    pause = Duration.from_seconds(@pause) + 250ms
+    pause = Duration.from_seconds(if words == "EADDRINUSE" { @pause } else { 3 * @pause }) + 250ms
     ending = Script { steps: [:sleep(pause), :stdout(words)], code: 1, ignores_signals: true }
     Exec.register_once(
       name,
@@ -2126,7 +2126,8 @@ test "a service's failure comes with the whole latest log of each service that i
       }
     }
 
-    Exec.register("ping", working_for(1s))
+    // A service is only ready after any clash of its own, which in the test would be a death.
+    Exec.register("ping", working_for(5s))
     Exec.register("check", working_for(1h))
     result = run_command("t")
     expect verdict(result).starts_with("3 SETUP FAILED: s{culprit} ")
