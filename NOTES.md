@@ -21,12 +21,13 @@ None.
 12. Neither my test nor anything that needs a job starts until that job is done.
 13. My test never runs unless each job's latest run had the current addresses, and began after the
     latest launch of all that it needs and the latest emptying of each folder that it was given.
-14. No job runs twice unless a port clash reached it.
+14. No job runs twice unless a port clash reached it, if only by moving a restarted service.
 15. My test never runs more than once plus its `retries`, nor again after it has passed.
 16. A try never begins while anything from the try before is still running.
 17. No try begins after Ctrl-C, SIGTERM or SIGHUP.
 18. Two runs at once never give out the same port.
 19. Leftovers never make a job or a try fail, or run out of time.
+20. A service never uses up `port_retries` on a port that only its own earlier launch has had.
 
 ## Other rules
 - Being given a service's address doesn't mean waiting for it. A mention brings it into the stack,
@@ -38,6 +39,9 @@ None.
   and doesn't complain, even if something is listening on its port.
 - A clash moves just the ports that are taken if it's found before the launch, or if the service
   has died and something else is listening on one. Otherwise all of the service's ports move.
+- If a restarted service complains while its earlier launch's connections linger on a port where
+  nothing listens, those are taken to be the cause. All its ports move, at no cost in `port_retries`,
+  and at later restarts it leaves any such port before its launch.
 - A port stays a run's own until the run ends, even after its service has left it. So it's never
   given out twice in one run either.
 - A service that dies while it's waiting to be restarted is just restarted.

@@ -187,6 +187,12 @@ setting, and so on, even round a circle. Each restarts once for one clash, and t
 why. A folder's owner isn't restarted for its holder, and only a service's own clashes use up its
 `port_retries`.
 
+A server without SO_REUSEADDR can't bind a port where its closed connections still linger. So a
+restarted service is moved if its earlier launch left a port unusable and nothing is listening there.
+The timeline says so, and it uses none of its `port_retries`. Those that were given the old address
+restart in the same round. If only the service's complaint shows that the port is unusable, as when
+it binds another address, that takes one more launch.
+
 A job that's running or done runs again whenever a service with its settings would be restarted, and
 that carries on to whatever needs the job or was given its folder. A running one is stopped first,
 and however it then ends, that's no failure. So a job that fills `{{db.dir}}` before db starts fills
@@ -228,8 +234,10 @@ for clashes, a job counts as a service that's ready once it's done.
 - If a service goes down and the run carries on, every running service that holds its folder is
   already due for a restart.
 - All that a clash restarts are stopped before anything is launched again.
-- Nothing is launched more than once, plus once for each clash that has reached it. One real clash
-  may be counted as several, though (bug 2 in REVIEWS.md).
+- Nothing is launched more than once, plus once for each clash that has reached it. Here the move
+  of a port that a restarted service left unusable counts as a clash too.
+- Moving such a port before the next launch uses none of the service's `port_retries`. Telling it
+  from a real clash is only tested.
 - The pool of ports never gives one out twice.
 
 **Jobs** (src/runner_jobs.stet):

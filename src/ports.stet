@@ -1,5 +1,6 @@
 // Finds free TCP ports on the loopback address, and notices when one has been taken.
 import error
+import io
 import net
 import sockets { Family }
 import tasks
@@ -75,6 +76,23 @@ pub fn is_taken(number: Int) -> Bool {
 pub fn has_listener(number: Int) -> Bool {
   tasks.limit_waits(250ms, () => Net.connect("127.0.0.1", as_port(number))) is :ok(_)
 }
+
+// Returns the local port of every TCP socket, on any address. A closed connection may linger there
+// for a minute, and whether that keeps a server out depends on how the server binds.
+pub fn with_sockets() -> Set<Int> {
+  // A table may be hidden, or missing for lack of IPv6. Then there's no sign of anything in it.
+  ipv4 = io.read_text("/proc/net/tcp") catch _ { "" }
+  ipv6 = io.read_text("/proc/net/tcp6") catch _ { "" }
+  Set.of((ipv4 + ipv6).lines().filter_map(line => local_port_in(line)))
+}
+
+fn local_port_in(line: Str) -> Int? {
+  (_, digits) = (try line.words().get(1)).cut(':')
+  (try digits).parse_digits(16)
+}
+
+expect local_port_in("  12: 0100007F:9C41 0100007F:D2F0 06 00000000:00000000") == 40_001
+expect local_port_in("  sl  local_address rem_address   st tx_queue rx_queue") is none
 
 // How glibc, musl, Node and Docker word it, in lower case.
 const complaints: [Str] = [

@@ -52,7 +52,9 @@ type Marks = List<(Size, logs.Mark)>
 // that has failed the setup by dying or not getting ready. `kill_times` says when each process
 // that's being stopped is killed, unless it has ended by then. `has_try_failed` is set from a try's
 // failure until its logs have been attached.
-// `earlier_orphans` are those that were there before the latest try, if that's known.
+// `earlier_orphans` are those that were there before the latest try, if that's known. `lingering`
+// has the ports where a launch left sockets behind, and `wary` the services that have then refused
+// one.
 type Runner {
   plan: Plan,
   options: Options,
@@ -69,6 +71,8 @@ type Runner {
   has_try_failed: Bool = false,
   earlier_orphans: List<Int>? = none,
   clashes: Map<Size, Int> = Map(),
+  lingering: Set<Int> = Set(),
+  wary: Set<Size> = Set(),
   kill_times: Map<Process, Duration> = Map(),
   try_deadline: Duration? = none,
   settles_at: Duration? = none,
@@ -417,7 +421,8 @@ fn Runner.service_exited(edit self, at: Size, result: exec.RunResult) {
     if processes.could_not_start(result) { @attach_log(at) } else { @culprit = at }
   }
 
-  @launches.swap_remove(at)
+  _ = @launches.swap_remove(at)
+  if @schedule.outcome is none { @leave_unusable_ports(at) }
 }
 
 // The service has gone, or the job's work no longer counts. So its folder is to be emptied.

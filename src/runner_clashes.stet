@@ -1,4 +1,4 @@
-// Recognizes a port clash, and moves the service to other ports.
+// Recognizes a port clash, or a port that a service has left unusable, and moves it to other ports.
 part of runner
 
 fn Runner.taken_ports(self, at: Size) -> List<Endpoint> {
@@ -33,25 +33,60 @@ fn Runner.suspects_after_death(self, at: Size) -> List<Endpoint> {
 
 // `suspects` has each port that may be the one that clashed, and they all move.
 fn Runner.handle_clash(edit self, at: Size, suspects: [Endpoint]) {
-  @clashes.increment(at)
-  if @clashes[at] > @plan.members[at].service().port_retries {
-    return @give_up_on_ports(
-      at,
-      "gave up after {@clashes[at].with_noun("port clash", "port clashes")}",
-    )
+  // This excuse is good only once, since from then on the service leaves such a port beforehand.
+  is_excused = suspects.any(endpoint => @is_only_lingering(endpoint)) and @wary.add(at)
+  if not is_excused {
+    @clashes.increment(at)
+    if @clashes[at] > @plan.members[at].service().port_retries {
+      clashes = @clashes[at].with_noun("port clash", "port clashes")
+      return @give_up_on_ports(at, "gave up after {clashes}")
+    }
   }
 
-  moved = @find_new_ports(suspects) catch e {
-    return @give_up_on_ports(at, "can't get another port ({e})")
-  }
-
-  moves =
-    moved.map((endpoint, port) => "{endpoint.port} from {@schedule.ports[endpoint]} to {port}")
-  @note(:service(at), "port clash: moving {moves.join(", ")}")
+  moved = @find_new_ports(at, suspects) else return
+  @note_move(at, moved, is_clash: not is_excused)
   if @launches.has(at) { @attach_log(at, " before its port clash") }
-
   outdated = @schedule.service_clashed(at, moved)
-  for other in outdated[1..].sorted() {
+  @note_restarts(outdated[1..], moved, outdated)
+}
+
+fn Runner.is_only_lingering(self, endpoint: Endpoint) -> Bool {
+  @lingering.has(@schedule.ports[endpoint]) and not @has_listener_on([endpoint])
+}
+
+// The service has just gone, and is to be launched again. Nothing is launched until all that's
+// outdated has gone too, so a move that's made now restarts nothing twice.
+fn Runner.leave_unusable_ports(edit self, at: Size) {
+  claim @clashes == old @clashes
+
+  given = @schedule.services[at].given
+  kept = @plan.members[at].own_endpoints().filter(own => given[own] == @schedule.ports[own])
+  if kept.is_empty() { return }
+  @lingering.add_all(ports.with_sockets().intersection(Set.of(kept.map(own => given[own]))))
+
+  unusable = kept.filter(own => {
+    is_blocked = ports.is_taken(given[own]) or (@wary.has(at) and @lingering.has(given[own]))
+    is_blocked and not ports.has_listener(given[own])
+  })
+
+  if unusable.is_empty() { return }
+  moved = @find_new_ports(at, unusable) else return
+  @note_move(at, moved, is_clash: false)
+  outdated = @schedule.ports_moved(moved)
+  @note_restarts(outdated, moved, outdated)
+}
+
+fn Runner.note_move(edit self, at: Size, moved: schedule.Ports, is_clash: Bool) {
+  moves = moved
+    .map((endpoint, port) => "{endpoint.port} from {@schedule.ports[endpoint]} to {port}")
+    .join(", ")
+  if is_clash { return @note(:service(at), "port clash: moving {moves}") }
+  which = if moved.size == 1 { "it" } else { "one" }
+  @note(:service(at), "moving {moves}, since its earlier launch left {which} unusable")
+}
+
+fn Runner.note_restarts(edit self, others: [Size], moved: schedule.Ports, outdated: [Size]) {
+  for other in others.sorted() {
     fate = if @plan.members[other].is_job() { "will run again" } else { "will restart" }
     @note(@process_of(other), "{fate}, since {@why_outdated(other, moved, outdated)}")
   }
@@ -62,9 +97,16 @@ fn Runner.give_up_on_ports(edit self, at: Size, problem: Str) {
   if @launches.has(at) { @attach_log(at) }
 }
 
-fn Runner.find_new_ports(edit self, endpoints: [Endpoint]) -> schedule.Ports {
+// Gives up on the service if there aren't enough.
+fn Runner.find_new_ports(edit self, at: Size, endpoints: [Endpoint]) -> schedule.Ports? {
   var moved = Map<Endpoint, Int>()
-  for endpoint in endpoints { moved[endpoint] = @pool.next() }
+  for endpoint in endpoints {
+    moved[endpoint] = @pool.next() catch e {
+      @give_up_on_ports(at, "can't get another port ({e})")
+      return none
+    }
+  }
+
   moved
 }
 

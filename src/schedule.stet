@@ -426,6 +426,31 @@ pub fn Schedule.service_clashed(edit self, at: Size, moved: Ports) -> List<Size>
   outdated
 }
 
+// These ports have moved while their service is down between two launches. Returns the services
+// that are now outdated, each after its cause.
+pub fn Schedule.ports_moved(edit self, moved: Ports) -> List<Size> {
+  require @outcome is none and @test is :waiting
+  claim every endpoint, number in moved { @ports.get(endpoint) == number }
+  claim every endpoint: Endpoint {
+    moved.has(endpoint) or @ports.get(endpoint) == (old @ports).get(endpoint)
+  }
+
+  claim @outcome is none and @test is :waiting
+
+  // No service is restarted without a cause, and the first one's is an old address.
+  claim outdates_only(old @services, @services, result)
+  claim has_causes(old @services, result, @ports)
+  claim if result.first() is some(at) { not (old @services)[at].has_current(@ports) }
+  claim @reached == old @reached + result and @launched == old @launched
+
+  for endpoint, number in moved { @ports[endpoint] = number }
+  first = @services.find_where(service => service.is_in_use() and not service.has_current(@ports))
+    else return []
+  outdated = mark_outdated(edit @services, first, @ports)
+  @reached = proof_only(@reached + outdated)
+  outdated
+}
+
 // A folder can lead to any service, earlier or later, so the search starts again after each find.
 fn mark_outdated(edit services: [Service], clashed: Size, ports: Ports) -> List<Size> {
   proved require clashed < services.size and services[clashed].is_in_use()
