@@ -2234,3 +2234,20 @@ test "ports that launches leave unusable cost no retry, and no more than one res
     }
   })
 }
+
+test "a NUL in a variable, or an empty program name, is a mistake in the stack file" {
+  (good, bad, message) = each(
+    (
+      `"run": ["api"]`,
+      `"run": ["api"], "env": {"KEY": "a\u0000b"}`,
+      "line 3: services.api.env.KEY: can't have a NUL",
+    ),
+    (`["check"]`, `["", "up"]`, "line 8: tests.orders.run: must name a program"),
+  )
+  with_shop(() => {
+    write_file("stack.json", shop.replace(good, bad))
+    expect run_command("orders")
+      == CommandResult { exit_code: 2, stderr: "teststack: stack.json: {message}\n" }
+    expect started() == ""
+  })
+}
