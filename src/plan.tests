@@ -201,3 +201,63 @@ test "retries has to be a whole number from 0 to 100, even in another test" {
   value = each("-1", "101", "99999999999999999999", "1.5", `"2"`, "true", "null", "[1]")
   expect planned(with_retries(value)).starts_with("line 1: tests.u.retries: ")
 }
+
+// Each place for a text that's filled in. Only a file's contents never reach the system as a word.
+table Place        | path: Str                            | is_program: Bool {
+  service_program  | "services.s.run"                     | true
+  service_argument | "services.s.run[1]"                  | false
+  service_variable | "services.s.env.A"                   | false
+  service_file     | ""                                   | false
+  file_check       | "services.s.ready[0].file"           | false
+  check_program    | "services.s.ready[1].command.run"    | true
+  check_argument   | "services.s.ready[1].command.run[1]" | false
+  job_program      | "jobs.j.run"                         | true
+  job_argument     | "jobs.j.run[1]"                      | false
+  job_variable     | "jobs.j.env.A"                       | false
+  job_file         | ""                                   | false
+  test_program     | "tests.u.run"                        | true
+  test_argument    | "tests.u.run[1]"                     | false
+  test_variable    | "tests.u.env.A"                      | false
+}
+
+const with_every_place = `
+  {
+    "services": {"s": {
+      "run": ["service_program", "service_argument"],
+      "env": {"A": "service_variable"},
+      "files": {"a": "service_file"},
+      "ready": [{"file": "file_check"}, {"command": {"run": ["check_program", "check_argument"]}}]
+    }},
+    "jobs": {"j": {
+      "run": ["job_program", "job_argument"], "env": {"A": "job_variable"}, "files": {"a": "job_file"}
+    }},
+    "tests": {
+      "t": {"run": ["x"]},
+      "u": {"run": ["test_program", "test_argument"], "env": {"A": "test_variable"}}
+    }
+  }
+  `
+
+table Piece | json: Str {
+  letter    | "a"
+  space     | " "
+  control   | `\u0001`
+  folder    | `{{s.dir}}`
+  nul       | `\u0000`
+}
+
+test "a text is refused, with its place, exactly if the system can't be given it" (
+  pieces: List<Piece>,
+) {
+  for place in Place.all {
+    answer = planned(with_every_place.replace(place.name, pieces.map(piece => piece.json).join("")))
+    if pieces.has(:nul) and place.path != "" {
+      item = if place.is_program { "[0]" } else { "" }
+      expect answer.ends_with(": {place.path}{item}: can't have a NUL")
+    } else if pieces.is_empty() and place.is_program {
+      expect answer.ends_with(": {place.path}: must name a program")
+    } else {
+      expect answer == "run the test t\n"
+    }
+  }
+}
