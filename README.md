@@ -50,7 +50,8 @@ out, or at a second Ctrl-C. Any other that SIGKILL ends while it's being stopped
 It's `stack.json` unless `-f` names another, and has `services`, `tests` and optionally `jobs`, each
 by name ([example](example/stack.json)). It runs any command, so trust it as you would a Makefile.
 Commands run in the file's folder, with no shell and no input. A service has to stay in the
-foreground, and whatever it starts is stopped with it.
+foreground, and whatever it starts is stopped with it. An empty program name is a mistake in the
+file, and so is a NUL in `run`, an `env` value or a check's file or command.
 
 | Setting | Of | Meaning |
 |-|-|-|

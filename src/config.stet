@@ -16,8 +16,11 @@ pub type VariableName = Text where is_variable_name(it), "must be a variable's n
 
 pub type FileName = Text where is_file_name(it), "must be a file's name, without a folder"
 
+// The system ends an argument, a variable or a path at a NUL.
+pub type Word = Template where not it.source.has(0), "can't have a NUL"
+
 // A program and its arguments.
-pub type CommandLine = List<Template> where not it.is_empty(), "must name a program"
+pub type CommandLine = List<Word> where names_program(it), "must name a program"
 
 pub data Stack is Json {
   services: Map<Name, Service>,
@@ -37,7 +40,7 @@ pub data Service is Json {
   run: CommandLine,
   needs: List<Name> = [],
   ports: List<PortName> = [],
-  env: Map<VariableName, Template> = Map(),
+  env: Map<VariableName, Word> = Map(),
   files: Map<FileName, Template> = Map(),
   ready: Checks,
   start_timeout: Span = Span { length: 60s },
@@ -49,7 +52,7 @@ pub data Service is Json {
 pub data Job is Json {
   run: CommandLine,
   needs: List<Name> = [],
-  env: Map<VariableName, Template> = Map(),
+  env: Map<VariableName, Word> = Map(),
   files: Map<FileName, Template> = Map(),
   timeout: Span = Span { length: 60s },
   stop_timeout: Span = Span { length: 10s },
@@ -57,12 +60,7 @@ pub data Job is Json {
 
 pub type Checks = List<Check> where not it.is_empty(), "must have at least one check"
 
-pub type Check =
-  | log(LogText)
-  | file(Template)
-  | tcp(TcpProbe)
-  | http(HttpProbe)
-  | command(CommandProbe)
+pub type Check = log(LogText) | file(Word) | tcp(TcpProbe) | http(HttpProbe) | command(CommandProbe)
 
 pub data TcpProbe { port: PortName, pace: Flat<Pace> }
 pub data HttpProbe { port: PortName, path: UrlPath = "/", pace: Flat<Pace> }
@@ -88,7 +86,7 @@ type LinePart = Text where not it.is_empty() and not it.has('\n'), "must be part
 pub data Test is Json {
   run: CommandLine,
   needs: List<Name> = [],
-  env: Map<VariableName, Template> = Map(),
+  env: Map<VariableName, Word> = Map(),
   timeout: Span? = none,
   settle_time: Span = Span { length: 200ms },
   stop_timeout: Span = Span { length: 10s },
@@ -115,6 +113,10 @@ pub Span is FromText {
 
 fn is_name(text: Str) -> Bool {
   not text.is_empty() and text.bytes.all(b => b.is_letter() or b.is_digit() or b is '-' | '_')
+}
+
+fn names_program(words: [Word]) -> Bool {
+  words.first() is some(word) and not word.source.is_empty()
 }
 
 fn is_variable_name(text: Str) -> Bool { not (text.is_empty() or text.has('=') or text.has(0)) }
@@ -187,13 +189,13 @@ pub spec fn Definition.has_template(self, template: Template) -> Bool {
 }
 
 spec fn Job.has_template(self, template: Template) -> Bool {
-  @run.has(template)
+  (any word in @run { word == template })
     or (any _, value in @env { value == template })
     or any _, contents in @files { contents == template }
 }
 
 spec fn Service.has_template(self, template: Template) -> Bool {
-  @run.has(template)
+  (any word in @run { word == template })
     or (any _, value in @env { value == template })
     or (any _, contents in @files { contents == template })
     or any check in @ready { check.has_template(template) }
@@ -201,11 +203,11 @@ spec fn Service.has_template(self, template: Template) -> Bool {
 
 spec fn Check.has_template(self, template: Template) -> Bool {
   (self is :file(path) and path == template)
-    or (self is :command(command) and command.run.has(template))
+    or (self is :command(command) and (any word in command.run { word == template }))
 }
 
 pub spec fn Test.has_template(self, template: Template) -> Bool {
-  @run.has(template) or any _, value in @env { value == template }
+  (any word in @run { word == template }) or any _, value in @env { value == template }
 }
 
 pub fn Definition.templates(self) -> List<Template> {

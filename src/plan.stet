@@ -91,6 +91,14 @@ pub fn for_test(stack: Stack, test_name: Str) -> Plan {
     Member { name, needs: definition.needs().map(need => positions[need]), definition }
   })
 
+  prove every name in names {
+    any member in members { member.name == name }
+  }
+
+  prove every name: Text {
+    if picked.has(name) and definitions.has(name) { names.has(name) }
+  }
+
   Plan { members, test_name, test }
 }
 

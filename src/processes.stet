@@ -4,7 +4,7 @@ import system
 import unix
 import ./config
 import ./logs
-import ./template { Template, Values }
+import ./template { Values }
 
 // What a job or a try leaves running has this long to end, since it may still be writing for it.
 const leftover_time = 1s
@@ -14,7 +14,7 @@ pub type Invocation { words: List<Text>, env: List<(Text, Text)>, folder: Path }
 
 pub fn Invocation.new(
   run: config.CommandLine,
-  env: Map<config.VariableName, Template>,
+  env: Map<config.VariableName, config.Word>,
   values: Values,
   folder: Path,
 ) -> Invocation {

@@ -10,7 +10,7 @@ pub data Endpoint { service: Text, port: Text }
 
 pub type Part = literal(Text) | address(Endpoint) | port(Endpoint) | folder(service: Text)
 
-pub type Template { source: Text, pub readonly parts: List<Part> }
+pub type Template { pub readonly source: Text, pub readonly parts: List<Part> }
 
 // What placeholders stand for. Each service has a folder of its own name in `scratch`.
 pub data Values { ports: Map<Endpoint, Int>, scratch: Text }
