@@ -254,6 +254,13 @@ def test_no_retry_beside_an_escaped_process():
     wait_until(lambda: is_gone("test"), "the escaped process has ended")
 
 
+def test_a_child_whose_parent_killed_its_own():
+    escaping = ["sh", "-c", "sleep 23 & echo $! > pid; kill -9 $PPID; wait"]
+    for db, test, code in [(role("stay", "db"), escaping, 1), (escaping, ["true"], 3)]:
+        finish(start(db, test), code, [])
+        assert not os.path.exists(f"/proc/{open('pid').read().strip()}"), open("report").read()
+
+
 if len(sys.argv) > 1:
     globals()[sys.argv[1]](*sys.argv[2:])
 else:
@@ -268,3 +275,4 @@ else:
     test_restart()
     test_retries()
     test_no_retry_beside_an_escaped_process()
+    test_a_child_whose_parent_killed_its_own()
