@@ -137,24 +137,45 @@ def escape():
     sys.exit(1)
 
 
+def break_out():
+    """Leaves strays, and a chain of processes that each wait for the next. Then kills its watcher."""
+    if os.path.exists("escaped.started"):
+        return
+    leave_strays("escaped")
+    if os.fork() == 0:
+        os.setsid()
+        for _ in range(20):
+            if os.fork() != 0:
+                os._exit(os.wait()[1] != 0)
+        touch("chained")
+        time.sleep(60)
+        os._exit(0)
+    wait_for("chained")
+    os.kill(os.getppid(), signal.SIGKILL)
+    time.sleep(60)
+
+
 def role(*words):
     return [sys.executable, os.path.abspath(__file__), *words]
 
 
-def start(db, test, ready=({"log": "up"},), stop_timeout="300ms", **settings):
+def start(db, test, ready=({"log": "up"},), stop_timeout="300ms", job=None, shell=(), **settings):
     os.chdir(tempfile.mkdtemp(dir=TOP))
     limit = {"stop_timeout": stop_timeout}
     stack = {
         "services": {"db": {"run": db, "ports": ["p"], "ready": ready, **limit}},
         "tests": {"t": {"run": test, "needs": ["db"], **settings, **limit}},
     }
+    if job:
+        stack["jobs"] = {"seed": {"run": job}}
+        stack["tests"]["t"]["needs"].append("seed")
     with open("stack.json", "w") as file:
         json.dump(stack, file)
 
     # Reading from a pipe would wait for any stray that holds it, and so hide that stray.
     with open("report", "w") as report:
         return subprocess.Popen(
-            [os.environ["PROGRAM"], "t"],
+            [*shell, os.environ["PROGRAM"], "t"],
             stdout=report,
             stderr=report,
             env={**os.environ, "TMPDIR": os.getcwd()},
@@ -261,6 +282,34 @@ def test_a_child_whose_parent_killed_its_own():
         assert not os.path.exists(f"/proc/{open('pid').read().strip()}"), open("report").read()
 
 
+def test_nothing_escapes():
+    """Whichever command kills its watcher, and whether the run then passes, fails or is stopped."""
+    db, escaping = role("stay", "db"), role("break_out")
+    probe = [{"command": {"run": escaping, "times": 1}}]
+    finish(start(escaping, ["true"]), 3, ["escaped"])
+    finish(start(db, ["true"], job=escaping), 3, ["escaped"])
+    finish(start(db, ["true"], probe), 0, ["escaped"])
+    for retries in [0, 1]:
+        finish(start(db, escaping, retries=retries), 1, ["escaped"])
+    program = start(db, role("stay", "test"), probe)
+    wait_for("test.started")
+    program.terminate()
+    finish(program, -signal.SIGTERM, ["escaped"])
+
+
+def test_what_the_program_did_not_start_is_spared():
+    """It inherits one child from a shell, and another falls to it when that one's parent exits."""
+    helper = "timeout --foreground 30 sh -c 'until test -e released; do sleep 0.05; done; touch $0'"
+    parent = f"{helper} orphan & until test -e escaped.started; do sleep 0.01; done"
+    shell = ["sh", "-c", f'{helper} child & ({parent}) & exec "$0" "$@"']
+    try:
+        finish(start(role("stay", "db"), role("break_out"), shell=shell), 1, ["escaped"])
+    finally:
+        touch("released")
+    wait_for("child")
+    wait_for("orphan")
+
+
 if len(sys.argv) > 1:
     globals()[sys.argv[1]](*sys.argv[2:])
 else:
@@ -276,3 +325,5 @@ else:
     test_retries()
     test_no_retry_beside_an_escaped_process()
     test_a_child_whose_parent_killed_its_own()
+    test_nothing_escapes()
+    test_what_the_program_did_not_start_is_spared()
