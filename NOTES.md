@@ -1,7 +1,10 @@
 # Notes
 
 ## Open questions about the spec
-None.
+- Is a silent service left out of the report even if it's the one that's blamed? For now its log is
+  still shown, as "(it printed nothing)", and only the silent ones after it are left out.
+- May a leftover fail its job or try by `kill -9 $PPID` during its second, despite rule 19? That
+  kills the only process that knows the command's exit code, so for now it counts as killed.
 
 ## Rules that must always hold
 1. No service starts until everything it needs is ready, and the test doesn't start until every
@@ -54,8 +57,7 @@ None.
 - A complaint about a port counts even inside a word, and terminal codes in it aren't skipped.
 - The logs from during a failed test, try or job include a line that began before it, if the line
   was added to during it.
-- The log of a service that fails the setup is shown even if it's empty. No other service's follows
-  it if it couldn't be started, or gave up after its port clashes.
+- No other service's log follows that of one that couldn't be started, or gave up after its clashes.
 - A log in the report has no colors, `ESC(B` or control characters, and shows 2,000 bytes of each
   line.
 - "Had to be killed" is about the command itself, and not its children. It's also said of a service
@@ -85,3 +87,8 @@ None.
   that was stopped for one of those hasn't failed.
 - If something from a failed try couldn't be killed, or has escaped, that try is the last. So it is
   if there's no way to tell.
+- A command that kills its parent, which watches over it for teststack, counts as killed by SIGKILL.
+  What it started has then escaped, and is killed after the takedown, with no SIGTERM first. That
+  can't be done if teststack is itself killed.
+- A child that teststack inherited from a shell is left alone. So is an orphan of that child's,
+  unless it has left teststack's process group, since it then can't be told from one that escaped.

@@ -1987,11 +1987,15 @@ test "there's no other try while one has left a process running, but an older pr
 }
 
 test "there's no other try if there's no telling what one has left running" {
+  // The look that fails is the one before the first try, or the one after it.
+  time = each(1s, 5s)
   with_retries(2, () => {
-    Exec.register("check", Script { code: 1 })
+    Exec.register("check", Script { steps: [:sleep(10s)], code: 1 })
+    run = start_command("orders")
+    scenarios.wait(time)
     Exec.adopted.answer_next(:failed(:busy))
-    expect verdict(run_command("orders"))
-      == "1 FAILED: the test orders exited with code 1 on try 1 of 3"
+    expect run.wait_for_exit(1m) == 1
+    expect run.stdout().ends_with("\nFAILED: the test orders exited with code 1 on try 1 of 3\n")
   })
 }
 

@@ -1,6 +1,8 @@
 // Starts the commands that a stack file names. The file is trusted, as a Makefile is.
 import exec
+import io
 import system
+import tasks
 import unix
 import ./config
 import ./logs
@@ -8,6 +10,9 @@ import ./template { Values }
 
 // What a job or a try leaves running has this long to end, since it may still be writing for it.
 const leftover_time = 1s
+
+// How long a process that has been killed is waited for, which is as long as a tree waits.
+const dying_time = 10s
 
 // A command with its settings filled in. `folder` is the working folder.
 pub type Invocation { words: List<Text>, env: List<(Text, Text)>, folder: Path }
@@ -88,6 +93,30 @@ pub fn has_command_ended(child: exec.ChildId) -> Bool {
 // if there's no telling. It also has any children that this program inherited from a shell.
 pub fn orphans() -> List<Int>? {
   if Exec.adopt_orphans() is :done and Exec.adopted() is :ok(pids) { pids } else { none }
+}
+
+// A command can kill the process that watches its tree, and then its descendants fall to this
+// program, a generation at a time. `inherited` has the orphans from before anything was started.
+pub fn kill_escaped(inherited: [Int]) {
+  deadline = Clock.monotonic() + dying_time
+  while Clock.monotonic() < deadline and orphans() is some(pids) {
+    var is_any_dying = false
+    for pid in pids.filter(pid => not inherited.has(pid) and not is_in_own_group(pid)) {
+      if Exec.signal_adopted(pid, :kill) is :done { is_any_dying = true }
+    }
+
+    if not is_any_dying { break }
+    _ = tasks.sleep(1ms)
+  }
+
+  while Exec.reap() is :exited(_, _) | :killed(_, _) {}
+}
+
+// Every command has a group of its own, so such an orphan comes from an inherited child.
+fn is_in_own_group(pid: Int) -> Bool {
+  status = io.read("/proc/{pid}/stat") catch _ { return false }
+  after_name = status.cut_last(')').1 else return false
+  after_name.words().get(2)?.to_int() == Process.identity().process_group
 }
 
 // Completes a sentence that begins with the process's name. `has_outstayed` says that it was still

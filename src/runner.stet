@@ -86,7 +86,9 @@ type Runner {
 pub fn run(chosen: Plan, options: Options, signals: SignalQueue) -> Result {
   io.with_temp_folder(top => {
     var runner = Runner.new(chosen, options, top)
+    inherited = processes.orphans()
     outcome = probes.with_prober((ask, answers) => runner.run_to_end(ask, answers, signals))
+    if inherited is some(pids) { processes.kill_escaped(pids) }
     runner.attach_logs_of_culprit()
     Result {
       outcome,
