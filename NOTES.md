@@ -43,8 +43,8 @@
 - A clash moves just the ports that are taken if it's found before the launch, or if the service
   has died and something else is listening on one. Otherwise all of the service's ports move.
 - If a restarted service complains while its earlier launch's connections linger on a port where
-  nothing listens, those are taken to be the cause. All its ports move, at no cost in `port_retries`,
-  and at later restarts it leaves any such port before its launch.
+  nothing listens, those are taken to be the cause. All its ports move, at no cost in
+  `port_retries`, and at later restarts it leaves any such port before its launch.
 - A port stays a run's own until the run ends, even after its service has left it. So it's never
   given out twice in one run either.
 - A service that dies while it's waiting to be restarted is just restarted.
@@ -69,8 +69,8 @@
   200 ms late, and stopping it takes its whole `stop_timeout`.
 - A job's or a try's leftovers get their second whatever its exit code, and if it crashed. They get
   no SIGTERM, even in a takedown or after a clash. Only a second Ctrl-C cuts their time short.
-- A job's or a try's exit is noticed, and has its time in the timeline, once its leftovers have gone.
-  A service's death before then is during the test.
+- A job's or a try's exit is noticed, and has its time in the timeline, once its leftovers have
+  gone. A service's death before then is during the test.
 - A job fails the moment that its `timeout` is up, and is then stopped in its turn in the takedown.
   Its log, and those of the services that it needs, go on until it has ended.
 - A job's run that a clash has reached is never called done, and can't fail or run out of time, even

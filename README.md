@@ -189,10 +189,10 @@ why. A folder's owner isn't restarted for its holder, and only a service's own c
 `port_retries`.
 
 A server without SO_REUSEADDR can't bind a port where its closed connections still linger. So a
-restarted service is moved if its earlier launch left a port unusable and nothing is listening there.
-The timeline says so, and it uses none of its `port_retries`. Those that were given the old address
-restart in the same round. If only the service's complaint shows that the port is unusable, as when
-it binds another address, that takes one more launch.
+restarted service is moved if its earlier launch left a port unusable and nothing is listening
+there. The timeline says so, and it uses none of its `port_retries`. Those that were given the old
+address restart in the same round. If only the service's complaint shows that the port is unusable,
+as when it binds another address, that takes one more launch.
 
 A job that's running or done runs again whenever a service with its settings would be restarted, and
 that carries on to whatever needs the job or was given its folder. A running one is stopped first,

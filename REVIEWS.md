@@ -1,4 +1,7 @@
 # Reviews
+Bugs 1, 2 and 4 have since been fixed, and so have three of the gaps: a crash that's blamed on the
+service that it took down, a job's lost output, and a try that kills its parent. Bugs 3, 5 and 6,
+and the other gaps, are as the reviews found them.
 
 ## 2027-01-07, of e48dae7
 A second look at the same code, so the review below still stands. On real processes I tried many runs
