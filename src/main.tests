@@ -1681,6 +1681,7 @@ test "the test finds each job's work current, and a job only runs again for a cl
   drawn: [Member; 4],
   is_job: [Bool; 4],
 ) {
+  set_time_limit(120s)
   jobs = nodes_marked(is_job)
   members = without_addresses_of(jobs, clashing_members(drawn))
 
@@ -1691,7 +1692,7 @@ test "the test finds each job's work current, and a job only runs again for a cl
     .replace(`["check"], "needs": [`, `["check"], "needs": ["gate", `)
   with_stack(source, () => {
     register_clashing(members, jobs)
-    Exec.register("gate", working_for(10m))
+    Exec.register("gate", working_for(3m))
     Exec.register("check", Script {})
     run = start_command("t")
     (seconds, kept) = leave_notes()

@@ -123,6 +123,14 @@ def has_gone(pid):
     return not os.path.exists(f"/proc/{pid}")
 
 
+def has_exited(pid):
+    try:
+        with open(f"/proc/{pid}/stat") as file:
+            return file.read().rpartition(")")[2].split()[0] == "Z"
+    except (FileNotFoundError, ProcessLookupError):
+        return True
+
+
 # What's left, and whether it has to be killed. Each has work to finish, which SIGTERM would spoil.
 FINISH = "sleep 0.3; echo last words; touch finished"
 LEFTOVERS = [
@@ -153,10 +161,13 @@ def check_leftover(subject, ending, leftover, is_output_held):
 
 def check_takedown(subject, presses):
     """The leftovers of a command that has exited don't get its stop_timeout as well."""
-    stay = "trap '' TERM; sleep 50 & echo $! > left; (sleep 0.1; echo $$ > pid) &"
-    command = shell(stay, stop_timeout="40s")
-    run = Run(command) if subject == "try" else Run(shell("true"), {"seed": command})
-    run.read_pid("pid")
+    command = shell("trap '' TERM; sleep 50 & echo $! > left; echo $$ > pid", stop_timeout="40s")
+    if subject == "try":
+        run = Run({**command, "settle_time": "1m"})
+    else:
+        run = Run(shell("sleep 60"), {"seed": command})
+    while not has_exited(run.read_pid("pid")):
+        time.sleep(0.01)
     for _ in range(presses):
         run.program.send_signal(signal.SIGINT)
         time.sleep(0.3)

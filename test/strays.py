@@ -276,8 +276,10 @@ def test_no_retry_beside_an_escaped_process():
 
 
 def test_a_child_whose_parent_killed_its_own():
-    escaping = ["sh", "-c", "sleep 23 & echo $! > pid; kill -9 $PPID; wait"]
-    for db, test, code in [(role("stay", "db"), escaping, 1), (escaping, ["true"], 3)]:
+    """If the watcher is killed before it has reported the start, the test "couldn't be started"."""
+    script = "sleep 23 & echo $! > pid; kill -9 $PPID; wait"
+    at_once, later = ["sh", "-c", script], ["sh", "-c", f"sleep 1; {script}"]
+    for db, test, code in [(role("stay", "db"), later, 1), (at_once, ["true"], 3)]:
         finish(start(db, test), code, [])
         assert not os.path.exists(f"/proc/{open('pid').read().strip()}"), open("report").read()
 
