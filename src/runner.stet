@@ -87,7 +87,10 @@ pub fn run(chosen: Plan, options: Options, signals: SignalQueue) -> Result {
   io.with_temp_folder(top => {
     var runner = Runner.new(chosen, options, top)
     inherited = processes.orphans()
-    outcome = probes.with_prober((ask, answers) => runner.run_to_end(ask, answers, signals))
+    outcome = sockets.receive_signals([:chld], endings => {
+      probes.with_prober((ask, answers) => runner.run_to_end(ask, answers, signals, endings))
+    })
+
     if inherited is some(pids) { processes.kill_escaped(pids) }
     runner.attach_logs_of_culprit()
     Result {
@@ -120,6 +123,7 @@ fn Runner.run_to_end(
   ask: fn(take probes.Request),
   answers: concurrent fn() -> List<probes.Answer>,
   signals: SignalQueue,
+  endings: SignalQueue,
 ) -> Outcome {
   // Only the schedule starts a service, a job or the test, and ends the run.
   claim before Runner.launch(_, at) { last Schedule.next returned :launch(named) and named == at }
@@ -145,7 +149,8 @@ fn Runner.run_to_end(
     }
 
     // The news is read between any two steps, so that neither acts on a service that has died.
-    @read_news(if step is :wait { @time_to_next_deadline() } else { 0s }, answers, signals)
+    patience = if step is :wait { @time_to_next_deadline() } else { 0s }
+    @read_news(patience, answers, signals, endings)
     @review_stops()
     @review_starting_services()
     @review_running_jobs()
@@ -287,7 +292,6 @@ fn Runner.time_to_next_deadline(self) -> Duration {
     if @is_starting(at) { deadline = min(deadline, max(run.deadline(), @now() + 1ms)) }
   }
 
-  if not @runs.is_empty() { deadline = min(deadline, @now() + job_review_time) }
   if @kill_times.any((_, time) => @now() < time) {
     deadline = min(deadline, @now() + stop_review_time)
   }
@@ -295,14 +299,21 @@ fn Runner.time_to_next_deadline(self) -> Duration {
   max(deadline - @now(), 0s)
 }
 
+// `endings` wakes the loop when a tree has ended, even if its exit is only reported later.
 fn Runner.read_news(
   edit self,
   patience: Duration,
   answers: concurrent fn() -> List<probes.Answer>,
   signals: SignalQueue,
+  endings: SignalQueue,
 ) {
-  (_, answered, received, _) =
-    tasks.race(() => @children.wait(), answers, () => signals.next(), () => tasks.sleep(patience))
+  (_, _, answered, received, _) = tasks.race(
+    () => @children.wait(),
+    () => endings.next(),
+    answers,
+    () => signals.next(),
+    () => tasks.sleep(patience),
+  )
   for answer in answered { @probe_answered(answer) }
   var job_exits = List<(Size, exec.RunResult)>()
   while @children.next() is some(event) {

@@ -2,9 +2,6 @@
 // needs, addresses and folders are the same for both.
 part of runner
 
-// Jobs are looked at this often, so one whose exit is reported late is seen to have ended first.
-const job_review_time = last_output_time / 2
-
 // One run of a job, until its exit. `marks` are of the services that it needs, from when it began.
 // `has_failed` says that it's why the setup has failed. `were_leftovers_killed` is only known if
 // the job was seen to end before its exit was reported.

@@ -176,6 +176,17 @@ def check_takedown(subject, presses):
     assert "exited with code 0" in report, report
 
 
+def test_a_pause_while_an_outsider_holds_the_output():
+    """The program can't run for a moment, as on a busy machine, and still knows what it killed."""
+    run = run_as("job", "echo $$ > pid; until test -e go; do sleep 0.01; done")
+    with open(f"/proc/{run.read_pid('pid')}/fd/1", "w"):
+        open(f"{run.folder}/go", "w").close()
+        for kind, pause in [(signal.SIGSTOP, 0.05), (signal.SIGCONT, 0.3)]:
+            time.sleep(pause)
+            run.program.send_signal(kind)
+        assert KILLED not in run.finish()
+
+
 def test_nothing_is_delayed_for_nothing():
     """Ten seconds would be lost if each of these jobs or tries waited, or each service's stop."""
     jobs = {f"j{n}": shell("true", needs=[f"j{n - 1}"] if n else []) for n in range(10)}
@@ -206,5 +217,6 @@ check_each(check_slow_killing, ["job", "try"], ENDINGS)
 check_each(check_leftover, ["job"], ENDINGS[:3], LEFTOVERS, [False, True])
 check_each(check_leftover, ["try"], ENDINGS[:3], LEFTOVERS, [False])
 check_each(check_takedown, ["job", "try"], [1, 2])
+test_a_pause_while_an_outsider_holds_the_output()
 test_nothing_is_delayed_for_nothing()
 test_a_services_leftovers_get_no_time()
