@@ -33,10 +33,11 @@ The example needs python3. Its third run prints something like this:
 | 2 | The command line or the stack file is wrong | None |
 | 3 | The setup failed: something didn't start, wasn't ready in time or died, or a job failed | That service's and those behind it, or [that job's](#jobs) |
 
-Who died first can't always be told, so the service that's blamed may only have lost another. If it
-died or wasn't ready in time, its log is followed by that of each service that it needs or mentions,
-however indirectly, in the order that they started. Each is of the latest launch, up to its end, and
-those that printed nothing are left out.
+The log of the service that's blamed is shown even if it printed nothing. Who died first can't always
+be told, so that service may only have lost another. If it died or wasn't ready in time, and only
+then, its log is followed by that of each service that it needs or mentions, however indirectly, in
+the order that they started. Each is of the latest launch, up to its end, and the silent ones among
+them are left out.
 
 The log of a launch that met a port clash is always shown, and so are the logs from each
 [try](#retries) that failed. Ctrl-C, SIGTERM or SIGHUP takes the stack down in order, prints the
@@ -103,8 +104,8 @@ Here db would have `create` in its `needs`, and the API would have `migrate`.
 - If it can't start, ends in any other way or outlasts its `timeout`, the setup fails, with no
   retry. The report shows its log, and then what each service that it needs, directly or through
   other jobs, printed while it ran.
-- The takedown stops a running job in its place among the services, newest first. After Ctrl-C, the
-  report shows that job's log. A job's output isn't shown anywhere else.
+- The takedown stops a running job in its place among the services, newest first. After Ctrl-C,
+  SIGTERM or SIGHUP, the report shows that job's log. A job's output isn't shown anywhere else.
 
 **A job may run more than once, and may find its earlier work.** A [port clash](#port-clashes) that
 reaches it runs it again, with its own folder emptied and fresh `files`. Nothing else undoes what it
