@@ -1,5 +1,5 @@
 // The event loop. It carries out the schedule's steps, and tells the schedule what comes of them.
-part runner_clashes, runner_jobs, runner_stops, runner_tries
+part runner_clashes, runner_jobs, runner_report, runner_stops, runner_tries
 
 import children
 import exec
@@ -43,18 +43,22 @@ type Launch {
   complaint: ports.ComplaintSearch = ports.ComplaintSearch.new(),
 }
 
-// Where some services' logs stood at one moment.
-type Marks = List<(Size, logs.Mark)>
+// When the `timeout` of a job's run or a try is up. That's about the command itself, so one whose
+// command has ended by then is in time, even if its leftovers still hold back the news of its exit.
+type Deadline { time: Duration }
+
+// Returns true just once, the first time that it's found to have passed.
+fn Deadline.expire(edit self, now: Duration) -> Bool {
+  if now < @time { return false }
+  @time = forever
+  true
+}
 
 // `launches` has the services that are up, and `runs` the jobs that are running. `tails` has the
 // end of each one's latest output, even once it has exited. `started` has the services in the order
-// of their latest launches. `reason` explains the schedule's outcome, and `culprit` is the service
-// that has failed the setup by dying or not getting ready. `kill_times` says when each process
-// that's being stopped is killed, unless it has ended by then. `has_try_failed` is set from a try's
-// failure until its logs have been attached.
-// `earlier_orphans` are those that were there before the latest try, if that's known. `lingering`
-// has the ports where a launch left sockets behind, and `wary` the services that have then refused
-// one.
+// of their latest launches. `kill_times` says when each process that's being stopped is killed,
+// unless it has ended by then. `lingering` has the ports where a launch left sockets behind, and
+// `wary` the services that have then refused one.
 type Runner {
   plan: Plan,
   options: Options,
@@ -65,21 +69,16 @@ type Runner {
   children: children.Children<Process>,
   launches: Map<Size, Launch> = Map(),
   runs: Map<Size, Run> = Map(),
+  current_try: Try? = none,
   tails: Map<Size, logs.Tail> = Map(),
   started: List<Size> = [],
-  test_marks: Marks = [],
-  has_try_failed: Bool = false,
-  earlier_orphans: List<Int>? = none,
   clashes: Map<Size, Int> = Map(),
   lingering: Set<Int> = Set(),
   wary: Set<Size> = Set(),
   kill_times: Map<Process, Duration> = Map(),
-  try_deadline: Duration? = none,
-  settles_at: Duration? = none,
   interruption: Interruption? = none,
   report: Report = Report.new(),
-  reason: Text = "",
-  culprit: Size? = none,
+  cause: Cause? = none,
 }
 
 // Fails only before anything has been started.
@@ -92,10 +91,10 @@ pub fn run(chosen: Plan, options: Options, signals: SignalQueue) -> Result {
     })
 
     if inherited is some(pids) { processes.kill_escaped(pids) }
-    runner.attach_logs_of_culprit()
+    runner.attach_logs(:takedown_over)
     Result {
       outcome,
-      report: runner.report.render(outcome, runner.reason),
+      report: runner.report.render(outcome, runner.describe_cause()),
       signal: runner.interruption?.signal,
     }
   })
@@ -142,7 +141,7 @@ fn Runner.run_to_end(
     match step {
       :launch(at) => @launch(at)
       :stop(at) => @stop_member(at)
-      :run_test => @run_test()
+      :run_test => @run_try()
       :stop_test => @stop(:test, @plan.test.stop_timeout.length)
       :wait => {}
       :done(outcome) => return outcome
@@ -155,10 +154,9 @@ fn Runner.run_to_end(
     @review_starting_services()
     @review_running_jobs()
     @review_ended_jobs()
-    @review_running_test()
+    @review_running_try()
     @begin_due_probes(ask)
-    @review_test_result()
-    @review_failed_try()
+    @review_ended_try()
 
     // No try begins after a signal, even one that has come since the news was read.
     if @schedule.test is :retrying and signals.next(wait: 0s) is some(signal) {
@@ -241,28 +239,8 @@ fn Runner.prepare_folder(
 }
 
 fn Runner.abandon_launch(edit self, at: Size, cause: Str) {
-  @give_up_on(at, "couldn't be started ({cause})")
+  @give_up_on(at, :not_started, "couldn't be started ({cause})")
   @schedule.service_exited(at)
-}
-
-fn Runner.run_test(edit self) {
-  @test_marks = @mark_logs(@launches.keys())
-  if @schedule.has_retry_left() { @earlier_orphans = processes.orphans() }
-  test = @plan.test
-  started = processes.start_test(
-    Invocation.new(test.run, test.env, @values(@schedule.ports), @options.folder)
-  )
-  @adopt(:test, started, test.stop_timeout.length)
-  @try_deadline = test.timeout.map(limit => @now() + limit.length)
-}
-
-// As for a job, the `timeout` is about the command itself, and not about what it has left running.
-fn Runner.review_running_test(edit self) {
-  if @now() < (@try_deadline else return) { return }
-  @try_deadline = none
-  if @schedule.test is :running and @is_command_running(:test) {
-    @children.set_time_limit(:test, 0s)
-  }
 }
 
 fn Runner.is_command_running(self, process: Process) -> Bool {
@@ -280,18 +258,14 @@ fn Runner.start_deadline(self, at: Size) -> Duration {
 }
 
 fn Runner.time_to_next_deadline(self) -> Duration {
-  var deadline = min(@try_deadline else forever, @settles_at else forever)
+  var deadline = @current_try?.next_review_time() else forever
   for at, launch in @launches {
     if not @is_starting(at) { continue }
     deadline = min(deadline, @start_deadline(at))
     if launch.readiness.next_probe_time() is some(due) { deadline = min(deadline, due) }
   }
 
-  // A job that's past its deadline and hasn't failed only has its exit to report.
-  for at, run in @runs {
-    if @is_starting(at) { deadline = min(deadline, max(run.deadline(), @now() + 1ms)) }
-  }
-
+  for _, run in @runs { deadline = min(deadline, run.deadline.time) }
   if @kill_times.any((_, time) => @now() < time) {
     deadline = min(deadline, @now() + stop_review_time)
   }
@@ -322,7 +296,7 @@ fn Runner.read_news(
       :exited(:service(at), result) => @service_exited(at, result)
       :output(:job(at), chunk) => @tails[at].add(chunk, @now())
       :exited(:job(at), result) => job_exits.push((at, result))
-      :exited(:test, result) => @test_exited(result)
+      :exited(:test, result) => @try_exited(result)
       :output(:test, _) | :error(_, _) | :writable(_) => panic("there's no such pipe")
     }
   }
@@ -333,8 +307,7 @@ fn Runner.read_news(
 }
 
 fn Runner.signal_received(edit self, signal: SignalKind) {
-  event = "received {processes.signal_name(signal.number)}"
-  @report.note(@now(), "(teststack)", event)
+  @report.note(@now(), "(teststack)", describe_signal(signal))
   if @interruption is some(first) {
     if signal is :int and @now() >= first.time + echo_time { @kill_everything() }
     return
@@ -342,20 +315,11 @@ fn Runner.signal_received(edit self, signal: SignalKind) {
 
   @interruption = Interruption { signal, time: @now() }
   if @schedule.outcome is none {
-    @reason = event
-    @attach_logs_of_starting_services()
+    @cause = :signal(signal)
+    @attach_logs(:interrupted)
   }
 
   @schedule.interrupt()
-}
-
-// Someone who interrupts a slow start wants to know what it was waiting for.
-fn Runner.attach_logs_of_starting_services(edit self) {
-  for at in @starting_services().sorted() {
-    launch = @launches[at]
-    if launch.readiness.is_ready() { continue }
-    @attach_log(at, " ({launch.readiness.obstacle()})")
-  }
 }
 
 fn Runner.service_printed(edit self, at: Size, chunk: [u8]) {
@@ -407,19 +371,17 @@ fn Runner.start_timed_out(edit self, at: Size) {
   // The service is still running, so its own listeners can't be told from a stranger's.
   if @has_complained(at) { return @handle_clash(at, @plan.members[at].own_endpoints()) }
   limit = @plan.members[at].service().start_timeout
-  @give_up_on(at, "wasn't ready within {limit} ({@launches[at].readiness.obstacle()})")
-  @culprit = at
+  @give_up_on(
+    at,
+    :out_of_time,
+    "wasn't ready within {limit} ({@launches[at].readiness.obstacle()})",
+  )
 }
 
-fn Runner.give_up_on(edit self, at: Size, problem: Str) {
+fn Runner.give_up_on(edit self, at: Size, fault: Fault, problem: Str) {
   @note(@process_of(at), problem)
-  @blame(at, problem)
+  @blame(at, fault, problem)
   @schedule.fail_setup()
-}
-
-// Records that this service or job is why the setup has failed.
-fn Runner.blame(edit self, at: Size, problem: Str) {
-  @reason = "{@plan.members[at].name} {problem}"
 }
 
 fn Runner.service_exited(edit self, at: Size, result: exec.RunResult) {
@@ -430,8 +392,7 @@ fn Runner.service_exited(edit self, at: Size, result: exec.RunResult) {
   was_undecided = @schedule.outcome is none
   @retire(at)
   if was_undecided and @schedule.outcome is not none {
-    @blame(at, ending + stage)
-    if processes.could_not_start(result) { @attach_log(at) } else { @culprit = at }
+    @blame(at, fault_of(result), ending + stage)
   }
 
   _ = @launches.swap_remove(at)
@@ -447,70 +408,4 @@ fn Runner.retire(edit self, at: Size) {
 fn Runner.describe_stage(self, at: Size) -> Text {
   if @is_starting(at) { return " before it was ready" }
   if @schedule.test is :waiting { " before the test began" } else { " during the test" }
-}
-
-fn Runner.test_exited(edit self, exit: exec.RunResult) {
-  // A try has passed exactly if it exited with 0 by itself.
-  claim @schedule.test == :ended(exit.status is :exited(0))
-
-  if not exit.complete { @note_killed_leftovers(:test, exit) }
-  ending = @note_end(:test, exit)
-  @has_try_failed = @schedule.retries > 0 and processes.has_failed(exit)
-  if @schedule.outcome is none {
-    @reason = "the test {@plan.test_name} {ending}{@mention_try(" on ")}"
-    @settles_at = @now() + @plan.test.settle_time.length
-  }
-
-  if processes.could_not_start(exit) { @schedule.fail_setup() }
-  @schedule.test_exited(exit.status is :exited(0))
-}
-
-fn Runner.review_test_result(edit self) {
-  if @schedule.outcome is not none { @settles_at = none }
-  if @now() < (@settles_at else return) { return }
-
-  // A service's exit is only reported once the rest of its output has been read.
-  if @launches.any((at, _) => @has_ended(at)) {
-    @settles_at = @now() + @plan.test.settle_time.length
-    return
-  }
-
-  @settles_at = none
-  @schedule.accept_test_result(has_leftovers: @look_for_leftovers())
-  if @schedule.outcome == :failed and @schedule.retries == 0 {
-    @attach_logs_since(@test_marks, "the test")
-  }
-}
-
-fn Runner.has_ended(self, at: Size) -> Bool {
-  Exec.has_ended(@children.child(:service(at)) else return true)
-}
-
-fn Runner.attach_log(edit self, at: Size, remark: Str = "") {
-  @report.attach("Log of {@plan.members[at].name}{remark}", @tails[at].excerpt())
-}
-
-// Who died first can't always be told, so the cause may be in the log of any service that the
-// culprit uses. It's called after the takedown, since one that's dying may still be printing.
-fn Runner.attach_logs_of_culprit(edit self) {
-  culprit = @culprit else return
-  @attach_log(culprit)
-  used = @plan.names_used_by(culprit)
-  for at in @started.filter(at => at != culprit and used.has(@plan.members[at].name)) {
-    if not @tails[at].excerpt().lines.is_empty() { @attach_log(at) }
-  }
-}
-
-fn Runner.mark_logs(self, services: [Size]) -> Marks {
-  services.sorted().map(at => (at, @tails[at].mark()))
-}
-
-// A service that has printed nothing since its mark is left out.
-fn Runner.attach_logs_since(edit self, marks: Marks, occasion: Str) {
-  for (at, mark) in marks {
-    excerpt = @tails[at].excerpt_since(mark)
-    if not excerpt.lines.is_empty() {
-      @report.attach("Log of {@plan.members[at].name} during {occasion}", excerpt)
-    }
-  }
 }

@@ -39,13 +39,13 @@ fn Runner.handle_clash(edit self, at: Size, suspects: [Endpoint]) {
     @clashes.increment(at)
     if @clashes[at] > @plan.members[at].service().port_retries {
       clashes = @clashes[at].with_noun("port clash", "port clashes")
-      return @give_up_on_ports(at, "gave up after {clashes}")
+      return @give_up_on(at, :out_of_ports, "gave up after {clashes}")
     }
   }
 
   moved = @find_new_ports(at, suspects) else return
   @note_move(at, moved, is_clash: not is_excused)
-  if @launches.has(at) { @attach_log(at, " before its port clash") }
+  @attach_logs(:ports_moved(at))
   outdated = @schedule.service_clashed(at, moved)
   @note_restarts(outdated[1..], moved, outdated)
 }
@@ -92,17 +92,12 @@ fn Runner.note_restarts(edit self, others: [Size], moved: schedule.Ports, outdat
   }
 }
 
-fn Runner.give_up_on_ports(edit self, at: Size, problem: Str) {
-  @give_up_on(at, problem)
-  if @launches.has(at) { @attach_log(at) }
-}
-
 // Gives up on the service if there aren't enough.
 fn Runner.find_new_ports(edit self, at: Size, endpoints: [Endpoint]) -> schedule.Ports? {
   var moved = Map<Endpoint, Int>()
   for endpoint in endpoints {
     moved[endpoint] = @pool.next() catch e {
-      @give_up_on_ports(at, "can't get another port ({e})")
+      @give_up_on(at, :out_of_ports, "can't get another port ({e})")
       return none
     }
   }

@@ -3,23 +3,15 @@
 part of runner
 
 // One run of a job, until its exit. `marks` are of the services that it needs, from when it began.
-// `has_failed` says that it's why the setup has failed. `were_leftovers_killed` is only known if
-// the job was seen to end before its exit was reported.
-type Run {
-  began: Duration,
-  timeout: Duration,
-  marks: Marks,
-  has_failed: Bool = false,
-  were_leftovers_killed: Bool? = none,
-}
-
-fn Run.deadline(self) -> Duration { @began + @timeout }
+// `were_leftovers_killed` is only known if the job was seen to end before its exit was reported.
+type Run { began: Duration, deadline: Deadline, marks: Marks, were_leftovers_killed: Bool? = none }
 
 fn Runner.run_job(edit self, at: Size, job: config.Job) {
   values = @values(@schedule.services[at].given)
   @prepare_folder(at, job.files, values) catch e { return @abandon_launch(at, "{e.unquoted()}") }
   marks = @mark_logs(@plan.services_needed_by(at))
-  @runs[at] = Run { began: @now(), timeout: job.timeout.length, marks }
+  began = @now()
+  @runs[at] = Run { began, deadline: Deadline { time: began + job.timeout.length }, marks }
   @tails[at] = logs.Tail.new(@options.log_lines)
   invocation = Invocation.new(job.run, job.env, values, @options.folder)
   @adopt(:job(at), processes.start_job(invocation), job.stop_timeout.length)
@@ -30,14 +22,13 @@ fn Runner.stop_job(edit self, at: Size, job: config.Job) {
   if @runs.has(at) { @stop(:job(at), job.stop_timeout.length) } else { @retire(at) }
 }
 
-// A job fails as soon as its time is up, so nothing is launched while it's being stopped. But one
-// whose command has ended is in time, even though the news of its exit is still on its way.
+// A job fails as soon as its time is up, so nothing is launched while it's being stopped.
 fn Runner.review_running_jobs(edit self) {
   for at in @runs.keys() {
-    if not @is_starting(at) or @now() < @runs[at].deadline() { continue }
-    if not @is_command_running(:job(at)) { continue }
-    @runs[at].has_failed = true
-    @give_up_on(at, "ran out of time")
+    has_expired = @runs[at].deadline.expire(@now())
+    if has_expired and @is_starting(at) and @is_command_running(:job(at)) {
+      @give_up_on(at, :out_of_time, "ran out of time")
+    }
   }
 }
 
@@ -57,7 +48,7 @@ fn Runner.job_exited(edit self, at: Size, exit: exec.RunResult) {
     done == at
       and exit.status is :exited(0)
       and (old @schedule).services.get(at)?.phase == :starting
-      and (old @runs).get(at)?.has_failed == false
+      and not (old @cause is some(:culprit(culprit)) and culprit.at == at)
   }
 
   // Any other end fails the setup, unless the job was to run again or the run was over anyway.
@@ -71,24 +62,18 @@ fn Runner.job_exited(edit self, at: Size, exit: exec.RunResult) {
     @schedule.outcome == (old @schedule).outcome
   }
 
-  var run = @runs.swap_remove(at) else panic("only a running job exits")
+  run = @runs.swap_remove(at) else panic("only a running job exits")
   if run.were_leftovers_killed else (not exit.complete) { @note_killed_leftovers(:job(at), exit) }
   if exit.status is :exited(0)
       and @schedule.services[at].phase is :starting
-      and not run.has_failed {
+      and not @is_blamed(at) {
     @note(:job(at), "done after {report.seconds(@now() - run.began)}")
     @schedule.service_ready(at)
   } else {
     ending = @note_end(:job(at), exit)
-    if @is_starting(at) {
-      run.has_failed = true
-      @blame(at, ending)
-    }
-
+    if @is_starting(at) { @blame(at, fault_of(exit), ending) }
     @retire(at)
   }
 
-  // The logs are taken this late so that they have what a job prints as it's stopped.
-  if run.has_failed or @interruption is not none { @attach_log(at) }
-  if run.has_failed { @attach_logs_since(run.marks, @plan.members[at].name) }
+  @attach_logs(:job_exited(at, run.marks))
 }

@@ -530,8 +530,8 @@ pub fn Schedule.test_exited(edit self, has_passed: Bool) {
 pub fn Schedule.has_retry_left(self) -> Bool { @tries <= @retries }
 
 // Takes the test's word for the outcome, unless there already is one, or it gets another try.
-// `has_leftovers` says that something from its latest try may still be running.
-pub fn Schedule.accept_test_result(edit self, has_leftovers: Bool = false) {
+// `has_survivors` says that something from its latest try may still be running.
+pub fn Schedule.accept_test_result(edit self, has_survivors: Bool = false) {
   claim identical(self, Schedule { ..old self, outcome: @outcome, test: @test })
   claim if old @outcome is none {
     (@outcome == :passed) == (@test == :ended(true))
@@ -541,7 +541,7 @@ pub fn Schedule.accept_test_result(edit self, has_leftovers: Bool = false) {
   // There's another try exactly if this one failed and has gone, and a retry is left.
   claim if old @outcome is none
       and old @test == :ended(false)
-      and not has_leftovers
+      and not has_survivors
       and @tries < 1 + @retries {
     @test is :retrying and @outcome is none
   } else {
@@ -556,7 +556,7 @@ pub fn Schedule.accept_test_result(edit self, has_leftovers: Bool = false) {
   if @outcome is not none { return }
   match @test {
     :ended(true) => @outcome = :passed
-    :ended(false) if @has_retry_left() and not has_leftovers => @test = :retrying
+    :ended(false) if @has_retry_left() and not has_survivors => @test = :retrying
     :ended(false) => @outcome = :failed
     :waiting | :running | :stopping | :retrying => {}
   }
