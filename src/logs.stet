@@ -1,4 +1,4 @@
-// Keeps the end of a service's output, and searches all of it, in a bounded amount of memory.
+// Keeps the end of a member's output, and searches all of it, in a bounded amount of memory.
 // Output arrives in chunks that can end anywhere.
 import printf
 
@@ -74,7 +74,7 @@ fn Tail.last_lines(self, wanted: Size) -> Excerpt {
   Excerpt { omitted: wanted - shown, lines }
 }
 
-// A service's output mustn't be able to control the terminal that the report is printed on.
+// A member's output mustn't be able to control the terminal that the report is printed on.
 fn Line.printable(self) -> Text {
   bytes = if @is_cut { @bytes.trim_partial_char() } else { @bytes.trim_end() }
   text = printf.replace_control_chars(without_colors(bytes.utf8_lossy()).replace("\t", "    "))

@@ -12,7 +12,7 @@ pub data Member { name: Text, needs: List<Size>, definition: Definition }
 // Each member comes after all those that it needs.
 pub data Plan { members: List<Member>, test_name: Text, test: config.Test }
 
-// To use a service or a job is to need it, or to mention its address or its folder.
+// To use a member is to need it, or to mention its address or its folder.
 spec fn test_uses(test: config.Test, name: Text) -> Bool {
   test.needs.any(need => need == name)
     or any each: Template { test.has_template(each) and each.names(name) }
@@ -124,21 +124,21 @@ fn pick(definitions: Definitions, test: config.Test) -> Set<Text> {
 fn used_by_test(test: config.Test) -> List<Text> {
   claim every name: Text { result.has(name) == test_uses(test, name) }
 
-  test.needs + mentioned_services(test.templates())
+  test.needs + mentioned_members(test.templates())
 }
 
 fn used_by_member(definition: Definition) -> List<Text> {
   claim every name: Text { result.has(name) == member_uses(definition, name) }
 
-  definition.needs() + mentioned_services(definition.templates())
+  definition.needs() + mentioned_members(definition.templates())
 }
 
-fn mentioned_services(templates: [Template]) -> List<Text> {
+fn mentioned_members(templates: [Template]) -> List<Text> {
   claim every name: Text {
     result.has(name) == any each in templates { each.names(name) }
   }
 
-  templates.flat_map(each => each.parts.filter_map(part => part.service()))
+  templates.flat_map(each => each.parts.filter_map(part => part.member()))
 }
 
 fn mentioned_endpoints(templates: [Template]) -> List<Endpoint> {
@@ -170,28 +170,28 @@ spec fn Member.depends_on(self, endpoint: Endpoint) -> Bool {
 
 pub fn Plan.to_schedule(self, take ports: schedule.Ports) -> Schedule {
   // The schedule is told of every need, and of exactly the ports that each member depends on.
-  claim result.services.size == @members.size and every at, member in @members {
-    result.services[at].needs == member.needs and every endpoint: Endpoint {
-      result.services[at].mentions.has(endpoint) == member.depends_on(endpoint)
+  claim result.members.size == @members.size and every at, member in @members {
+    result.members[at].needs == member.needs and every endpoint: Endpoint {
+      result.members[at].mentions.has(endpoint) == member.depends_on(endpoint)
     }
   }
 
   // It's also told of exactly the folders that each member is given.
-  claim result.services.size == @members.size and every at, member in @members {
+  claim result.members.size == @members.size and every at, member in @members {
     every place, owner in @members {
-      result.services[at].folders.has(place) == member.holds_folder_of(owner.name)
+      result.members[at].folders.has(place) == member.holds_folder_of(owner.name)
     }
   }
 
   claim identical(result.ports, ports) and result.retries == @test.retries
 
-  services = @members.map(each => schedule.Service {
+  members = @members.map(each => schedule.Member {
     needs: each.needs,
     mentions: each.mentions(),
     folders: @folders_given_to(each),
   })
 
-  Schedule.new(services, ports, @test.retries)
+  Schedule.new(members, ports, @test.retries)
 }
 
 // Returns the owners' positions.
@@ -285,7 +285,7 @@ fn check_references(
     }
   }
 
-  for name in mentioned_services(templates) {
+  for name in mentioned_members(templates) {
     if not definitions.has(name) {
       fail Mistake { message: "{owner} mentions {name}, which isn't {kinds_in(definitions)}" }
     }

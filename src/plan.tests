@@ -81,12 +81,12 @@ test "the plan has just what the test leads to" (links: List<(Node, Node)>, want
   var is_needed = List.filled_by(6, n => wanted.any(w => w == n))
   for n in 0..6 {
     if edges.any(((from, to)) => to == n and is_needed[from]) { is_needed[n] = true }
-    expect plan.members.count(service => service.name == names[n]) == Int(is_needed[n])
+    expect plan.members.count(member => member.name == names[n]) == Int(is_needed[n])
   }
 
-  for position, service in plan.members {
-    expect service.needs.all(need => need < position)
-    expect service.needs.map(need => plan.members[need].name) == service.definition.needs()
+  for position, member in plan.members {
+    expect member.needs.all(need => need < position)
+    expect member.needs.map(need => plan.members[need].name) == member.definition.needs()
   }
 }
 

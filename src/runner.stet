@@ -1,5 +1,5 @@
 // The event loop. It carries out the schedule's steps, and tells the schedule what comes of them.
-part runner_clashes, runner_jobs, runner_report, runner_stops, runner_tries
+part runner_jobs, runner_ports, runner_report, runner_stops, runner_tries
 
 import children
 import exec
@@ -55,10 +55,10 @@ fn Deadline.expire(edit self, now: Duration) -> Bool {
 }
 
 // `launches` has the services that are up, and `runs` the jobs that are running. `tails` has the
-// end of each one's latest output, even once it has exited. `started` has the services in the order
-// of their latest launches. `kill_times` says when each process that's being stopped is killed,
-// unless it has ended by then. `lingering` has the ports where a launch left sockets behind, and
-// `wary` the services that have then refused one.
+// end of each member's latest output, even once it has exited. `started` has the services in the
+// order of their latest launches. `kill_times` says when each process that's being stopped is
+// killed, unless it has ended by then. `lingering` has the ports where a launch left sockets
+// behind, and `wary` the services that have then refused one.
 type Runner {
   plan: Plan,
   options: Options,
@@ -124,7 +124,7 @@ fn Runner.run_to_end(
   signals: SignalQueue,
   endings: SignalQueue,
 ) -> Outcome {
-  // Only the schedule starts a service, a job or the test, and ends the run.
+  // Only the schedule starts a member or the test, and ends the run.
   claim before Runner.launch(_, at) { last Schedule.next returned :launch(named) and named == at }
   claim before processes.start_service(_) { last Schedule.next returned :launch(_) }
   claim before processes.start_job(_) { last Schedule.next returned :launch(_) }
@@ -207,11 +207,11 @@ fn Runner.launch(edit self, at: Size) {
 fn Runner.launch_service(edit self, at: Size, definition: config.Service) {
   taken = @taken_ports(at)
   if not taken.is_empty() {
-    @handle_clash(at, taken)
+    @launch_lacks_ports(at, taken)
     return @retire(at)
   }
 
-  values = @values(@schedule.services[at].given)
+  values = @values(@schedule.members[at].given)
   @prepare_folder(at, definition.files, values) catch e {
     return @abandon_launch(at, "{e.unquoted()}")
   }
@@ -240,7 +240,7 @@ fn Runner.prepare_folder(
 
 fn Runner.abandon_launch(edit self, at: Size, cause: Str) {
   @give_up_on(at, :not_started, "couldn't be started ({cause})")
-  @schedule.service_exited(at)
+  @schedule.member_exited(at)
 }
 
 fn Runner.is_command_running(self, process: Process) -> Bool {
@@ -248,7 +248,7 @@ fn Runner.is_command_running(self, process: Process) -> Bool {
 }
 
 fn Runner.is_starting(self, at: Size) -> Bool {
-  @schedule.outcome is none and @schedule.services[at].phase is :starting
+  @schedule.outcome is none and @schedule.members[at].phase is :starting
 }
 
 fn Runner.starting_services(self) -> List<Size> { @launches.keys().filter(at => @is_starting(at)) }
@@ -333,25 +333,25 @@ fn Runner.begin_due_probes(edit self, ask: fn(take probes.Request)) {
   now = @now()
   for at in @starting_services() {
     (probe, timeout) = @launches[at].readiness.begin_probe(now) else continue
-    ask(probes.Request { service: at, launch: @schedule.services[at].launch, probe, timeout })
+    ask(probes.Request { service: at, launch: @schedule.members[at].launch, probe, timeout })
   }
 }
 
 fn Runner.probe_answered(edit self, answer: probes.Answer) {
   // An answer counts for no launch but the one that asked.
   claim before Readiness.probe_ended(_, _, _) {
-    answer.service < (old @schedule).services.size
-      and (old @schedule).services[answer.service].launch == answer.launch
+    answer.service < (old @schedule).members.size
+      and (old @schedule).members[answer.service].launch == answer.launch
   }
 
   at = answer.service
-  if @is_starting(at) and @schedule.services[at].launch == answer.launch {
+  if @is_starting(at) and @schedule.members[at].launch == answer.launch {
     @launches[at].readiness.probe_ended(answer.result, @now())
   }
 }
 
 fn Runner.review_starting_services(edit self) {
-  claim before Schedule.service_ready(_, _) { last Readiness.is_ready returned true }
+  claim before Schedule.member_ready(_, _) { last Readiness.is_ready returned true }
 
   for at in @launches.keys() {
     // This is asked each time, since one service's fate can change another's.
@@ -360,7 +360,7 @@ fn Runner.review_starting_services(edit self) {
     if launch.readiness.is_ready() {
       event = "ready after {report.seconds(@now() - launch.began)}: {launch.readiness.evidence()}"
       @note(:service(at), event)
-      @schedule.service_ready(at)
+      @schedule.member_ready(at)
     } else if @now() >= @start_deadline(at) {
       @start_timed_out(at)
     }
@@ -369,13 +369,13 @@ fn Runner.review_starting_services(edit self) {
 
 fn Runner.start_timed_out(edit self, at: Size) {
   // The service is still running, so its own listeners can't be told from a stranger's.
-  if @has_complained(at) { return @handle_clash(at, @plan.members[at].own_endpoints()) }
+  if @has_complained(at) {
+    return @launch_lacks_ports(at, @plan.members[at].own_endpoints())
+  }
+
   limit = @plan.members[at].service().start_timeout
-  @give_up_on(
-    at,
-    :out_of_time,
-    "wasn't ready within {limit} ({@launches[at].readiness.obstacle()})",
-  )
+  obstacle = @launches[at].readiness.obstacle()
+  @give_up_on(at, :out_of_time, "wasn't ready within {limit} ({obstacle})")
 }
 
 fn Runner.give_up_on(edit self, at: Size, fault: Fault, problem: Str) {
@@ -386,7 +386,7 @@ fn Runner.give_up_on(edit self, at: Size, fault: Fault, problem: Str) {
 
 fn Runner.service_exited(edit self, at: Size, result: exec.RunResult) {
   ending = @note_end(:service(at), result)
-  if @has_died_of_clash(at, result) { @handle_clash(at, @suspects_after_death(at)) }
+  if @has_died_of_clash(at, result) { @launch_lacks_ports(at, @suspects_after_death(at)) }
 
   stage = if processes.could_not_start(result) { "" } else { @describe_stage(at) }
   was_undecided = @schedule.outcome is none
@@ -401,7 +401,7 @@ fn Runner.service_exited(edit self, at: Size, result: exec.RunResult) {
 
 // The service has gone, or the job's work no longer counts. So its folder is to be emptied.
 fn Runner.retire(edit self, at: Size) {
-  @schedule.service_exited(at)
+  @schedule.member_exited(at)
   @scratch.mark_stale(@plan.members[at].name)
 }
 

@@ -1,5 +1,5 @@
-// Runs jobs. To the schedule a job is a service that's ready once it's done, so the rules for
-// needs, addresses and folders are the same for both.
+// Runs jobs. To the schedule a job is a member that's ready once it's done, so it has the same
+// rules for needs, addresses and folders as a service.
 part of runner
 
 // One run of a job, until its exit. `marks` are of the services that it needs, from when it began.
@@ -7,7 +7,7 @@ part of runner
 type Run { began: Duration, deadline: Deadline, marks: Marks, were_leftovers_killed: Bool? = none }
 
 fn Runner.run_job(edit self, at: Size, job: config.Job) {
-  values = @values(@schedule.services[at].given)
+  values = @values(@schedule.members[at].given)
   @prepare_folder(at, job.files, values) catch e { return @abandon_launch(at, "{e.unquoted()}") }
   marks = @mark_logs(@plan.services_needed_by(at))
   began = @now()
@@ -44,31 +44,29 @@ fn Runner.review_ended_jobs(edit self) {
 // By now, whatever the job left running has ended or been killed.
 fn Runner.job_exited(edit self, at: Size, exit: exec.RunResult) {
   // Only a job that exits with 0 is done, and not if it's outdated, told to stop or out of time.
-  claim before Schedule.service_ready(_, done) {
+  claim before Schedule.member_ready(_, done) {
     done == at
       and exit.status is :exited(0)
-      and (old @schedule).services.get(at)?.phase == :starting
+      and (old @schedule).members.get(at)?.phase == :starting
       and not (old @cause is some(:culprit(culprit)) and culprit.at == at)
   }
 
   // Any other end fails the setup, unless the job was to run again or the run was over anyway.
   claim if (old @schedule).outcome is none {
-    if (old @schedule).services.get(at)?.phase == :starting and exit.status is not :exited(0) {
+    if (old @schedule).members.get(at)?.phase == :starting and exit.status is not :exited(0) {
       @schedule.outcome == :setup_failed
     }
   }
 
-  claim if (old @schedule).services.get(at)?.phase is some(:outdated | :stopping) {
+  claim if (old @schedule).members.get(at)?.phase is some(:outdated | :stopping) {
     @schedule.outcome == (old @schedule).outcome
   }
 
   run = @runs.swap_remove(at) else panic("only a running job exits")
   if run.were_leftovers_killed else (not exit.complete) { @note_killed_leftovers(:job(at), exit) }
-  if exit.status is :exited(0)
-      and @schedule.services[at].phase is :starting
-      and not @is_blamed(at) {
+  if exit.status is :exited(0) and @schedule.members[at].phase is :starting and not @is_blamed(at) {
     @note(:job(at), "done after {report.seconds(@now() - run.began)}")
-    @schedule.service_ready(at)
+    @schedule.member_ready(at)
   } else {
     ending = @note_end(:job(at), exit)
     if @is_starting(at) { @blame(at, fault_of(exit), ending) }

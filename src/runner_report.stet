@@ -5,7 +5,7 @@ part of runner
 // A member that has `ended` has died, if it's a service, or has failed, if it's a job.
 type Fault = not_started | out_of_ports | out_of_time | ended
 
-// The service or job that has failed the setup. `problem` completes a sentence about it.
+// The member that has failed the setup. `problem` completes a sentence about it.
 data Culprit { at: Size, fault: Fault, problem: Text }
 
 // Why the run has its outcome. The test's ending gives way to any cause that comes before it has

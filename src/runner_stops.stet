@@ -21,7 +21,7 @@ fn Runner.stop(edit self, process: Process, grace: Duration) {
 }
 
 fn Runner.kill_everything(edit self) {
-  newest_first = (@launches.keys() + @runs.keys()).sorted_by(at => -@schedule.services[at].launch)
+  newest_first = (@launches.keys() + @runs.keys()).sorted_by(at => -@schedule.members[at].launch)
   for process in [Process.test] + newest_first.map(at => @process_of(at)) {
     child = @children.child(process) else continue
     if @is_command_running(process) { @kill_times[process] = @now() }

@@ -1,13 +1,14 @@
 // Decides what to start or stop next, and what the run's outcome is. It knows nothing about
-// processes or time, so its rules can be proved. A service is named by its position in the plan.
+// processes or time, so its rules can be proved. A member is a service or a job, and is named by
+// its position in the plan.
 //
-// A job counts as a service that has no ports. It's `starting` while it runs and `ready` once it's
-// done, and it stays up until its work is no longer wanted.
+// A job has no ports. It's `starting` while it runs and `ready` once it's done, and it stays up
+// until its work is no longer wanted.
 import ./template { Endpoint }
 
 pub type Ports = Map<Endpoint, Int>
 
-// An `outdated` service is still running, but a port clash means that it has to be restarted.
+// An `outdated` member is still running, but has to be restarted since a port has moved.
 pub type Phase = down | starting | ready | outdated | stopping
 
 // The test is only `waiting` during the setup. It's `retrying` while another try is due.
@@ -18,10 +19,10 @@ pub type Outcome = passed | failed | setup_failed | interrupted
 // `wait` means that there's nothing to do until some news arrives.
 pub type Step = launch(Size) | stop(Size) | run_test | stop_test | wait | done(Outcome)
 
-// `launch` counts the launches of all services, up to this one's latest. `given` has the ports that
+// `launch` counts the launches of all members, up to this one's latest. `given` has the ports that
 // its `mentions` had then, and its settings are filled in from those alone. `folders` has the
-// services whose scratch folders it's given.
-pub data Service {
+// members whose scratch folders it's given.
+pub data Member {
   needs: List<Size>,
   mentions: List<Endpoint> = [],
   folders: List<Size> = [],
@@ -30,10 +31,10 @@ pub data Service {
   given: Ports = Map(),
 }
 
-// The takedown begins once there's an outcome. `launched` has the service of every launch so far,
-// and `reached` has those that each clash outdated. `tries` counts the test's starts.
+// The takedown begins once there's an outcome. `launched` has the member of every launch so far,
+// and `reached` has those that each move of ports outdated. `tries` counts the test's starts.
 pub type Schedule {
-  pub readonly services: List<Service>,
+  pub readonly members: List<Member>,
   pub readonly ports: Ports,
   pub readonly retries: Size,
   pub readonly tries: Size = 0,
@@ -43,49 +44,49 @@ pub type Schedule {
   launched: ProofOnly<List<Size>> = proof_only([]),
   reached: ProofOnly<List<Size>> = proof_only([]),
 }
-  claim every at, service in @services {
-    service.launch <= @launches
-      and (every need in service.needs { need < at })
-      and every owner in service.folders { owner < @services.size }
+  claim every at, member in @members {
+    member.launch <= @launches
+      and (every need in member.needs { need < at })
+      and every owner in member.folders { owner < @members.size }
   }
 
-  // A service that's up was launched after those that it needs.
-  claim every service in @services {
-    every need in service.needs {
-      if service.is_up() and @services[need].is_up() { @services[need].launch < service.launch }
+  // A member that's up was launched after those that it needs.
+  claim every member in @members {
+    every need in member.needs {
+      if member.is_up() and @members[need].is_up() { @members[need].launch < member.launch }
     }
   }
 
-  // A service that's in use has the current port for every address that it mentions.
-  claim every service in @services {
-    if service.is_in_use() { service.has_current(@ports) }
+  // A member that's in use has the current port for every address that it mentions.
+  claim every member in @members {
+    if member.is_in_use() { member.has_current(@ports) }
   }
 
   // Until the takedown, nothing is in use without its needs, and that includes the test.
   claim if @outcome is none {
-    every service in @services {
-      if service.is_in_use() {
-        every need in service.needs { @services[need].phase is :ready }
+    every member in @members {
+      if member.is_in_use() {
+        every need in member.needs { @members[need].phase is :ready }
       }
     }
   }
   claim if @outcome is none and @test is not :waiting {
-    every service in @services { service.phase is :ready }
+    every member in @members { member.phase is :ready }
   }
 
   // Until the takedown, nothing is in use beside a folder whose owner is on its way down.
   claim if @outcome is none {
-    every service in @services {
-      if service.is_in_use() {
-        every owner in service.folders { @services[owner].phase is not :outdated | :stopping }
+    every member in @members {
+      if member.is_in_use() {
+        every owner in member.folders { @members[owner].phase is not :outdated | :stopping }
       }
     }
   }
 
-  // Nothing is launched a second time, or a third, unless that many clashes have reached it.
-  claim every at, service in @services {
+  // Nothing is launched a second time, or a third, unless that many moves have reached it.
+  claim every at, member in @members {
     times_in(@launched, at)
-      <= times_in(@reached, at) + if service.is_in_use() or @outcome is not none { 1 } else { 0 }
+      <= times_in(@reached, at) + if member.is_in_use() or @outcome is not none { 1 } else { 0 }
   }
 
   // The test never runs more than once plus its retries.
@@ -102,20 +103,20 @@ pub type Schedule {
 
   // No need or mention is forgotten, and nor is it that the test has begun.
   claim every pub method {
-    @services.size == (old @services).size
+    @members.size == (old @members).size
       and (old @test is :waiting or @test is not :waiting)
-      and every at, service in old @services {
-        @services[at].needs == service.needs
-          and @services[at].mentions == service.mentions
-          and @services[at].folders == service.folders
+      and every at, member in old @members {
+        @members[at].needs == member.needs
+          and @members[at].mentions == member.mentions
+          and @members[at].folders == member.folders
       }
   }
 
-  // What a service was given, and its place in the order, can't be rewritten while it's up.
+  // What a member was given, and its place in the order, can't be rewritten while it's up.
   claim every pub method {
-    @services.size == (old @services).size and every at, service in old @services {
-      if service.is_up() {
-        identical(@services[at].given, service.given) and @services[at].launch == service.launch
+    @members.size == (old @members).size and every at, member in old @members {
+      if member.is_up() {
+        identical(@members[at].given, member.given) and @members[at].launch == member.launch
       }
     }
   }
@@ -127,75 +128,71 @@ pub type Schedule {
 
 spec fn times_in(history: [Size], at: Int) -> Int { history.count(each => each == at) }
 
-// The service at `at` is now in `phase`, and nothing else about any service has changed.
-spec fn changes_only(before: [Service], after: [Service], at: Int, phase: Phase) -> Bool {
+// The member at `at` is now in `phase`, and nothing else about any member has changed.
+spec fn changes_only(before: [Member], after: [Member], at: Int, phase: Phase) -> Bool {
   0 <= at < before.size
     and keeps_others(before, after, at)
-    and identical(after[at], Service { ..before[at], phase })
+    and identical(after[at], Member { ..before[at], phase })
 }
 
-spec fn keeps_others(before: [Service], after: [Service], at: Int) -> Bool {
+spec fn keeps_others(before: [Member], after: [Member], at: Int) -> Bool {
   after.size == before.size
     and every other in 0..before.size { other == at or identical(after[other], before[other]) }
 }
 
-pub fn Service.is_up(self) -> Bool {
+pub fn Member.is_up(self) -> Bool {
   claim result == (@phase is :starting | :ready | :outdated | :stopping)
 
   @phase is not :down
 }
 
-pub fn Service.is_in_use(self) -> Bool {
+pub fn Member.is_in_use(self) -> Bool {
   claim result == (@phase is not :down | :outdated | :stopping)
 
   @phase is :starting | :ready
 }
 
-fn Service.has_current(self, ports: Ports) -> Bool {
+fn Member.has_current(self, ports: Ports) -> Bool {
   claim result == every endpoint in @mentions { @given.get(endpoint) == ports.get(endpoint) }
 
   @mentions.all(endpoint => @given.get(endpoint) == ports.get(endpoint))
 }
 
-// Each service has to come after those that it needs.
-pub fn Schedule.new(
-  take services: List<Service>,
-  take ports: Ports,
-  retries: Size = 0,
-) -> Schedule {
-  require every at, service in services {
-    service.phase is :down
-      and service.launch == 0
-      and (every need in service.needs { need < at })
-      and every owner in service.folders { owner < services.size }
+// Each member has to come after those that it needs.
+pub fn Schedule.new(take members: List<Member>, take ports: Ports, retries: Size = 0) -> Schedule {
+  require every at, member in members {
+    member.phase is :down
+      and member.launch == 0
+      and (every need in member.needs { need < at })
+      and every owner in member.folders { owner < members.size }
   }
 
-  claim identical(result.services, services) and identical(result.ports, ports)
+  claim identical(result.members, members) and identical(result.ports, ports)
   claim result.test is :waiting and result.outcome is none and result.retries == retries
 
-  Schedule { services, ports, retries }
+  Schedule { members, ports, retries }
 }
 
 // Returns the next thing to do, and counts it as begun.
 pub fn Schedule.next(edit self) -> Step {
   claim if result is :launch(at) {
-    at < @services.size
-      and (old @services)[at].phase is :down
+    at < @members.size
+      and (old @members)[at].phase is :down
       and @outcome is none
-      and every need in @services[at].needs { @services[need].phase is :ready }
+      and every need in @members[at].needs { @members[need].phase is :ready }
   }
 
   claim if result is :run_test {
     old @test is :waiting | :retrying
       and @outcome is none
-      and every service in @services { service.phase is :ready }
+      and every member in @members { member.phase is :ready }
   }
 
   // The test never meets a service, or a job's work, that's older than an address or a need.
   claim if result is :run_test {
-    every service in @services {
-      service.has_current(@ports)
-        and every need in service.needs { @services[need].launch < service.launch }
+    every member in @members {
+      member.has_current(@ports)
+        and every need in member.needs { @members[need].launch < member.launch }
     }
   }
 
@@ -206,70 +203,69 @@ pub fn Schedule.next(edit self) -> Step {
   claim if result is :run_test { @test is :running }
   claim @tries == old @tries + if result is :run_test { 1 } else { 0 }
   claim if result is :launch(at) {
-    at < @services.size
-      and @services[at].phase is :starting
-      and every service in old @services { service.launch < @services[at].launch }
+    at < @members.size
+      and @members[at].phase is :starting
+      and every member in old @members { member.launch < @members[at].launch }
   }
 
-  claim @outcome == old @outcome and @services.size == (old @services).size
-  claim every at, service in @services {
-    if service.phase is :ready { (old @services)[at].phase is :ready }
+  claim @outcome == old @outcome and @members.size == (old @members).size
+  claim every at, member in @members {
+    if member.phase is :ready { (old @members)[at].phase is :ready }
   }
 
   // A step changes only what it names, so nothing counts as started or stopped without one.
   claim identical(@ports, old @ports)
   claim match result {
-    :launch(at) => keeps_others(old @services, @services, at) and @test == old @test
-    :stop(at) => changes_only(old @services, @services, at, :stopping) and @test == old @test
-    :run_test | :stop_test => identical(@services, old @services)
+    :launch(at) => keeps_others(old @members, @members, at) and @test == old @test
+    :stop(at) => changes_only(old @members, @members, at, :stopping) and @test == old @test
+    :run_test | :stop_test => identical(@members, old @members)
     :wait | :done(_) => identical(self, old self)
   }
 
   // Only what's running is stopped, and the test only once there's an outcome.
-  claim if result is :stop(at) { at < @services.size and (old @services)[at].is_up() }
+  claim if result is :stop(at) { at < @members.size and (old @members)[at].is_up() }
   claim if result is :stop_test {
     @outcome is not none and old @test is :running and @test is :stopping
   }
 
   // Unless something is stopping, nothing that could start is kept waiting, nor is the takedown.
-  claim if result is :wait and every service in @services { service.phase is not :stopping } {
+  claim if result is :wait and every member in @members { member.phase is not :stopping } {
     if @outcome is none {
-      (every service in @services {
-        service.phase is not :down
-          or any need in service.needs { @services[need].phase is not :ready }
+      (every member in @members {
+        member.phase is not :down or any need in member.needs { @members[need].phase is not :ready }
       })
-        and (@test is not :waiting or any service in @services { service.phase is not :ready })
+        and (@test is not :waiting or any member in @members { member.phase is not :ready })
         and @test is not :retrying
     } else {
       @test is :stopping
     }
   }
 
-  // An outdated service is never left running, and all have gone before anything is launched.
-  claim if result is :wait and every service in @services { service.phase is not :stopping } {
-    @outcome is not none or every service in @services { service.phase is not :outdated }
+  // An outdated member is never left running, and all have gone before anything is launched.
+  claim if result is :wait and every member in @members { member.phase is not :stopping } {
+    @outcome is not none or every member in @members { member.phase is not :outdated }
   }
 
   claim if result is :launch(_) {
-    every service in @services { service.phase is not :outdated | :stopping }
+    every member in @members { member.phase is not :outdated | :stopping }
   }
 
-  // Services stop one at a time, and never under a running test. The takedown stops the newest
-  // first, and before it, only an outdated service is stopped.
+  // Members stop one at a time, and never under a running test. The takedown stops the newest
+  // first, and before it, only an outdated member is stopped.
   claim if result is :stop(at) {
-    at < @services.size
+    at < @members.size
       and @test is :waiting | :ended(_) | :retrying
-      and (@outcome is not none or (old @services)[at].phase is :outdated)
-      and every service in old @services {
-        service.phase is not :stopping
-          and if @outcome is not none and service.is_up() { service.launch <= @services[at].launch }
+      and (@outcome is not none or (old @members)[at].phase is :outdated)
+      and every member in old @members {
+        member.phase is not :stopping
+          and if @outcome is not none and member.is_up() { member.launch <= @members[at].launch }
       }
   }
 
-  // No service is taken away from one that needs it.
+  // No member is taken away from one that needs it.
   claim if result is :stop(at) {
-    every service in @services {
-      if service.is_up() { not service.needs.has(at) }
+    every member in @members {
+      if member.is_up() { not member.needs.has(at) }
     }
   }
 
@@ -277,32 +273,32 @@ pub fn Schedule.next(edit self) -> Step {
   claim if result is :done(outcome) {
     @outcome == outcome
       and @test is :waiting | :ended(_) | :retrying
-      and every service in @services { service.phase is :down }
+      and every member in @members { member.phase is :down }
   }
 
-  if @services.any(service => service.phase is :stopping) { return :wait }
+  if @members.any(member => member.phase is :stopping) { return :wait }
   if @outcome is some(outcome) { @next_in_takedown(outcome) } else { @next_in_setup() }
 }
 
 fn Schedule.next_in_setup(edit self) -> Step {
-  proved require @outcome is none and every service in @services { service.phase is not :stopping }
+  proved require @outcome is none and every member in @members { member.phase is not :stopping }
 
   // Nothing is launched until all that's outdated has gone.
-  if newest(@services, @services.map(service => service.phase is :outdated)) is some(at) {
-    @services[at].phase = :stopping
+  if newest(@members, @members.map(member => member.phase is :outdated)) is some(at) {
+    @members[at].phase = :stopping
     return :stop(at)
   }
 
-  if @services.find_where(service => @can_launch(service)) is some(at) {
+  if @members.find_where(member => @can_launch(member)) is some(at) {
     @launches += 1
     @launched = proof_only(@launched + [at])
-    @services[at].given = ports_of(@services[at].mentions, @ports)
-    @services[at].phase = :starting
-    @services[at].launch = @launches
+    @members[at].given = ports_of(@members[at].mentions, @ports)
+    @members[at].phase = :starting
+    @members[at].launch = @launches
     return :launch(at)
   }
 
-  if @test is :waiting | :retrying and @services.all(service => service.phase is :ready) {
+  if @test is :waiting | :retrying and @members.all(member => member.phase is :ready) {
     @test = :running
     @tries += 1
     return :run_test
@@ -322,8 +318,8 @@ fn ports_of(endpoints: [Endpoint], ports: Ports) -> Ports {
   found
 }
 
-fn Schedule.can_launch(self, service: Service) -> Bool {
-  service.phase is :down and service.needs.all(need => @services[need].phase is :ready)
+fn Schedule.can_launch(self, member: Member) -> Bool {
+  member.phase is :down and member.needs.all(need => @members[need].phase is :ready)
 }
 
 fn Schedule.next_in_takedown(edit self, outcome: Outcome) -> Step {
@@ -336,99 +332,76 @@ fn Schedule.next_in_takedown(edit self, outcome: Outcome) -> Step {
     }
     :stopping => :wait
     :waiting | :ended(_) | :retrying => {
-      at = newest(@services, @services.map(service => service.is_up())) else return :done(outcome)
-      @services[at].phase = :stopping
+      at = newest(@members, @members.map(member => member.is_up())) else return :done(outcome)
+      @members[at].phase = :stopping
       :stop(at)
     }
   }
 }
 
-// Returns the last to be launched of the services that are marked.
-fn newest(services: [Service], is_marked: [Bool]) -> Size? {
-  require is_marked.size == services.size
-  claim is_newest(services, is_marked, result)
+// Returns the last to be launched of the members that are marked.
+fn newest(members: [Member], is_marked: [Bool]) -> Size? {
+  require is_marked.size == members.size
+  claim is_newest(members, is_marked, result)
 
   var found: Size? = none
-  for at, service in services {
+  for at, member in members {
     if not is_marked[at] { continue }
-    if found is some(best) and services[best].launch > service.launch { continue }
+    if found is some(best) and members[best].launch > member.launch { continue }
     found = at
   }
 
   found
 }
 
-spec fn is_newest(services: [Service], is_marked: [Bool], found: Size?) -> Bool {
+spec fn is_newest(members: [Member], is_marked: [Bool], found: Size?) -> Bool {
   if found is some(best) {
-    best < services.size and is_marked[best] and every at in 0..services.size {
-      if is_marked[at] { services[at].launch <= services[best].launch }
+    best < members.size and is_marked[best] and every at in 0..members.size {
+      if is_marked[at] { members[at].launch <= members[best].launch }
     }
   } else {
-    every at in 0..services.size { not is_marked[at] }
+    every at in 0..members.size { not is_marked[at] }
   }
 }
 
-pub fn Schedule.service_ready(edit self, at: Size) {
-  require at < @services.size and @services[at].phase is :starting
-  claim changes_only(old @services, @services, at, :ready)
-  claim identical(self, Schedule { ..old self, services: @services })
+pub fn Schedule.member_ready(edit self, at: Size) {
+  require at < @members.size and @members[at].phase is :starting
+  claim changes_only(old @members, @members, at, :ready)
+  claim identical(self, Schedule { ..old self, members: @members })
 
-  @services[at].phase = :ready
+  @members[at].phase = :ready
 }
 
-pub fn Schedule.service_exited(edit self, at: Size) {
-  require at < @services.size and @services[at].is_up()
-  claim changes_only(old @services, @services, at, :down)
-  claim identical(self, Schedule { ..old self, services: @services, outcome: @outcome })
+pub fn Schedule.member_exited(edit self, at: Size) {
+  require at < @members.size and @members[at].is_up()
+  claim changes_only(old @members, @members, at, :down)
+  claim identical(self, Schedule { ..old self, members: @members, outcome: @outcome })
 
-  // Before the test, a death fails the setup unless the service was to be restarted anyway.
+  // Before the test, a death fails the setup unless the member was to be restarted anyway.
   claim if old @outcome is none and @test is :waiting {
-    if (old @services)[at].is_in_use() { @outcome == :setup_failed } else { @outcome is none }
+    if (old @members)[at].is_in_use() { @outcome == :setup_failed } else { @outcome is none }
   }
 
   // A death counts even if the test has already passed, for as long as the outcome is open.
   claim if old @outcome is none and old @test is not :waiting { @outcome == :setup_failed }
 
-  // The service's folder will be emptied. So unless the run is over, all that hold it are to be
+  // The member's folder will be emptied. So unless the run is over, all that hold it are to be
   // restarted, or haven't been launched yet.
   claim if @outcome is none {
-    every service in @services {
-      if service.folders.has(at) { service.phase is :down | :outdated | :stopping }
+    every member in @members {
+      if member.folders.has(at) { member.phase is :down | :outdated | :stopping }
     }
   }
 
-  // An outdated service was to be launched again anyway, and may have died of its old address.
-  if @outcome is none and @services[at].is_in_use() { @outcome = :setup_failed }
-  @services[at].phase = :down
+  // An outdated member was to be launched again anyway, and may have died of its old address.
+  if @outcome is none and @members[at].is_in_use() { @outcome = :setup_failed }
+  @members[at].phase = :down
 }
 
-// A port of this service's was taken, so it has to be launched again. `moved` has its new ports.
-// Returns the services that are now outdated, with this one first and each after its cause.
-pub fn Schedule.service_clashed(edit self, at: Size, moved: Ports) -> List<Size> {
-  require at < @services.size and @services[at].is_in_use()
-  require @outcome is none and @test is :waiting
-  claim @services.size == (old @services).size and @services[at].phase is :outdated
-  claim every endpoint, number in moved { @ports.get(endpoint) == number }
-  claim every endpoint: Endpoint {
-    moved.has(endpoint) or @ports.get(endpoint) == (old @ports).get(endpoint)
-  }
-
-  claim @outcome is none and @test is :waiting
-
-  // No other service is restarted without a cause, and a circle of services isn't its own cause.
-  claim result.first() == at and outdates_only(old @services, @services, result)
-  claim has_causes(old @services, result, @ports)
-  claim @reached == old @reached + result and @launched == old @launched
-
-  for endpoint, number in moved { @ports[endpoint] = number }
-  outdated = mark_outdated(edit @services, at, @ports)
-  @reached = proof_only(@reached + outdated)
-  outdated
-}
-
-// These ports have moved while their service is down between two launches. Returns the services
-// that are now outdated, each after its cause.
-pub fn Schedule.ports_moved(edit self, moved: Ports) -> List<Size> {
+// `moved` has new ports for the service at `at`, which is in use or is down between two launches.
+// Returns the members that are now outdated, each after its cause.
+pub fn Schedule.ports_moved(edit self, at: Size, moved: Ports) -> List<Size> {
+  require at < @members.size and @members[at].phase is :down | :starting | :ready
   require @outcome is none and @test is :waiting
   claim every endpoint, number in moved { @ports.get(endpoint) == number }
   claim every endpoint: Endpoint {
@@ -437,86 +410,98 @@ pub fn Schedule.ports_moved(edit self, moved: Ports) -> List<Size> {
 
   claim @outcome is none and @test is :waiting
 
-  // No service is restarted without a cause, and the first one's is an old address.
-  claim outdates_only(old @services, @services, result)
-  claim has_causes(old @services, result, @ports)
-  claim if result.first() is some(at) { not (old @services)[at].has_current(@ports) }
+  // If the service is in use, it has to be launched again. Otherwise it all starts from an old
+  // address.
+  claim @members.size == (old @members).size
+    and if (old @members)[at].is_in_use() {
+      result.first() == at and @members[at].phase is :outdated
+    } else {
+      if result.first() is some(first) { not (old @members)[first].has_current(@ports) }
+    }
+
+  // No other member is restarted without a cause, and a circle of members isn't its own cause.
+  claim outdates_only(old @members, @members, result)
+  claim has_causes(old @members, result, @ports)
   claim @reached == old @reached + result and @launched == old @launched
 
   for endpoint, number in moved { @ports[endpoint] = number }
-  first = @services.find_where(service => service.is_in_use() and not service.has_current(@ports))
-    else return []
-  outdated = mark_outdated(edit @services, first, @ports)
+  first = if @members[at].is_in_use() {
+    at
+  } else {
+    @members.find_where(member => member.is_in_use() and not member.has_current(@ports))
+      else return []
+  }
+
+  outdated = mark_outdated(edit @members, first, @ports)
   @reached = proof_only(@reached + outdated)
   outdated
 }
 
-// A folder can lead to any service, earlier or later, so the search starts again after each find.
-fn mark_outdated(edit services: [Service], clashed: Size, ports: Ports) -> List<Size> {
-  proved require clashed < services.size and services[clashed].is_in_use()
-  proved require every service in services {
-    if service.is_in_use() { has_support(service, services) }
+// Outdates `first`, and then each that has an old address or has lost a need or a folder. A folder
+// can lead to any member, earlier or later, so the search starts again after each find.
+fn mark_outdated(edit members: [Member], first: Size, ports: Ports) -> List<Size> {
+  proved require first < members.size and members[first].is_in_use()
+  proved require every member in members {
+    if member.is_in_use() { has_support(member, members) }
   }
 
-  claim result.first() == clashed and outdates_only(old services, services, result)
-  claim has_causes(old services, result, ports)
-  claim every service in services {
-    if service.is_in_use() {
-      service.has_current(ports) and has_support(service, services)
-    }
+  claim result.first() == first and outdates_only(old members, members, result)
+  claim has_causes(old members, result, ports)
+  claim every member in members {
+    if member.is_in_use() { member.has_current(ports) and has_support(member, members) }
   }
 
-  services[clashed].phase = :outdated
-  var outdated: List<Size> = [clashed]
-  while services.find_where(service => must_restart(service, services, ports)) is some(at) {
-    invariant outdated.first() == clashed and outdates_only(old services, services, outdated)
-    invariant has_causes(old services, outdated, ports)
+  members[first].phase = :outdated
+  var outdated: List<Size> = [first]
+  while members.find_where(member => must_restart(member, members, ports)) is some(at) {
+    invariant outdated.first() == first and outdates_only(old members, members, outdated)
+    invariant has_causes(old members, outdated, ports)
 
-    services[at].phase = :outdated
+    members[at].phase = :outdated
     outdated.push(at)
   }
 
   outdated
 }
 
-fn must_restart(service: Service, services: [Service], ports: Ports) -> Bool {
-  if not service.is_in_use() { return false }
-  has_needs = service.needs.all(need => services[need].phase is :ready)
-  keeps_folders = service.folders.all(owner => services[owner].phase is not :outdated | :stopping)
-  not (has_needs and keeps_folders and service.has_current(ports))
+fn must_restart(member: Member, members: [Member], ports: Ports) -> Bool {
+  if not member.is_in_use() { return false }
+  has_needs = member.needs.all(need => members[need].phase is :ready)
+  keeps_folders = member.folders.all(owner => members[owner].phase is not :outdated | :stopping)
+  not (has_needs and keeps_folders and member.has_current(ports))
 }
 
-// All that the service needs is ready, and no folder that it holds is about to be emptied.
-spec fn has_support(service: Service, services: [Service]) -> Bool {
-  (every need in service.needs { need < services.size and services[need].phase is :ready })
-    and every owner in service.folders {
-      owner < services.size and services[owner].phase is not :outdated | :stopping
+// All that the member needs is ready, and no folder that it holds is about to be emptied.
+spec fn has_support(member: Member, members: [Member]) -> Bool {
+  (every need in member.needs { need < members.size and members[need].phase is :ready })
+    and every owner in member.folders {
+      owner < members.size and members[owner].phase is not :outdated | :stopping
     }
 }
 
-// These services were in use and are now outdated, and nothing else has changed.
-spec fn outdates_only(before: [Service], after: [Service], outdated: [Size]) -> Bool {
+// These members were in use and are now outdated, and nothing else has changed.
+spec fn outdates_only(before: [Member], after: [Member], outdated: [Size]) -> Bool {
   after.size == before.size
     and (every at in outdated { at < before.size and before[at].is_in_use() })
-    and every at, service in before {
+    and every at, member in before {
       identical(
         after[at],
-        if outdated.has(at) { Service { ..service, phase: :outdated } } else { service },
+        if outdated.has(at) { Member { ..member, phase: :outdated } } else { member },
       )
     }
 }
 
 // After the first, each has an old address, or needs an earlier one, or holds an earlier one's
 // folder.
-spec fn has_causes(services: [Service], outdated: [Size], ports: Ports) -> Bool {
+spec fn has_causes(members: [Member], outdated: [Size], ports: Ports) -> Bool {
   every place, at in outdated {
-    place == 0 or (at < services.size and has_cause(services[at], outdated[..place], ports))
+    place == 0 or (at < members.size and has_cause(members[at], outdated[..place], ports))
   }
 }
 
-spec fn has_cause(service: Service, earlier: [Size], ports: Ports) -> Bool {
-  (any endpoint in service.mentions { service.given.get(endpoint) != ports.get(endpoint) })
-    or any other in earlier { service.needs.has(other) or service.folders.has(other) }
+spec fn has_cause(member: Member, earlier: [Size], ports: Ports) -> Bool {
+  (any endpoint in member.mentions { member.given.get(endpoint) != ports.get(endpoint) })
+    or any other in earlier { member.needs.has(other) or member.folders.has(other) }
 }
 
 // This leaves the outcome open, since news of a service's death may be just behind the test's.
@@ -548,9 +533,9 @@ pub fn Schedule.accept_test_result(edit self, has_survivors: Bool = false) {
     @test == old @test
   }
 
-  // The test's word is only taken if every service is still there.
+  // The test's word is only taken if every member is still there.
   claim if @outcome != old @outcome {
-    every service in @services { service.phase is :ready }
+    every member in @members { member.phase is :ready }
   }
 
   if @outcome is not none { return }

@@ -1,4 +1,4 @@
-// Text with placeholders, which is how a stack file wires services together:
+// Text with placeholders, which is how a stack file wires members together:
 //
 //   {{db.sql}}       the address of db's port named sql, such as 127.0.0.1:41234
 //   {{db.sql.port}}  just that port's number
@@ -8,11 +8,11 @@
 // One of a service's named ports.
 pub data Endpoint { service: Text, port: Text }
 
-pub type Part = literal(Text) | address(Endpoint) | port(Endpoint) | folder(service: Text)
+pub type Part = literal(Text) | address(Endpoint) | port(Endpoint) | folder(member: Text)
 
 pub type Template { pub readonly source: Text, pub readonly parts: List<Part> }
 
-// What placeholders stand for. Each service has a folder of its own name in `scratch`.
+// What placeholders stand for. Each member has a folder of its own name in `scratch`.
 pub data Values { ports: Map<Endpoint, Int>, scratch: Text }
 
 pub Template is Shown {
@@ -45,7 +45,7 @@ pub fn parse(source: Str) -> Template? {
 
 fn parse_placeholder(inside: Str) -> Part? {
   match inside.trim().split('.').list() {
-    [service, "dir"] => :folder(service)
+    [member, "dir"] => :folder(member)
     [service, port] => :address(Endpoint { service, port })
     [service, port, "port"] => :port(Endpoint { service, port })
     else => none
@@ -63,10 +63,10 @@ pub fn Part.folder_owner(self) -> Text? {
   if self is :folder(owner) { owner } else { none }
 }
 
-pub fn Part.service(self) -> Text? {
+pub fn Part.member(self) -> Text? {
   match self {
     :address(endpoint) | :port(endpoint) => endpoint.service
-    :folder(service) => service
+    :folder(member) => member
     :literal(_) => none
   }
 }
@@ -75,14 +75,14 @@ pub spec fn Template.mentions(self, endpoint: Endpoint) -> Bool {
   any part in @parts { part is :address(named) | :port(named) and named == endpoint }
 }
 
-pub spec fn Template.gives_folder_of(self, service: Text) -> Bool {
-  any part in @parts { part is :folder(owner) and owner == service }
+pub spec fn Template.gives_folder_of(self, member: Text) -> Bool {
+  any part in @parts { part is :folder(owner) and owner == member }
 }
 
-pub spec fn Template.names(self, service: Text) -> Bool {
+pub spec fn Template.names(self, member: Text) -> Bool {
   any part in @parts {
-    (part is :address(endpoint) | :port(endpoint) and endpoint.service == service)
-      or (part is :folder(owner) and owner == service)
+    (part is :address(endpoint) | :port(endpoint) and endpoint.service == member)
+      or (part is :folder(owner) and owner == member)
   }
 }
 
@@ -104,7 +104,7 @@ pub fn Template.fill(self, values: Values) -> Text {
       :literal(literal) => text.add(literal)
       :address(endpoint) => text.add("127.0.0.1:{values.ports[endpoint]}")
       :port(endpoint) => text.add_int(values.ports[endpoint])
-      :folder(service) => text.add("{values.scratch}/{service}")
+      :folder(member) => text.add("{values.scratch}/{member}")
     }
   }
 
