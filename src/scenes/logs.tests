@@ -8,7 +8,7 @@ import ./helpers/drawn {
 }
 import ./helpers/models { leads_to }
 import ./helpers/programs { calls_of, chatty, complaining, ready_after, started, working_for }
-import ./helpers/reports { after_timeline, log_titles, verdict }
+import ./helpers/reports { after_timeline, log_titles, logs_in, verdict }
 import ./helpers/stacks { shop, with_clashing, with_migrated, with_retries, with_shop }
 
 with scenarios
@@ -56,8 +56,9 @@ test "a failed test's logs have just the lines that were added to while it ran" 
 
     Exec.register("check", Script { steps: [:sleep(10s)], code: 1 })
     report = run_command("orders --log-lines {during.size + 1}").stdout
-    (log, _) = (report.cut_text("Log of api during the test\n").1 else "").cut_text("\n\n")
-    expect log.lines().map(line => line.words().get(1) else "") == expected.lines()
+    lines =
+      logs_in(report).filter(log => log.title == "api during the test").flat_map(log => log.lines)
+    expect lines.map(line => line.words().get(1) else "") == expected.lines()
   })
 }
 
@@ -176,13 +177,11 @@ fn Member.register_launches(self, name: Str, dies: Bool) {
   }
 }
 
-// The name and the last word of each log, but for those from before a clash.
+// The title and the last word of each log, but for those from before a clash.
 fn log_endings(report: Str) -> List<Text> {
-  after_timeline(report).split_text("\n\n").filter_map(log => match log.words().list() {
-    ["Log", "of", _, "before", ..] => none
-    ["Log", "of", name, ..] => "{name} {log.words().last() else ""}"
-    else => none
-  })
+  logs_in(report)
+    .filter(log => not log.title.ends_with(" before its port clash"))
+    .map(log => "{log.title} {log.lines.join(" ").words().last() else ""}")
 }
 
 test "a service's failure comes with the whole latest log of each service that it leads to" (

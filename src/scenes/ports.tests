@@ -9,6 +9,7 @@ import ./helpers/drawn {
 }
 import ./helpers/models { expect_rules_kept }
 import ./helpers/programs { calls_of, complaining, ready_after, working_for }
+import ./helpers/reports { timeline }
 import ./helpers/stacks { wired }
 
 with scenarios
@@ -120,12 +121,13 @@ test "ports that launches leave unusable cost no retry, and no more than one res
       // Only a port that's unusable is left, and the timeline tells of each move.
       if jobs.has(at) { continue }
       moves = Set.of(launches.map(words => words[1])).size - 1
-      told = report.lines().filter(line => line.contains(" s{at} ") and line.contains(" moving p "))
+      told = timeline(report)
+        .filter(event => event.subject == "s{at}" and event.text.contains("moving p "))
       expect told.size == moves
       if lingers[at] {
         expect moves == launches.size - 1
       } else {
-        expect told.all(line => line.contains("port clash:"))
+        expect told.all(event => event.text.starts_with("port clash:"))
       }
     }
   })

@@ -4,14 +4,14 @@ import io
 import server/scenarios { read_file, run_command, start_command, write_file }
 import /src/main { with_stack }
 import ./helpers/drawn {
-  Fate, Member, Node, clashing_members, drawn_stack, node_named, nodes_marked, register_members,
+  Fate, Member, Node, clashing_members, drawn_stack, nodes_marked, register_members,
   without_addresses_of, without_circles,
 }
-import ./helpers/models { SetupModel, fair_reasons, restarted_with }
+import ./helpers/models { SetupModel }
 import ./helpers/programs {
   calls_of, complaining, ready_after, started, take_port_given_to, working_for,
 }
-import ./helpers/reports { last_second, ready_times, verdict }
+import ./helpers/reports { setup_events, times_of, verdict }
 import ./helpers/stacks {
   clashing, expect_one_new_port, migrated, take_port_of_db, with_clash_at, with_clashing,
   with_migrated,
@@ -68,32 +68,10 @@ test "a clash restarts just the running services that it reaches, once each, and
     result = run_command("t")
     expect result.exit_code == 0
 
-    var running = Set<Node>(), launches = [1; 4], reasons = Map<Node, List<Text>>()
-    for line in result.stdout.cut_text("(test)").0.lines() {
-      [_, subject, event, ..] = line.words().list() else continue
-      node = node_named(subject)
-      match event {
-        "started" => { _ = running.add(node) }
-        "port" => {
-          restarted = restarted_with(node, running, members)
-          running = running.difference(restarted)
-          for other in restarted {
-            launches[other] += 1
-            if other != node {
-              reasons[other] = fair_reasons(other, node, restarted, members)
-            }
-          }
-        }
-        "will" => {
-          fair = reasons.swap_remove(node) else []
-          expect fair.any(reason => line.ends_with("will restart, since {reason}"))
-        }
-        else => {}
-      }
-    }
-
-    expect reasons.is_empty()
-    for at in 0..4 { expect calls_of("s{at}").size == launches[at] }
+    var model = SetupModel { members, jobs: [] }
+    model.follow(setup_events(result.stdout))
+    expect model.announcements.is_empty()
+    for at in 0..4 { expect calls_of("s{at}").size == model.launches[at] }
   })
 }
 
@@ -114,7 +92,7 @@ test "an old launch's probe answer doesn't count for the new launch, or against 
     Exec.register_once("ping", Script { steps: [:sleep(3.5s)], code: old_code })
     Exec.register("ping", Script { steps: [:sleep(1s)] })
     result = run_command("t")
-    expect result.exit_code == 0 and ready_times(result.stdout, "hooks") == ["4.100s"]
+    expect result.exit_code == 0 and times_of(result.stdout, "hooks", ["ready"]) == [4.1s]
     expect calls_of("ping").size == 3
   })
 }
@@ -125,7 +103,7 @@ test "an old launch's probe answer is ignored while the new launch waits for its
     Exec.register("hooks", ready_after(3s))
     Exec.register("ping", Script { steps: [:sleep(3s)] })
     result = run_command("t")
-    expect result.exit_code == 0 and ready_times(result.stdout, "hooks") == ["8.000s"]
+    expect result.exit_code == 0 and times_of(result.stdout, "hooks", ["ready"]) == [8s]
   })
 }
 
@@ -137,7 +115,7 @@ test "what an old launch prints as it stops doesn't count for the new launch" {
     Exec.register_once("hooks", Script { steps, ignores_signals: true })
     Exec.register("hooks", Script { steps: [:stdout(first_words)] + ready_after(5s).steps })
     result = run_command("t")
-    expect result.exit_code == 0 and ready_times(result.stdout, "hooks") == ["9.000s"]
+    expect result.exit_code == 0 and times_of(result.stdout, "hooks", ["ready"]) == [9s]
   })
 }
 
@@ -201,6 +179,11 @@ test "what a restarted service writes in the folder of one that needs it is kept
     expect started() == "setup db setup db check" and read_file(file) == address
     expect run.wait_for_exit(1m) == 0
   })
+}
+
+// The second of the member's last such event before the test, or 0 if it had none.
+fn last_second(report: Str, node: Node, kinds: [Str]) -> Int {
+  times_of(report, "s{node}", kinds).last()?.seconds() else 0
 }
 
 test "a folder stays in place, and is emptied at its service's restart but never under a holder" (
@@ -394,7 +377,7 @@ test "the test finds each job's work current, and a job only runs again for a cl
     expect run.wait_for_exit(1h) == 0
 
     var model = SetupModel { members, jobs }
-    model.follow(run.stdout().cut_text("(test)").0)
+    model.follow(setup_events(run.stdout()).filter(event => event.subject != "gate"))
     expect model.ready.size == 4 and model.announcements.is_empty()
     for at, member in members {
       expect calls_of("s{at}").size == model.launches[at]

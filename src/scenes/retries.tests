@@ -3,7 +3,7 @@ import exec { Script }
 import unix
 import server/scenarios { read_file, run_command, start_command, write_file }
 import ./helpers/programs { calls_of, chatty, ready_after, started, working_for }
-import ./helpers/reports { log_titles, verdict }
+import ./helpers/reports { log_titles, timeline, verdict }
 import ./helpers/stacks { migrated, shop, with_clash_at, with_migrated, with_retries, with_shop }
 
 with scenarios
@@ -194,8 +194,8 @@ test "any run of tries goes as the model says, whenever a service dies" (
       == List.filled_by(failures, at => "db during try {at + 1}")
 
     // Each try has ended before the next one starts.
-    events = result.stdout.lines().filter(line => line.contains("(test)"))
-    expect events.map(line => line.contains("started"))
+    events = timeline(result.stdout).filter(event => event.subject == "(test)")
+    expect events.map(event => event.kind == "started")
       == List.filled_by(2 * tries, at => at % 2 == 0)
   })
 }

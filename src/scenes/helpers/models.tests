@@ -2,6 +2,7 @@
 // program.
 import server/scenarios { CommandResult }
 import ./drawn { Member, Node, node_named }
+import ./reports { Event, timeline }
 
 pub fn leads_to(members: [Member], wanted: [Node]) -> Set<Node> {
   var found = Set.of(wanted)
@@ -17,17 +18,16 @@ pub fn leads_to(members: [Member], wanted: [Node]) -> Set<Node> {
 // Holds a run's timeline to the rules in NOTES.md, and returns whether the test began.
 pub fn expect_rules_kept(result: CommandResult, members: [Member], needed: Set<Node>) -> Bool {
   var up = List<Node>(), ready = Set<Node>(), has_begun = false, is_testing = false
-  for line in result.stdout.cut_text("\n\n").0.lines() {
-    [_, subject, event, ..] = line.words().list() else continue
-    if subject == "(test)" {
-      is_testing = event == "started"
+  for event in timeline(result.stdout) {
+    if event.subject == "(test)" {
+      is_testing = event.kind == "started"
       if is_testing { expect ready == needed }
       has_begun = true
       continue
     }
 
-    node = node_named(subject)
-    match event {
+    node = node_named(event.subject)
+    match event.kind {
       "started" => {
         expect needed.has(node) and not up.has(node) and not has_begun
         expect members[node].needs.all(need => ready.has(need))
@@ -39,7 +39,7 @@ pub fn expect_rules_kept(result: CommandResult, members: [Member], needed: Set<N
         up.retain(other => other != node)
       }
       "will" => { _ = ready.swap_remove(node) }
-      "stopped" | "stopped," | "had" => {
+      "stopped" | "had" => {
         expect not is_testing and up.all(other => not members[other].needs.has(node))
         if has_begun { expect up.last() == node }
       }
@@ -47,7 +47,7 @@ pub fn expect_rules_kept(result: CommandResult, members: [Member], needed: Set<N
       else => {}
     }
 
-    if event is "stopped" | "stopped," | "had" | "exited" {
+    if event.kind is "stopped" | "had" | "exited" {
       up.retain(other => other != node)
       _ = ready.swap_remove(node)
     }
@@ -57,8 +57,8 @@ pub fn expect_rules_kept(result: CommandResult, members: [Member], needed: Set<N
   has_begun
 }
 
-// The slow model of a clash: the service, and those of the running ones that restart with it.
-pub fn restarted_with(clashed: Node, running: Set<Node>, members: [Member]) -> Set<Node> {
+// The slow model of a clash: the service, and those of the members in use that restart with it.
+fn restarted_with(clashed: Node, running: Set<Node>, members: [Member]) -> Set<Node> {
   var found = Set.of([clashed])
   for _ in members {
     for node in running {
@@ -72,13 +72,8 @@ pub fn restarted_with(clashed: Node, running: Set<Node>, members: [Member]) -> S
   found
 }
 
-// Each reason that the timeline may give for this service's restart.
-pub fn fair_reasons(
-  node: Node,
-  clashed: Node,
-  restarted: Set<Node>,
-  members: [Member],
-) -> List<Text> {
+// Each reason that the timeline may give for this member's restart.
+fn fair_reasons(node: Node, clashed: Node, restarted: Set<Node>, members: [Member]) -> List<Text> {
   Member { needs, mentions, folders, .. } = members[node]
   if mentions.has(clashed) { return ["it was given the old address of s{clashed}.p"] }
   lost = needs.filter(need => restarted.has(need))
@@ -87,7 +82,7 @@ pub fn fair_reasons(
   owners.map(owner => "it was given the folder of s{owner}")
 }
 
-// The slow model of a setup with jobs, which follows the timeline. `in_use` has the services that
+// The slow model of a setup, which follows the timeline. `in_use` has the services that
 // are running and the jobs that are running or done, unless a clash has reached them since. A start
 // is counted in lines of the timeline, and an emptying in seconds.
 pub data SetupModel {
@@ -101,21 +96,19 @@ pub data SetupModel {
   announcements: Map<Node, List<Text>> = Map(),
 }
 
-pub fn SetupModel.follow(edit self, setup: Str) {
-  for place, line in setup.lines() {
-    [time, subject, event, ..] = line.words().list() else continue
-    if subject == "gate" { continue }
-    node = node_named(subject)
-    match event {
+pub fn SetupModel.follow(edit self, setup: [Event]) {
+  for place, event in setup {
+    node = node_named(event.subject)
+    match event.kind {
       "started" => {
         expect @in_use.add(node) and @members[node].needs.all(need => @ready.has(need))
         @starts[node] = place
       }
       "ready" | "done" => {
-        expect @in_use.has(node) and @ready.add(node) and (event == "done") == @jobs.has(node)
+        expect @in_use.has(node) and @ready.add(node) and (event.kind == "done") == @jobs.has(node)
       }
-      "port" => @clash(node, time.cut('.').0.to_int() else panic("it's a time"))
-      "will" => expect (@announcements.swap_remove(node) else []).any(text => line.ends_with(text))
+      "port" => @clash(node, event.time.seconds())
+      "will" => expect (@announcements.swap_remove(node) else []).has(event.text)
       else => {}
     }
   }

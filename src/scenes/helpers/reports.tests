@@ -1,39 +1,58 @@
 // Reads what teststack has printed.
 import server/scenarios { CommandResult }
-import ./drawn { Node }
+
+// A line of the timeline. `kind` is the first word of `text`, such as "started" or "stopped".
+pub data Event { time: Duration, subject: Text, kind: Text, text: Text }
+
+// `title` is what follows "Log of".
+pub data Attachment { title: Text, lines: List<Text> }
 
 // The exit code and the report's last line.
 pub fn verdict(result: CommandResult) -> Text {
   "{result.exit_code} {result.stdout.lines().last() else result.stderr}"
 }
 
-// The times in the timeline at which a service became ready.
-pub fn ready_times(report: Str, service: Str) -> List<Text> {
-  report.lines().filter_map(line => match line.words().list() {
-    [time, name, "ready", ..] if name == service => "{time}"
-    else => none
-  })
+pub fn timeline(report: Str) -> List<Event> {
+  rest = report.cut_text("Timeline\n").1 else panic("a report has a timeline")
+  rest.cut_text("\n\n").0.lines().map(line => parse_event(line))
 }
 
-// The subject and event of each line of the timeline, after the one for the signal.
+fn parse_event(line: Str) -> Event {
+  words = line.words().list()
+  [stamp, subject, first, ..] = words else panic("an event has a time, a subject and a text")
+  ms = stamp.trim_suffix("s").replace(".", "").to_int() else panic("it's a time")
+  kind = first.trim_suffix(",")
+  Event { time: Duration.from_ms(ms), subject, kind, text: words[2..].join(" ") }
+}
+
+// The events before the test began.
+pub fn setup_events(report: Str) -> List<Event> {
+  events = timeline(report)
+  events[..events.find_where(event => event.subject == "(test)") else events.size]
+}
+
+// The subject and text of each event after the first signal.
 pub fn events_after_signal(report: Str) -> List<Text> {
-  (timeline, _) = (report.cut_text("received SIG").1 else "").cut_text("\n\n")
-  timeline.lines()[1..].map(line => line.words().list()[1..].join(" "))
+  events = timeline(report)
+  signal = events.find_where(event => event.kind == "received") else panic("there was a signal")
+  events[signal + 1..].map(event => "{event.subject} {event.text}")
 }
 
-// The second of the service's last such event before the test, or 0 if it had none.
-pub fn last_second(report: Str, node: Node, events: [Str]) -> Int {
-  times = report.cut_text("(test)").0.lines().filter_map(line => match line.words().list() {
-    [time, name, event, ..] if name == "s{node}" and events.has(event) => time.cut('.').0.to_int()
-    else => none
-  })
-
-  times.last() else 0
+// When this member had an event of these kinds, before the test began.
+pub fn times_of(report: Str, member: Str, kinds: [Str]) -> List<Duration> {
+  setup_events(report)
+    .filter(event => event.subject == member and kinds.has(event.kind))
+    .map(event => event.time)
 }
 
 // The report from its first log on.
 pub fn after_timeline(report: Str) -> Text { report.cut_text("\n\n").1 else "" }
 
-pub fn log_titles(report: Str) -> List<Text> {
-  report.lines().filter_map(line => line.strip_prefix("Log of ").map(title => "{title}"))
+pub fn logs_in(report: Str) -> List<Attachment> {
+  after_timeline(report).split_text("\n\n").filter_map(paragraph => {
+    lines = (try paragraph.strip_prefix("Log of ")).lines()
+    Attachment { title: lines[0], lines: lines[1..].map(line => "{line}") }
+  })
 }
+
+pub fn log_titles(report: Str) -> List<Text> { logs_in(report).map(log => log.title) }
