@@ -4,7 +4,7 @@ import unix
 import server/scenarios { run_command, start_command, write_file }
 import /src/main { with_stack }
 import ./helpers/drawn {
-  Member, Node, clashing_members, drawn_stack, node_named, nodes_marked, without_addresses_of,
+  Member, Node, as_services, clashing_members, drawn_stack, node_named, register_launches,
 }
 import ./helpers/models { leads_to }
 import ./helpers/programs { calls_of, chatty, complaining, ready_after, started, working_for }
@@ -154,27 +154,24 @@ test "the report of a death has the log of the crash that caused it" {
   })
 }
 
-// It's still there 9s after its launch, even if it's told to stop at once.
-fn with_last_words(words: Str) -> Script {
-  Script { steps: [:sleep(9s), :stdout(words), :sleep(24h)], ignores_signals: true }
-}
-
 // What a service's launch ends by printing. Launches are counted from 1.
-fn Member.last_words(self, launch: Int) -> Text {
-  if @fate is :clashes and launch == 1 { return "EADDRINUSE" }
-  if @pause == 3 { "" } else { "launch-{launch}" }
+fn last_words(member: Member, launch: Int) -> Text {
+  if member.fate is :clashes and launch == 1 { return "EADDRINUSE" }
+  if member.pause == 3 { "" } else { "launch-{launch}" }
 }
 
-fn Member.register_launches(self, name: Str, dies: Bool) {
-  for launch in 1..=5 {
-    words = @last_words(launch)
-    pause = Duration.from_seconds(if words == "EADDRINUSE" { @pause } else { 3 * @pause }) + 250ms
-    ending = Script { steps: [:sleep(pause), :stdout(words)], code: 1, ignores_signals: true }
-    Exec.register_once(
-      name,
-      if dies or words == "EADDRINUSE" { ending } else { with_last_words(words) },
-    )
+// A service that neither clashes nor dies is still there 9s after its launch, even if it's told to
+// stop at once.
+fn with_last_words(member: Member, launch: Int, dies: Bool) -> Script {
+  if member.is_job { return working_for(1s) }
+  words = last_words(member, launch)
+  clashes = words == "EADDRINUSE"
+  if not (dies or clashes) {
+    return Script { steps: [:sleep(9s), :stdout(words), :sleep(24h)], ignores_signals: true }
   }
+
+  pause = Duration.from_seconds(if clashes { member.pause } else { 3 * member.pause }) + 250ms
+  Script { steps: [:sleep(pause), :stdout(words)], code: 1, ignores_signals: true }
 }
 
 // The title and the last word of each log, but for those from before a clash.
@@ -186,24 +183,20 @@ fn log_endings(report: Str) -> List<Text> {
 
 test "a service's failure comes with the whole latest log of each service that it leads to" (
   drawn: [Member; 4],
-  is_job: [Bool; 4],
   culprit: Node,
   dies: Bool,
 ) {
-  jobs = nodes_marked(is_job).filter(node => node != culprit)
-  members = without_addresses_of(jobs, clashing_members(drawn))
-  limit = if dies { "1m" } else { "500ms" }
-  source = drawn_stack(members, [0, 1, 2, 3], jobs)
-    .replace(`{"log": "up"}`, `{"command": {"run": ["ping"], "times": 1}}`)
-    .replace("\"run\": [\"s{culprit}\"", "\"start_timeout\": \"{limit}\", \"run\": [\"s{culprit}\"")
-  with_stack(source, () => {
-    for at, member in members {
-      if jobs.has(at) {
-        Exec.register("s{at}", working_for(1s))
-      } else {
-        member.register_launches("s{at}", dies: dies and at == culprit)
-      }
-    }
+  members = clashing_members(as_services(drawn, [culprit]))
+  var file = drawn_stack(members)
+  for _, edit service in file.services {
+    service["ready"] = `[{"command": {"run": ["ping"], "times": 1}}]`
+  }
+
+  file.services["s{culprit}"]["start_timeout"] = if dies { `"1m"` } else { `"500ms"` }
+  with_stack(file.source(), () => {
+    register_launches(
+      (node, launch) => with_last_words(members[node], launch, dies and node == culprit)
+    )
 
     // A service is only ready after any clash of its own, which in the test would be a death.
     Exec.register("ping", working_for(5s))
@@ -218,10 +211,11 @@ test "a service's failure comes with the whole latest log of each service that i
     }
 
     used = leads_to(members, [culprit])
-    others =
-      by_latest_start.filter(node => used.has(node) and node != culprit and not jobs.has(node))
+    others = by_latest_start.filter(
+      node => used.has(node) and node != culprit and not members[node].is_job
+    )
     expect log_endings(result.stdout) == ([culprit] + others).filter_map(node => {
-      words = members[node].last_words(calls_of("s{node}").size)
+      words = last_words(members[node], calls_of("s{node}").size)
       if words != "" {
         "s{node} {words}"
       } else if node == culprit {

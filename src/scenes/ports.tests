@@ -5,7 +5,7 @@ import sockets
 import server/scenarios { CommandResult, start_command }
 import /src/main { with_stack }
 import ./helpers/drawn {
-  Member, Node, clashing_members, drawn_stack, nodes_marked, without_addresses_of,
+  Member, all_nodes, as_services, clashing_members, drawn_stack, node_named, register_launches,
 }
 import ./helpers/models { expect_rules_kept }
 import ./helpers/programs { calls_of, complaining, ready_after, working_for }
@@ -69,40 +69,41 @@ fn linger_on(port: Str) -> net.Conn {
 }
 
 // Each launch lasts for at least a second, even if it's told to stop.
-fn register_slow_to_go(members: [Member], jobs: [Node]) {
-  for at, member in members {
-    pause = Duration.from_seconds(1 + member.pause)
-    script = if jobs.has(at) { working_for(pause) } else { ready_after(pause) }
-    Exec.register("s{at}", Script { ..script, ignores_signals: true })
-    if member.fate is :clashes and not jobs.has(at) {
-      steps = [:sleep(pause)] + complaining.steps
-      Exec.register_once("s{at}", Script { ..complaining, steps, ignores_signals: true })
-    }
+fn slow_to_go(member: Member, launch: Int) -> Script {
+  pause = Duration.from_seconds(1 + member.pause)
+  script = if member.is_job {
+    working_for(pause)
+  } else if member.fate is :clashes and launch == 1 {
+    Script { ..complaining, steps: [:sleep(pause)] + complaining.steps }
+  } else {
+    ready_after(pause)
   }
+
+  Script { ..script, ignores_signals: true }
 }
 
 test "ports that launches leave unusable cost no retry, and no more than one restart for a clash" (
   drawn: [Member; 4],
-  is_job: [Bool; 4],
   lingers: [Bool; 4],
 ) {
-  jobs = nodes_marked(is_job).filter(node => not lingers[node])
-  members = without_addresses_of(jobs, clashing_members(drawn))
+  lingering = all_nodes.filter(node => lingers[node])
+  members = clashing_members(as_services(drawn, lingering))
 
   // Each service has just the retries that its real clash takes.
-  var source = drawn_stack(members, [0, 1, 2, 3], jobs).replace(`"port_retries": 1, `, "")
-  for at in nodes_marked([true; 4]).filter(node => not jobs.has(node)) {
-    run = "\"run\": [\"s{at}\""
-    source = source.replace(run, "\"port_retries\": {Int(members[at].fate is :clashes)}, {run}")
+  var file = drawn_stack(members)
+  for _, edit job in file.jobs { job["stop_timeout"] = `"1s"` }
+  for name, edit service in file.services {
+    service["stop_timeout"] = `"1s"`
+    service["port_retries"] = "{Int(members[node_named(name)].fate is :clashes)}"
   }
 
-  with_stack(source.replace(`"run"`, `"stop_timeout": "1s", "run"`), () => {
-    register_slow_to_go(members, jobs)
+  with_stack(file.source(), () => {
+    register_launches((node, launch) => slow_to_go(members[node], launch))
     Exec.register("check", Script {})
     run = start_command("t")
     var unusable = Map<Text, net.Conn>()
     while run.wait_for_exit(500ms) is none {
-      for node in nodes_marked(lingers) {
+      for node in lingering {
         [_, port, ..] = calls_of("s{node}").last() else continue
         if not unusable.has(port) { unusable[port] = linger_on(port) }
       }
@@ -110,16 +111,14 @@ test "ports that launches leave unusable cost no retry, and no more than one res
 
     report = run.stdout()
     expect run.exit_code() == 0
-    expect expect_rules_kept(CommandResult { stdout: report }, members, Set.of([0, 1, 2, 3]))
+    expect expect_rules_kept(CommandResult { stdout: report }, members, Set.of(all_nodes))
     for at, member in members {
       launches = calls_of("s{at}")
       expect launches.size <= 1 + report.count("port clash:")
-      ports = member.mentions.map(other => calls_of("s{other}").last()?.get(1))
-      expect launches.last() is some(words)
-        and words.last_items(ports.size).map(word => some(word)) == ports
+      member.expect_current_ports(at)
 
       // Only a port that's unusable is left, and the timeline tells of each move.
-      if jobs.has(at) { continue }
+      if member.is_job { continue }
       moves = Set.of(launches.map(words => words[1])).size - 1
       told = timeline(report)
         .filter(event => event.subject == "s{at}" and event.text.contains("moving p "))

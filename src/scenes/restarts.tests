@@ -4,8 +4,8 @@ import io
 import server/scenarios { read_file, run_command, start_command, write_file }
 import /src/main { with_stack }
 import ./helpers/drawn {
-  Fate, Member, Node, clashing_members, drawn_stack, nodes_marked, register_members,
-  without_addresses_of, without_circles,
+  Member, Node, as_services, clashing_members, drawn_stack, only_clashing, register_launches,
+  valid_members,
 }
 import ./helpers/models { SetupModel }
 import ./helpers/programs {
@@ -61,14 +61,14 @@ test "a clash before the launch also restarts the holders of the folder, and emp
 test "a clash restarts just the running services that it reaches, once each, and says why" (
   drawn: [Member; 4],
 ) {
-  members = clashing_members(drawn)
-  with_stack(drawn_stack(members, [0, 1, 2, 3]), () => {
-    register_members(members)
+  members = clashing_members(as_services(drawn))
+  with_stack(drawn_stack(members).source(), () => {
+    register_launches((node, launch) => members[node].script(launch))
     Exec.register("check", Script {})
     result = run_command("t")
     expect result.exit_code == 0
 
-    var model = SetupModel { members, jobs: [] }
+    var model = SetupModel { members }
     model.follow(setup_events(result.stdout))
     expect model.announcements.is_empty()
     for at in 0..4 { expect calls_of("s{at}").size == model.launches[at] }
@@ -189,12 +189,9 @@ fn last_second(report: Str, node: Node, kinds: [Str]) -> Int {
 test "a folder stays in place, and is emptied at its service's restart but never under a holder" (
   drawn: [Member; 4],
 ) {
-  members = without_circles(drawn).map(member => {
-    Member { ..member, fate: if member.fate is :lives | :dies { :lives } else { :clashes } }
-  })
-
-  with_stack(drawn_stack(members, [0, 1, 2, 3]), () => {
-    register_members(members)
+  members = valid_members(only_clashing(as_services(drawn)))
+  with_stack(drawn_stack(members).source(), () => {
+    register_launches((node, launch) => members[node].script(launch))
     Exec.register("check", Script { steps: [:sleep(10s)] })
     run = start_command("t")
 
@@ -318,22 +315,9 @@ test "a clash before a service's launch runs the job that filled its folder agai
 }
 
 // A service may clash after it's ready, when jobs have already used it.
-fn register_clashing(members: [Member], jobs: [Node]) {
-  for at, member in members {
-    if jobs.has(at) {
-      Exec.register("s{at}", working_for(Duration.from_seconds(member.pause)))
-      continue
-    }
-
-    fate: Fate = if member.fate is :clashes and member.pause % 2 == 0 {
-      :clashes_when_ready
-    } else {
-      member.fate
-    }
-
-    Exec.register_once("s{at}", Member { ..member, fate }.first_launch())
-    Exec.register("s{at}", ready_after(1s))
-  }
+fn sometimes_ready_first(member: Member) -> Member {
+  is_late = member.fate is :clashes and member.pause % 2 == 0
+  Member { ..member, fate: if is_late { :clashes_when_ready } else { member.fate } }
 }
 
 // Members come and go on whole seconds, and each folder gets a note in between, until nothing has
@@ -357,33 +341,28 @@ fn leave_notes() -> (Int, List<List<Int>>) {
 
 test "the test finds each job's work current, and a job only runs again for a clash" (
   drawn: [Member; 4],
-  is_job: [Bool; 4],
 ) {
   set_time_limit(120s)
-  jobs = nodes_marked(is_job)
-  members = without_addresses_of(jobs, clashing_members(drawn))
+  members = clashing_members(drawn).map(member => sometimes_ready_first(member))
 
   // The gate keeps the test waiting until the clashes are over.
-  gate = `"gate": {"run": ["gate"], "timeout": "1h"}` + if jobs.is_empty() { "" } else { ", " }
-  source = drawn_stack(members, [0, 1, 2, 3], jobs)
-    .replace(`"jobs": {`, `"jobs": {` + gate)
-    .replace(`["check"], "needs": [`, `["check"], "needs": ["gate", `)
-  with_stack(source, () => {
-    register_clashing(members, jobs)
+  var file = drawn_stack(members)
+  file.jobs["gate"] = Map.of_pairs([("run", `["gate"]`), ("timeout", `"1h"`)])
+  file.test["needs"] = `["gate", "s0", "s1", "s2", "s3"]`
+  with_stack(file.source(), () => {
+    register_launches((node, launch) => members[node].script(launch))
     Exec.register("gate", working_for(3m))
     Exec.register("check", Script {})
     run = start_command("t")
     (seconds, kept) = leave_notes()
     expect run.wait_for_exit(1h) == 0
 
-    var model = SetupModel { members, jobs }
+    var model = SetupModel { members }
     model.follow(setup_events(run.stdout()).filter(event => event.subject != "gate"))
     expect model.ready.size == 4 and model.announcements.is_empty()
     for at, member in members {
       expect calls_of("s{at}").size == model.launches[at]
-      ports = member.mentions.map(other => calls_of("s{other}").last()?.get(1))
-      expect calls_of("s{at}").last() is some(words)
-        and words.last_items(ports.size).map(word => some(word)) == ports
+      member.expect_current_ports(at)
       expect member.needs.all(need => model.starts[need] < model.starts[at])
 
       since = model.emptyings[at]

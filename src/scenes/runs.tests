@@ -2,11 +2,9 @@
 import exec { Script }
 import server/scenarios { CommandResult, read_file, run_command, start_command, write_file }
 import /src/main { with_stack }
-import ./helpers/drawn {
-  Member, Node, drawn_stack, nodes_marked, register_members, without_addresses_of, without_circles,
-}
+import ./helpers/drawn { Member, Node, as_services, drawn_stack, register_launches, valid_members }
 import ./helpers/models { expect_rules_kept, leads_to }
-import ./helpers/programs { calls_of, ready_after, started, working_for }
+import ./helpers/programs { ready_after, started }
 import ./helpers/reports { verdict }
 import ./helpers/stacks { shop, wired, with_shop }
 
@@ -113,55 +111,34 @@ test "a death during the takedown is shown, and the test's result stands" {
   })
 }
 
-test "the rules hold for any stack, whichever services clash or die" (
-  drawn: [Member; 4],
-  wanted: List<Node>,
-) {
-  members = without_circles(drawn)
+fn run_drawn_stack(members: [Member], wanted: [Node]) {
   needed = leads_to(members, wanted)
-  with_stack(drawn_stack(members, wanted), () => {
-    register_members(members)
+  with_stack(drawn_stack(members, wanted).source(), () => {
+    register_launches((node, launch) => members[node].script(launch))
     Exec.register("check", Script { steps: [:sleep(2.5s)] })
     result = run_command("t")
     expect result.stderr == "" and result.exit_code is 0 | 3
     if needed.all(node => members[node].fate is :lives | :clashes) { expect result.exit_code == 0 }
-    if not expect_rules_kept(result, members, needed) {
+    if expect_rules_kept(result, members, needed) {
+      expect not needed.any(node => members[node].is_job and members[node].fate is :dies)
+      for node in needed { members[node].expect_current_ports(node) }
+    } else {
       expect result.exit_code == 3
-      return
-    }
-
-    for node in needed {
-      ports = members[node].mentions.map(other => calls_of("s{other}").last()?.get(1))
-      expect calls_of("s{node}").last() is some(words) and words[2..].map(w => some(w)) == ports
     }
   })
 }
 
-test "the rules hold for any stack with jobs, whichever of its members fail" (
+// Few drawn stacks have no job, so those have a test of their own.
+test "the rules hold for any stack, whichever services clash or die" (
   drawn: [Member; 4],
-  is_job: [Bool; 4],
   wanted: List<Node>,
 ) {
-  jobs = nodes_marked(is_job)
-  members = without_addresses_of(jobs, without_circles(drawn))
-  needed = leads_to(members, wanted)
-  with_stack(drawn_stack(members, wanted, jobs), () => {
-    for at, member in members {
-      if is_job[at] {
-        pause = Duration.from_seconds(member.pause)
-        Exec.register("s{at}", working_for(pause, code: Int(member.fate is :dies)))
-      } else {
-        Exec.register_once("s{at}", member.first_launch())
-        Exec.register("s{at}", ready_after(1s))
-      }
-    }
+  run_drawn_stack(valid_members(as_services(drawn)), wanted)
+}
 
-    Exec.register("check", Script { steps: [:sleep(2.5s)] })
-    result = run_command("t")
-    expect result.stderr == "" and result.exit_code is 0 | 3
-    has_begun = expect_rules_kept(result, members, needed)
-    if jobs.any(job => needed.has(job) and members[job].fate is :dies) { expect not has_begun }
-    if not has_begun { expect result.exit_code == 3 }
-    if needed.all(node => members[node].fate is :lives | :clashes) { expect result.exit_code == 0 }
-  })
+test "the rules hold for any stack with jobs, whichever of its members fail" (
+  drawn: [Member; 4],
+  wanted: List<Node>,
+) {
+  run_drawn_stack(valid_members(drawn), wanted)
 }

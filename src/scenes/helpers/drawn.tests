@@ -1,20 +1,22 @@
-// Stacks of four members that are drawn at random.
+// Stacks of four members that are drawn at random. Member n is named sn.
 import exec { Script }
 import server/scenarios
-import ./programs { complaining, ready_after }
+import ./programs { calls_of, complaining, ready_after, working_for }
 
 with scenarios
 
 pub type Node = Size where it < 4
+type Seconds = Int where 0 <= it <= 4
 
-pub type Seconds = Int where 0 <= it <= 4
+pub const all_nodes: List<Node> = [0, 1, 2, 3]
 
 // What a service's first launch does, some seconds after it's ready or instead of getting ready.
-// Any later launch lives.
+// Any later launch lives. A job fails every time if it `dies`, and otherwise succeeds.
 pub type Fate = lives | clashes | clashes_when_ready | dies | dies_when_ready
 
-// It's given the address of each service in `mentions`, and the folder of each in `folders`.
+// It's given the address of each service in `mentions`, and the folder of each member in `folders`.
 pub data Member {
+  is_job: Bool,
   needs: List<Node>,
   mentions: List<Node>,
   folders: List<Node>,
@@ -22,40 +24,112 @@ pub data Member {
   pause: Seconds,
 }
 
-// Member n is named sn. A service's first argument is its own port. The rest, and all of a job's,
-// are those that it mentions.
-pub fn drawn_stack(members: [Member], wanted: [Node], jobs: [Node] = []) -> Text {
-  var service_entries = List<Text>(), job_entries = List<Text>()
-  for at, member in members {
-    is_job = jobs.has(at)
-    given: List<Node> = if is_job { member.mentions } else { [at] + member.mentions }
-    ports = given.map(n => `, "{{sN.p.port}}"`.replace("N", "{n}"))
-    folders = member.folders.map(n => `{{sN.dir}}`.replace("N", "{n}"))
-    more = if is_job {
-      ""
-    } else {
-      `, "ports": ["p"], "port_retries": 1, "ready": [{"log": "up"}]`
-    }
-
-    entry = `"NAME": {"run": ["NAME"PORTS], "env": {"DATA": "FOLDERS"}, "needs": [NEEDS]MORE}`
-      .replace("FOLDERS", folders.join(":"))
-      .replace("NAME", "s{at}")
-      .replace("PORTS", ports.join(""))
-      .replace("NEEDS", quoted_names(member.needs))
-      .replace("MORE", more)
-    if is_job { job_entries.push(entry) } else { service_entries.push(entry) }
-  }
-
-  `{"services": {SERVICES}, "jobs": {JOBS}, "tests": {"t": {"run": ["check"], "needs": [NEEDS]}}}`
-    .replace("NEEDS", quoted_names(wanted))
-    .replace("SERVICES", service_entries.join(", "))
-    .replace("JOBS", job_entries.join(", "))
+pub fn node_named(name: Str) -> Node {
+  Node.of(name[1..].to_int() else panic("it's a number")) else panic("it's a member")
 }
 
-fn quoted_names(nodes: [Node]) -> Text { nodes.map(n => "\"s{n}\"").join(", ") }
+// These members are services, whatever was drawn.
+pub fn as_services(drawn: [Member], services: [Node] = all_nodes) -> List<Member> {
+  all_nodes.map(at => Member { ..drawn[at], is_job: drawn[at].is_job and not services.has(at) })
+}
 
-pub fn Member.first_launch(self) -> Script {
+// A member only needs earlier ones, so there's no circle of needs. A job has no address to mention.
+pub fn valid_members(drawn: [Member]) -> List<Member> {
+  all_nodes.map(at => Member {
+    ..drawn[at],
+    needs: drawn[at].needs.filter(need => need < at),
+    mentions: drawn[at].mentions.filter(other => not drawn[other].is_job),
+  })
+}
+
+// None fails but by a clash.
+pub fn only_clashing(drawn: [Member]) -> List<Member> {
+  drawn.map(each => Member {
+    ..each,
+    fate: if each.fate is :lives | :dies { :lives } else { :clashes },
+  })
+}
+
+// None fails but by a clash, and few are linked, or a clash would nearly always restart them all.
+pub fn clashing_members(drawn: [Member]) -> List<Member> {
+  thinned = only_clashing(drawn).map(member => Member {
+    ..member,
+    mentions: member.mentions.first_items(member.mentions.size % 2),
+    folders: member.folders.first_items(member.folders.size % 4),
+  })
+
+  valid_members(thinned)
+}
+
+// Each setting's value is JSON.
+pub type Settings = Map<Text, Text>
+
+// A stack file whose one test is t. A scene may change its settings before it takes the text.
+pub data StackFile { services: Map<Text, Settings>, jobs: Map<Text, Settings>, test: Settings }
+
+// A service's first argument is its own port. The rest, and all of a job's, are those that it
+// mentions.
+pub fn drawn_stack(members: [Member], wanted: [Node] = all_nodes) -> StackFile {
+  test: Settings = Map.of_pairs([("run", `["check"]`), ("needs", json_names(wanted))])
+  var file = StackFile { services: Map(), jobs: Map(), test }
+  for at, member in members {
+    given: List<Node> = if member.is_job { member.mentions } else { [at] + member.mentions }
+    folders = member.folders.map(owner => placeholder("s{owner}.dir")).join(":")
+    var settings = Settings()
+    settings["run"] = json_list(["s{at}"] + given.map(other => placeholder("s{other}.p.port")))
+    settings["env"] = `{"DATA": "` + folders + `"}`
+    settings["needs"] = json_names(member.needs)
+    if member.is_job {
+      file.jobs["s{at}"] = settings
+    } else {
+      settings["ports"] = `["p"]`
+      settings["port_retries"] = "1"
+      settings["ready"] = `[{"log": "up"}]`
+      file.services["s{at}"] = settings
+    }
+  }
+
+  file
+}
+
+pub fn StackFile.source(self) -> Text {
+  var parts = Settings()
+  parts["services"] = json_entries(@services)
+  parts["jobs"] = json_entries(@jobs)
+  parts["tests"] = `{"t": ` + json_object(@test) + `}`
+  json_object(parts)
+}
+
+fn placeholder(inside: Str) -> Text { `{{` + inside + `}}` }
+
+fn json_list(texts: [Text]) -> Text { "[{texts.map(text => "\"{text}\"").join(", ")}]" }
+
+fn json_names(nodes: [Node]) -> Text { json_list(nodes.map(node => "s{node}")) }
+
+fn json_object(settings: Settings) -> Text {
+  `{` + settings.map((name, value) => "\"{name}\": {value}").join(", ") + `}`
+}
+
+fn json_entries(entries: Map<Text, Settings>) -> Text {
+  json_object(Map.of_pairs(entries.map((name, settings) => (name, json_object(settings)))))
+}
+
+// Each service clashes at most once, so no member is launched more often than this.
+const most_launches = 5
+
+// `script` is given a member's node, and the number of its launch, counted from 1.
+pub fn register_launches(script: fn(Node, Int) -> Script) {
+  for node in all_nodes {
+    for launch in 1..most_launches { Exec.register_once("s{node}", script(node, launch)) }
+    Exec.register("s{node}", script(node, most_launches))
+  }
+}
+
+// What its fate has it do.
+pub fn Member.script(self, launch: Int) -> Script {
   pause = Duration.from_seconds(@pause)
+  if @is_job { return working_for(pause, code: Int(@fate is :dies)) }
+  if launch > 1 { return ready_after(1s) }
   match @fate {
     :lives => ready_after(pause)
     :clashes => Script { ..complaining, steps: [:sleep(pause)] + complaining.steps }
@@ -67,38 +141,10 @@ pub fn Member.first_launch(self) -> Script {
   }
 }
 
-pub fn node_named(name: Str) -> Node {
-  Node.of(name[1..].to_int() else panic("it's a number")) else panic("it's a service")
-}
-
-// A service only needs earlier ones, so there's no circle of needs.
-pub fn without_circles(drawn: [Member; 4]) -> List<Member> {
-  List.filled_by(4, at => Member { ..drawn[at], needs: drawn[at].needs.filter(need => need < at) })
-}
-
-// None dies but of a clash. Few are linked, or a clash would nearly always restart them all.
-pub fn clashing_members(drawn: [Member; 4]) -> List<Member> {
-  without_circles(drawn).map(member => Member {
-    ..member,
-    mentions: member.mentions.first_items(member.mentions.size % 2),
-    folders: member.folders.first_items(member.folders.size % 4),
-    fate: if member.fate is :lives | :dies { :lives } else { :clashes },
-  })
-}
-
-// A job has no address to mention.
-pub fn without_addresses_of(jobs: [Node], members: [Member]) -> List<Member> {
-  members.map(member => Member { ..member, mentions: member.mentions.filter(n => not jobs.has(n)) })
-}
-
-pub fn nodes_marked(marks: [Bool; 4]) -> List<Node> {
-  all: List<Node> = [0, 1, 2, 3]
-  all.filter(node => marks[node])
-}
-
-pub fn register_members(members: [Member]) {
-  for at, member in members {
-    Exec.register_once("s{at}", member.first_launch())
-    Exec.register("s{at}", ready_after(1s))
-  }
+// Its latest launch was given the ports that those it mentions had in their own latest launches.
+pub fn Member.expect_current_ports(self, node: Node) {
+  ports = @mentions.map(other => calls_of("s{other}").last()?.get(1))
+  first = if @is_job { 1 } else { 2 }
+  expect calls_of("s{node}").last() is some(words)
+    and words[first..].map(word => some(word)) == ports
 }

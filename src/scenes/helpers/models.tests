@@ -87,7 +87,6 @@ fn fair_reasons(node: Node, clashed: Node, restarted: Set<Node>, members: [Membe
 // is counted in lines of the timeline, and an emptying in seconds.
 pub data SetupModel {
   members: List<Member>,
-  jobs: List<Node>,
   in_use: Set<Node> = Set(),
   ready: Set<Node> = Set(),
   launches: [Int; 4] = [1; 4],
@@ -105,7 +104,9 @@ pub fn SetupModel.follow(edit self, setup: [Event]) {
         @starts[node] = place
       }
       "ready" | "done" => {
-        expect @in_use.has(node) and @ready.add(node) and (event.kind == "done") == @jobs.has(node)
+        expect @in_use.has(node)
+          and @ready.add(node)
+          and (event.kind == "done") == @members[node].is_job
       }
       "port" => @clash(node, event.time.seconds())
       "will" => expect (@announcements.swap_remove(node) else []).has(event.text)
@@ -122,7 +123,7 @@ fn SetupModel.clash(edit self, clashed: Node, second: Int) {
     @launches[node] += 1
     @emptyings[node] = second
     if node == clashed { continue }
-    fate = if @jobs.has(node) { "will run again" } else { "will restart" }
+    fate = if @members[node].is_job { "will run again" } else { "will restart" }
     reasons = fair_reasons(node, clashed, reached, @members)
     @announcements[node] = reasons.map(reason => "{fate}, since {reason}")
   }
