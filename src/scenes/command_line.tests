@@ -1,8 +1,8 @@
 // What teststack does without starting anything.
-import server/scenarios { CommandResult, run_command, write_file }
+import server/scenarios { CommandResult, run_command }
 import /src/main { with_stack }
 import ./helpers/programs { started }
-import ./helpers/stacks { shop, with_shop }
+import ./helpers/stacks { change_stack, with_shop }
 
 with scenarios
 
@@ -36,7 +36,7 @@ test "a NUL in a variable, or an empty program name, is a mistake in the stack f
     (`["check"]`, `["", "up"]`, "line 8: tests.orders.run: must name a program"),
   )
   with_shop(() => {
-    write_file("stack.json", shop.replace(good, bad))
+    change_stack(good, bad)
     expect run_command("orders")
       == CommandResult { exit_code: 2, stderr: "teststack: stack.json: {message}\n" }
     expect started() == ""

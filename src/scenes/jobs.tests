@@ -3,7 +3,7 @@ import exec { Script }
 import server/scenarios { read_file, run_command, start_command, write_file }
 import ./helpers/programs { calls_of, complaining, ready_after, started, working_for }
 import ./helpers/reports { verdict }
-import ./helpers/stacks { migrated, with_migrated }
+import ./helpers/stacks { change_stack, with_migrated }
 
 with scenarios
 
@@ -66,7 +66,7 @@ test "a job has its timeout, or else a minute, from its own start" {
   (setting, limit) = each((`"timeout": "5s"`, 5s), (`"stop_timeout": "3s"`, 60s))
   is_late = each(false, true)
   with_migrated(() => {
-    write_file("stack.json", migrated.replace(`"stop_timeout": "3s"`, setting))
+    change_stack(`"stop_timeout": "3s"`, setting)
     Exec.register("migrate", working_for(limit + if is_late { 10ms } else { -10ms }))
     expect verdict(run_command("t"))
       == if is_late {
@@ -81,7 +81,7 @@ test "nothing starts once a job is out of time, and exiting with 0 doesn't make 
   // certs is out of time at 1.5s, when db is launched and migrate isn't. It exits at 3s.
   (stubborn, ending) = each(("certs", "stopped"), ("db", "exited with code 0"))
   with_migrated(() => {
-    write_file("stack.json", migrated.replace(`"certs": {`, `"certs": {"timeout": "1.5s", `))
+    change_stack(`"certs": {`, `"certs": {"timeout": "1.5s", `)
     Exec.register("certs", Script { ..working_for(3s), ignores_signals: stubborn == "certs" })
     Exec.register("db", Script { ..ready_after(1s), ignores_signals: stubborn == "db" })
     result = run_command("t")

@@ -1,7 +1,7 @@
 // Which logs a report gets.
 import exec { Script }
 import unix
-import server/scenarios { run_command, start_command, write_file }
+import server/scenarios { run_command, start_command }
 import /src/main { with_stack }
 import ./helpers/drawn {
   Member, Node, as_services, clashing_members, drawn_stack, node_named, register_launches,
@@ -9,7 +9,7 @@ import ./helpers/drawn {
 import ./helpers/models { leads_to }
 import ./helpers/programs { calls_of, chatty, complaining, ready_after, started, working_for }
 import ./helpers/reports { after_timeline, log_titles, logs_in, verdict }
-import ./helpers/stacks { shop, with_clashing, with_migrated, with_retries, with_shop }
+import ./helpers/stacks { change_stack, with_clashing, with_migrated, with_retries, with_shop }
 
 with scenarios
 
@@ -111,7 +111,7 @@ test "a failed try's logs are shown if a signal ends the run, and a stopped try'
   (time, titles) =
     each((1s, ""), (3s, "db during try 1"), (4.1s, "db during try 1"), (5s, "db during try 1"))
   with_shop(() => {
-    write_file("stack.json", shop.replace(`"1m"`, `"2s", "retries": 2`))
+    change_stack(`"1m"`, `"2s", "retries": 2`)
     Exec.register("db", chatty())
     for program in ["queue", "api"] { Exec.register(program, ready_after(0s)) }
     Exec.register_once("check", Script { ..working_for(4s), ignores_signals: true })

@@ -10,7 +10,7 @@ import ./helpers/drawn {
 import ./helpers/models { expect_rules_kept }
 import ./helpers/programs { calls_of, complaining, ready_after, working_for }
 import ./helpers/reports { timeline }
-import ./helpers/stacks { wired }
+import ./helpers/stacks { change_stack, wired }
 
 with scenarios
 
@@ -33,7 +33,8 @@ fn offer_ports(offers: [FewPorts], held: [Int], spare: Int) -> Int {
 test "a port goes to another run exactly once its own has ended, and no run waits for that" (
   happenings: [Happening; 6],
 ) {
-  with_stack(wired.replace(`"{{api.web}}"]`, `"{{db.sql}}"]`), () => {
+  with_stack(wired, () => {
+    change_stack(`"{{api.web}}"]`, `"{{db.sql}}"]`)
     Exec.register("db", ready_after(0s))
     Exec.register("check", Script { steps: [:sleep(1h)] })
     var runs = List<(scenarios.HostProcess, List<Int>)>()

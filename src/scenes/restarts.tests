@@ -13,8 +13,7 @@ import ./helpers/programs {
 }
 import ./helpers/reports { setup_events, times_of, verdict }
 import ./helpers/stacks {
-  clashing, expect_one_new_port, migrated, take_port_of_db, with_clash_at, with_clashing,
-  with_migrated,
+  change_stack, expect_one_new_port, take_port_of_db, with_clash_at, with_clashing, with_migrated,
 }
 
 with scenarios
@@ -33,7 +32,7 @@ test "a service restarts wherever it was given the old address or the folder" {
   )
   original = `"run": ["hooks", "{{db.sql.port}}", "{{hooks.dir}}"], "ready": [{"log": "up"}]`
   with_clashing(() => {
-    write_file("stack.json", clashing.replace(original, setting))
+    change_stack(original, setting)
     Exec.register("ping", Script {})
     Exec.register_once("db", complaining)
     expect run_command("t").exit_code == 0
@@ -44,7 +43,7 @@ test "a service restarts wherever it was given the old address or the folder" {
 test "a clash before the launch also restarts the holders of the folder, and empties it" {
   with_clashing(() => {
     relay = `["relay", "{{hooks.dir}}", "{{db.dir}}"]`
-    write_file("stack.json", clashing.replace(`["relay"], "needs": ["hooks"]`, relay))
+    change_stack(`["relay"], "needs": ["hooks"]`, relay)
     run = start_command("t")
     scenarios.wait(1s)
     leftover = calls_of("relay")[0][2] + "/state"
@@ -79,7 +78,7 @@ test "a clash restarts just the running services that it reaches, once each, and
 fn with_restart(checks: Str, scene: fn()) {
   with_clashing(() => {
     original = `{{hooks.dir}}"], "ready": [{"log": "up"}]`
-    write_file("stack.json", clashing.replace(original, `{{hooks.dir}}"], "ready": ` + checks))
+    change_stack(original, `{{hooks.dir}}"], "ready": ` + checks)
     Exec.register_once("db", complaining)
     scene()
   })
@@ -280,7 +279,7 @@ test "a running job that a clash reaches is stopped first, and however it ends, 
     (working_for(1s, code: 1), "3.000s  migrate  exited with code 1"),
   )
   with_clash_at(3s, () => {
-    write_file("stack.json", migrated.replace(`"migrate": {`, `"migrate": {"timeout": "2.5s", `))
+    change_stack(`"migrate": {`, `"migrate": {"timeout": "2.5s", `)
     Exec.register_once("migrate", script)
     result = run_command("t")
     expect result.exit_code == 0 and result.stdout.count("migrate  done") == 1
@@ -293,7 +292,7 @@ test "a job that ends while it waits for its turn to stop just runs again" {
   // migrate is stopped first, from 3s to 6s, and certs ends meanwhile.
   code = each(0, 1)
   with_clash_at(3s, () => {
-    write_file("stack.json", migrated.replace(`["certs", `, `["certs", "{{db.sql}}", `))
+    change_stack(`["certs", `, `["certs", "{{db.sql}}", `)
     Exec.register_once("migrate", Script { ..working_for(30s), ignores_signals: true })
     Exec.register_once("certs", working_for(4s, code))
     result = run_command("t")
@@ -304,7 +303,7 @@ test "a job that ends while it waits for its turn to stop just runs again" {
 
 test "a clash before a service's launch runs the job that filled its folder again" {
   with_migrated(() => {
-    write_file("stack.json", migrated.replace(`["certs", `, `["certs", "{{db.sql.port}}", `))
+    change_stack(`["certs", `, `["certs", "{{db.sql.port}}", `)
     run = start_command("t")
     scenarios.wait(500ms)
     stranger = take_port_given_to("certs")

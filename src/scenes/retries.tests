@@ -4,7 +4,7 @@ import unix
 import server/scenarios { read_file, run_command, start_command, write_file }
 import ./helpers/programs { calls_of, chatty, ready_after, started, working_for }
 import ./helpers/reports { log_titles, timeline, verdict }
-import ./helpers/stacks { migrated, shop, with_clash_at, with_migrated, with_retries, with_shop }
+import ./helpers/stacks { change_stack, with_clash_at, with_migrated, with_retries, with_shop }
 
 with scenarios
 
@@ -58,7 +58,7 @@ test "a death during a try or just after it fails the setup, even with a complai
   // The tries of 10s begin at 5s and 15.2s, and db is launched at 1s.
   (time, tries) = each((6s, 1), (15s, 1), (15.1s, 1), (16s, 2), (25.3s, 2))
   with_clash_at(time, () => {
-    write_file("stack.json", migrated.replace(`["check"]`, `["check"], "retries": 2`))
+    change_stack(`["check"]`, `["check"], "retries": 2`)
     Exec.register("certs", working_for(1s))
     Exec.register_once("check", working_for(10s, code: 1))
     expect verdict(run_command("t")) == "3 SETUP FAILED: db exited with code 1 during the test"
@@ -84,7 +84,7 @@ test "no try begins after a signal" {
 test "a try has the same settings as the one before, and finds the stack as that left it" {
   with_migrated(() => {
     settings = `["check", "{{db.dir}}"], "env": {"DB": "{{db.sql}}"}, "retries": 1`
-    write_file("stack.json", migrated.replace(`["check"]`, settings))
+    change_stack(`["check"]`, settings)
     Exec.register_once("check", working_for(10s, code: 1))
     run = start_command("t")
     scenarios.wait(6s)
@@ -183,7 +183,7 @@ test "any run of tries goes as the model says, whenever a service dies" (
   (tries, failures, last_line) = model_of_tries(attempts, retries, death)
   with_shop(() => {
     settings = `"3s", "settle_time": "1s", "retries": ` + "{retries}"
-    write_file("stack.json", shop.replace(`"1m"`, settings))
+    change_stack(`"1m"`, settings)
     Exec.register("db", chatty(seconds: 30))
     Exec.register("queue", Script { steps: [:stdout("up\n"), :sleep(death)], code: 1 })
     Exec.register("api", ready_after(0s))

@@ -1,12 +1,12 @@
 // A run from its start to its outcome, and what a service's death does to that.
 import exec { Script }
-import server/scenarios { CommandResult, read_file, run_command, start_command, write_file }
+import server/scenarios { CommandResult, read_file, run_command, start_command }
 import /src/main { with_stack }
 import ./helpers/drawn { Member, Node, as_services, drawn_stack, register_launches, valid_members }
 import ./helpers/models { expect_rules_kept, leads_to }
 import ./helpers/programs { ready_after, started }
 import ./helpers/reports { verdict }
-import ./helpers/stacks { shop, wired, with_shop }
+import ./helpers/stacks { change_stack, wired, with_shop }
 
 with scenarios
 
@@ -96,7 +96,7 @@ test "a death during the test is a setup failure, whatever the test says" {
 test "a service that's slow to die is caught by a longer settle_time" {
   with_shop(() => {
     Exec.register("queue", Script { steps: [:stdout("up\n"), :sleep(14s)], code: 1 })
-    write_file("stack.json", shop.replace(`"timeout": "1m"`, `"settle_time": "2s"`))
+    change_stack(`"timeout": "1m"`, `"settle_time": "2s"`)
     expect verdict(run_command("orders"))
       == "3 SETUP FAILED: queue exited with code 1 during the test"
   })

@@ -1,13 +1,20 @@
 // The stacks that scenes on several subjects use.
 import exec { Script }
 import net
-import server/scenarios { write_file }
+import server/scenarios { read_file, write_file }
 import /src/main { with_stack }
 import ./programs { calls_of, complaining, ready_after, take_port_given_to, working_for }
 
 with scenarios
 
-pub const shop = `
+// Replaces a part of the scene's stack file, which has to be there exactly once.
+pub fn change_stack(part: Str, replacement: Str) {
+  source = read_file("stack.json") else panic("every scene has a stack file")
+  expect source.count(part) == 1
+  write_file("stack.json", source.replace(part, replacement))
+}
+
+const shop = `
   {
     "services": {
       "api": {"run": ["api"], "needs": ["db", "queue"], "ready": [{"log": "up"}]},
@@ -83,7 +90,7 @@ pub fn expect_one_new_port() {
 }
 
 // create fills db's folder, and nothing needs certs, whose folder api is given.
-pub const migrated = `
+const migrated = `
   {
     "jobs": {
       "create": {"run": ["create", "{{db.dir}}"]},
@@ -136,7 +143,7 @@ pub fn with_clash_at(time: Duration, scene: fn()) {
 // The first try begins at 3s, and each has a minute.
 pub fn with_retries(retries: Int, scene: fn()) {
   with_shop(() => {
-    write_file("stack.json", shop.replace(`"1m"`, `"1m", "retries": ` + "{retries}"))
+    change_stack(`"1m"`, `"1m", "retries": ` + "{retries}")
     scene()
   })
 }
@@ -151,7 +158,8 @@ pub fn with_log_check(text: Str, steps: List<exec.ScriptStep>, scene: fn()) {
       "tests": {"t": {"run": ["check"], "needs": ["db"]}}
     }
     `
-  with_stack(source.replace("TEXT", text), () => {
+  with_stack(source, () => {
+    change_stack("TEXT", text)
     Exec.register("db", Script { steps: steps + [:sleep(24h)] })
     Exec.register("check", Script {})
     scene()
