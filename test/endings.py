@@ -1,16 +1,11 @@
 #!/usr/bin/env python3
-"""Runs the built program, $PROGRAM, on each way that SIGKILL can end a command that's being stopped.
-
-The timeline has to say "had to be killed" exactly if the command was still there to be killed.
-"""
-import itertools
-import json
-import os
+"""Runs the built program, $PROGRAM, to see what its report says of how commands ended."""
 import signal
-import subprocess
-import tempfile
 import time
-from concurrent.futures import ThreadPoolExecutor
+
+from harness import (
+    STAY, Run, check_each, events, hold_output_of, main, service, shell, timeline, until_written,
+)
 
 # What the command does on SIGTERM, and what the timeline should say of it.
 REACTIONS = [
@@ -23,47 +18,53 @@ REACTIONS = [
 COMPANY = ["alone", "child", "outsider"]
 
 
-def read_pid(path):
-    deadline = time.monotonic() + 60
-    while not (os.path.exists(path) and os.path.getsize(path)):
-        assert time.monotonic() < deadline, f"{path} wasn't written"
-        time.sleep(0.01)
-    return int(open(path).read())
-
-
-def check(subject, reaction, company, is_hurried):
+def check_sigkill(subject, reaction, company, is_hurried):
     trap, expected = reaction
     child = "trap '' TERM; sleep 60 & " if company == "child" else ""
     script = f"{child}trap '{trap}' TERM; echo up; echo $$ > pid; sleep 60 & wait"
-    command = {"run": ["sh", "-c", script], "stop_timeout": "5s"}
-    stack = {"services": {}, "tests": {"t": command}}
     if subject == "db":
-        stack = {
-            "services": {"db": {**command, "ready": [{"log": "up"}]}},
-            "tests": {"t": {"run": ["sleep", "60"], "needs": ["db"]}},
-        }
+        run = Run({"run": ["sleep", "60"]}, {"db": service(script, stop_timeout="5s")})
+    else:
+        run = Run(shell(script, stop_timeout="5s"))
 
-    folder = tempfile.mkdtemp(dir=".")
-    with open(f"{folder}/stack.json", "w") as file:
-        json.dump(stack, file)
-    program = subprocess.Popen(
-        [os.environ["PROGRAM"], "t"], cwd=folder, stdout=subprocess.PIPE, text=True
-    )
-    pid = read_pid(f"{folder}/pid")
-    with open(f"/proc/{pid}/fd/1" if company == "outsider" else os.devnull, "w"):
-        program.send_signal(signal.SIGINT)
+    with hold_output_of(run.wait_for("pid"), is_held=company == "outsider"):
+        run.signal(signal.SIGINT)
         if is_hurried:
             time.sleep(3)
-            program.send_signal(signal.SIGINT)
-        code = program.wait(timeout=60)
+            run.signal(signal.SIGINT)
+        run.program.wait(timeout=60)
 
-    report = program.stdout.read()
-    timeline = report.split("Timeline\n")[1].split("\n\n")[0]
-    rows = [line.split(maxsplit=2) for line in timeline.splitlines()]
-    ending = [event for _, name, event in rows if name == subject][-1]
-    assert (code, ending) == (-signal.SIGINT, expected), (subject, trap, company, is_hurried, report)
+    report = run.finish(-signal.SIGINT, kills_leftovers=True)
+    ending = [event.text for event in timeline(report) if event.subject == subject][-1]
+    assert ending == expected, (subject, trap, company, is_hurried, report)
 
 
-cases = list(itertools.product(["db", "(test)"], REACTIONS, COMPANY, [False, True]))
-with ThreadPoolExecutor(18) as pool:
-    list(pool.map(lambda case: check(*case), cases))
+def test_each_way_that_sigkill_ends_a_stop():
+    """The timeline says "had to be killed" exactly if the command was still there to be killed."""
+    check_each(check_sigkill, ["db", "(test)"], REACTIONS, COMPANY, [False, True])
+
+
+def test_only_what_outstays_its_stop_timeout_had_to_be_killed():
+    services = {
+        "a": service("trap 'kill -9 $$' TERM; echo up; sleep 30 & wait"),
+        "b": service("trap '' TERM; " + STAY, stop_timeout="200ms"),
+    }
+    report = Run(shell("true"), services).finish()
+    assert events(report)[-2:] == ["b had to be killed", "a stopped, by SIGKILL"], report
+
+
+def test_a_crash_that_takes_another_service_down():
+    """db is still exiting when api has died of the crash."""
+    crash = "echo fatal: the index is corrupt; echo > closed; sleep 20; exit 1"
+    loss = "echo lost the database; exit 1"
+    services = {
+        "db": service(f"echo up; {until_written('go')}; {crash}"),
+        "api": service(f"echo up; {until_written('closed')}; {loss}", needs=["db"]),
+    }
+    _, api, db, last = Run(shell("echo > go; sleep 30"), services).finish(3).split("\n\n")
+    assert api.startswith("Log of api\n") and api.endswith("lost the database"), api
+    assert db.startswith("Log of db\n") and db.endswith("fatal: the index is corrupt"), db
+    assert last == "SETUP FAILED: api exited with code 1 during the test\n", last
+
+
+main()

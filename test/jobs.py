@@ -1,60 +1,22 @@
 #!/usr/bin/env python3
 """Runs the built program, $PROGRAM, on small stacks whose jobs are shell scripts."""
-import json
-import os
 import signal
-import subprocess
-import tempfile
-import time
 
-STAY = "echo up; exec sleep 30"
-CLASH = "echo address already in use; exit 1"
-
-
-def job(script, **settings):
-    return {"run": ["sh", "-c", script], **settings}
-
-
-def service(script=STAY, **settings):
-    return job(script, ready=[{"log": "up"}], **settings)
-
-
-def wait_for(file):
-    return f"until test -e {file}; do sleep 0.02; done"
-
-
-def start(services, jobs, test, *options):
-    os.chdir(tempfile.mkdtemp(dir=TOP))
-    with open("stack.json", "w") as file:
-        json.dump({"services": services, "jobs": jobs, "tests": {"t": test}}, file)
-    command = [os.environ["PROGRAM"], "t", *options]
-    return subprocess.Popen(command, stdout=subprocess.PIPE, stderr=subprocess.STDOUT, text=True)
-
-
-def finish(program, code=0):
-    output, _ = program.communicate(timeout=120)
-    assert program.returncode == code, output
-    return output
-
-
-def read_when_written(path):
-    deadline = time.monotonic() + 60
-    while not (os.path.exists(path) and os.path.getsize(path)):
-        assert time.monotonic() < deadline, f"{path} wasn't written"
-        time.sleep(0.01)
-    return open(path).read().strip()
+from harness import (
+    STAY, Run, clash_once, events, hold_output_of, main, service, shell, until_written,
+)
 
 
 def test_create_and_migrate():
     jobs = {
-        "create": job("sleep 0.2; touch {{db.dir}}/data; echo create >> order"),
-        "migrate": job(
+        "create": shell("sleep 0.2; touch {{db.dir}}/data; echo create >> order"),
+        "migrate": shell(
             "sleep 0.2; cp {{migrate.dir}}/schema {{db.dir}}/schema && echo $STEP >> order",
             needs=["db"],
             env={"STEP": "migrate"},
             files={"schema": "orders at {{db.sql}}"},
         ),
-        "unused": job("echo unused >> order"),
+        "unused": shell("echo unused >> order"),
     }
     services = {
         "db": service(
@@ -64,10 +26,11 @@ def test_create_and_migrate():
         ),
         "api": service("echo api >> order; " + STAY, needs=["migrate"]),
     }
-    test = job("test \"$(cat {{db.dir}}/schema)\" = 'orders at {{db.sql}}'", needs=["api"])
-    finish(start(services, jobs, test))
-    assert open("order").read().split() == ["create", "db", "migrate", "api"]
-    assert finish(start(services, jobs, test, "--plan")).splitlines() == [
+    test = shell("test \"$(cat {{db.dir}}/schema)\" = 'orders at {{db.sql}}'", needs=["api"])
+    run = Run(test, services, jobs)
+    run.finish()
+    assert run.read("order").split() == ["create", "db", "migrate", "api"]
+    assert Run(test, services, jobs, ["--plan"]).finish().splitlines() == [
         "run the job create",
         "start db after create",
         "run the job migrate after db",
@@ -81,107 +44,100 @@ def test_side_by_side_and_nothing_left_running():
     strays = "sleep 30 & echo $! > {{b.dir}}/pid; trap '' TERM; setsid sleep 30 & echo $! > pid"
     is_gone = "test -s {0} && ! kill -0 $(cat {0})".format
     jobs = {
-        "a": job(f"touch a; {wait_for('b')}; " + "echo key > {{a.dir}}/key"),
-        "b": job(f"touch b; {wait_for('a')}; {strays}", timeout="20s"),
-        "c": job(is_gone("{{b.dir}}/pid") + " && " + is_gone("pid"), needs=["a", "b"]),
+        "a": shell(f"echo > a; {until_written('b')}; " + "echo key > {{a.dir}}/key"),
+        "b": shell(f"echo > b; {until_written('a')}; {strays}", timeout="20s"),
+        "c": shell(is_gone("{{b.dir}}/pid") + " && " + is_gone("pid"), needs=["a", "b"]),
     }
-    finish(start({}, jobs, job("test -s {{a.dir}}/key && test -d {{c.dir}}")))
+    test = shell("test -s {{a.dir}}/key && test -d {{c.dir}}", needs=[])
+    Run(test, jobs=jobs).finish(kills_leftovers=True)
 
 
 def test_failures():
     """A job's complaint about a port is no clash, so it gets no second try."""
     cases = [
-        (job(f"if mkdir first; then {CLASH}; fi"), "exited with code 1"),
-        (job("kill -9 $$"), "was killed by SIGKILL"),
+        (shell(clash_once()), "exited with code 1"),
+        (shell("kill -9 $$"), "was killed by SIGKILL"),
         ({"run": ["./missing"]}, "couldn't be started (no such file or folder)"),
-        (job("trap 'exit 0' TERM; sleep 30 & wait", timeout="500ms"), "ran out of time"),
+        (shell("trap 'exit 0' TERM; sleep 30 & wait", timeout="500ms"), "ran out of time"),
     ]
     for migrate, problem in cases:
         jobs = {"migrate": {**migrate, "needs": ["db"]}}
-        test = job("touch tested", needs=["migrate"])
-        report = finish(start({"db": service(ports=["sql"])}, jobs, test), 3)
+        test = shell("touch tested", needs=["migrate"])
+        run = Run(test, {"db": service(ports=["sql"])}, jobs)
+        report = run.finish(3)
         assert report.endswith(f"SETUP FAILED: migrate {problem}\n"), report
-        assert "Log of migrate\n" in report and not os.path.exists("tested"), report
+        assert "Log of migrate\n" in report and not run.has("tested"), report
 
 
 def test_what_db_printed_just_before_the_job_failed():
-    db = service(f"echo up; {wait_for('query')}; echo no such table; touch answer; exec sleep 30")
-    migrate = job(f"touch query; {wait_for('answer')}; exit 1", needs=["db"])
-    report = finish(start({"db": db}, {"migrate": migrate}, job("true", needs=["migrate"])), 3)
+    answer = "echo no such table; echo > answer"
+    db = service(f"echo up; {until_written('query')}; {answer}; exec sleep 30")
+    migrate = shell(f"echo > query; {until_written('answer')}; exit 1", needs=["db"])
+    report = Run(shell("true", needs=["migrate"]), {"db": db}, {"migrate": migrate}).finish(3)
     [line] = report.split("Log of db during migrate\n")[1].split("\n\n")[0].splitlines()
     assert line.endswith("s  no such table"), report
 
 
 def test_a_clash_runs_done_jobs_again():
     jobs = {
-        "create": job("echo >> creates; mkdir {{db.dir}}/data"),
-        "migrate": job("echo >> migrates; mkdir {{db.dir}}/data/schema", needs=["db"]),
-        "certs": job("echo >> certs; echo key > {{certs.dir}}/key"),
+        "create": shell("echo >> creates; mkdir {{db.dir}}/data"),
+        "migrate": shell("echo >> migrates; mkdir {{db.dir}}/data/schema", needs=["db"]),
+        "certs": shell("echo >> certs; echo key > {{certs.dir}}/key"),
     }
     services = {
         "db": service(
             "test -d {{db.dir}}/data || exit 1; echo up; "
-            f"if mkdir first; then {wait_for('apis')}; {CLASH}; fi; touch moved; exec sleep 30",
+            f"{clash_once('apis')}; echo > moved; exec sleep 30",
             needs=["create"],
             ports=["sql"],
         ),
         "api": service(
             "test -s {{certs.dir}}/key || exit 1; echo >> apis; " + STAY, needs=["migrate", "certs"]
         ),
-        "slow": service(f"{wait_for('moved')}; {STAY}"),
+        "slow": service(f"{until_written('moved')}; {STAY}"),
     }
-    finish(start(services, jobs, job("test -d {{db.dir}}/data/schema", needs=["api", "slow"])))
-    runs = [len(open(name).readlines()) for name in ["creates", "migrates", "apis", "certs"]]
+    run = Run(shell("test -d {{db.dir}}/data/schema", needs=["api", "slow"]), services, jobs)
+    run.finish()
+    runs = [run.count_lines(name) for name in ["creates", "migrates", "apis", "certs"]]
     assert runs == [2, 2, 2, 1], runs
 
 
 def test_a_clash_stops_a_running_job():
     """The first run exits with 0 when it's told to stop, and that doesn't make it done."""
-    render = job(
+    render = shell(
         "mkdir {{render.dir}}/out || exit 1; "
-        "if mkdir first; then trap 'exit 0' TERM; sleep 30 & touch running; wait; exit 1; fi; "
+        "if mkdir first; then trap 'exit 0' TERM; sleep 30 & echo > running; wait; exit 1; fi; "
         "cp {{render.dir}}/in {{render.dir}}/out/address",
         files={"in": "{{db.sql}}"},
     )
-    db = service(f"{wait_for('running')}; if mkdir clashed; then {CLASH}; fi; {STAY}", ports=["sql"])
-    test = job('test "$(cat {{render.dir}}/out/address)" = {{db.sql}}', needs=["render"])
-    finish(start({"db": db}, {"render": render}, test))
+    db = service(f"{clash_once('running')}; {STAY}", ports=["sql"])
+    test = shell('test "$(cat {{render.dir}}/out/address)" = {{db.sql}}', needs=["render"])
+    Run(test, {"db": db}, {"render": render}).finish()
 
 
 def test_a_job_with_a_services_name():
-    output = finish(start({"ledger": service()}, {"ledger": job("true")}, job("true")), 2)
+    output = Run(shell("true"), {"ledger": service()}, {"ledger": shell("true")}).refusal()
     assert output == "teststack: stack.json: ledger is both a service and a job\n", output
 
 
 def test_ctrl_c():
-    seed = job("trap 'echo rolled back; exit' TERM; sleep 30 & echo $$ > pid; wait", needs=["db"])
-    program = start({"db": service()}, {"seed": seed}, job("true", needs=["seed"]))
-    read_when_written("pid")
-    program.send_signal(signal.SIGINT)
-    timeline, log, _ = finish(program, -signal.SIGINT).split("\n\n")
-    assert [line.split()[1:] for line in timeline.splitlines()[-2:]] == [
-        ["seed", "stopped"],
-        ["db", "stopped"],
-    ], timeline
+    script = "trap 'echo rolled back; exit' TERM; sleep 30 & echo $$ > pid; wait"
+    seed = shell(script, needs=["db"])
+    run = Run(shell("true", needs=["seed"]), {"db": service()}, {"seed": seed})
+    run.wait_for("pid")
+    run.signal(signal.SIGINT)
+    report = run.finish(-signal.SIGINT)
+    assert events(report)[-2:] == ["seed stopped", "db stopped"], report
+    _, log, _ = report.split("\n\n")
     assert log.startswith("Log of seed\n") and log.endswith("rolled back"), log
 
 
 def test_output_held_by_an_outsider():
-    """Nothing will make this process let go of the job's output, and the job is still done."""
-    seed = job(f"echo $$ > pid; {wait_for('held')}")
-    program = start({}, {"seed": seed}, job("true", needs=["seed"]))
-    with open(f"/proc/{read_when_written('pid')}/fd/1", "w"):
-        open("held", "w").close()
-        finish(program)
+    """The job is still done."""
+    run = Run(shell("true"), jobs={"seed": shell(f"echo $$ > pid; {until_written('held')}")})
+    with hold_output_of(run.wait_for("pid")):
+        run.write("held")
+        run.finish()
 
 
-TOP = os.getcwd()
-test_create_and_migrate()
-test_side_by_side_and_nothing_left_running()
-test_failures()
-test_what_db_printed_just_before_the_job_failed()
-test_a_clash_runs_done_jobs_again()
-test_a_clash_stops_a_running_job()
-test_a_job_with_a_services_name()
-test_ctrl_c()
-test_output_held_by_an_outsider()
+main()
