@@ -1,10 +1,8 @@
 #!/usr/bin/env python3
 """Runs several copies of the built program, $PROGRAM, at once."""
-import json
-import os
-import subprocess
 import sys
-import tempfile
+
+from harness import Run, main
 
 RUNS = 8
 
@@ -37,32 +35,23 @@ assert answers == set(sys.argv[1:2]), answers
 """
 
 
-def start(folder, count):
+def start(count):
     """Each run has a TMPDIR of its own, so they share no files."""
     names = [f"p{n}" for n in range(count)]
     given = ["{{db.dir}}"] + ["{{db.%s.port}}" % name for name in names]
     db = {"run": [sys.executable, "-c", SERVER, *given], "ports": names, "ready": [{"log": "up"}]}
     test = {"run": [sys.executable, "-c", CLIENT, *given], "timeout": "2m"}
-    with open(f"{folder}/stack.json", "w") as file:
-        json.dump({"services": {"db": {**db, "port_retries": 20}}, "tests": {"t": test}}, file)
-    return subprocess.Popen(
-        [os.environ["PROGRAM"], "t"],
-        cwd=folder,
-        env={**os.environ, "TMPDIR": folder},
-        stdout=subprocess.PIPE,
-        stderr=subprocess.STDOUT,
-        text=True,
-    )
+    return Run(test, {"db": {**db, "port_retries": 20}}, piped=False)
 
 
 def test_each_test_reaches_only_its_own_services():
-    folders = [os.path.abspath(tempfile.mkdtemp(dir=".")) for _ in range(RUNS)]
-    programs = [start(folder, 50) for folder in folders]
-    reports = [program.communicate(timeout=200)[0] for program in programs]
-    ports = [port for folder in folders for port in open(f"{folder}/ports").read().split()]
+    runs = [start(50) for _ in range(RUNS)]
+    for run in runs:
+        run.program.wait(timeout=200)
+    ports = [port for run in runs for port in run.read("ports").split()]
     assert len(set(ports)) == RUNS * 50, f"{len(ports) - len(set(ports))} ports went out twice"
-    for program, report in zip(programs, reports):
-        assert program.returncode == 0, report
+    for run in runs:
+        run.finish()
 
 
-test_each_test_reaches_only_its_own_services()
+main()

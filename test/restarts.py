@@ -1,11 +1,9 @@
 #!/usr/bin/env python3
 """Runs the built program, $PROGRAM, on servers whose connections linger after a restart."""
-import json
-import os
 import socket
-import subprocess
 import sys
-import tempfile
+
+from harness import STAY, Run, clash_once, main, service, shell
 
 # This server doesn't set SO_REUSEADDR.
 STUB = """
@@ -20,31 +18,22 @@ def stub(name, **settings):
     return {"run": run, "ports": ["p"], "ready": [{"http": {"port": "p"}}], **settings}
 
 
-def clashing_once(needs):
-    complain = "echo Address already in use; exit 1"
-    script = f"if mkdir once 2>/dev/null; then {complain}; fi; echo up; exec sleep 30"
-    return {"run": ["sh", "-c", script], "ports": ["p"], "needs": needs, "ready": [{"log": "up"}]}
+def clashing_after(*needs):
+    return service(f"{clash_once()}; {STAY}", ports=["p"], needs=needs)
 
 
-def run(services, test, code=0):
-    """Returns the report, and the names of the servers that were launched, sorted."""
-    folder = tempfile.mkdtemp(dir=".")
-    with open(f"{folder}/stack.json", "w") as file:
-        json.dump({"services": services, "tests": {"t": {"run": test, "needs": [*services]}}}, file)
-    result = subprocess.run(
-        [os.environ["PROGRAM"], "t"], cwd=folder, capture_output=True, text=True, timeout=120
-    )
-    assert (result.returncode, result.stderr) == (code, ""), result.stdout + result.stderr
-    return result.stdout, " ".join(sorted(open(f"{folder}/launches").read().split()))
+def launches_in(run):
+    """The names of the servers that were launched, sorted."""
+    return " ".join(sorted(run.read("launches").split()))
 
 
 def test_a_server_without_retries():
     services = {
         "web": stub("web", env={"DB": "{{db.p}}"}, port_retries=0),
-        "db": clashing_once(["web"]),
+        "db": clashing_after("web"),
     }
     connect = "import socket; socket.create_connection(('127.0.0.1', {{web.p.port}}))"
-    report, _ = run(services, [sys.executable, "-c", connect])
+    report = Run({"run": [sys.executable, "-c", connect]}, services).finish()
     assert "since its earlier launch left it unusable" in report, report
 
 
@@ -53,10 +42,11 @@ def test_four_servers_restart_once_each():
     services = {
         "gate": stub("gate", files={"peers": peers}),
         **{name: stub(name, needs=["gate"]) for name in "abc"},
-        "last": clashing_once(["a", "b", "c"]),
+        "last": clashing_after("a", "b", "c"),
     }
-    report, launches = run(services, ["grep", "-qxF", peers, "{{gate.dir}}/peers"])
-    assert launches == "a a b b c c gate gate" and report.count("port clash:") == 1, report
+    run = Run({"run": ["grep", "-qxF", peers, "{{gate.dir}}/peers"]}, services)
+    report = run.finish()
+    assert launches_in(run) == "a a b b c c gate gate" and report.count("port clash:") == 1, report
 
 
 # Its arguments are its name, its port, its host, the option that it sets and its manner. A `wary`
@@ -107,14 +97,15 @@ def check_pair(kind, moves, is_seen_in_time):
     services = {
         "a": server("a", kind, "{{b.p.port}}", env={"DB": "{{db.p}}"}, **limit),
         "b": server("b", kind, "{{a.p.port}}", **limit),
-        "db": clashing_once(["a", "b"]),
+        "db": clashing_after("a", "b"),
     }
     are_current = "grep -qx '{{a.p.port}} {{b.p.port}}' a.had"
     are_current += " && grep -qx '{{b.p.port}} {{a.p.port}}' b.had"
-    report, launches = run(services, ["sh", "-c", are_current])
+    run = Run(shell(are_current), services)
+    report = run.finish()
     assert report.count("port clash:") == 1 and ("unusable" in report) == moves, (kind, report)
     if is_seen_in_time:
-        assert launches == ("a a b b" if moves else "a a b"), (kind, report)
+        assert launches_in(run) == ("a a b b" if moves else "a a b"), (kind, report)
 
 
 def test_each_way_to_bind():
@@ -140,13 +131,10 @@ def test_a_stranger_on_the_old_port_is_a_clash():
             "ready": [{"log": "up"}],
         },
         "web": server("web", ["127.0.0.1", "SO_REUSEADDR", "plain"], needs=["gate"]),
-        "db": clashing_once(["web"]),
+        "db": clashing_after("web"),
     }
-    report, _ = run(services, ["true"], code=3)
+    report = Run(shell("true"), services).finish(3)
     assert report.endswith("SETUP FAILED: web gave up after 1 port clash\n"), report
 
 
-test_a_server_without_retries()
-test_four_servers_restart_once_each()
-test_each_way_to_bind()
-test_a_stranger_on_the_old_port_is_a_clash()
+main()

@@ -5,28 +5,14 @@ This file also plays those commands. One that leaves strays shares a lock with t
 for as long as any of them lives.
 """
 import fcntl
-import json
 import os
 import signal
-import subprocess
 import sys
-import tempfile
 import time
 
-
-def wait_until(condition, what):
-    deadline = time.monotonic() + 30
-    while not condition():
-        assert time.monotonic() < deadline, f"still not true: {what}"
-        time.sleep(0.01)
-
-
-def wait_for(path):
-    wait_until(lambda: os.path.exists(path), f"{path} exists")
-
-
-def touch(path):
-    open(path, "w").close()
+from harness import (
+    Run, has_exited, has_gone, hold_output_of, main, read, role, wait_for, wait_until, write,
+)
 
 
 def is_gone(name):
@@ -52,7 +38,7 @@ def leave_strays(name, chatter=b""):
                     time.sleep(0.05)
             os._exit(0)
         os.wait()
-    touch(f"{name}.started")
+    write(f"{name}.started")
 
 
 def stay(name):
@@ -73,41 +59,32 @@ def crash_in_test(name):
     sys.exit(1)
 
 
-def clash_once():
+def clash_and_leave_strays():
     """The first launch leaves strays that keep printing the text. The second takes its time."""
     if not os.path.exists("first.started"):
         print("address already in use", flush=True)
         leave_strays("first", chatter=b"up\n")
         sys.exit(1)
     assert is_gone("first")
-    touch("second.started")
+    write("second.started")
     time.sleep(0.5)
-    touch("second.ready")
+    write("second.ready")
     print("up", flush=True)
     time.sleep(60)
 
 
 def tell_pids():
-    with open("pids", "w") as file:
-        file.write(f"{os.getpid()} {os.getppid()}")
+    write("pids", f"{os.getpid()} {os.getppid()}")
     print("up", flush=True)
     time.sleep(60)
-
-
-def has_ended(pid):
-    try:
-        with open(f"/proc/{pid}/stat") as file:
-            return file.read().rpartition(")")[2].split()[0] == "Z"
-    except (FileNotFoundError, ProcessLookupError):
-        return True
 
 
 def kill_db():
     """Passes once db has ended, along with its parent, which watches its tree for the program."""
     wait_for("held")
-    pids = open("pids").read().split()
+    pids = read("pids").split()
     os.kill(int(pids[0]), signal.SIGKILL)
-    wait_until(lambda: all(has_ended(pid) for pid in pids), "db has ended")
+    wait_until(lambda: all(has_exited(pid) for pid in pids), "db has ended")
 
 
 def fail_twice(how):
@@ -138,7 +115,7 @@ def escape():
 
 
 def break_out():
-    """Leaves strays, and a chain of processes that each wait for the next. Then kills its watcher."""
+    """Leaves strays, and a chain of processes each waiting for the next. Then kills its watcher."""
     if os.path.exists("escaped.started"):
         return
     leave_strays("escaped")
@@ -147,7 +124,7 @@ def break_out():
         for _ in range(20):
             if os.fork() != 0:
                 os._exit(os.wait()[1] != 0)
-        touch("chained")
+        write("chained")
         time.sleep(60)
         os._exit(0)
     wait_for("chained")
@@ -155,177 +132,146 @@ def break_out():
     time.sleep(60)
 
 
-def role(*words):
-    return [sys.executable, os.path.abspath(__file__), *words]
-
-
-def start(db, test, ready=({"log": "up"},), stop_timeout="300ms", job=None, shell=(), **settings):
-    os.chdir(tempfile.mkdtemp(dir=TOP))
+def start(db, test, ready=({"log": "up"},), stop_timeout="300ms", job=None, wrapper=(), **settings):
     limit = {"stop_timeout": stop_timeout}
-    stack = {
-        "services": {"db": {"run": db, "ports": ["p"], "ready": ready, **limit}},
-        "tests": {"t": {"run": test, "needs": ["db"], **settings, **limit}},
-    }
-    if job:
-        stack["jobs"] = {"seed": {"run": job}}
-        stack["tests"]["t"]["needs"].append("seed")
-    with open("stack.json", "w") as file:
-        json.dump(stack, file)
+    services = {"db": {"run": db, "ports": ["p"], "ready": ready, **limit}}
+    jobs = {"seed": {"run": job}} if job else {}
 
     # Reading from a pipe would wait for any stray that holds it, and so hide that stray.
-    with open("report", "w") as report:
-        return subprocess.Popen(
-            [*shell, os.environ["PROGRAM"], "t"],
-            stdout=report,
-            stderr=report,
-            env={**os.environ, "TMPDIR": os.getcwd()},
-        )
+    return Run({"run": test, **settings, **limit}, services, jobs, wrapper=wrapper, piped=False)
 
 
-def finish(program, code, names):
+def finish(run, code, names):
     """Nothing that these commands started outlives the program."""
-    assert program.wait(timeout=30) == code, open("report").read()
+    report = run.finish(code, seconds=30, kills_leftovers=True)
     for name in names:
-        assert is_gone(name), f"{name} left a process behind:\n" + open("report").read()
-    return open("report").read()
+        assert is_gone(run.path(name)), f"{name} left a process behind:\n{report}"
+    return report
 
 
 def test_passing_run():
     """The strays are a service's, a probe's and the test's."""
-    ready = [{"log": "up"}, {"command": {"run": role("quit_with", "probe", "0"), "times": 1}}]
-    program = start(role("stay", "db"), role("quit_with", "test", "0"), ready)
-    finish(program, 0, ["db", "probe", "test"])
+    ready = [{"log": "up"}, {"command": {"run": role(quit_with, "probe", "0"), "times": 1}}]
+    run = start(role(stay, "db"), role(quit_with, "test", "0"), ready)
+    finish(run, 0, ["db", "probe", "test"])
 
 
 def test_death_during_the_test():
     """The strays still hold the service's output open, which mustn't hide its death."""
-    report = finish(start(role("crash_in_test", "db"), role("stay", "test")), 3, ["db", "test"])
+    report = finish(start(role(crash_in_test, "db"), role(stay, "test")), 3, ["db", "test"])
     assert "SETUP FAILED: db exited with code 1 during the test" in report, report
 
 
-def finish_while_holding_output(program, code):
-    """This process isn't one of the service's, so nothing will make it let go."""
-    wait_until(lambda: os.path.exists("pids") and os.path.getsize("pids"), "db has started")
-    with open(f"/proc/{open('pids').read().split()[0]}/fd/1", "w"):
-        touch("held")
-        return finish(program, code, [])
+def finish_while_holding_output(run, code):
+    with hold_output_of(run.wait_for("pids").split()[0]):
+        run.write("held")
+        return finish(run, code, [])
 
 
 def test_death_reported_late():
     """An outsider holds the service's output open, so its exit is reported after the test's."""
-    program = start(role("tell_pids"), role("kill_db"), settle_time="1ms")
-    report = finish_while_holding_output(program, 3)
+    run = start(role(tell_pids), role(kill_db), settle_time="1ms")
+    report = finish_while_holding_output(run, 3)
     assert "SETUP FAILED: db was killed by SIGKILL during the test" in report, report
 
 
 def test_takedown_with_output_held():
     """The service's stop takes its whole stop_timeout, but it does end."""
-    finish_while_holding_output(start(role("tell_pids"), role("wait_for", "held")), 0)
+    finish_while_holding_output(start(role(tell_pids), role(wait_for, "held")), 0)
 
 
 def test_signal_during_a_probe():
-    program = start(role("stay", "db"), ["true"], [{"command": {"run": role("stay", "probe")}}])
-    wait_for("db.started")
-    wait_for("probe.started")
-    program.terminate()
-    finish(program, -signal.SIGTERM, ["db", "probe"])
+    run = start(role(stay, "db"), ["true"], [{"command": {"run": role(stay, "probe")}}])
+    run.wait_for("db.started")
+    run.wait_for("probe.started")
+    run.signal(signal.SIGTERM)
+    finish(run, -signal.SIGTERM, ["db", "probe"])
 
 
 def test_second_ctrl_c():
     """Without the second, the strays would be given 50 seconds to exit."""
-    program = start(role("stay", "db"), role("stay", "test"), stop_timeout="50s")
-    wait_for("test.started")
+    run = start(role(stay, "db"), role(stay, "test"), stop_timeout="50s")
+    run.wait_for("test.started")
     for _ in range(2):
-        program.send_signal(signal.SIGINT)
+        run.signal(signal.SIGINT)
         time.sleep(1)
-    finish(program, -signal.SIGINT, ["db", "test"])
+    finish(run, -signal.SIGINT, ["db", "test"])
 
 
 def test_program_is_killed():
-    program = start(role("stay", "db"), role("stay", "test"))
-    wait_for("test.started")
-    assert not is_gone("db") and not is_gone("test")
-    program.kill()
-    program.wait()
-    wait_until(lambda: is_gone("db") and is_gone("test"), "the strays are gone")
+    run = start(role(stay, "db"), role(stay, "test"))
+    run.wait_for("test.started")
+    locks = [run.path("db"), run.path("test")]
+    assert not any(map(is_gone, locks))
+    run.program.kill()
+    run.program.wait()
+    wait_until(lambda: all(map(is_gone, locks)), "the strays are gone")
 
 
 def test_restart():
     """An old launch's strays are gone before the new launch, and can't make it ready."""
     ready = [{"file": "second.started"}, {"log": "up"}]
-    finish(start(role("clash_once"), ["test", "-e", "second.ready"], ready), 0, ["first"])
+    run = start(role(clash_and_leave_strays), ["test", "-e", "second.ready"], ready)
+    finish(run, 0, ["first"])
 
 
 def test_retries():
     """However a try fails, its strays are gone before the next one, even with no time to settle."""
     for how, timeout in [("exit", "1m"), ("crash", "1m"), ("hang", "3s"), ("stubborn", "3s")]:
         settings = {"retries": 5, "timeout": timeout, "settle_time": "1ms"}
-        report = finish(start(role("stay", "db"), role("fail_twice", how), **settings), 0, ["test"])
-        assert open("tries").read().split() == ["clear"] * 3, report
+        run = start(role(stay, "db"), role(fail_twice, how), **settings)
+        report = finish(run, 0, ["test"])
+        assert run.read("tries").split() == ["clear"] * 3, report
 
 
 def test_no_retry_beside_an_escaped_process():
-    program = start(role("stay", "db"), role("escape"), retries=1)
+    run = start(role(stay, "db"), role(escape), retries=1)
     try:
-        report = finish(program, 1, ["db"])
+        report = finish(run, 1, ["db"])
     finally:
-        touch("released")
+        run.write("released")
     assert "won't be tried again, since part of try 1 may still be running" in report, report
     assert report.endswith(" on try 1 of 2\n"), report
-    wait_until(lambda: is_gone("test"), "the escaped process has ended")
+    wait_until(lambda: is_gone(run.path("test")), "the escaped process has ended")
 
 
 def test_a_child_whose_parent_killed_its_own():
     """If the watcher is killed before it has reported the start, the test "couldn't be started"."""
     script = "sleep 23 & echo $! > pid; kill -9 $PPID; wait"
     at_once, later = ["sh", "-c", script], ["sh", "-c", f"sleep 1; {script}"]
-    for db, test, code in [(role("stay", "db"), later, 1), (at_once, ["true"], 3)]:
-        finish(start(db, test), code, [])
-        assert not os.path.exists(f"/proc/{open('pid').read().strip()}"), open("report").read()
+    for db, test, code in [(role(stay, "db"), later, 1), (at_once, ["true"], 3)]:
+        run = start(db, test)
+        report = finish(run, code, [])
+        assert has_gone(run.wait_for("pid")), report
 
 
 def test_nothing_escapes():
     """Whichever command kills its watcher, and whether the run then passes, fails or is stopped."""
-    db, escaping = role("stay", "db"), role("break_out")
+    db, escaping = role(stay, "db"), role(break_out)
     probe = [{"command": {"run": escaping, "times": 1}}]
     finish(start(escaping, ["true"]), 3, ["escaped"])
     finish(start(db, ["true"], job=escaping), 3, ["escaped"])
     finish(start(db, ["true"], probe), 0, ["escaped"])
     for retries in [0, 1]:
         finish(start(db, escaping, retries=retries), 1, ["escaped"])
-    program = start(db, role("stay", "test"), probe)
-    wait_for("test.started")
-    program.terminate()
-    finish(program, -signal.SIGTERM, ["escaped"])
+    run = start(db, role(stay, "test"), probe)
+    run.wait_for("test.started")
+    run.signal(signal.SIGTERM)
+    finish(run, -signal.SIGTERM, ["escaped"])
 
 
 def test_what_the_program_did_not_start_is_spared():
     """It inherits one child from a shell, and another falls to it when that one's parent exits."""
-    helper = "timeout --foreground 30 sh -c 'until test -e released; do sleep 0.05; done; touch $0'"
+    helper = "timeout --foreground 30 sh -c 'until test -e released; do sleep 0.05; done; echo >$0'"
     parent = f"{helper} orphan & until test -e escaped.started; do sleep 0.01; done"
-    shell = ["sh", "-c", f'{helper} child & ({parent}) & exec "$0" "$@"']
+    wrapper = ["sh", "-c", f'{helper} child & ({parent}) & exec "$0" "$@"']
+    run = start(role(stay, "db"), role(break_out), wrapper=wrapper)
     try:
-        finish(start(role("stay", "db"), role("break_out"), shell=shell), 1, ["escaped"])
+        finish(run, 1, ["escaped"])
     finally:
-        touch("released")
-    wait_for("child")
-    wait_for("orphan")
+        run.write("released")
+    run.wait_for("child")
+    run.wait_for("orphan")
 
 
-if len(sys.argv) > 1:
-    globals()[sys.argv[1]](*sys.argv[2:])
-else:
-    TOP = os.getcwd()
-    test_passing_run()
-    test_death_during_the_test()
-    test_death_reported_late()
-    test_takedown_with_output_held()
-    test_signal_during_a_probe()
-    test_second_ctrl_c()
-    test_program_is_killed()
-    test_restart()
-    test_retries()
-    test_no_retry_beside_an_escaped_process()
-    test_a_child_whose_parent_killed_its_own()
-    test_nothing_escapes()
-    test_what_the_program_did_not_start_is_spared()
+main()
