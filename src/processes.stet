@@ -105,11 +105,20 @@ pub fn kill_escaped(inherited: [Int]) {
       if Exec.signal_adopted(pid, :kill) is :done { is_any_dying = true }
     }
 
-    if not is_any_dying { break }
-    _ = tasks.sleep(1ms)
+    // One that has exited during the look may have left children that the look missed.
+    has_any_exited = reap_orphans()
+    if not (is_any_dying or has_any_exited) { break }
+    if is_any_dying { _ = tasks.sleep(1ms) }
   }
 
-  while Exec.reap() is :exited(_, _) | :killed(_, _) {}
+  _ = reap_orphans()
+}
+
+// Returns whether there were any that had exited.
+fn reap_orphans() -> Bool {
+  var has_reaped = false
+  while Exec.reap() is :exited(_, _) | :killed(_, _) { has_reaped = true }
+  has_reaped
 }
 
 // Every command has a group of its own, so such an orphan comes from an inherited child.

@@ -97,3 +97,16 @@ test "a job is killed at its own stop_timeout, before db stops, or by a second C
     expect run.stdout().contains("{time}  db           {db_ending}\n")
   })
 }
+
+// A look at the orphans misses both a parent that exits just then, and the child that it leaves.
+test "an escaped process is killed even if it's orphaned during the last look for one" {
+  with_shop(() => {
+    run = start_command("orders")
+    scenarios.wait(5s)
+    Exec.orphans.push(exec.Orphan { pid: 9998, is_running: false })
+    Exec.orphans.push(exec.Orphan { pid: 9999, is_running: true })
+    Exec.adopted.answer_next(:ok([]))
+    expect run.wait_for_exit(1m) == 0
+    expect not Exec.orphans.any(orphan => orphan.is_running)
+  })
+}
