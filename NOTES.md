@@ -28,8 +28,6 @@
 - A placeholder can't come right after a literal `{`.
 - While the output ends in what may still become a terminal code, such as `ESC[12` or `ESC(`, a log
   check doesn't count that part. It does once a later byte shows that it wasn't one.
-- A command probe that's running when its service stops runs on until it exits, its `timeout` is up
-  or the run ends.
 
 ### Port clashes
 - A service without ports never counts as having had a port clash.

@@ -1,31 +1,127 @@
 # teststack
-Starts the services that an integration test needs, wires their addresses together and waits until
-they're really ready, running any jobs, such as migrations, on the way. Then it runs the test, stops
-the services in reverse order, and prints a timeline with the logs that matter. It runs on Linux.
+An integration test often needs a database, a queue and some helpers to be running first. teststack
+starts just the ones that your test needs, gives them free ports and each other's addresses, and
+waits until they're really ready. On the way it runs any jobs, such as migrations. Then it runs the
+test, stops the services in reverse order, and prints a timeline with the logs that matter.
 
-    stet build                                     # writes tmp/main
-    tmp/main orders -f example/stack.json          # passes
-    tmp/main sold-out -f example/stack.json        # fails, and shows what was logged meanwhile
-    tmp/main crash -f example/stack.json           # exits with 0, but the database dies
-    tmp/main orders -f example/stack.json --plan   # only lists what would start
+It runs on Linux, and its examples need python3.
 
-The example needs python3. Its third run prints something like this:
+## Running a test
+You describe your services and tests in a stack file. This one is
+[example/hello.json](example/hello.json):
 
-    this test noticed nothing
+    {
+      "services": {
+        "web": {
+          "run": [
+            "python3", "-m", "http.server",
+            "--bind", "127.0.0.1", "--directory", "{{web.dir}}", "{{web.http.port}}"
+          ],
+          "ports": ["http"],
+          "files": {"hello.txt": "Hello from the stack"},
+          "ready": [{"http": {"port": "http", "path": "/hello.txt"}}]
+        }
+      },
+      "tests": {
+        "hello": {
+          "run": [
+            "python3", "-c",
+            "import sys, urllib.request as r; print(r.urlopen(sys.argv[1]).read().decode())",
+            "http://{{web.http}}/hello.txt"
+          ],
+          "needs": ["web"]
+        }
+      }
+    }
+
+Its one service is a web server. teststack chooses a port and makes a scratch folder for it, writes
+hello.txt there, and fills in each `{{placeholder}}`. The service is ready once it has served that
+file three times in a row. The test then fetches the file, and passes if it exits with 0.
+
+Run these commands in this folder. The build prints [one warning](#the-builds-warning), which is
+harmless.
+
+    stet build
+    tmp/main hello -f example/hello.json
+
+The test's own output comes first, and then the report. Your times and port will differ.
+
+    Hello from the stack
 
     Timeline
-       0.000s  db      started with sql=34931
-       0.584s  db      ready after 0.584s: log line "accepting connections", then TCP probe of sql (3 in a row)
-       0.585s  (test)  started
-       0.677s  (test)  exited with code 0
-       0.680s  db      exited with code 1
+       0.001s  web     started with http=41283
+       0.517s  web     ready after 0.517s: GET /hello.txt (3 in a row)
+       0.518s  (test)  started
+       0.728s  (test)  exited with code 0
+       0.932s  web     stopped
 
-    Log of db
-       0.383s  accepting connections
-       0.669s  fatal: the index is corrupt
+    PASSED: the test hello exited with code 0
 
-    SETUP FAILED: db exited with code 1 during the test
+[example/stack.json](example/stack.json) is a larger stack, with three services and a job. It also
+shows how failures are reported:
 
+    tmp/main orders -f example/stack.json          # passes
+    tmp/main sold-out -f example/stack.json        # fails, and shows what was logged meanwhile
+    tmp/main crash -f example/stack.json           # the database dies, so the setup fails
+    tmp/main orders -f example/stack.json --plan   # only lists what would start
+
+## What's proved, in short
+The compiler proves that teststack decides rightly from what it has noticed, whatever the stack and
+the order of events:
+- It picks exactly the services and jobs that the test needs.
+- No service or job starts until all that it needs is ready, and the test doesn't start while any of
+  them has an old address.
+- It counts a log check or a probe as passed only by the rules under [Checks](#checks).
+- If it notices a service's death during the test, the setup fails, whatever the test says.
+- It takes the services down in reverse order, unless a second Ctrl-C kills them all at once.
+- It runs the test at most once plus its `retries`, and never again after a pass.
+
+Everything that touches the real machine is only tested. That includes reading the stack file,
+starting and killing processes, noticing a death or a port clash, running probes, emptying folders,
+keeping runs off each other's ports and writing the report.
+[The details](#whats-proved-in-detail) come after the reference.
+
+## The build's warning
+`stet build` warns that "the program uses a path that check can't trace". The path is the stack
+file's folder, where the commands run. The compiler can't tell that the code which makes and removes
+the scratch folders never writes there too. It doesn't, and package.stet only lets teststack itself
+write in `$TMPDIR` and /tmp, which is enforced as it runs. Allowing the other folder, as the warning
+suggests, would give teststack access that it doesn't need.
+
+## Known limits
+These three are bugs:
+- **A file check misses a file that's made anew with the same size and date,** as by `cp -p`. Your
+  first run passes, and the next says that the file is "left over from before the launch".
+- **A port clash can fail the setup** if a service that has the old address dies just after it. The
+  report then blames that service, and shows no clash.
+- **A read-only folder inside a scratch folder can't be emptied,** unless you're root. It's left
+  behind at the end, and a restart after a clash fails with "access is denied".
+
+These may also surprise you:
+- A placeholder in a log check or an HTTP `path` is accepted but isn't filled in, so the check runs
+  out of time.
+- If the stack file comes from a pipe, as with `-f <(…)` or `-f /dev/stdin`, its commands run in
+  /proc or /dev, with no warning.
+- If a service prints "address in use" for any reason, and then dies or isn't ready in time, that's
+  taken for a port clash. It's restarted, which can hide a crash or multiply the wait.
+- If a service complains of its port and then gets ready anyway, your test may talk to the stranger
+  on that port.
+- A job that's given a service's address, but doesn't list it in `needs`, isn't run again when that
+  service restarts on the same port. So a database can come back without its seed data.
+- A job that's run again may fail on its own earlier work, as `initdb` or `mkdir` does in another's
+  folder that hasn't been emptied.
+- A command probe isn't stopped with its service. It runs until it exits, its `timeout` is up or the
+  run ends, so it can still write an old address to a file after a restart.
+- If your test kills a very large service, or the shell around one, the run may still pass. Give the
+  test a longer `settle_time`.
+- A test can't set the terminal's modes. One that runs `stty` fails, having "tried to use the
+  terminal", and `bash -i` hangs. Ignore the advice about `group: :inherit` that's printed.
+- A stop sends SIGTERM to all that a command has started at once, so a supervisor can't stop its
+  workers in its own order.
+- Ctrl-\ (SIGQUIT) kills the services with no SIGTERM, leaves the scratch folders behind, and prints
+  a dump of tasks in place of the report.
+
+## The report and the exit code
 | Exit code | Meaning | Logs shown, up to `--log-lines` (20) of each |
 |-|-|-|
 | 0 | The test passed | None |
@@ -33,11 +129,11 @@ The example needs python3. Its third run prints something like this:
 | 2 | The command line or the stack file is wrong | None |
 | 3 | The setup failed: something didn't start, wasn't ready in time or died, or a job failed | That service's and those behind it, or [that job's](#jobs) |
 
-The log of the service that's blamed is shown even if it printed nothing. Who died first can't always
-be told, so that service may only have lost another. If it died or wasn't ready in time, and only
-then, its log is followed by that of each service that it needs or mentions, however indirectly, in
-the order that they started. Each is of the latest launch, up to its end, and the silent ones among
-them are left out.
+The log of the service that's blamed is shown even if it printed nothing. Who died first can't
+always be told, so that service may only have lost another. If it died or wasn't ready in time, and
+only then, its log is followed by that of each service that it needs or mentions, however
+indirectly, in the order that they started. Each is of the latest launch, up to its end, and the
+silent ones among them are left out.
 
 The log of a launch that met a port clash is always shown, and so are the logs from each
 [try](#retries) that failed. Ctrl-C, SIGTERM or SIGHUP takes the stack down in order, prints the
@@ -87,6 +183,9 @@ These are filled in in `run`, the values of `env` and `files`, and a check's fil
 The stack is what the test needs or mentions, what those need or mention, and so on. Only `needs`
 makes a service or a job wait, so two services can have each other's addresses. The test waits for
 them all.
+
+Only placeholders count as giving a service an address or a folder. One that it learns in another
+way, such as from a file beside the stack file, isn't tracked, so list the owner in its `needs`.
 
 ### Jobs
 A job is a command that runs to its end, as one that creates, migrates or seeds a database does. It
@@ -206,10 +305,9 @@ stranger on that port. Nor is one that waits for its port silently, which just r
 A probe can't tell who answers, so put a log or file check before it if the service is slow to bind.
 Otherwise a stranger on the port could pass for the service.
 
-## What's proved
+## What's proved, in detail
 The proofs are about what teststack decides from what it has noticed. Noticing what real processes
 do, and carrying a decision out, are only tested, and the end of this section lists those parts.
-[REVIEWS.md](REVIEWS.md) has the bugs that are known in them.
 
 **What's in the stack** (src/plan.stet, src/template.stet), for any stack file that's accepted:
 - It has every service and job that the test needs or mentions, however indirectly, and no other.
@@ -228,7 +326,7 @@ for clashes, a job counts as a service that's ready once it's done.
 - No service is stopped while one that needs it is up. A second Ctrl-C overrides this rule and the
   order of the takedown, since it kills everything at once.
 
-**Port clashes** (src/schedule.stet, src/ports.stet):
+**Port clashes** (src/schedule.stet, src/runner_ports.stet, src/ports.stet):
 - The test starts only when every service has the current port for each address that it mentions,
   and was launched after the latest launch of all that it needs.
 - A clash restarts another service only if that has an old address, or needs or holds the folder of
@@ -248,7 +346,7 @@ for clashes, a job counts as a service that's ready once it's done.
 - Any exit but one with 0 fails the setup, unless the result was already settled or a clash had
   reached the job. The exit of a job that a clash has reached never does.
 
-**Retries** (src/schedule.stet, src/runner.stet):
+**Retries** (src/schedule.stet, src/runner.stet, src/runner_tries.stet):
 - The test starts at most once plus its `retries`.
 - A try passes exactly if teststack sees it exit with 0 in time, and no try follows a pass. Seeing
   that is only tested.
@@ -288,8 +386,12 @@ those that it needs.
 - that leftovers get their second, and never change a result
 - stopping processes and leaving none behind, and the report, with its logs and who had to be killed
 
-src/main.tests runs the whole program on a simulated machine, on drawn stacks too. The scripts in
-test/ use real processes, sockets and signals, and children that leave their process group.
-
-Only placeholders count as giving a service an address or a folder. One that it learns in another
-way, such as from a file beside the stack file, isn't tracked, so list the owner in its `needs`.
+## Working on it
+A change has to pass `stet prove --thorough`, and then `stet test --thorough --scripts`.
+[NOTES.md](NOTES.md) has the rules that must always hold, and the smaller ones that aren't here.
+- The code calls a service or a job a *member*. src/plan.stet picks the members, src/schedule.stet
+  decides what starts or stops next, and src/runner.stet and its parts carry that out.
+- The tests in src/scenes run the whole program on a simulated machine, with a file for each
+  subject. Some draw their stacks at random, and hold the run to a slow model.
+- The scripts in test/ use real processes, sockets and signals. The Python ones share
+  test/harness.py, which runs each of their functions whose name begins with `test_`.

@@ -5,7 +5,7 @@ limits src/main.stet
   // A stack file may be in any folder, and may name any program.
   may read anything
   may run anything
-  // Only the scratch folders are written. Check can't tell that, and warns.
+  // Only the scratch folders are written. Check can't tell that, and warns (see README.md).
   may edit $TMPDIR, /tmp
   // Port 0 is for the abstract sockets that reserve ports, whose names can't be given by a pattern.
   may listen on 127.0.0.1:anything, anything:0

@@ -1,5 +1,5 @@
 #!/bin/sh
-# Runs the three tests in example/, which README.md describes.
+# Runs the three tests in example/stack.json, which README.md describes.
 set -eu
 
 stack="$(dirname "$0")/../example/stack.json"

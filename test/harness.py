@@ -94,22 +94,22 @@ def hold_output_of(pid, is_held=True):
 
 
 class Run:
-    """Starts the program in a new folder, which is also its TMPDIR, on a stack whose test is t.
+    """Starts the program in a new folder, which is also its TMPDIR, on a stack with one test.
 
     The test needs every service and job, unless it has `needs` of its own. `wrapper` comes before
     the program in the command line. Reading a pipe waits for any process that still holds it, so a
     run that isn't `piped` prints to files.
     """
 
-    def __init__(self, test, services={}, jobs={}, options=(), wrapper=(), piped=True):
+    def __init__(self, test, services={}, jobs={}, options=(), wrapper=(), piped=True, name="t"):
         self.folder, self.piped = os.path.abspath(tempfile.mkdtemp(dir=".")), piped
-        tests = {"t": {"needs": [*jobs, *services], **test}}
+        tests = {name: {"needs": [*jobs, *services], **test}}
         self.write("stack.json", json.dumps({"services": services, "jobs": jobs, "tests": tests}))
         output, errors = [
-            subprocess.PIPE if piped else open(self.path(name), "w") for name in ["out", "err"]
+            subprocess.PIPE if piped else open(self.path(file), "w") for file in ["out", "err"]
         ]
         self.program = subprocess.Popen(
-            [*wrapper, os.environ["PROGRAM"], "t", *options],
+            [*wrapper, os.environ["PROGRAM"], name, *options],
             cwd=self.folder,
             env={**os.environ, "TMPDIR": self.folder},
             stdout=output,
